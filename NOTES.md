@@ -1,0 +1,14 @@
+# Notes
+
+## Open questions about the spec
+- **Is an item that was added or removed during a walk at fault if it appears twice, or out of order?** The spec says that it "may appear or be absent without blame". I took that as no blame of any kind.
+- **Which items does "in both directions" put first?** I took a backward walk to start at the listing's end, and to give its pages, and the items on them, from last to first. A walk never turns around.
+- **What if the cursors never repeat, and never get anywhere?** The spec only ends a walk whose cursor comes around. I also end one, with a failure, after a number of pages in a row with nothing new, which the user can set.
+
+## What must always hold
+1. If an item that was there for a whole walk is skipped, repeated or out of order, I'm told.
+2. My listing is never blamed for an item that was added or removed during the walk.
+3. A cursor that comes around again without progress ends the walk with a failure, and no walk goes on forever.
+4. Ties, insertions and deletions really land on page boundaries, at every page size and in each direction that I asked for.
+5. The story is what really happened, so doing the same by hand shows the same fault.
+6. The check deletes only what it inserted, and leaves my listing as it found it.
