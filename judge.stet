@@ -5,11 +5,11 @@ import ./paging { Fault, Step }
 
 // `precedes(a, b)` says that this walk has to show a before b. A repeat is reported first, since it
 // usually breaks the order too.
-pub fn find_fault<Item: Key + Copy + Owned, Cursor: Owned>(
+pub fn find_fault<Item: Key + Copy + Owned, Cursor: Owned, Failure: Owned>(
   at_start: [Item],
   steps: [Step<Item, Cursor>],
   precedes: pure fn(Item, Item) -> Bool,
-) -> Fault<Item>? {
+) -> Fault<Item, Cursor, Failure>? {
   spec sequence = steady_sequence(at_start, steps)
 
   // A walk passes exactly when it showed each steady item once, and in order.

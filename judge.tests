@@ -1,8 +1,10 @@
-import ./paging { Page }
+import ./paging { Insertion, Page }
 
 fn page(items: [Int]) -> Step<Int, Int> { :fetched(Page { items: copy items, next: none }) }
 
-fn judged(at_start: [Int], steps: [Step<Int, Int>]) -> Fault<Int>? {
+fn inserted(item: Int) -> Step<Int, Int> { :inserted(Insertion { key: item, item }) }
+
+fn judged(at_start: [Int], steps: [Step<Int, Int>]) -> Fault<Int, Int, ()>? {
   find_fault(at_start, steps, (a, b) => a < b)
 }
 
@@ -20,7 +22,7 @@ test "a steady item is blamed if it's skipped, repeated or out of order" {
 
 test "an item that's added during the walk is never blamed" {
   rest = each(List<Int>(), [2], [2, 2])
-  expect judged([1, 3], [page([1]), :inserted(2), page([3] + rest)]) is none
+  expect judged([1, 3], [page([1]), inserted(2), page([3] + rest)]) is none
 }
 
 test "an item that's removed during the walk is never blamed" {
@@ -29,14 +31,14 @@ test "an item that's removed during the walk is never blamed" {
 }
 
 test "an item that's removed and put back may appear again" {
-  expect judged([1, 2], [page([1]), :deleted(1), :inserted(1), page([1, 2])]) is none
+  expect judged([1, 2], [page([1]), :deleted(1), inserted(1), page([1, 2])]) is none
 }
 
 test "an item that came or went doesn't hide two others that are out of order" {
-  expect judged([2, 3], [page([3]), :inserted(1), page([1, 2])]) == :misordered(3, 2)
+  expect judged([2, 3], [page([3]), inserted(1), page([1, 2])]) == :misordered(3, 2)
 }
 
 test "items that the ordering leaves tied may come in either order" {
   steps = [page([12]), page([11, 20])]
-  expect find_fault([11, 12, 20], steps, (a, b) => a / 10 < b / 10) is none
+  expect find_fault<Int, Int, ()>([11, 12, 20], steps, (a, b) => a / 10 < b / 10) is none
 }

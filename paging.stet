@@ -3,19 +3,81 @@
 
 pub module
 
+// The listing under test. Nothing else may change it while it's being checked.
+pub trait Listing {
+  // Items are told apart by `==`, so this needs an id, and nothing that changes between fetches.
+  type Item: Key + Copy + Owned
+  type Cursor: Key + Copy + Owned
+  type Failure
+
+  fetch(edit self, request: Request<Self.Cursor>) -> Page<Self.Item, Self.Cursor> fails Self.Failure
+
+  // Adds a new item, and returns it as a page would show it. Make its sort key from `key`, which is
+  // never negative, so that equal keys tie and close keys are close.
+  insert(edit self, key: Int) -> Self.Item fails Self.Failure
+
+  // Removes an item that `insert` returned.
+  delete(edit self, item: Self.Item) fails Self.Failure
+
+  // The intended order of a forward walk. Items that it leaves tied may appear in either order.
+  comes_before(self, a: Self.Item, b: Self.Item) -> Bool uses nothing
+}
+
+// A backward walk starts at the listing's end, and shows its items from last to first.
+pub type Direction = forward | backward
+
+pub type PageSize = Size where it >= 1
+
+// The cursor is none for a walk's first page, and after that it's the `next` of the page before.
+pub data Request<Cursor: Owned> { direction: Direction, size: PageSize, cursor: Cursor? }
+
 // The items are in the order of the walk. `next` is none if this is the last page.
 pub data Page<Item: Owned, Cursor: Owned> { items: List<Item>, next: Cursor? }
+
+// One walk that went wrong, as it happened.
+pub data Story<Item: Owned, Cursor: Owned, Failure: Owned> {
+  direction: Direction,
+  page_size: PageSize,
+  // What was inserted before the first fetch.
+  setup: List<Insertion<Item>>,
+  steps: List<Step<Item, Cursor>>,
+  fault: Fault<Item, Cursor, Failure>,
+}
+
+// A call of `insert`, and what it returned.
+pub data Insertion<Item: Owned> { key: Int, item: Item }
 
 // One thing that was done during a walk. Each fetch used the `next` of the one before it.
 pub type Step<Item: Owned, Cursor: Owned> =
   | fetched(Page<Item, Cursor>)
-  | inserted(Item)
+  | inserted(Insertion<Item>)
   | deleted(Item)
 
-pub type Fault<Item: Owned> =
+pub type Fault<Item: Owned, Cursor: Owned, Failure: Owned> =
   // It was there for the whole walk, and was on no page.
   | skipped(Item)
   // It was there for the whole walk, and appeared more than once.
   | repeated(Item)
   // Both were there for the whole walk. The first appeared before the second, and belongs after it.
   | misordered(Item, Item)
+  // This cursor came around again, with no new item since it was last sent.
+  | stuck(Cursor)
+  // This many pages in a row had no new item, and the last of them still had a cursor.
+  | endless(Int)
+  // It appeared, though it wasn't in the listing at any time during the walk.
+  | unknown(Item)
+  // The fetch after the story's last step failed.
+  | fetch_failed(Failure)
+
+// The listing can't be judged as it was described.
+pub type Misuse =
+  // `insert` returned an item equal to one that was already in the listing.
+  | indistinct_items
+
+Misuse is Shown {
+  fn text(self) -> Text {
+    match self {
+      :indistinct_items => "insert returned an item equal to one in the listing, so give each an id"
+    }
+  }
+}

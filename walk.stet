@@ -1,0 +1,92 @@
+// Runs one trial: fills the listing, walks it from one end to the other, judges what it showed, and
+// empties it again.
+
+import ./judge
+import ./paging { Direction, Fault, Listing, PageSize, Request, Step, Story }
+import ./progress { Progress }
+import ./stock { Stock }
+
+pub data Trial {
+  direction: Direction,
+  page_size: PageSize,
+  // The keys to insert before the walk, in this order.
+  keys: List<Int>,
+  max_idle_pages: Int,
+}
+
+type Walk<Item: Key + Owned, Cursor: Key + Owned> {
+  stock: Stock<Item>,
+  progress: Progress<Item, Cursor>,
+  steps: List<Step<Item, Cursor>>,
+}
+
+// Returns the walk's story if it went wrong.
+pub fn run<L: Listing>(edit listing: L, trial: Trial) -> Story<L.Item, L.Cursor, L.Failure>? {
+  var walk = Walk<L.Item, L.Cursor> { stock: Stock(), progress: Progress(), steps: [] }
+  story = fill_and_walk(edit listing, edit walk, trial) catch failure {
+    stock.clear(edit listing, walk.stock) catch _ {}  // The first failure is the one to report.
+    fail failure
+  }
+
+  stock.clear(edit listing, walk.stock)
+  story
+}
+
+fn fill_and_walk<L: Listing>(
+  edit listing: L,
+  edit walk: Walk<L.Item, L.Cursor>,
+  trial: Trial,
+) -> Story<L.Item, L.Cursor, L.Failure>? {
+  setup = trial.keys.map(key => stock.insert(edit listing, edit walk.stock, key))
+  at_start = setup.map(insertion => insertion.item)
+  var fault = follow_cursors(edit listing, edit walk, trial)
+  if fault is none {
+    fault =
+      judge.find_fault(at_start, walk.steps, (a, b) => precedes(listing, trial.direction, a, b))
+  }
+
+  Story {
+    direction: trial.direction,
+    page_size: trial.page_size,
+    setup,
+    steps: walk.steps,
+    fault: try fault,
+  }
+}
+
+// Fetches pages up to the last one, or up to a fault that ends the walk early. It can't go on
+// forever, since only so many items are known, and only so many pages in a row may lack a new one.
+fn follow_cursors<L: Listing>(
+  edit listing: L,
+  edit walk: Walk<L.Item, L.Cursor>,
+  trial: Trial,
+) -> Fault<L.Item, L.Cursor, L.Failure>? {
+  var request = Request<L.Cursor> {
+    direction: trial.direction,
+    size: trial.page_size,
+    cursor: none,
+  }
+
+  loop {
+    page = listing.fetch(request) catch failure { return :fetch_failed(failure) }
+    walk.steps.push(:fetched(page))
+    if page.items.first_where(item => not walk.stock.knows(item)) is some(item) {
+      return :unknown(item)
+    }
+
+    walk.progress.record(request.cursor, page.items)
+    next = page.next else return none
+    if walk.progress.has_come_around(next) { return :stuck(next) }
+    if walk.progress.idle_pages > trial.max_idle_pages { return :endless(walk.progress.idle_pages) }
+    request.cursor = next
+  }
+}
+
+// Whether a walk has to show a before b. Asking both ways lets `comes_before` be written with
+// either `<` or `<=`.
+fn precedes<L: Listing>(listing: L, direction: Direction, a: L.Item, b: L.Item) -> Bool {
+  match direction {
+    :forward => listing.comes_before(a, b) and not listing.comes_before(b, a)
+    :backward => listing.comes_before(b, a) and not listing.comes_before(a, b)
+  }
+}

@@ -1,0 +1,109 @@
+import ./paging { Insertion, Misuse, Page }
+import ./tests/shelf { Mark, Row, Shelf, Trouble }
+
+fn trial(page_size: PageSize, keys: [Int], direction: Direction = :forward) -> Trial {
+  Trial { direction, page_size, keys: copy keys, max_idle_pages: 5 }
+}
+
+test "a correct listing passes, and is left empty" (
+  keys: List<u8>,
+  size: u8,
+  direction: Direction,
+) {
+  var shelf = Shelf {}
+  expect run(edit shelf, trial(Int(size) % 4 + 1, keys.map(key => Int(key) % 8), direction)) is none
+  expect shelf.rows.is_empty()
+}
+
+test "the story has what was inserted and fetched" {
+  var shelf = Shelf { design: :after_key }
+  first = Row { key: 10, id: 1 }
+  second = Row { key: 10, id: 2 }
+  expect run(edit shelf, trial(1, [10, 10])) == Story<Row, Mark, Trouble> {
+    direction: :forward,
+    page_size: 1,
+    setup: [Insertion { key: 10, item: first }, Insertion { key: 10, item: second }],
+    steps: [
+      :fetched(Page { items: [first], next: Mark { row: first, offset: 0 } }),
+      :fetched(Page { items: [], next: none }),
+    ],
+    fault: :skipped(second),
+  }
+
+  expect shelf.rows.is_empty()
+}
+
+test "a backward walk has to go from last to first" {
+  var shelf = Shelf { design: :unreversed }
+  expect run(edit shelf, trial(2, [10, 20], :backward))?.fault
+    == :misordered(Row { key: 10, id: 1 }, Row { key: 20, id: 2 })
+  expect run(edit shelf, trial(2, [10, 20], :forward)) is none
+}
+
+test "a cursor that comes around without progress ends the walk" {
+  var shelf = Shelf { design: :from_key }
+  story = run(edit shelf, trial(1, [10, 20])) else panic("it passed")
+  expect story.fault == :stuck(Mark { row: Row { key: 10, id: 1 }, offset: 0 })
+  expect story.steps.size == 2
+}
+
+test "cursors that never repeat and get nowhere end the walk" {
+  var shelf = Shelf { design: :ignores_cursor }
+  story = run(edit shelf, trial(1, [10, 20])) else panic("it passed")
+  expect story.fault == :endless(6) and story.steps.size == 7
+}
+
+test "an item that was never inserted is reported, and isn't deleted" {
+  stray = Row { key: 5, id: -1 }
+  var shelf = Shelf { rows: [stray] }
+  expect run(edit shelf, trial(1, [10]))?.fault == :unknown(stray)
+  expect shelf.rows == [stray]
+}
+
+test "a fetch that fails is a fault" {
+  var shelf = Shelf { failing_calls: [4] }
+  story = run(edit shelf, trial(1, [10, 20])) else panic("it passed")
+  expect story.fault == :fetch_failed(Trouble.unavailable) and story.steps.size == 1
+  expect shelf.rows.is_empty()
+}
+
+test "an insertion that fails is passed on, after the earlier ones are undone" {
+  var shelf = Shelf { failing_calls: [3] }
+  expect run(edit shelf, trial(1, [10, 20, 30])) fails Trouble.unavailable
+  expect shelf.rows.is_empty()
+}
+
+test "a deletion that fails is passed on, after the others are made" {
+  var shelf = Shelf { failing_calls: [5] }
+  expect run(edit shelf, trial(3, [10, 20, 30])) fails Trouble.unavailable
+  expect shelf.rows == [Row { key: 10, id: 1 }]
+}
+
+// Its items are bare keys, in an order that's written with `<=`.
+type Bag { keys: List<Int> = [] }
+
+Bag is Listing {
+  fn fetch(edit self, _request: Request<Int>) -> Page<Int, Int> {
+    Page { items: @keys, next: none }
+  }
+
+  fn insert(edit self, key: Int) -> Int {
+    @keys.push(key)
+    key
+  }
+
+  fn delete(edit self, item: Int) { @keys.retain(key => key != item) }
+  fn comes_before(self, a: Int, b: Int) -> Bool { a / 10 <= b / 10 }
+}
+
+test "items that can't be told apart are refused" {
+  var bag = Bag {}
+  expect run(edit bag, trial(2, [10, 10])) fails Misuse.indistinct_items
+  expect bag.keys.is_empty()
+}
+
+test "an ordering may say that tied items come before each other" {
+  var bag = Bag {}
+  expect run(edit bag, trial(3, [12, 11, 20])) is none
+  expect run(edit bag, trial(3, [20, 11]))?.fault is some(:misordered(20, 11))
+}
