@@ -3,6 +3,55 @@
 
 pub module
 
+import ./plan
+import ./walk
+
+// Walks the listing many times, and returns the story of the first fault that it finds. It deletes
+// all that it inserts. A `fetch` that fails is a fault, but a failure of `insert` or `delete` is
+// passed on.
+pub fn check<L: Listing>(
+  edit listing: L,
+  options: Options = Options {},
+) -> Verdict<L.Item, L.Cursor, L.Failure> fails L.Failure | Misuse {
+  var total = Coverage {}
+  for page_size in options.page_sizes.sorted() {
+    for direction in options.directions {
+      boundaries_before = total.boundaries
+      for trial in plan.trials(direction, page_size, options.max_idle_pages) {
+        match take walk.run(edit listing, trial) {
+          :holds(coverage) => total.add(coverage)
+          :broken(story) => return :broken(story)
+        }
+      }
+
+      // Passing would say that boundaries had been tested, when there were none.
+      if total.boundaries == boundaries_before { fail Misuse.never_paged(direction, page_size) }
+    }
+  }
+
+  :holds(total)
+}
+
+pub data Options {
+  page_sizes: List<PageSize> where not it.is_empty() = [1, 2, 3, 7],
+  directions: List<Direction> where not it.is_empty() = [:forward, :backward],
+  // How many pages in a row may have no new item, before a walk is called endless. Raise it for a
+  // listing that gives long runs of empty pages, as one that filters each page afterward may.
+  max_idle_pages: Size = 10_000,
+}
+
+pub type Verdict<Item: Owned, Cursor: Owned, Failure: Owned> =
+  | holds(Coverage)
+  | broken(Story<Item, Cursor, Failure>)
+
+// How much was tried.
+pub data Coverage { walks: Int = 0, boundaries: Int = 0 }
+
+fn Coverage.add(edit self, more: Coverage) {
+  @walks += more.walks
+  @boundaries += more.boundaries
+}
+
 // The listing under test. Nothing else may change it while it's being checked.
 pub trait Listing {
   // Items are told apart by `==`, so this needs an id, and nothing that changes between fetches.
@@ -73,11 +122,16 @@ pub type Fault<Item: Owned, Cursor: Owned, Failure: Owned> =
 pub type Misuse =
   // `insert` returned an item equal to one that was already in the listing.
   | indistinct_items
+  // The listing always fit on one page, though it was given more than three pages' worth of items.
+  | never_paged(Direction, PageSize)
 
 Misuse is Shown {
   fn text(self) -> Text {
     match self {
       :indistinct_items => "insert returned an item equal to one in the listing, so give each an id"
+      :never_paged(direction, size) =>
+        "asked for {direction} pages of {size}, the listing never gave a second page, so set "
+          + "page_sizes to the sizes that it serves"
     }
   }
 }

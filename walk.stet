@@ -2,7 +2,7 @@
 // empties it again.
 
 import ./judge
-import ./paging { Direction, Fault, Listing, PageSize, Request, Step, Story }
+import ./paging { Coverage, Direction, Fault, Listing, PageSize, Request, Step, Story, Verdict }
 import ./progress { Progress }
 import ./stock { Stock }
 
@@ -17,41 +17,42 @@ pub data Trial {
 type Walk<Item: Key + Owned, Cursor: Key + Owned> {
   stock: Stock<Item>,
   progress: Progress<Item, Cursor>,
-  steps: List<Step<Item, Cursor>>,
+  steps: List<Step<Item, Cursor>> = [],
+  coverage: Coverage = Coverage { walks: 1 },
 }
 
-// Returns the walk's story if it went wrong.
-pub fn run<L: Listing>(edit listing: L, trial: Trial) -> Story<L.Item, L.Cursor, L.Failure>? {
-  var walk = Walk<L.Item, L.Cursor> { stock: Stock(), progress: Progress(), steps: [] }
-  story = fill_and_walk(edit listing, edit walk, trial) catch failure {
+pub fn run<L: Listing>(edit listing: L, trial: Trial) -> Verdict<L.Item, L.Cursor, L.Failure> {
+  var walk = Walk<L.Item, L.Cursor> { stock: Stock(), progress: Progress() }
+  verdict = fill_and_walk(edit listing, edit walk, trial) catch failure {
     stock.clear(edit listing, walk.stock) catch _ {}  // The first failure is the one to report.
     fail failure
   }
 
   stock.clear(edit listing, walk.stock)
-  story
+  verdict
 }
 
 fn fill_and_walk<L: Listing>(
   edit listing: L,
   edit walk: Walk<L.Item, L.Cursor>,
   trial: Trial,
-) -> Story<L.Item, L.Cursor, L.Failure>? {
+) -> Verdict<L.Item, L.Cursor, L.Failure> {
   setup = trial.keys.map(key => stock.insert(edit listing, edit walk.stock, key))
   at_start = setup.map(insertion => insertion.item)
-  var fault = follow_cursors(edit listing, edit walk, trial)
-  if fault is none {
-    fault =
+  var found = follow_cursors(edit listing, edit walk, trial)
+  if found is none {
+    found =
       judge.find_fault(at_start, walk.steps, (a, b) => precedes(listing, trial.direction, a, b))
   }
 
-  Story {
+  fault = take found else return :holds(walk.coverage)
+  :broken(Story {
     direction: trial.direction,
     page_size: trial.page_size,
     setup,
     steps: walk.steps,
-    fault: try fault,
-  }
+    fault,
+  })
 }
 
 // Fetches pages up to the last one, or up to a fault that ends the walk early. It can't go on
@@ -79,6 +80,7 @@ fn follow_cursors<L: Listing>(
     if walk.progress.has_come_around(next) { return :stuck(next) }
     if walk.progress.idle_pages > trial.max_idle_pages { return :endless(walk.progress.idle_pages) }
     request.cursor = next
+    walk.coverage.boundaries += 1
   }
 }
 

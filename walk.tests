@@ -5,13 +5,18 @@ fn trial(page_size: PageSize, keys: [Int], direction: Direction = :forward) -> T
   Trial { direction, page_size, keys: copy keys, max_idle_pages: 5 }
 }
 
+fn story_of<L: Listing>(edit listing: L, trial: Trial) -> Story<L.Item, L.Cursor, L.Failure>? {
+  if take run(edit listing, trial) is :broken(story) { story } else { none }
+}
+
 test "a correct listing passes, and is left empty" (
   keys: List<u8>,
   size: u8,
   direction: Direction,
 ) {
   var shelf = Shelf {}
-  expect run(edit shelf, trial(Int(size) % 4 + 1, keys.map(key => Int(key) % 8), direction)) is none
+  expect story_of(edit shelf, trial(Int(size) % 4 + 1, keys.map(key => Int(key) % 8), direction))
+    is none
   expect shelf.rows.is_empty()
 }
 
@@ -19,7 +24,7 @@ test "the story has what was inserted and fetched" {
   var shelf = Shelf { design: :after_key }
   first = Row { key: 10, id: 1 }
   second = Row { key: 10, id: 2 }
-  expect run(edit shelf, trial(1, [10, 10])) == Story<Row, Mark, Trouble> {
+  expect story_of(edit shelf, trial(1, [10, 10])) == Story<Row, Mark, Trouble> {
     direction: :forward,
     page_size: 1,
     setup: [Insertion { key: 10, item: first }, Insertion { key: 10, item: second }],
@@ -35,34 +40,34 @@ test "the story has what was inserted and fetched" {
 
 test "a backward walk has to go from last to first" {
   var shelf = Shelf { design: :unreversed }
-  expect run(edit shelf, trial(2, [10, 20], :backward))?.fault
+  expect story_of(edit shelf, trial(2, [10, 20], :backward))?.fault
     == :misordered(Row { key: 10, id: 1 }, Row { key: 20, id: 2 })
-  expect run(edit shelf, trial(2, [10, 20], :forward)) is none
+  expect story_of(edit shelf, trial(2, [10, 20], :forward)) is none
 }
 
 test "a cursor that comes around without progress ends the walk" {
   var shelf = Shelf { design: :from_key }
-  story = run(edit shelf, trial(1, [10, 20])) else panic("it passed")
+  story = story_of(edit shelf, trial(1, [10, 20])) else panic("it passed")
   expect story.fault == :stuck(Mark { row: Row { key: 10, id: 1 }, offset: 0 })
   expect story.steps.size == 2
 }
 
 test "cursors that never repeat and get nowhere end the walk" {
   var shelf = Shelf { design: :ignores_cursor }
-  story = run(edit shelf, trial(1, [10, 20])) else panic("it passed")
+  story = story_of(edit shelf, trial(1, [10, 20])) else panic("it passed")
   expect story.fault == :endless(6) and story.steps.size == 7
 }
 
 test "an item that was never inserted is reported, and isn't deleted" {
   stray = Row { key: 5, id: -1 }
   var shelf = Shelf { rows: [stray] }
-  expect run(edit shelf, trial(1, [10]))?.fault == :unknown(stray)
+  expect story_of(edit shelf, trial(1, [10]))?.fault == :unknown(stray)
   expect shelf.rows == [stray]
 }
 
 test "a fetch that fails is a fault" {
   var shelf = Shelf { failing_calls: [4] }
-  story = run(edit shelf, trial(1, [10, 20])) else panic("it passed")
+  story = story_of(edit shelf, trial(1, [10, 20])) else panic("it passed")
   expect story.fault == :fetch_failed(Trouble.unavailable) and story.steps.size == 1
   expect shelf.rows.is_empty()
 }
@@ -104,6 +109,6 @@ test "items that can't be told apart are refused" {
 
 test "an ordering may say that tied items come before each other" {
   var bag = Bag {}
-  expect run(edit bag, trial(3, [12, 11, 20])) is none
-  expect run(edit bag, trial(3, [20, 11]))?.fault is some(:misordered(20, 11))
+  expect story_of(edit bag, trial(3, [12, 11, 20])) is none
+  expect story_of(edit bag, trial(3, [20, 11]))?.fault is some(:misordered(20, 11))
 }

@@ -12,6 +12,12 @@ pub type Trouble = no_such_row | unavailable
 pub type Design =
   // Starts after the cursor's key and id.
   | keyset
+  // Starts at the cursor's key and id, which are those of the next page's first row.
+  | from_next_row
+  // Stretches a page to the end of its last tie, and then starts after that key.
+  | whole_ties
+  // Has a cursor after each full page, so the last page may be empty.
+  | empty_last_page
   // Starts after the cursor's key, and so loses the rest of a tie.
   | after_key
   // Starts at the cursor's key, and so shows a tie again.
@@ -20,9 +26,20 @@ pub type Design =
   | ignores_cursor
   // Gives a backward page's items from first to last.
   | unreversed
+  // Sorts by key, and starts after the cursor's id.
+  | after_id
+  // Asks for `key >= k and id > i`, where it needs `key > k or (key == k and id > i)`.
+  | key_and_id
+  // Going backward, it reverses the order of keys and not that of ids.
+  | ties_unreversed
+  // Has no cursor if just one row is left.
+  | loses_last_row
+  // Gives every row, whatever size was asked for.
+  | ignores_size
 
 pub data Shelf {
   design: Design = :keyset,
+  is_descending: Bool = false,
   rows: List<Row> = [],
   last_id: Int = 0,
   // The number of calls so far, and those among them that fail.
@@ -33,16 +50,14 @@ pub data Shelf {
 pub Shelf is Listing {
   fn fetch(edit self, request: Request<Mark>) -> Page<Row, Mark> fails Trouble {
     @count_call()
-    var rows = @rows.sorted_by(row => @rank(row, request.direction))
-    offset = request.cursor?.offset else 0
-    start = if request.cursor is some(mark) { @start(rows, mark, request.direction) } else { 0 }
-    end = min(start + request.size, rows.size)
+    direction = request.direction
+    var rows = @rows.sorted_by(row => @actual_rank(row, direction))
+    if request.cursor is some(mark) { rows = @rows_from(rows, mark, direction) }
 
-    var items = copy rows[start..end]
-    if @design is :unreversed and request.direction is :backward { items.reverse() }
-
-    if end == rows.size { return Page { items, next: none } }
-    Page { items, next: @mark(rows[end - 1], offset + request.size) }
+    var items = copy rows.first_items(@page_size(rows, request.size))
+    next = @next_mark(request, items, rows[items.size..])
+    if @design is :unreversed and direction is :backward { items.reverse() }
+    Page { items, next }
   }
 
   fn insert(edit self, key: Int) -> Row fails Trouble {
@@ -66,23 +81,57 @@ fn Shelf.count_call(edit self) fails Trouble {
   if @failing_calls.has(@calls) { fail :unavailable }
 }
 
-// Rows with lower ranks come earlier in a walk.
+// Rows with lower ranks belong earlier in a walk.
 fn Shelf.rank(self, row: Row, direction: Direction) -> (Int, Int) {
-  sign = if direction is :forward { 1 } else { -1 }
+  sign = if (direction is :forward) == @is_descending { -1 } else { 1 }
   (sign * row.key, sign * row.id)
 }
 
-fn Shelf.mark(self, row: Row, offset: Int) -> Mark {
-  Mark { row, offset: if @design is :ignores_cursor { offset } else { 0 } }
+fn Shelf.actual_rank(self, row: Row, direction: Direction) -> (Int, Int) {
+  (key, id) = @rank(row, direction)
+  if @design is :ties_unreversed { (key, @rank(row, :forward).1) } else { (key, id) }
 }
 
-// Where a page starts, among the rows in the walk's order.
-fn Shelf.start(self, rows: [Row], mark: Mark, direction: Direction) -> Int {
-  cursor = @rank(mark.row, direction)
+// The rows that the design takes to be left, at this cursor.
+fn Shelf.rows_from(self, rows: [Row], mark: Mark, direction: Direction) -> List<Row> {
+  cursor = @actual_rank(mark.row, direction)
+  rows.filter(row => {
+    rank = @actual_rank(row, direction)
+    match @design {
+      :from_next_row => rank >= cursor
+      :after_key | :whole_ties => rank.0 > cursor.0
+      :from_key => rank.0 >= cursor.0
+      :after_id => rank.1 > cursor.1
+      :key_and_id => rank.0 >= cursor.0 and rank.1 > cursor.1
+      :ignores_cursor => true
+      else => rank > cursor
+    }
+  })
+}
+
+fn Shelf.page_size(self, rows: [Row], asked: Size) -> Size {
   match @design {
-    :keyset | :unreversed => rows.count(row => @rank(row, direction) <= cursor)
-    :after_key => rows.count(row => @rank(row, direction).0 <= cursor.0)
-    :from_key => rows.count(row => @rank(row, direction).0 < cursor.0)
-    :ignores_cursor => 0
+    :ignores_size => rows.size
+    :whole_ties if asked < rows.size =>
+      asked + rows[asked..].count(row => row.key == rows[asked - 1].key)
+    else => asked
+  }
+}
+
+fn Shelf.next_mark(self, request: Request<Mark>, shown: [Row], rest: [Row]) -> Mark? {
+  has_more = match @design {
+    :empty_last_page => shown.size == request.size
+    :loses_last_row => rest.size > 1
+    else => rest.size > 0
+  }
+
+  if not has_more { return none }
+  Mark {
+    row: if @design is :from_next_row { rest[0] } else { shown[shown.size - 1] },
+    offset: if @design is :ignores_cursor {
+      (request.cursor?.offset else 0) + shown.size
+    } else {
+      0
+    },
   }
 }

@@ -1,0 +1,45 @@
+import ./tests/shelf { Design, Mark, Row, Shelf, Trouble }
+
+// Checks a shelf, which has to be left as it was.
+fn fault_in(take shelf: Shelf, options: Options = Options {}) -> Fault<Row, Mark, Trouble>? {
+  rows_before = copy shelf.rows
+  verdict = check(edit shelf, options)
+  expect shelf.rows == rows_before
+  if verdict is :broken(story) { story.fault } else { none }
+}
+
+test "correct designs hold" {
+  design = each(Design.keyset, :from_next_row, :whole_ties, :empty_last_page)
+  expect fault_in(Shelf { design, is_descending: each(false, true) }) is none
+}
+
+test "each wrong design is caught at any one page size, in either direction" {
+  options = Options {
+    page_sizes: [each(1, 2, 5)],
+    directions: [each(Direction.all)],
+    max_idle_pages: 20,
+  }
+
+  is_descending = each(false, true)
+  for design in [Design.after_key, :key_and_id, :loses_last_row] {
+    expect fault_in(Shelf { design, is_descending }, options) is some(:skipped(_))
+  }
+
+  expect fault_in(Shelf { design: :after_id, is_descending }, options)
+    is some(:skipped(_) | :repeated(_))
+  expect fault_in(Shelf { design: :from_key, is_descending }, options)
+    is some(:stuck(_) | :repeated(_))
+  expect fault_in(Shelf { design: :ignores_cursor, is_descending }, options) == :endless(21)
+}
+
+test "a design that's only wrong going backward holds going forward" {
+  shelf = Shelf { design: each(Design.unreversed, :ties_unreversed) }
+  expect fault_in(shelf) is some(:misordered(_, _))
+  expect fault_in(shelf, Options { directions: [:forward] }) is none
+}
+
+test "a listing that never turns a page doesn't pass" {
+  var shelf = Shelf { design: :ignores_size }
+  expect check(edit shelf, Options { page_sizes: [4, 2] }) fails Misuse.never_paged(:forward, 2)
+  expect shelf.rows.is_empty()
+}
