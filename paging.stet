@@ -44,17 +44,19 @@ pub type Verdict<Item: Owned, Cursor: Owned, Failure: Owned> =
   | holds(Coverage)
   | broken(Story<Item, Cursor, Failure>)
 
-// How much was tried.
-pub data Coverage { walks: Int = 0, boundaries: Int = 0 }
+// How much was tried. Edits are the insertions and deletions that were made between pages.
+pub data Coverage { walks: Int = 0, boundaries: Int = 0, edits: Int = 0 }
 
 fn Coverage.add(edit self, more: Coverage) {
   @walks += more.walks
   @boundaries += more.boundaries
+  @edits += more.edits
 }
 
 // The listing under test. Nothing else may change it while it's being checked.
 pub trait Listing {
-  // Items are told apart by `==`, so this needs an id, and nothing that changes between fetches.
+  // An item's id, and what it's sorted by. Items are told apart by `==`, so leave out anything that
+  // changes between fetches.
   type Item: Key + Copy + Owned
   type Cursor: Key + Copy + Owned
   type Failure

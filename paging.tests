@@ -10,7 +10,8 @@ fn fault_in(take shelf: Shelf, options: Options = Options {}) -> Fault<Row, Mark
 
 test "correct designs hold" {
   design = each(Design.keyset, :from_next_row, :whole_ties, :empty_last_page)
-  expect fault_in(Shelf { design, is_descending: each(false, true) }) is none
+  expect fault_in(Shelf { design, is_descending: each(false, true), reuses_ids: each(false, true) })
+    is none
 }
 
 test "each wrong design is caught at any one page size, in either direction" {
@@ -30,6 +31,17 @@ test "each wrong design is caught at any one page size, in either direction" {
   expect fault_in(Shelf { design: :from_key, is_descending }, options)
     is some(:stuck(_) | :repeated(_))
   expect fault_in(Shelf { design: :ignores_cursor, is_descending }, options) == :endless(21)
+}
+
+test "designs that are only wrong when the listing changes are caught" {
+  options = Options { page_sizes: [each(1, 2, 5)], directions: [each(Direction.all)] }
+  is_descending = each(false, true)
+  for design in [Design.offset, :key_and_offset, :looks_up_next_row] {
+    expect fault_in(Shelf { design, is_descending }, options) is some(:skipped(_))
+  }
+
+  expect fault_in(Shelf { design: :looks_up_row, is_descending }, options)
+    == :fetch_failed(Trouble.no_such_row)
 }
 
 test "a design that's only wrong going backward holds going forward" {

@@ -1,10 +1,12 @@
 // Chooses the trials for one page size and direction. The simplest come first, so that the first
 // fault to be found has a short story.
 
+import ./changes { Change, Edit, Place, Victims }
 import ./paging { Direction, PageSize }
 import ./walk { Trial }
 
-// The keys of neighbors that don't tie differ by this much.
+// The keys of neighbors that don't tie differ by this much, which leaves room for insertions
+// between them, and between the lowest and zero.
 const key_step = 10
 
 // Which neighbors share a key. Only the listing knows whether low keys come first, so ties that are
@@ -20,6 +22,25 @@ type Ties =
   | everywhere
 
 pub fn trials(direction: Direction, page_size: PageSize, max_idle_pages: Int) -> List<Trial> {
+  var all =
+    quiet_layouts(page_size).map(keys => Trial { direction, page_size, keys, max_idle_pages })
+
+  // Three pages and one more item have three boundaries.
+  layouts = Set.of(Ties.all.map(ties => scrambled(rising_keys(ties, 3 * page_size + 1, page_size))))
+  for keys in layouts {
+    for last_boundary in [1, 3] {
+      for changes in change_groups() {
+        edits = at_each_boundary(changes, last_boundary)
+        all.push(Trial { direction, page_size, keys, edits, max_idle_pages })
+      }
+    }
+  }
+
+  all
+}
+
+// The keys for the walks that have no edits.
+fn quiet_layouts(page_size: PageSize) -> Set<List<Int>> {
   var layouts = Set<List<Int>>()
   for count in item_counts(page_size) {
     for ties in Ties.all {
@@ -29,7 +50,30 @@ pub fn trials(direction: Direction, page_size: PageSize, max_idle_pages: Int) ->
     }
   }
 
-  layouts.map(keys => Trial { direction, page_size, keys, max_idle_pages })
+  layouts
+}
+
+// The changes that are made together at a boundary.
+fn change_groups() -> List<List<Change>> {
+  var groups = List<List<Change>>()
+  for victims in Victims.all { groups.push([:delete(victims)]) }
+  for place in Place.all { groups.push([:insert(place)]) }
+
+  // A replacement keeps the count the same, and may be given the id that was just freed.
+  groups.push([:delete(:last_shown), :insert(:tied_with_last)])
+
+  // This defeats a cursor that falls back on a neighbor when its own item is gone.
+  groups.push([:delete(:last_shown), :delete(:next_due)])
+  groups
+}
+
+fn at_each_boundary(changes: [Change], last_boundary: Int) -> List<Edit> {
+  var edits = List<Edit>()
+  for boundary in 1..=last_boundary {
+    for change in changes { edits.push(Edit { boundary, change }) }
+  }
+
+  edits
 }
 
 // From an empty listing to a little over three pages, with last pages that are full, nearly full

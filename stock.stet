@@ -5,7 +5,7 @@ import ./paging { Insertion, Listing, Misuse }
 
 pub type Stock<Item: Key + Owned> {
   // Each item that has been inserted, with its key, even if it has since been deleted.
-  keys: Map<Item, Int>,
+  pub readonly keys: Map<Item, Int>,
   // Those that haven't been deleted.
   pub readonly planted: Set<Item>,
 }
@@ -26,6 +26,14 @@ pub fn insert<L: Listing>(
   if not stock.planted.add(item) { fail Misuse.indistinct_items }
   stock.keys[item] = key
   Insertion { key, item }
+}
+
+// Deletes the item if it's one that was planted and is still there, and says whether it was.
+pub fn delete<L: Listing>(edit listing: L, edit stock: Stock<L.Item>, item: L.Item) -> Bool {
+  if not stock.planted.has(item) { return false }
+  listing.delete(item)
+  stock.planted.swap_remove(item)
+  true
 }
 
 // Deletes all that's still planted. If some deletions fail, it tries the rest, and then fails as

@@ -1,6 +1,7 @@
-// Runs one trial: fills the listing, walks it from one end to the other, judges what it showed, and
-// empties it again.
+// Runs one trial: fills the listing, walks it from one end to the other while editing it, judges
+// what it showed, and empties it again.
 
+import ./changes { Boundary, Change, Edit }
 import ./judge
 import ./paging { Coverage, Direction, Fault, Listing, PageSize, Request, Step, Story, Verdict }
 import ./progress { Progress }
@@ -11,6 +12,7 @@ pub data Trial {
   page_size: PageSize,
   // The keys to insert before the walk, in this order.
   keys: List<Int>,
+  edits: List<Edit> = [],
   max_idle_pages: Int,
 }
 
@@ -80,8 +82,56 @@ fn follow_cursors<L: Listing>(
     if walk.progress.has_come_around(next) { return :stuck(next) }
     if walk.progress.idle_pages > trial.max_idle_pages { return :endless(walk.progress.idle_pages) }
     request.cursor = next
+
+    if page.items.is_empty() { continue }
     walk.coverage.boundaries += 1
+    for Edit { boundary, change } in trial.edits {
+      if boundary == walk.coverage.boundaries {
+        make_change(
+          edit listing,
+          edit walk,
+          boundary_after(listing, walk, trial.direction, page.items),
+          change,
+        )
+      }
+    }
   }
+}
+
+fn boundary_after<L: Listing>(
+  listing: L,
+  walk: Walk<L.Item, L.Cursor>,
+  direction: Direction,
+  page: [L.Item],
+) -> Boundary<L.Item> {
+  last = page[page.size - 1]
+  var due = walk.stock.planted.difference(walk.progress.seen).into_list()
+  due.retain(item => not precedes(listing, direction, item, last))
+  due.sort_with((a, b) => precedes(listing, direction, a, b))
+  Boundary { page: copy page, due }
+}
+
+fn make_change<L: Listing>(
+  edit listing: L,
+  edit walk: Walk<L.Item, L.Cursor>,
+  boundary: Boundary<L.Item>,
+  change: Change,
+) {
+  match change {
+    :delete(which) => for item in boundary.victims(which) {
+      if stock.delete(edit listing, edit walk.stock, item) { walk.record_edit(:deleted(item)) }
+    }
+    :insert(place) => if boundary.key_at(place, walk.stock.keys) is some(key) {
+      insertion = stock.insert(edit listing, edit walk.stock, key)
+      walk.progress.forget(insertion.item)
+      walk.record_edit(:inserted(insertion))
+    }
+  }
+}
+
+fn Walk.record_edit(edit self, take step: Step<Item, Cursor>) {
+  @steps.push(step)
+  @coverage.edits += 1
 }
 
 // Whether a walk has to show a before b. Asking both ways lets `comes_before` be written with

@@ -20,6 +20,38 @@ test "a correct listing passes, and is left empty" (
   expect shelf.rows.is_empty()
 }
 
+// The shelf takes time in proportion to its size for every call.
+type FewKeys = List<u8> where it.size <= 40
+
+test "a correct listing passes whatever is changed at its boundaries" (
+  keys: FewKeys,
+  changes: List<Change>,
+  size: u8,
+  direction: Direction,
+  reuses_ids: Bool,
+) {
+  var shelf = Shelf { reuses_ids }
+  var edited = trial(Int(size) % 3 + 1, keys.map(key => Int(key) % 8), direction)
+  for at, change in changes { edited.edits.push(Edit { boundary: at % 3 + 1, change }) }
+  expect story_of(edit shelf, edited) is none
+  expect shelf.rows.is_empty()
+}
+
+test "an insertion behind an offset repeats an item" {
+  var shelf = Shelf { design: :offset }
+  edits = [Edit { boundary: 1, change: :insert(:just_below) }]
+  story = story_of(edit shelf, Trial { ..trial(1, [10, 20]), edits }) else panic("it passed")
+  expect story.steps[1] == :inserted(Insertion { key: 9, item: Row { key: 9, id: 3 } })
+  expect story.fault == :repeated(Row { key: 10, id: 1 })
+}
+
+test "an edit's failure is passed on, and the listing is still emptied" {
+  var shelf = Shelf { failing_calls: [4] }
+  edits = [Edit { boundary: 1, change: each(Change.delete(:last_shown), :insert(:highest)) }]
+  expect run(edit shelf, Trial { ..trial(1, [10, 20]), edits }) fails Trouble.unavailable
+  expect shelf.rows.is_empty()
+}
+
 test "the story has what was inserted and fetched" {
   var shelf = Shelf { design: :after_key }
   first = Row { key: 10, id: 1 }

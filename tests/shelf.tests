@@ -36,10 +36,20 @@ pub type Design =
   | loses_last_row
   // Gives every row, whatever size was asked for.
   | ignores_size
+  // Skips as many rows as it has shown.
+  | offset
+  // Looks the cursor's row up to find its key, and fails if it's gone.
+  | looks_up_row
+  // The same, but the cursor's row is the next page's first, and the listing ends if it's gone.
+  | looks_up_next_row
+  // Starts at the cursor's key, and skips as many rows as it has shown with that key.
+  | key_and_offset
 
 pub data Shelf {
   design: Design = :keyset,
   is_descending: Bool = false,
+  // Whether a new row gets the lowest id that's free.
+  reuses_ids: Bool = false,
   rows: List<Row> = [],
   last_id: Int = 0,
   // The number of calls so far, and those among them that fail.
@@ -62,7 +72,9 @@ pub Shelf is Listing {
 
   fn insert(edit self, key: Int) -> Row fails Trouble {
     @count_call()
+    if @reuses_ids { @last_id = 0 }
     @last_id += 1
+    while @rows.any(row => row.id == @last_id) { @last_id += 1 }
     row = Row { key, id: @last_id }
     @rows.push(row)
     row
@@ -93,20 +105,25 @@ fn Shelf.actual_rank(self, row: Row, direction: Direction) -> (Int, Int) {
 }
 
 // The rows that the design takes to be left, at this cursor.
-fn Shelf.rows_from(self, rows: [Row], mark: Mark, direction: Direction) -> List<Row> {
+fn Shelf.rows_from(self, rows: [Row], mark: Mark, direction: Direction) -> List<Row> fails Trouble {
+  if @design is :looks_up_row and not rows.has(mark.row) { fail :no_such_row }
+  if @design is :looks_up_next_row and not rows.has(mark.row) { return [] }
+
   cursor = @actual_rank(mark.row, direction)
-  rows.filter(row => {
+  left = rows.filter(row => {
     rank = @actual_rank(row, direction)
     match @design {
-      :from_next_row => rank >= cursor
+      :from_next_row | :looks_up_next_row => rank >= cursor
       :after_key | :whole_ties => rank.0 > cursor.0
-      :from_key => rank.0 >= cursor.0
+      :from_key | :key_and_offset => rank.0 >= cursor.0
       :after_id => rank.1 > cursor.1
       :key_and_id => rank.0 >= cursor.0 and rank.1 > cursor.1
-      :ignores_cursor => true
+      :ignores_cursor | :offset => true
       else => rank > cursor
     }
   })
+
+  if @design is :offset | :key_and_offset { left[min(mark.offset, left.size)..] } else { left }
 }
 
 fn Shelf.page_size(self, rows: [Row], asked: Size) -> Size {
@@ -126,12 +143,16 @@ fn Shelf.next_mark(self, request: Request<Mark>, shown: [Row], rest: [Row]) -> M
   }
 
   if not has_more { return none }
-  Mark {
-    row: if @design is :from_next_row { rest[0] } else { shown[shown.size - 1] },
-    offset: if @design is :ignores_cursor {
-      (request.cursor?.offset else 0) + shown.size
-    } else {
-      0
-    },
+
+  last = shown[shown.size - 1]
+  skipped = request.cursor?.offset else 0
+  match @design {
+    :from_next_row | :looks_up_next_row => Mark { row: rest[0], offset: 0 }
+    :ignores_cursor | :offset => Mark { row: last, offset: skipped + shown.size }
+    :key_and_offset => {
+      earlier = if request.cursor?.row.key == last.key { skipped } else { 0 }
+      Mark { row: last, offset: earlier + shown.count(row => row.key == last.key) }
+    }
+    else => Mark { row: last, offset: 0 }
   }
 }

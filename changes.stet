@@ -1,0 +1,44 @@
+// The insertions and deletions that can be made between two pages. They're described relative to
+// the boundary, so that they still land on it when the listing has other items.
+
+// Boundaries are counted from 1, in the order that the walk reaches them.
+pub data Edit { boundary: Int, change: Change }
+
+pub type Change = delete(Victims) | insert(Place)
+
+// A cursor points to either the last item shown or the next one due, so both are deleted in turn.
+pub type Victims = last_shown | next_due | first_on_page | whole_page | all_due
+
+// Low keys may come first or last, so each place is tried on both sides.
+pub type Place = tied_with_last | tied_with_next | just_below | just_above | lowest | highest
+
+// Where a walk stands between two pages. Both lists are in the order of the walk.
+pub data Boundary<Item: Owned> {
+  page: List<Item> where not it.is_empty(),
+  // The items that later pages have yet to show.
+  due: List<Item>,
+}
+
+fn Boundary.last_shown(self) -> read Item { @page[@page.size - 1] }
+
+pub fn Boundary.victims<Item: Copy + Owned>(self, which: Victims) -> List<Item> {
+  match which {
+    :last_shown => [@last_shown()]
+    :next_due => @due.first_items(1)
+    :first_on_page => @page.first_items(1)
+    :whole_page => @page
+    :all_due => @due
+  }
+}
+
+// The key to insert, or none if there's no such place. `keys` has the key of each inserted item.
+pub fn Boundary.key_at<Item: Key + Copy + Owned>(self, place: Place, keys: Map<Item, Int>) -> Int? {
+  match place {
+    :tied_with_last => try keys.get(@last_shown())
+    :tied_with_next => try keys.get(try @due.first())
+    :just_below => (try keys.get(@last_shown())) - 1
+    :just_above => (try keys.get(@last_shown())) + 1
+    :lowest => (try keys.values().min()) - 1
+    :highest => (try keys.values().max()) + 1
+  }
+}
