@@ -4,7 +4,9 @@
 pub module
 
 import ./plan
-import ./walk
+import ./shrink
+import ./telling
+import ./walk { Trial }
 
 // Walks the listing many times, and returns the story of the first fault that it finds. It deletes
 // all that it inserts. A `fetch` that fails is a fault, but a failure of `insert` or `delete` is
@@ -20,7 +22,7 @@ pub fn check<L: Listing>(
       for trial in plan.trials(direction, page_size, options.max_idle_pages) {
         match take walk.run(edit listing, trial) {
           :holds(coverage) => total.add(coverage)
-          :broken(story) => return :broken(story)
+          :broken(story) => return :broken(shortest_story(edit listing, trial, story, options))
         }
       }
 
@@ -32,12 +34,31 @@ pub fn check<L: Listing>(
   :holds(total)
 }
 
+// Every story comes from a walk that was really made, and has the same kind of fault as the first.
+fn shortest_story<L: Listing>(
+  edit listing: L,
+  trial: Trial,
+  take story: Story<L.Item, L.Cursor, L.Failure>,
+  options: Options,
+) -> Story<L.Item, L.Cursor, L.Failure> {
+  shrink.shrink(trial, options.max_shrinking_walks, smaller => {
+    :broken(shorter) = walk.run(edit listing, smaller) else return false
+    if shorter.fault.kind() != story.fault.kind() { return false }
+    story = shorter
+    true
+  })
+
+  story
+}
+
 pub data Options {
   page_sizes: List<PageSize> where not it.is_empty() = [1, 2, 3, 7],
   directions: List<Direction> where not it.is_empty() = [:forward, :backward],
   // How many pages in a row may have no new item, before a walk is called endless. Raise it for a
   // listing that gives long runs of empty pages, as one that filters each page afterward may.
   max_idle_pages: Size = 10_000,
+  // How many more walks may be spent on making a story shorter.
+  max_shrinking_walks: Size = 200,
 }
 
 pub type Verdict<Item: Owned, Cursor: Owned, Failure: Owned> =
@@ -95,6 +116,10 @@ pub data Story<Item: Owned, Cursor: Owned, Failure: Owned> {
   fault: Fault<Item, Cursor, Failure>,
 }
 
+Story<Item: Equal + Copy + Owned + Shown, Cursor: Owned + Shown, Failure: Owned + Shown> is Shown {
+  fn text(self) -> Text { telling.tell(self) }
+}
+
 // A call of `insert`, and what it returned.
 pub data Insertion<Item: Owned> { key: Int, item: Item }
 
@@ -119,6 +144,20 @@ pub type Fault<Item: Owned, Cursor: Owned, Failure: Owned> =
   | unknown(Item)
   // The fetch after the story's last step failed.
   | fetch_failed(Failure)
+
+type FaultKind = skipped | repeated | misordered | stuck | endless | unknown | fetch_failed
+
+fn Fault.kind(self) -> FaultKind {
+  match self {
+    :skipped(_) => :skipped
+    :repeated(_) => :repeated
+    :misordered(_, _) => :misordered
+    :stuck(_) => :stuck
+    :endless(_) => :endless
+    :unknown(_) => :unknown
+    :fetch_failed(_) => :fetch_failed
+  }
+}
 
 // The listing can't be judged as it was described.
 pub type Misuse =

@@ -36,7 +36,7 @@ test "each wrong design is caught at any one page size, in either direction" {
 test "designs that are only wrong when the listing changes are caught" {
   options = Options { page_sizes: [each(1, 2, 5)], directions: [each(Direction.all)] }
   is_descending = each(false, true)
-  for design in [Design.offset, :key_and_offset, :looks_up_next_row] {
+  for design in [Design.offset, :key_and_offset, :looks_up_next_row, :counts_once] {
     expect fault_in(Shelf { design, is_descending }, options) is some(:skipped(_))
   }
 
@@ -48,6 +48,45 @@ test "a design that's only wrong going backward holds going forward" {
   shelf = Shelf { design: each(Design.unreversed, :ties_unreversed) }
   expect fault_in(shelf) is some(:misordered(_, _))
   expect fault_in(shelf, Options { directions: [:forward] }) is none
+}
+
+fn story_in(take shelf: Shelf, options: Options) -> Story<Row, Mark, Trouble> {
+  :broken(story) = check(edit shelf, options) else panic("it held")
+  story
+}
+
+test "a story has just a page, one more item and one deletion, if that's enough" {
+  page_size = each(1, 3, 10)
+  story = story_in(Shelf { design: :offset }, Options { page_sizes: [page_size] })
+  expect story.setup.size == page_size + 1
+  expect story.steps is [:fetched(_), :deleted(_), :fetched(_)]
+}
+
+test "a story is left as it was found if no walks may be spent on it" {
+  story = story_in(Shelf { design: :offset }, Options { page_sizes: [3], max_shrinking_walks: 0 })
+  expect story.setup.size == 6
+}
+
+test "a story's steps give the same pages when they're made by hand" {
+  design = each(
+    Design.offset, :key_and_offset, :counts_once, :after_key, :from_key, :after_id, :unreversed,
+  )
+  options = Options { page_sizes: [each(2, 3)], directions: [:backward] }
+  story = story_in(Shelf { design }, options)
+
+  var shelf = Shelf { design, last_id: story.setup[0].item.id - 1 }
+  var request = Request<Mark> { direction: story.direction, size: story.page_size, cursor: none }
+  for Insertion { key, item } in story.setup { expect shelf.insert(key) == item }
+  for step in story.steps {
+    match step {
+      :inserted(Insertion { key, item }) => expect shelf.insert(key) == item
+      :deleted(item) => shelf.delete(item)
+      :fetched(page) => {
+        expect shelf.fetch(request) == page
+        request.cursor = page.next
+      }
+    }
+  }
 }
 
 test "a listing that never turns a page doesn't pass" {

@@ -25,10 +25,11 @@ pub fn trials(direction: Direction, page_size: PageSize, max_idle_pages: Int) ->
   var all =
     quiet_layouts(page_size).map(keys => Trial { direction, page_size, keys, max_idle_pages })
 
-  // Three pages and one more item have three boundaries.
-  layouts = Set.of(Ties.all.map(ties => scrambled(rising_keys(ties, 3 * page_size + 1, page_size))))
-  for keys in layouts {
-    for last_boundary in [1, 3] {
+  // Two full pages come first, where an insertion spills onto a page that wasn't there at the
+  // start. Then come three pages and one more item, with the same changes at each of three
+  // boundaries.
+  for (count, last_boundary) in [(2 * page_size, 1), (3 * page_size + 1, 3)] {
+    for keys in Set.of(Ties.all.map(ties => scrambled(rising_keys(ties, count, page_size)))) {
       for changes in change_groups() {
         edits = at_each_boundary(changes, last_boundary)
         all.push(Trial { direction, page_size, keys, edits, max_idle_pages })

@@ -44,6 +44,8 @@ pub type Design =
   | looks_up_next_row
   // Starts at the cursor's key, and skips as many rows as it has shown with that key.
   | key_and_offset
+  // Counts the rows for the first page, and stops when it has shown that many.
+  | counts_once
 
 pub data Shelf {
   design: Design = :keyset,
@@ -136,7 +138,9 @@ fn Shelf.page_size(self, rows: [Row], asked: Size) -> Size {
 }
 
 fn Shelf.next_mark(self, request: Request<Mark>, shown: [Row], rest: [Row]) -> Mark? {
+  uncounted = (request.cursor?.offset else @rows.size) - shown.size
   has_more = match @design {
+    :counts_once => rest.size > 0 and uncounted > 0
     :empty_last_page => shown.size == request.size
     :loses_last_row => rest.size > 1
     else => rest.size > 0
@@ -149,6 +153,7 @@ fn Shelf.next_mark(self, request: Request<Mark>, shown: [Row], rest: [Row]) -> M
   match @design {
     :from_next_row | :looks_up_next_row => Mark { row: rest[0], offset: 0 }
     :ignores_cursor | :offset => Mark { row: last, offset: skipped + shown.size }
+    :counts_once => Mark { row: last, offset: uncounted }
     :key_and_offset => {
       earlier = if request.cursor?.row.key == last.key { skipped } else { 0 }
       Mark { row: last, offset: earlier + shown.count(row => row.key == last.key) }
