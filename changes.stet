@@ -1,7 +1,8 @@
 // The insertions and deletions that can be made between two pages. They're described relative to
 // the boundary, so that they still land on it when the listing has other items.
 
-// Boundaries are counted from 1, in the order that the walk reaches them.
+// Boundaries are counted from 1, in the order that the walk reaches them. Only those that follow an
+// inserted item count.
 pub data Edit { boundary: Int, change: Change }
 
 pub type Change = delete(Victims) | insert(Place)

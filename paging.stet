@@ -15,14 +15,16 @@ pub fn check<L: Listing>(
   edit listing: L,
   options: Options = Options {},
 ) -> Verdict<L.Item, L.Cursor, L.Failure> fails L.Failure | Misuse {
+  existing = listing.existing()
   var total = Coverage {}
   for page_size in options.page_sizes.sorted() {
     for direction in options.directions {
       boundaries_before = total.boundaries
       for trial in plan.trials(direction, page_size, options.max_idle_pages) {
-        match take walk.run(edit listing, trial) {
+        match take walk.run(edit listing, trial, existing) {
           :holds(coverage) => total.add(coverage)
-          :broken(story) => return :broken(shortest_story(edit listing, trial, story, options))
+          :broken(story) =>
+            return :broken(shortest_story(edit listing, existing, trial, story, options))
         }
       }
 
@@ -37,12 +39,13 @@ pub fn check<L: Listing>(
 // Every story comes from a walk that was really made, and has the same kind of fault as the first.
 fn shortest_story<L: Listing>(
   edit listing: L,
+  existing: [L.Item],
   trial: Trial,
   take story: Story<L.Item, L.Cursor, L.Failure>,
   options: Options,
 ) -> Story<L.Item, L.Cursor, L.Failure> {
   shrink.shrink(trial, options.max_shrinking_walks, smaller => {
-    :broken(shorter) = walk.run(edit listing, smaller) else return false
+    :broken(shorter) = walk.run(edit listing, smaller, existing) else return false
     if shorter.fault.kind() != story.fault.kind() { return false }
     story = shorter
     true
@@ -65,7 +68,8 @@ pub type Verdict<Item: Owned, Cursor: Owned, Failure: Owned> =
   | holds(Coverage)
   | broken(Story<Item, Cursor, Failure>)
 
-// How much was tried. Edits are the insertions and deletions that were made between pages.
+// How much was tried. The boundaries are those that followed an inserted item, and the edits are
+// the insertions and deletions that were made at them.
 pub data Coverage { walks: Int = 0, boundaries: Int = 0, edits: Int = 0 }
 
 fn Coverage.add(edit self, more: Coverage) {
@@ -93,6 +97,10 @@ pub trait Listing {
 
   // The intended order of a forward walk. Items that it leaves tied may appear in either order.
   comes_before(self, a: Self.Item, b: Self.Item) -> Bool uses nothing
+
+  // The items that are there before the check, if the listing doesn't start empty. Every walk has
+  // to show them, and they're never deleted. Read them in some other way than by paging.
+  existing(edit self) -> List<Self.Item> fails Self.Failure { [] }
 }
 
 // A backward walk starts at the listing's end, and shows its items from last to first.
@@ -110,7 +118,7 @@ pub data Page<Item: Owned, Cursor: Owned> { items: List<Item>, next: Cursor? }
 pub data Story<Item: Owned, Cursor: Owned, Failure: Owned> {
   direction: Direction,
   page_size: PageSize,
-  // What was inserted before the first fetch.
+  // What was inserted before the first fetch. The listing's existing items were there too.
   setup: List<Insertion<Item>>,
   steps: List<Step<Item, Cursor>>,
   fault: Fault<Item, Cursor, Failure>,
@@ -163,7 +171,7 @@ fn Fault.kind(self) -> FaultKind {
 pub type Misuse =
   // `insert` returned an item equal to one that was already in the listing.
   | indistinct_items
-  // The listing always fit on one page, though it was given more than three pages' worth of items.
+  // No page boundary fell among the inserted items, though there were over three pages' worth.
   | never_paged(Direction, PageSize)
 
 Misuse is Shown {
@@ -171,8 +179,8 @@ Misuse is Shown {
     match self {
       :indistinct_items => "insert returned an item equal to one in the listing, so give each an id"
       :never_paged(direction, size) =>
-        "asked for {direction} pages of {size}, the listing never gave a second page, so set "
-          + "page_sizes to the sizes that it serves"
+        "asked for {direction} pages of {size}, the listing never broke a page among the "
+          + "inserted items, so set page_sizes to the sizes that it serves"
     }
   }
 }

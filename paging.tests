@@ -44,6 +44,20 @@ test "designs that are only wrong when the listing changes are caught" {
     == :fetch_failed(Trouble.no_such_row)
 }
 
+// Rows that come before the planted ones, tie with them and come after them.
+fn residents(count: Size) -> List<Row> {
+  List.filled_by(count, at => Row { key: [0, 10, 1000, 15][at % 4], id: -at - 1 })
+}
+
+test "a listing needn't start empty" {
+  rows = residents(each(1, 2, 9))
+  options = Options { page_sizes: [each(1, 3)], directions: [each(Direction.all)] }
+  expect fault_in(Shelf { rows }, options) is none
+  expect fault_in(Shelf { rows, design: :after_key }, options) is some(:skipped(_))
+  expect fault_in(Shelf { rows, design: :offset }, options) is some(:skipped(_))
+  expect fault_in(Shelf { rows, design: :looks_up_row }, options) is some(:fetch_failed(_))
+}
+
 test "a design that's only wrong going backward holds going forward" {
   shelf = Shelf { design: each(Design.unreversed, :ties_unreversed) }
   expect fault_in(shelf) is some(:misordered(_, _))
@@ -93,4 +107,24 @@ test "a listing that never turns a page doesn't pass" {
   var shelf = Shelf { design: :ignores_size }
   expect check(edit shelf, Options { page_sizes: [4, 2] }) fails Misuse.never_paged(:forward, 2)
   expect shelf.rows.is_empty()
+}
+
+type FixedPages { shelf: Shelf }
+
+FixedPages is Listing {
+  fn fetch(edit self, request: Request<Mark>) -> Page<Row, Mark> fails Trouble {
+    @shelf.fetch(Request { ..request, size: 20 })
+  }
+
+  fn insert(edit self, key: Int) -> Row fails Trouble { @shelf.insert(key) }
+  fn delete(edit self, row: Row) fails Trouble { @shelf.delete(row) }
+  fn comes_before(self, a: Row, b: Row) -> Bool { @shelf.comes_before(a, b) }
+  fn existing(edit self) -> List<Row> fails Trouble { @shelf.rows }
+}
+
+test "nor does one whose only boundaries are among its existing items" {
+  rows = List.filled_by(25, at => Row { key: 1000, id: -at - 1 })
+  var listing = FixedPages { shelf: Shelf { rows } }
+  expect check(edit listing, Options { page_sizes: [2] }) fails Misuse.never_paged(:forward, 2)
+  expect check(edit listing, Options { page_sizes: [20], directions: [:forward] }) is :holds(_)
 }

@@ -4,16 +4,20 @@
 import ./paging { Insertion, Listing, Misuse }
 
 pub type Stock<Item: Key + Owned> {
+  // The items that were there before the check.
+  pub readonly existing: Set<Item>,
   // Each item that has been inserted, with its key, even if it has since been deleted.
   pub readonly keys: Map<Item, Int>,
   // Those that haven't been deleted.
   pub readonly planted: Set<Item>,
 }
 
-pub fn Stock.new() -> Stock<Item> { Stock { keys: Map(), planted: Set() } }
+pub fn Stock.new<Item: Key + Copy + Owned>(existing: [Item]) -> Stock<Item> {
+  Stock { existing: Set.of(existing), keys: Map(), planted: Set() }
+}
 
 // Whether the item has been in the listing at any time since the walk was set up.
-pub fn Stock.knows(self, item: Item) -> Bool { @keys.has(item) }
+pub fn Stock.knows(self, item: Item) -> Bool { @keys.has(item) or @existing.has(item) }
 
 pub fn insert<L: Listing>(
   edit listing: L,
@@ -22,8 +26,9 @@ pub fn insert<L: Listing>(
 ) -> Insertion<L.Item> {
   item = listing.insert(key)
 
-  // Two equal items would be taken for one that's repeated.
-  if not stock.planted.add(item) { fail Misuse.indistinct_items }
+  // Two equal items would be taken for one that's repeated, and deleting one might delete the
+  // other.
+  if stock.existing.has(item) or not stock.planted.add(item) { fail Misuse.indistinct_items }
   stock.keys[item] = key
   Insertion { key, item }
 }

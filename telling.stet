@@ -121,8 +121,7 @@ fn conclusion<Item: Owned + Shown, Cursor: Owned + Shown, Failure: Owned + Shown
     :stuck(cursor) => "Stuck: the cursor {cursor} came around again, with no new item in between."
     :endless(pages) =>
       "Endless: {pages} pages in a row had no new item, which is more than max_idle_pages."
-    :unknown(item) =>
-      "Unknown: {item} appeared, but it was deleted before this walk, or was never inserted."
+    :unknown(item) => "Unknown: {item} appeared, but it had been deleted before this walk, or `existing` left it out."
     :fetch_failed(failure) => "Failed: the next fetch failed with {failure}"
   }
 }

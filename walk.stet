@@ -23,8 +23,12 @@ type Walk<Item: Key + Owned, Cursor: Key + Owned> {
   coverage: Coverage = Coverage { walks: 1 },
 }
 
-pub fn run<L: Listing>(edit listing: L, trial: Trial) -> Verdict<L.Item, L.Cursor, L.Failure> {
-  var walk = Walk<L.Item, L.Cursor> { stock: Stock(), progress: Progress() }
+pub fn run<L: Listing>(
+  edit listing: L,
+  trial: Trial,
+  existing: [L.Item],
+) -> Verdict<L.Item, L.Cursor, L.Failure> {
+  var walk = Walk<L.Item, L.Cursor> { stock: Stock(existing), progress: Progress() }
   verdict = fill_and_walk(edit listing, edit walk, trial) catch failure {
     stock.clear(edit listing, walk.stock) catch _ {}  // The first failure is the one to report.
     fail failure
@@ -40,7 +44,7 @@ fn fill_and_walk<L: Listing>(
   trial: Trial,
 ) -> Verdict<L.Item, L.Cursor, L.Failure> {
   setup = trial.keys.map(key => stock.insert(edit listing, edit walk.stock, key))
-  at_start = setup.map(insertion => insertion.item)
+  at_start = setup.map(insertion => insertion.item) + walk.stock.existing.keys()
   var found = follow_cursors(edit listing, edit walk, trial)
   if found is none {
     found =
@@ -83,16 +87,14 @@ fn follow_cursors<L: Listing>(
     if walk.progress.idle_pages > trial.max_idle_pages { return :endless(walk.progress.idle_pages) }
     request.cursor = next
 
-    if page.items.is_empty() { continue }
+    // A boundary counts only if it follows an inserted item, since an existing one can't be deleted
+    // and has no known key.
+    if not (page.items.last() is some(last) and walk.stock.keys.has(last)) { continue }
     walk.coverage.boundaries += 1
     for Edit { boundary, change } in trial.edits {
       if boundary == walk.coverage.boundaries {
-        make_change(
-          edit listing,
-          edit walk,
-          boundary_after(listing, walk, trial.direction, page.items),
-          change,
-        )
+        here = boundary_after(listing, walk, trial.direction, page.items)
+        make_change(edit listing, edit walk, here, change)
       }
     }
   }

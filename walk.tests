@@ -6,7 +6,7 @@ fn trial(page_size: PageSize, keys: [Int], direction: Direction = :forward) -> T
 }
 
 fn story_of<L: Listing>(edit listing: L, trial: Trial) -> Story<L.Item, L.Cursor, L.Failure>? {
-  if take run(edit listing, trial) is :broken(story) { story } else { none }
+  if take run(edit listing, trial, []) is :broken(story) { story } else { none }
 }
 
 test "a correct listing passes, and is left empty" (
@@ -48,7 +48,7 @@ test "an insertion behind an offset repeats an item" {
 test "an edit's failure is passed on, and the listing is still emptied" {
   var shelf = Shelf { failing_calls: [4] }
   edits = [Edit { boundary: 1, change: each(Change.delete(:last_shown), :insert(:highest)) }]
-  expect run(edit shelf, Trial { ..trial(1, [10, 20]), edits }) fails Trouble.unavailable
+  expect run(edit shelf, Trial { ..trial(1, [10, 20]), edits }, []) fails Trouble.unavailable
   expect shelf.rows.is_empty()
 }
 
@@ -106,13 +106,13 @@ test "a fetch that fails is a fault" {
 
 test "an insertion that fails is passed on, after the earlier ones are undone" {
   var shelf = Shelf { failing_calls: [3] }
-  expect run(edit shelf, trial(1, [10, 20, 30])) fails Trouble.unavailable
+  expect run(edit shelf, trial(1, [10, 20, 30]), []) fails Trouble.unavailable
   expect shelf.rows.is_empty()
 }
 
 test "a deletion that fails is passed on, after the others are made" {
   var shelf = Shelf { failing_calls: [5] }
-  expect run(edit shelf, trial(3, [10, 20, 30])) fails Trouble.unavailable
+  expect run(edit shelf, trial(3, [10, 20, 30]), []) fails Trouble.unavailable
   expect shelf.rows == [Row { key: 10, id: 1 }]
 }
 
@@ -135,8 +135,20 @@ Bag is Listing {
 
 test "items that can't be told apart are refused" {
   var bag = Bag {}
-  expect run(edit bag, trial(2, [10, 10])) fails Misuse.indistinct_items
+  expect run(edit bag, trial(2, [10, 10]), []) fails Misuse.indistinct_items
   expect bag.keys.is_empty()
+}
+
+test "an insertion that returns an existing item is refused, and that item isn't deleted" {
+  var bag = Bag { keys: [20] }
+  expect run(edit bag, trial(2, [10, 20]), [20]) fails Misuse.indistinct_items
+  expect bag.keys.has(20) and not bag.keys.has(10)
+}
+
+test "an existing item has to be shown too" {
+  last = Row { key: 99, id: -1 }
+  var shelf = Shelf { design: :loses_last_row, rows: [last] }
+  expect run(edit shelf, trial(1, [10]), [last]) is :broken(story) and story.fault == :skipped(last)
 }
 
 test "an ordering may say that tied items come before each other" {

@@ -87,6 +87,8 @@ pub Shelf is Listing {
     _ = @rows.remove(@rows.find(row) else panic("deleted a row that isn't there"))
   }
 
+  fn existing(edit self) -> List<Row> fails Trouble { @rows }
+
   fn comes_before(self, a: Row, b: Row) -> Bool { @rank(a, :forward) < @rank(b, :forward) }
 }
 
