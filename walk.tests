@@ -9,19 +9,15 @@ fn story_of<L: Listing>(edit listing: L, trial: Trial) -> Story<L.Item, L.Cursor
   if take run(edit listing, trial, []) is :broken(story) { story } else { none }
 }
 
-test "a correct listing passes, and is left empty" (
-  keys: List<u8>,
-  size: u8,
-  direction: Direction,
-) {
+// The shelf takes time in proportion to its size for every call.
+type FewKeys = List<u8> where it.size <= 40
+
+test "a correct listing passes, and is left empty" (keys: FewKeys, size: u8, direction: Direction) {
   var shelf = Shelf {}
   expect story_of(edit shelf, trial(Int(size) % 4 + 1, keys.map(key => Int(key) % 8), direction))
     is none
   expect shelf.rows.is_empty()
 }
-
-// The shelf takes time in proportion to its size for every call.
-type FewKeys = List<u8> where it.size <= 40
 
 test "a correct listing passes whatever is changed at its boundaries" (
   keys: FewKeys,
