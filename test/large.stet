@@ -1,0 +1,59 @@
+// Checks large listings in a built program: pages of a thousand, and many existing items.
+
+import paging { Listing, Options, Page, Request }
+
+// A key and an id.
+type Row = (Int, Int)
+
+// A cursor has both the last row and an offset, and `uses_offsets` says which of them is followed.
+type Sorted { uses_offsets: Bool = false, rows: List<Row> = [], last_id: Int = 0 }
+
+Sorted is Listing {
+  fn fetch(edit self, request: Request<(Row, Int)>) -> Page<Row, (Row, Int)> {
+    is_forward = request.direction is :forward
+    done = match request.cursor {
+      none => 0
+      some((_, offset)) if @uses_offsets => min(offset, @rows.size)
+      some((last, _)) if is_forward => @rows.partition_point(row => row <= last)
+      some((last, _)) => @rows.size - @rows.partition_point(row => row < last)
+    }
+
+    end = min(done + request.size, @rows.size)
+    items = List.filled_by(
+      end - done,
+      at => @rows[if is_forward { done + at } else { @rows.size - 1 - done - at }],
+    )
+    Page { items, next: if end < @rows.size { (items[items.size - 1], end) } else { none } }
+  }
+
+  fn insert(edit self, key: Int) -> Row {
+    @last_id += 1
+    row = (key, @last_id)
+    @rows.insert(@rows.partition_point(other => other < row), row)
+    row
+  }
+
+  fn delete(edit self, row: Row) {
+    _ = @rows.remove(@rows.partition_point(other => other < row))
+  }
+
+  fn comes_before(self, a: Row, b: Row) -> Bool { a < b }
+  fn existing(edit self) -> List<Row> { @rows }
+}
+
+fn main() {
+  large_pages = Options { page_sizes: [1000] }
+  var correct = Sorted {}
+  if paging.check(edit correct, large_pages) is :broken(story) { panic("{story}") }
+  if not correct.rows.is_empty() { panic("rows were left behind") }
+
+  var by_offset = Sorted { uses_offsets: true }
+  :broken(story) = paging.check(edit by_offset, large_pages) else panic("offsets held")
+  Console.print("{story}")
+  if "{story}".size > 1000 { panic("the story isn't short") }
+
+  rows = List.filled_by(20_000, at => (at * 3, -at))
+  var crowded = Sorted { rows }
+  if paging.check(edit crowded, Options { page_sizes: [50] }) is :broken(other) { panic("{other}") }
+  if crowded.rows != rows { panic("the existing rows were changed") }
+}
