@@ -1,3 +1,4 @@
+import tasks
 import ./paging { Insertion, Misuse, Page }
 import ./tests/shelf { Mark, Row, Shelf, Trouble }
 
@@ -80,6 +81,13 @@ test "a cursor that comes around without progress ends the walk" {
   expect story.steps.size == 2
 }
 
+test "so does a cycle of several cursors" {
+  var shelf = Shelf { design: :wraps_around }
+  story = story_of(edit shelf, trial(1, [10, 20, 30])) else panic("it passed")
+  expect story.fault == :stuck(Mark { row: Row { key: 30, id: 3 }, offset: 0 })
+  expect story.steps.size == 6
+}
+
 test "cursors that never repeat and get nowhere end the walk" {
   var shelf = Shelf { design: :ignores_cursor }
   story = story_of(edit shelf, trial(1, [10, 20])) else panic("it passed")
@@ -110,6 +118,41 @@ test "a deletion that fails is passed on, after the others are made" {
   var shelf = Shelf { failing_calls: [5] }
   expect run(edit shelf, trial(3, [10, 20, 30]), []) fails Trouble.unavailable
   expect shelf.rows == [Row { key: 10, id: 1 }]
+}
+
+// Each call takes a second, and does nothing once its task's time is up.
+type Remote { shelf: Shelf = Shelf {} }
+
+Remote is Listing {
+  fn fetch(edit self, request: Request<Mark>) -> Page<Row, Mark> fails Trouble {
+    round_trip()
+    @shelf.fetch(request)
+  }
+
+  fn insert(edit self, key: Int) -> Row fails Trouble {
+    round_trip()
+    @shelf.insert(key)
+  }
+
+  fn delete(edit self, row: Row) fails Trouble {
+    round_trip()
+    @shelf.delete(row)
+  }
+
+  fn comes_before(self, a: Row, b: Row) -> Bool { @shelf.comes_before(a, b) }
+}
+
+fn round_trip() fails Trouble {
+  if tasks.sleep(1s) is not :woke { fail :unavailable }
+}
+
+test "a walk that runs out of time still empties the listing" {
+  var remote = Remote {}
+  _ = tasks.within(each(2500ms, 4500ms), () => {
+    _ = run(edit remote, trial(1, [10, 20, 30]), []) catch _ { return }
+  })
+
+  expect remote.shelf.last_id >= 2 and remote.shelf.rows.is_empty()
 }
 
 // Its items are bare keys, in an order that's written with `<=`.

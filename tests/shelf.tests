@@ -46,6 +46,8 @@ pub type Design =
   | key_and_offset
   // Counts the rows for the first page, and stops when it has shown that many.
   | counts_once
+  // Has a cursor on its last page too, which leads back to the start.
+  | wraps_around
 
 pub data Shelf {
   design: Design = :keyset,
@@ -127,6 +129,7 @@ fn Shelf.rows_from(self, rows: [Row], mark: Mark, direction: Direction) -> List<
     }
   })
 
+  if @design is :wraps_around and left.is_empty() { return rows }
   if @design is :offset | :key_and_offset { left[min(mark.offset, left.size)..] } else { left }
 }
 
@@ -142,6 +145,7 @@ fn Shelf.page_size(self, rows: [Row], asked: Size) -> Size {
 fn Shelf.next_mark(self, request: Request<Mark>, shown: [Row], rest: [Row]) -> Mark? {
   uncounted = (request.cursor?.offset else @rows.size) - shown.size
   has_more = match @design {
+    :wraps_around => not shown.is_empty()
     :counts_once => rest.size > 0 and uncounted > 0
     :empty_last_page => shown.size == request.size
     :loses_last_row => rest.size > 1
