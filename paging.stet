@@ -68,6 +68,16 @@ pub type Verdict<Item: Owned, Cursor: Owned, Failure: Owned> =
   | holds(Coverage)
   | broken(Story<Item, Cursor, Failure>)
 
+// A test that compares this text with "holds" shows the whole story when it fails.
+Verdict<Item: Equal + Copy + Owned + Shown, Cursor: Owned + Shown, Failure: Owned + Shown> is Shown {
+  fn text(self) -> Text {
+    match self {
+      :holds(_) => "holds"
+      :broken(story) => "{story}"
+    }
+  }
+}
+
 // How much was tried. The boundaries are those that followed an inserted item, and the edits are
 // the insertions and deletions that were made at them.
 pub data Coverage { walks: Int = 0, boundaries: Int = 0, edits: Int = 0 }

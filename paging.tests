@@ -103,6 +103,12 @@ test "a story's steps give the same pages when they're made by hand" {
   }
 }
 
+test "a verdict prints as one word, or as its story" {
+  var correct = Shelf {}, faulty = Shelf { design: :looks_up_row }
+  expect "{check(edit correct, Options { page_sizes: [1] })}" == "holds"
+  expect "{check(edit faulty)}".lines().last() == "Failed: the next fetch failed with no_such_row"
+}
+
 test "a listing that never turns a page doesn't pass" {
   var shelf = Shelf { design: :ignores_size }
   expect check(edit shelf, Options { page_sizes: [4, 2] }) fails Misuse.never_paged(:forward, 2)

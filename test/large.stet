@@ -41,10 +41,16 @@ Sorted is Listing {
   fn existing(edit self) -> List<Row> { @rows }
 }
 
+fn insist_it_holds(edit listing: Sorted, options: Options) {
+  :broken(story) = paging.check(edit listing, options) else return
+  Console.print("{story}")
+  panic("a correct listing was blamed")
+}
+
 fn main() {
   large_pages = Options { page_sizes: [1000] }
   var correct = Sorted {}
-  if paging.check(edit correct, large_pages) is :broken(story) { panic("{story}") }
+  insist_it_holds(edit correct, large_pages)
   if not correct.rows.is_empty() { panic("rows were left behind") }
 
   var by_offset = Sorted { uses_offsets: true }
@@ -54,6 +60,6 @@ fn main() {
 
   rows = List.filled_by(20_000, at => (at * 3, -at))
   var crowded = Sorted { rows }
-  if paging.check(edit crowded, Options { page_sizes: [50] }) is :broken(other) { panic("{other}") }
+  insist_it_holds(edit crowded, Options { page_sizes: [50] })
   if crowded.rows != rows { panic("the existing rows were changed") }
 }
