@@ -68,13 +68,14 @@ pub type Verdict<Item: Owned, Cursor: Owned, Failure: Owned> =
   | holds(Coverage)
   | broken(Story<Item, Cursor, Failure>)
 
-// A test that compares this text with "holds" shows the whole story when it fails.
-Verdict<Item: Equal + Copy + Owned + Shown, Cursor: Owned + Shown, Failure: Owned + Shown> is Shown {
-  fn text(self) -> Text {
-    match self {
-      :holds(_) => "holds"
-      :broken(story) => "{story}"
-    }
+// The story as text, or "" if the paging holds. A test that expects "" shows the story line by line
+// when it fails.
+pub fn Verdict.complaint<Item: Equal + Copy + Owned + Shown, Cursor: Owned + Shown, Failure: Owned + Shown>(
+  self,
+) -> Text {
+  match self {
+    :holds(_) => ""
+    :broken(story) => "{story}"
   }
 }
 

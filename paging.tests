@@ -103,10 +103,11 @@ test "a story's steps give the same pages when they're made by hand" {
   }
 }
 
-test "a verdict prints as one word, or as its story" {
+test "a verdict's complaint is its story, if it has one" {
   var correct = Shelf {}, faulty = Shelf { design: :looks_up_row }
-  expect "{check(edit correct, Options { page_sizes: [1] })}" == "holds"
-  expect "{check(edit faulty)}".lines().last() == "Failed: the next fetch failed with no_such_row"
+  expect check(edit correct, Options { page_sizes: [1] }).complaint() == ""
+  expect check(edit faulty).complaint().lines().last()
+    == "Failed: the next fetch failed with no_such_row"
 }
 
 test "a listing that never turns a page doesn't pass" {
