@@ -12,3 +12,15 @@
 4. Ties, insertions and deletions really land on page boundaries, at every page size and in each direction that I asked for.
 5. The story is what really happened, so doing the same by hand shows the same fault.
 6. The check deletes only what it inserted, and leaves my listing as it found it.
+
+## Other rules
+- A check stops at its first fault. It tries the smallest page size first, and walks without edits before those with them. It uses no randomness.
+- A fault that ends a walk early (`stuck`, `endless`, `unknown` or `fetch_failed`) is the one that's reported. Otherwise a repeat is reported before a skip, and a skip before a wrong order.
+- A page may be longer or shorter than was asked for, or empty.
+- An item that's deleted and then inserted again, as when an id is reused, counts as removed and added.
+- `comes_before` may be written with `<` or `<=`.
+- A story covers one walk. If a listing's fault depends on earlier walks, as with a stale cache, the story doesn't show those.
+- A story's text folds long lists, and the story's fields have all of it.
+- If `insert` returns an item equal to one in the listing, the extra one isn't deleted by itself, since that might delete an existing item.
+- If `insert` or `delete` fails after a fault was found, the caller gets that failure and no story.
+- A check sets no time limit on the listing's calls.
