@@ -44,7 +44,18 @@ pub fn Progress.record<Item: Key + Copy + Owned, Cursor: Key + Copy + Owned>(
 
 // An item that has just been inserted is new, even if it equals one that was shown and then
 // deleted.
-pub fn Progress.forget(edit self, item: Item) { @seen.swap_remove(item) }
+pub fn Progress.forget(edit self, item: Item) {
+  claim every other: Item {
+    @seen.has(other) == (other != item and (old @seen).has(other))
+  }
+
+  claim @idle_pages == old @idle_pages
+  claim every cursor: Cursor {
+    @has_come_around(cursor) == (old self).has_come_around(cursor)
+  }
+
+  @seen.swap_remove(item)
+}
 
 // Whether this cursor has been sent before, with no progress from that fetch on.
 pub fn Progress.has_come_around(self, cursor: Cursor) -> Bool { @idle_cursors.has(cursor) }
