@@ -110,6 +110,23 @@ test "a verdict's complaint is its story, if it has one" {
     == "Failed: the next fetch failed with no_such_row"
 }
 
+test "shortening a story doesn't swap its fault for another" {
+  // The call that fails is the first of the shortening, which is a fetch from an empty listing.
+  options = Options { page_sizes: [1], directions: [:forward] }
+  var probe = Shelf { design: :from_key }
+  expect check(edit probe, Options { ..options, max_shrinking_walks: 0 }) is :broken(_)
+
+  story = story_in(Shelf { design: :from_key, failing_calls: [probe.calls + 1] }, options)
+  expect story.fault is :stuck(_) and story.setup.size == 2
+}
+
+test "a misuse says what to change" {
+  expect "{Misuse.indistinct_items}".ends_with("so give each an id")
+  expect "{Misuse.never_paged(:backward, 2)}"
+    == "asked for backward pages of 2, the listing never broke a page among the inserted items, so "
+      + "set page_sizes to the sizes that it serves"
+}
+
 test "a listing that never turns a page doesn't pass" {
   var shelf = Shelf { design: :ignores_size }
   expect check(edit shelf, Options { page_sizes: [4, 2] }) fails Misuse.never_paged(:forward, 2)

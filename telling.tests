@@ -66,6 +66,15 @@ test "a story stays short when the blamed item is on every page" {
   expect told(1, steps, :repeated(1)).lines().size < 12
 }
 
+test "both items of a misordered pair are kept in view" {
+  items = List.filled_by(20, at => if at == 9 { 11 } else if at == 10 { 10 } else { at + 1 })
+  expect told(0, [page(items, none)], :misordered(11, 10)).lines()[1]
+    == "  fetch  [1, 2, ... 7 more, 11, 10, ... 7 more, 19, 20], the last page"
+}
+
+expect conclusion<Int, Text, Text>(:unknown(7))
+  == "Unknown: 7 appeared, but it had been deleted before this walk, or `existing` left it out."
+
 fn last_line(fault: Fault<Int, Text, Text>) -> Text { conclusion(fault) }
 
 test last_line {

@@ -184,6 +184,15 @@ test "an insertion that returns an existing item is refused, and that item isn't
   expect bag.keys.has(20) and not bag.keys.has(10)
 }
 
+test "deleting a whole page spares the existing items on it" {
+  first = Row { key: 5, id: -1 }
+  var shelf = Shelf { rows: [first] }
+  edits = [Edit { boundary: 1, change: :delete(:whole_page) }]
+  expect run(edit shelf, Trial { ..trial(2, [10, 20]), edits }, [first]) is :holds(tried)
+    and tried.edits == 1
+  expect shelf.rows == [first]
+}
+
 test "an existing item has to be shown too" {
   last = Row { key: 99, id: -1 }
   var shelf = Shelf { design: :loses_last_row, rows: [last] }
