@@ -41,12 +41,12 @@ The test fails, with this story:
 
 ```
 Walking forward in pages of 1:
-  insert Post { minute: 20, id: 40 }, from key 20
-  insert Post { minute: 10, id: 41 }, from key 10
-  fetch  [Post { minute: 10, id: 41 }], with next cursor 1
-  delete Post { minute: 10, id: 41 }
+  insert Post { minute: 20, id: 79 }, from key 20
+  insert Post { minute: 10, id: 80 }, from key 10
+  fetch  [Post { minute: 10, id: 80 }], with next cursor 1
+  delete Post { minute: 10, id: 80 }
   fetch  [], the last page
-Skipped: Post { minute: 20, id: 40 } was there for the whole walk, and never appeared.
+Skipped: Post { minute: 20, id: 79 } was there for the whole walk, and never appeared.
 ```
 
 demo/main.stet is a whole program, which also has a cursor that holds. The verdict is data too: either `:holds(coverage)` or `:broken(story)`, with the story's `setup`, `steps` and `fault`. To print it, your items, cursors and failures have to be printable.

@@ -44,6 +44,30 @@ test "designs that are only wrong when the listing changes are caught" {
     == :fetch_failed(Trouble.no_such_row)
 }
 
+test "a cursor that rounds its key is caught, whatever it rounds to" {
+  options = Options { page_sizes: [each(1, 2, 5)], directions: [each(Direction.all)] }
+  design = each(Design.rounds_down, :rounds_up, :rounds_to_nearest)
+  is_descending = each(false, true)
+  for unit in [2, 3, 5, 10, 60, 1000] {
+    expect fault_in(Shelf { design, is_descending, unit }, options)
+      is some(:skipped(_) | :repeated(_) | :stuck(_))
+  }
+
+  expect fault_in(Shelf { design, is_descending, unit: 1 }, options) is none
+}
+
+test "a newest-first feed whose cursor rounds down is shown to lose a post" {
+  shelf = Shelf { design: :rounds_down, is_descending: true, unit: each(2, 5, 10) }
+  story = story_in(shelf, Options { directions: [:forward] })
+  expect story.fault is :skipped(_) and story.setup.size == 2 and story.steps.size == 2
+}
+
+test "a cursor whose key is 0 is tried, at any one page size, in either direction" {
+  options = Options { page_sizes: [each(1, 2, 5)], directions: [each(Direction.all)] }
+  shelf = Shelf { design: :zero_is_no_cursor, is_descending: each(false, true) }
+  expect fault_in(shelf, options) is some(:stuck(mark)) and mark.row.key == 0
+}
+
 // Rows that come before the planted ones, tie with them and come after them.
 fn residents(count: Size) -> List<Row> {
   List.filled_by(count, at => Row { key: [0, 10, 1000, 15][at % 4], id: -at - 1 })

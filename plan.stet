@@ -5,9 +5,14 @@ import ./changes { Change, Edit, Place, Victims }
 import ./paging { Direction, PageSize }
 import ./walk { Trial }
 
-// The keys of neighbors that don't tie differ by this much, which leaves room for insertions
-// between them, and between the lowest and zero.
-const key_step = 10
+// The lowest key, and how much the keys of neighbors that don't tie differ by.
+table Spacing | first: Size | step: Size {
+  // This leaves room for insertions between neighbors, and between the lowest and zero.
+  roomy       | 10          | 10
+  // A cursor that rounds its key lands on another item's, or beyond it. And one whose key is zero
+  // may be taken for no cursor.
+  packed      | 0           | 1
+}
 
 // Which neighbors share a key. Only the listing knows whether low keys come first, so ties that are
 // placed by counting from one end are placed from the other too.
@@ -29,7 +34,9 @@ pub fn trials(direction: Direction, page_size: PageSize, max_idle_pages: Int) ->
   // start. Then come three pages and one more item, with the same changes at each of three
   // boundaries.
   for (count, last_boundary) in [(2 * page_size, 1), (3 * page_size + 1, 3)] {
-    for keys in Set.of(Ties.all.map(ties => scrambled(rising_keys(ties, count, page_size)))) {
+    for keys in Set.of(
+      Ties.all.map(ties => scrambled(rising_keys(:roomy, ties, count, page_size)))
+    ) {
       for changes in change_groups() {
         edits = at_each_boundary(changes, last_boundary)
         all.push(Trial { direction, page_size, keys, edits, max_idle_pages })
@@ -44,10 +51,12 @@ pub fn trials(direction: Direction, page_size: PageSize, max_idle_pages: Int) ->
 fn quiet_layouts(page_size: PageSize) -> Set<List<Int>> {
   var layouts = Set<List<Int>>()
   for count in item_counts(page_size) {
-    for ties in Ties.all {
-      keys = rising_keys(ties, count, page_size)
-      layouts.add(keys)
-      layouts.add(scrambled(keys))
+    for spacing in Spacing.all {
+      for ties in Ties.all {
+        keys = rising_keys(spacing, ties, count, page_size)
+        layouts.add(keys)
+        layouts.add(scrambled(keys))
+      }
     }
   }
 
@@ -83,10 +92,13 @@ fn item_counts(size: PageSize) -> List<Int> {
   [0, 1, size, size + 1, 2 * size - 1, 2 * size, 2 * size + 1, 3 * size, 3 * size + 1].sorted()
 }
 
-fn rising_keys(ties: Ties, count: Size, page_size: PageSize) -> List<Int> {
-  var keys = List<Int>(), key = 0
+fn rising_keys(spacing: Spacing, ties: Ties, count: Size, page_size: PageSize) -> List<Int> {
+  var keys = List<Int>(), key: Int = spacing.first
   for position in 0..count {
-    if position == 0 or not ties_with_previous(ties, position, count, page_size) { key += key_step }
+    if position > 0 and not ties_with_previous(ties, position, count, page_size) {
+      key += spacing.step
+    }
+
     keys.push(key)
   }
 

@@ -7,20 +7,20 @@ test "only the cursor with a time and an id holds" {
   expect stdout.out.utf8_lossy().trim() == """
     == by_offset
     Walking forward in pages of 1:
-      insert post 40 (minute 20), from key 20
-      insert post 41 (minute 10), from key 10
-      fetch  [post 40 (minute 20)], with next cursor offset(1)
-      delete post 40 (minute 20)
+      insert post 79 (minute 20), from key 20
+      insert post 80 (minute 10), from key 10
+      fetch  [post 79 (minute 20)], with next cursor offset(1)
+      delete post 79 (minute 20)
       fetch  [], the last page
-    Skipped: post 41 (minute 10) was there for the whole walk, and never appeared.
+    Skipped: post 80 (minute 10) was there for the whole walk, and never appeared.
     == by_time
     Walking forward in pages of 1:
-      insert post 6 (minute 10), from key 10
       insert post 7 (minute 10), from key 10
-      fetch  [post 7 (minute 10)], with next cursor time(10)
+      insert post 8 (minute 10), from key 10
+      fetch  [post 8 (minute 10)], with next cursor time(10)
       fetch  [], the last page
-    Skipped: post 6 (minute 10) was there for the whole walk, and never appeared.
+    Skipped: post 7 (minute 10) was there for the whole walk, and never appeared.
     == by_time_and_id
-    It holds, in 1156 walks with 2526 edits.
+    It holds, in 1472 walks with 2526 edits.
     """
 }

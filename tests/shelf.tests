@@ -48,12 +48,19 @@ pub type Design =
   | counts_once
   // Has a cursor on its last page too, which leads back to the start.
   | wraps_around
+  // The cursor's key is rounded to a multiple of the shelf's `unit`.
+  | rounds_down
+  | rounds_up
+  | rounds_to_nearest
+  // Takes a cursor whose key is 0 for no cursor.
+  | zero_is_no_cursor
 
 pub data Shelf {
   design: Design = :keyset,
   is_descending: Bool = false,
   // Whether a new row gets the lowest id that's free.
   reuses_ids: Bool = false,
+  unit: Int = 10,
   rows: List<Row> = [],
   last_id: Int = 0,
   // The number of calls so far, and those among them that fail.
@@ -114,6 +121,7 @@ fn Shelf.actual_rank(self, row: Row, direction: Direction) -> (Int, Int) {
 fn Shelf.rows_from(self, rows: [Row], mark: Mark, direction: Direction) -> List<Row> fails Trouble {
   if @design is :looks_up_row and not rows.has(mark.row) { fail :no_such_row }
   if @design is :looks_up_next_row and not rows.has(mark.row) { return [] }
+  if @design is :zero_is_no_cursor and mark.row.key == 0 { return rows }
 
   cursor = @actual_rank(mark.row, direction)
   left = rows.filter(row => {
@@ -164,6 +172,13 @@ fn Shelf.next_mark(self, request: Request<Mark>, shown: [Row], rest: [Row]) -> M
       earlier = if request.cursor?.row.key == last.key { skipped } else { 0 }
       Mark { row: last, offset: earlier + shown.count(row => row.key == last.key) }
     }
+    :rounds_down => @rounded_mark(last, 0)
+    :rounds_up => @rounded_mark(last, @unit - 1)
+    :rounds_to_nearest => @rounded_mark(last, @unit / 2)
     else => Mark { row: last, offset: 0 }
   }
+}
+
+fn Shelf.rounded_mark(self, row: Row, bias: Int) -> Mark {
+  Mark { row: Row { ..row, key: (row.key + bias) / @unit * @unit }, offset: 0 }
 }
