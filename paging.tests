@@ -44,6 +44,12 @@ test "designs that are only wrong when the listing changes are caught" {
     == :fetch_failed(Trouble.no_such_row)
 }
 
+test "a listing that starts again when its cursor's row is gone is caught at any one page size" {
+  options = Options { page_sizes: [each(1, 2, 5)], directions: [each(Direction.all)] }
+  shelf = Shelf { design: :restarts_if_gone, is_descending: each(false, true) }
+  expect fault_in(shelf, options) is some(:repeated(_))
+}
+
 test "a cursor that rounds its key is caught, whatever it rounds to" {
   options = Options { page_sizes: [each(1, 2, 5)], directions: [each(Direction.all)] }
   design = each(Design.rounds_down, :rounds_up, :rounds_to_nearest)

@@ -30,21 +30,30 @@ pub fn trials(direction: Direction, page_size: PageSize, max_idle_pages: Int) ->
   var all =
     quiet_layouts(page_size).map(keys => Trial { direction, page_size, keys, max_idle_pages })
 
-  // Two full pages come first, where an insertion spills onto a page that wasn't there at the
-  // start. Then come three pages and one more item, with the same changes at each of three
-  // boundaries.
-  for (count, last_boundary) in [(2 * page_size, 1), (3 * page_size + 1, 3)] {
-    for keys in Set.of(
-      Ties.all.map(ties => scrambled(rising_keys(:roomy, ties, count, page_size)))
-    ) {
+  for (count, boundaries) in edited_walks(page_size) {
+    layouts = Ties.all.map(ties => scrambled(rising_keys(:roomy, ties, count, page_size)))
+    for keys in Set.of(layouts) {
       for changes in change_groups() {
-        edits = at_each_boundary(changes, last_boundary)
+        edits = at_each_boundary(changes, boundaries)
         all.push(Trial { direction, page_size, keys, edits, max_idle_pages })
       }
     }
   }
 
   all
+}
+
+// For each kind of walk that has edits, how many items it starts with, and the boundaries at which
+// the same changes are made.
+fn edited_walks(page_size: PageSize) -> List<(Size, List<Int>)> {
+  [
+    // An insertion spills onto a page that wasn't there at the start.
+    (2 * page_size, [1]),
+    // The first page is left alone, so that a listing which goes back to it has something to
+    // repeat.
+    (2 * page_size + 1, [2]),
+    (3 * page_size + 1, [1, 2, 3]),
+  ]
 }
 
 // The keys for the walks that have no edits.
@@ -77,9 +86,9 @@ fn change_groups() -> List<List<Change>> {
   groups
 }
 
-fn at_each_boundary(changes: [Change], last_boundary: Int) -> List<Edit> {
+fn at_each_boundary(changes: [Change], boundaries: [Int]) -> List<Edit> {
   var edits = List<Edit>()
-  for boundary in 1..=last_boundary {
+  for boundary in boundaries {
     for change in changes { edits.push(Edit { boundary, change }) }
   }
 

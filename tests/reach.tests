@@ -8,10 +8,14 @@ type Sighting =
   | tie_of_just_two_across_boundary
   | page_inside_one_tie
   | cursor_row_deleted
+  // A row on an earlier page is still there, so that a walk which starts again would repeat it.
+  | cursor_row_deleted_after_an_untouched_page
   | next_row_deleted
   | tie_inserted_at_cursor
   | inserted_right_behind_cursor
   | inserted_right_ahead_of_cursor
+  | cursor_with_key_zero
+  | keys_one_apart_across_boundary
   | empty_listing
   | full_last_page
 
@@ -20,11 +24,16 @@ type Spy {
   seen: Set<(Direction, Int, Sighting)> = Set(),
   // The request that would continue the walk, if one is under way.
   pending: Request<Mark>? = none,
+  // Whether the latest walk has been edited, and how many pages it had fetched before that.
+  is_edited: Bool = false,
+  untouched_pages: Int = 0,
 }
 
 Spy is Listing {
   fn fetch(edit self, request: Request<Mark>) -> Page<Row, Mark> fails Trouble {
     page = @shelf.fetch(request)
+    if request.cursor is none { (@is_edited, @untouched_pages) = (false, 0) }
+    if not @is_edited { @untouched_pages += 1 }
     if @shelf.rows.is_empty() and request.cursor is none { @note(request, :empty_listing) }
     if page.next is none and page.items.size == request.size { @note(request, :full_last_page) }
 
@@ -37,6 +46,10 @@ Spy is Listing {
       }
 
       if request.cursor?.row.key == next.key { @note(request, :page_inside_one_tie) }
+      if pending.cursor?.row.key == 0 { @note(request, :cursor_with_key_zero) }
+      if pending.cursor?.row.key == next.key - 1 or pending.cursor?.row.key == next.key + 1 {
+        @note(request, :keys_one_apart_across_boundary)
+      }
     }
 
     page
@@ -46,6 +59,7 @@ Spy is Listing {
     expect key >= 0
     row = @shelf.insert(key)
     if @pending is some(pending) and pending.cursor is some(cursor) {
+      @is_edited = true
       if key == cursor.row.key { @note(pending, :tie_inserted_at_cursor) }
       if @next_row(pending) == row { @note(pending, :inserted_right_ahead_of_cursor) }
 
@@ -60,7 +74,12 @@ Spy is Listing {
 
   fn delete(edit self, row: Row) fails Trouble {
     if @pending is some(pending) {
-      if pending.cursor?.row == row { @note(pending, :cursor_row_deleted) }
+      if pending.cursor?.row == row {
+        @note(pending, :cursor_row_deleted)
+        if @untouched_pages > 1 { @note(pending, :cursor_row_deleted_after_an_untouched_page) }
+      }
+
+      @is_edited = true
       if @next_row(pending) == row { @note(pending, :next_row_deleted) }
     }
 

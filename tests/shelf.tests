@@ -54,6 +54,8 @@ pub type Design =
   | rounds_to_nearest
   // Takes a cursor whose key is 0 for no cursor.
   | zero_is_no_cursor
+  // Looks the cursor's row up, and starts again from the top if it's gone.
+  | restarts_if_gone
 
 pub data Shelf {
   design: Design = :keyset,
@@ -122,6 +124,7 @@ fn Shelf.rows_from(self, rows: [Row], mark: Mark, direction: Direction) -> List<
   if @design is :looks_up_row and not rows.has(mark.row) { fail :no_such_row }
   if @design is :looks_up_next_row and not rows.has(mark.row) { return [] }
   if @design is :zero_is_no_cursor and mark.row.key == 0 { return rows }
+  if @design is :restarts_if_gone and not rows.has(mark.row) { return rows }
 
   cursor = @actual_rank(mark.row, direction)
   left = rows.filter(row => {
