@@ -32,9 +32,14 @@ pub fn Boundary.victims<Item: Copy + Owned>(self, which: Victims) -> List<Item> 
   }
 }
 
-// The key to insert, or none if there's no such place. `keys` has the key of each inserted item.
-pub fn Boundary.key_at<Item: Key + Copy + Owned>(self, place: Place, keys: Map<Item, Int>) -> Int? {
-  match place {
+// The key to insert, or none if there's no such place, as below zero. `keys` has the key of each
+// inserted item.
+pub fn Boundary.key_at<Item: Key + Copy + Owned>(
+  self,
+  place: Place,
+  keys: Map<Item, Int>,
+) -> Size? {
+  key = match place {
     :tied_with_last => try keys.get(@last_shown())
     :tied_with_next => try keys.get(try @due.first())
     :just_below => (try keys.get(@last_shown())) - 1
@@ -42,4 +47,6 @@ pub fn Boundary.key_at<Item: Key + Copy + Owned>(self, place: Place, keys: Map<I
     :lowest => (try keys.values().min()) - 1
     :highest => (try keys.values().max()) + 1
   }
+
+  Size.of(key)
 }

@@ -24,3 +24,8 @@ test key_of {
   :lowest, ['d']         => 9
   :highest, ['d']        => 41
 }
+
+test "there's no place below key 0" {
+  keys = Map.of_pairs([('b', 0), ('c', 0)])
+  expect boundary([]).key_at(each(Place.just_below, :lowest), keys) is none
+}

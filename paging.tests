@@ -62,6 +62,22 @@ test "a cursor that rounds its key is caught, whatever it rounds to" {
   expect fault_in(Shelf { design, is_descending, unit: 1 }, options) is none
 }
 
+test "a cursor that's only wrong once its row is gone is caught" {
+  options = Options { page_sizes: [each(1, 2, 5)], directions: [each(Direction.all)] }
+  shelf = Shelf { is_fallback: true, is_descending: each(false, true) }
+  for design in [Design.after_key, :from_key, :after_id, :key_and_id, :offset, :zero_is_no_cursor] {
+    expect fault_in(Shelf { ..shelf, design }, options) is some(:skipped(_) | :repeated(_))
+  }
+
+  for design in [Design.rounds_down, :rounds_up, :rounds_to_nearest] {
+    for unit in [2, 5, 10, 1000] {
+      expect fault_in(Shelf { ..shelf, design, unit }, options) is some(:skipped(_) | :repeated(_))
+    }
+  }
+
+  expect fault_in(shelf, options) is none
+}
+
 test "a newest-first feed whose cursor rounds down is shown to lose a post" {
   shelf = Shelf { design: :rounds_down, is_descending: true, unit: each(2, 5, 10) }
   story = story_in(shelf, Options { directions: [:forward] })

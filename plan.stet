@@ -30,8 +30,7 @@ pub fn trials(direction: Direction, page_size: PageSize, max_idle_pages: Int) ->
   var all =
     quiet_layouts(page_size).map(keys => Trial { direction, page_size, keys, max_idle_pages })
 
-  for (count, boundaries) in edited_walks(page_size) {
-    layouts = Ties.all.map(ties => scrambled(rising_keys(:roomy, ties, count, page_size)))
+  for (layouts, boundaries) in edited_walks(page_size) {
     for keys in Set.of(layouts) {
       for changes in change_groups() {
         edits = at_each_boundary(changes, boundaries)
@@ -43,22 +42,28 @@ pub fn trials(direction: Direction, page_size: PageSize, max_idle_pages: Int) ->
   all
 }
 
-// For each kind of walk that has edits, how many items it starts with, and the boundaries at which
-// the same changes are made.
-fn edited_walks(page_size: PageSize) -> List<(Size, List<Int>)> {
+// For each kind of walk that has edits, the keys that it may start with, and the boundaries at
+// which the same changes are made.
+fn edited_walks(size: PageSize) -> List<(List<List<Size>>, List<Int>)> {
+  distinct = rising_keys(:packed, :nowhere, 2 * size + 1, size)
+  tied = rising_keys(:packed, :everywhere, 2 * size + 1, size)
   [
     // An insertion spills onto a page that wasn't there at the start.
-    (2 * page_size, [1]),
+    (roomy_layouts(2 * size, size), [1]),
     // The first page is left alone, so that a listing which goes back to it has something to
-    // repeat.
-    (2 * page_size + 1, [2]),
-    (3 * page_size + 1, [1, 2, 3]),
+    // repeat. The keys are packed, for a cursor whose key is only used once its item is gone.
+    ([scrambled(distinct), distinct.reversed(), tied], [2]),
+    (roomy_layouts(3 * size + 1, size), [1, 2, 3]),
   ]
 }
 
+fn roomy_layouts(count: Size, page_size: PageSize) -> List<List<Size>> {
+  Ties.all.map(ties => scrambled(rising_keys(:roomy, ties, count, page_size)))
+}
+
 // The keys for the walks that have no edits.
-fn quiet_layouts(page_size: PageSize) -> Set<List<Int>> {
-  var layouts = Set<List<Int>>()
+fn quiet_layouts(page_size: PageSize) -> Set<List<Size>> {
+  var layouts = Set<List<Size>>()
   for count in item_counts(page_size) {
     for spacing in Spacing.all {
       for ties in Ties.all {
@@ -101,8 +106,8 @@ fn item_counts(size: PageSize) -> List<Int> {
   [0, 1, size, size + 1, 2 * size - 1, 2 * size, 2 * size + 1, 3 * size, 3 * size + 1].sorted()
 }
 
-fn rising_keys(spacing: Spacing, ties: Ties, count: Size, page_size: PageSize) -> List<Int> {
-  var keys = List<Int>(), key: Int = spacing.first
+fn rising_keys(spacing: Spacing, ties: Ties, count: Size, page_size: PageSize) -> List<Size> {
+  var keys = List<Size>(), key = spacing.first
   for position in 0..count {
     if position > 0 and not ties_with_previous(ties, position, count, page_size) {
       key += spacing.step
@@ -126,8 +131,8 @@ fn ties_with_previous(ties: Ties, position: Size, count: Size, page_size: PageSi
 
 // The same keys, falling and then rising. Ids that count up then disagree with the keys, whichever
 // way the listing is sorted, which exposes a cursor that holds only an id.
-fn scrambled(keys: [Int]) -> List<Int> {
-  var falling = List<Int>(), rising = List<Int>()
+fn scrambled(keys: [Size]) -> List<Size> {
+  var falling = List<Size>(), rising = List<Size>()
   for position, key in keys {
     if position % 2 == 1 { falling.push(key) } else { rising.push(key) }
   }

@@ -22,7 +22,7 @@ pub fn Stock.knows(self, item: Item) -> Bool { @keys.has(item) or @existing.has(
 pub fn insert<L: Listing>(
   edit listing: L,
   edit stock: Stock<L.Item>,
-  key: Int,
+  key: Size,
 ) -> Insertion<L.Item> {
   item = listing.insert(key)
 

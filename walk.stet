@@ -11,7 +11,7 @@ pub data Trial {
   direction: Direction,
   page_size: PageSize,
   // The keys to insert before the walk, in this order.
-  keys: List<Int>,
+  keys: List<Size>,
   edits: List<Edit> = [],
   max_idle_pages: Int,
 }

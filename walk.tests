@@ -2,7 +2,7 @@ import tasks
 import ./paging { Insertion, Misuse, Page }
 import ./tests/shelf { Mark, Row, Shelf, Trouble }
 
-fn trial(page_size: PageSize, keys: [Int], direction: Direction = :forward) -> Trial {
+fn trial(page_size: PageSize, keys: [Size], direction: Direction = :forward) -> Trial {
   Trial { direction, page_size, keys: copy keys, max_idle_pages: 5 }
 }
 

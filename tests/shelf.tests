@@ -63,6 +63,8 @@ pub data Shelf {
   // Whether a new row gets the lowest id that's free.
   reuses_ids: Bool = false,
   unit: Int = 10,
+  // Whether it looks the cursor's row up by its id, and only follows its design if that's gone.
+  is_fallback: Bool = false,
   rows: List<Row> = [],
   last_id: Int = 0,
   // The number of calls so far, and those among them that fail.
@@ -121,6 +123,10 @@ fn Shelf.actual_rank(self, row: Row, direction: Direction) -> (Int, Int) {
 
 // The rows that the design takes to be left, at this cursor.
 fn Shelf.rows_from(self, rows: [Row], mark: Mark, direction: Direction) -> List<Row> fails Trouble {
+  if @is_fallback and rows.find_where(row => row.id == mark.row.id) is some(at) {
+    return rows[at + 1..]
+  }
+
   if @design is :looks_up_row and not rows.has(mark.row) { fail :no_such_row }
   if @design is :looks_up_next_row and not rows.has(mark.row) { return [] }
   if @design is :zero_is_no_cursor and mark.row.key == 0 { return rows }
