@@ -11,6 +11,13 @@ pub fn find_fault<Item: Key + Copy + Owned, Cursor: Owned, Failure: Owned>(
   precedes: pure fn(Item, Item) -> Bool,
 ) -> Fault<Item, Cursor, Failure>? {
   spec sequence = steady_sequence(at_start, steps)
+  spec has_repeat = any item in at_start {
+    is_steady(at_start, steps, item) and times_shown(steps, item) > 1
+  }
+
+  spec has_skip = any item in at_start {
+    is_steady(at_start, steps, item) and times_shown(steps, item) == 0
+  }
 
   // A walk passes exactly when it showed each steady item once, and in order.
   claim (result is none)
@@ -32,6 +39,13 @@ pub fn find_fault<Item: Key + Copy + Owned, Cursor: Owned, Failure: Owned>(
       and is_steady(at_start, steps, late)
       and precedes(late, early)
       and any i in 1..sequence.size { sequence[i - 1] == early and sequence[i] == late }
+  }
+
+  // A repeat is reported before a skip, and a skip before a wrong order.
+  claim (result is some(:repeated(_))) == has_repeat
+  claim (result is some(:skipped(_))) == (has_skip and not has_repeat)
+  claim if result is not none and not has_repeat and not has_skip {
+    result is some(:misordered(_, _))
   }
 
   steady = steady_items(at_start, steps)

@@ -20,6 +20,11 @@ test "a steady item is blamed if it's skipped, repeated or out of order" {
   expect judged([1, 2, 3], [page([1, 3]), page([2])]) == :misordered(3, 2)
 }
 
+test "a repeat is reported before a skip, and a skip before a wrong order" {
+  expect judged([1, 2, 3, 4], [page([3, 2]), page([4, 4])]) == :repeated(4)
+  expect judged([1, 2, 3, 4], [page([2, 1]), page([3])]) == :skipped(4)
+}
+
 test "an item that's added during the walk is never blamed" {
   rest = each(List<Int>(), [2], [2, 2])
   expect judged([1, 3], [page([1]), inserted(2), page([3] + rest)]) is none
