@@ -5,6 +5,7 @@ pub module
 
 import ./plan
 import ./shrink
+import ./stock { Stock }
 import ./telling
 import ./walk { Trial }
 
@@ -15,16 +16,16 @@ pub fn check<L: Listing>(
   edit listing: L,
   options: Options = Options {},
 ) -> Verdict<L.Item, L.Cursor, L.Failure> fails L.Failure | Misuse {
-  existing = listing.existing()
+  var stock = Stock<L>.new(listing.existing())
   var total = Coverage {}
   for page_size in options.page_sizes.sorted() {
     for direction in options.directions {
       boundaries_before = total.boundaries
       for trial in plan.trials(direction, page_size, options.max_idle_pages) {
-        match take walk.run(edit listing, trial, existing) {
+        match take walk.run(edit listing, edit stock, trial) {
           :holds(coverage) => total.add(coverage)
           :broken(story) =>
-            return :broken(shortest_story(edit listing, existing, trial, story, options))
+            return :broken(shortest_story(edit listing, edit stock, trial, story, options))
         }
       }
 
@@ -39,13 +40,13 @@ pub fn check<L: Listing>(
 // Every story comes from a walk that was really made, and has the same kind of fault as the first.
 fn shortest_story<L: Listing>(
   edit listing: L,
-  existing: [L.Item],
+  edit stock: Stock<L>,
   trial: Trial,
   take story: Story<L.Item, L.Cursor, L.Failure>,
   options: Options,
 ) -> Story<L.Item, L.Cursor, L.Failure> {
   shrink.shrink(trial, options.max_shrinking_walks, smaller => {
-    :broken(shorter) = walk.run(edit listing, smaller, existing) else return false
+    :broken(shorter) = walk.run(edit listing, edit stock, smaller) else return false
     if shorter.fault.kind() != story.fault.kind() { return false }
     story = shorter
     true

@@ -17,7 +17,6 @@ pub data Trial {
 }
 
 type Walk<Item: Key + Owned, Cursor: Key + Owned> {
-  stock: Stock<Item>,
   progress: Progress<Item, Cursor>,
   steps: List<Step<Item, Cursor>> = [],
   coverage: Coverage = Coverage { walks: 1 },
@@ -25,27 +24,27 @@ type Walk<Item: Key + Owned, Cursor: Key + Owned> {
 
 pub fn run<L: Listing>(
   edit listing: L,
+  edit stock: Stock<L>,
   trial: Trial,
-  existing: [L.Item],
 ) -> Verdict<L.Item, L.Cursor, L.Failure> {
-  var walk = Walk<L.Item, L.Cursor> { stock: Stock(existing), progress: Progress() }
-  verdict = fill_and_walk(edit listing, edit walk, trial) catch failure {
-    stock.clear(edit listing, walk.stock) catch _ {}  // The first failure is the one to report.
+  verdict = fill_and_walk(edit listing, edit stock, trial) catch failure {
+    stock.clear(edit listing) catch _ {}  // The first failure is the one to report.
     fail failure
   }
 
-  stock.clear(edit listing, walk.stock)
+  stock.clear(edit listing)
   verdict
 }
 
 fn fill_and_walk<L: Listing>(
   edit listing: L,
-  edit walk: Walk<L.Item, L.Cursor>,
+  edit stock: Stock<L>,
   trial: Trial,
 ) -> Verdict<L.Item, L.Cursor, L.Failure> {
-  setup = trial.keys.map(key => stock.insert(edit listing, edit walk.stock, key))
-  at_start = setup.map(insertion => insertion.item) + walk.stock.existing.keys()
-  var found = follow_cursors(edit listing, edit walk, trial)
+  setup = trial.keys.map(key => stock.insert(edit listing, key))
+  at_start = setup.map(insertion => insertion.item) + stock.existing.keys()
+  var walk = Walk<L.Item, L.Cursor> { progress: Progress() }
+  var found = follow_cursors(edit listing, edit stock, edit walk, trial)
   if found is none {
     found =
       judge.find_fault(at_start, walk.steps, (a, b) => precedes(listing, trial.direction, a, b))
@@ -65,6 +64,7 @@ fn fill_and_walk<L: Listing>(
 // forever, since only so many items are known, and only so many pages in a row may lack a new one.
 fn follow_cursors<L: Listing>(
   edit listing: L,
+  edit stock: Stock<L>,
   edit walk: Walk<L.Item, L.Cursor>,
   trial: Trial,
 ) -> Fault<L.Item, L.Cursor, L.Failure>? {
@@ -77,9 +77,7 @@ fn follow_cursors<L: Listing>(
   loop {
     page = listing.fetch(request) catch failure { return :fetch_failed(failure) }
     walk.steps.push(:fetched(page))
-    if page.items.first_where(item => not walk.stock.knows(item)) is some(item) {
-      return :unknown(item)
-    }
+    if page.items.first_where(item => not stock.knows(item)) is some(item) { return :unknown(item) }
 
     walk.progress.record(request.cursor, page.items)
     next = page.next else return none
@@ -89,12 +87,12 @@ fn follow_cursors<L: Listing>(
 
     // A boundary counts only if it follows an inserted item, since an existing one can't be deleted
     // and has no known key.
-    if not (page.items.last() is some(last) and walk.stock.keys.has(last)) { continue }
+    if not (page.items.last() is some(last) and stock.keys.has(last)) { continue }
     walk.coverage.boundaries += 1
     for Edit { boundary, change } in trial.edits {
       if boundary == walk.coverage.boundaries {
-        here = boundary_after(listing, walk, trial.direction, page.items)
-        make_change(edit listing, edit walk, here, change)
+        here = boundary_after(listing, stock, walk, trial.direction, page.items)
+        make_change(edit listing, edit stock, edit walk, here, change)
       }
     }
   }
@@ -102,12 +100,13 @@ fn follow_cursors<L: Listing>(
 
 fn boundary_after<L: Listing>(
   listing: L,
+  stock: Stock<L>,
   walk: Walk<L.Item, L.Cursor>,
   direction: Direction,
   page: [L.Item],
 ) -> Boundary<L.Item> {
   last = page[page.size - 1]
-  var due = walk.stock.planted.difference(walk.progress.seen).into_list()
+  var due = stock.planted.difference(walk.progress.seen).into_list()
   due.retain(item => not precedes(listing, direction, item, last))
   due.sort_with((a, b) => precedes(listing, direction, a, b))
   Boundary { page: copy page, due }
@@ -115,16 +114,17 @@ fn boundary_after<L: Listing>(
 
 fn make_change<L: Listing>(
   edit listing: L,
+  edit stock: Stock<L>,
   edit walk: Walk<L.Item, L.Cursor>,
   boundary: Boundary<L.Item>,
   change: Change,
 ) {
   match change {
     :delete(which) => for item in boundary.victims(which) {
-      if stock.delete(edit listing, edit walk.stock, item) { walk.record_edit(:deleted(item)) }
+      if stock.delete(edit listing, item) { walk.record_edit(:deleted(item)) }
     }
-    :insert(place) => if boundary.key_at(place, walk.stock.keys) is some(key) {
-      insertion = stock.insert(edit listing, edit walk.stock, key)
+    :insert(place) => if boundary.key_at(place, stock.keys) is some(key) {
+      insertion = stock.insert(edit listing, key)
       walk.progress.forget(insertion.item)
       walk.record_edit(:inserted(insertion))
     }

@@ -6,8 +6,17 @@ fn trial(page_size: PageSize, keys: [Size], direction: Direction = :forward) -> 
   Trial { direction, page_size, keys: copy keys, max_idle_pages: 5 }
 }
 
+fn run_once<L: Listing>(
+  edit listing: L,
+  trial: Trial,
+  existing: [L.Item],
+) -> Verdict<L.Item, L.Cursor, L.Failure> {
+  var stock = Stock<L>.new(existing)
+  run(edit listing, edit stock, trial)
+}
+
 fn story_of<L: Listing>(edit listing: L, trial: Trial) -> Story<L.Item, L.Cursor, L.Failure>? {
-  if take run(edit listing, trial, []) is :broken(story) { story } else { none }
+  if take run_once(edit listing, trial, []) is :broken(story) { story } else { none }
 }
 
 // The shelf takes time in proportion to its size for every call.
@@ -45,7 +54,7 @@ test "an insertion behind an offset repeats an item" {
 test "an edit's failure is passed on, and the listing is still emptied" {
   var shelf = Shelf { failing_calls: [4] }
   edits = [Edit { boundary: 1, change: each(Change.delete(:last_shown), :insert(:highest)) }]
-  expect run(edit shelf, Trial { ..trial(1, [10, 20]), edits }, []) fails Trouble.unavailable
+  expect run_once(edit shelf, Trial { ..trial(1, [10, 20]), edits }, []) fails Trouble.unavailable
   expect shelf.rows.is_empty()
 }
 
@@ -101,6 +110,17 @@ test "an item that was never inserted is reported, and isn't deleted" {
   expect shelf.rows == [stray]
 }
 
+test "an item that was deleted after an earlier walk is unknown" {
+  var shelf = Shelf {}, stock = Stock<Shelf>.new([])
+  expect run(edit shelf, edit stock, trial(1, [10])) is :holds(_)
+
+  stale = Row { key: 10, id: 1 }
+  shelf.rows.push(stale)
+  expect run(edit shelf, edit stock, trial(1, [20])) is :broken(story)
+    and story.fault == :unknown(stale)
+  expect shelf.rows == [stale]
+}
+
 test "a fetch that fails is a fault" {
   var shelf = Shelf { failing_calls: [4] }
   story = story_of(edit shelf, trial(1, [10, 20])) else panic("it passed")
@@ -110,13 +130,13 @@ test "a fetch that fails is a fault" {
 
 test "an insertion that fails is passed on, after the earlier ones are undone" {
   var shelf = Shelf { failing_calls: [3] }
-  expect run(edit shelf, trial(1, [10, 20, 30]), []) fails Trouble.unavailable
+  expect run_once(edit shelf, trial(1, [10, 20, 30]), []) fails Trouble.unavailable
   expect shelf.rows.is_empty()
 }
 
 test "a deletion that fails is passed on, after the others are made" {
   var shelf = Shelf { failing_calls: [5] }
-  expect run(edit shelf, trial(3, [10, 20, 30]), []) fails Trouble.unavailable
+  expect run_once(edit shelf, trial(3, [10, 20, 30]), []) fails Trouble.unavailable
   expect shelf.rows == [Row { key: 10, id: 1 }]
 }
 
@@ -149,7 +169,7 @@ fn round_trip() fails Trouble {
 test "a walk that runs out of time still empties the listing" {
   var remote = Remote {}
   _ = tasks.within(each(2500ms, 4500ms), () => {
-    _ = run(edit remote, trial(1, [10, 20, 30]), []) catch _ { return }
+    _ = run_once(edit remote, trial(1, [10, 20, 30]), []) catch _ { return }
   })
 
   expect remote.shelf.last_id >= 2 and remote.shelf.rows.is_empty()
@@ -174,13 +194,13 @@ Bag is Listing {
 
 test "items that can't be told apart are refused" {
   var bag = Bag {}
-  expect run(edit bag, trial(2, [10, 10]), []) fails Misuse.indistinct_items
+  expect run_once(edit bag, trial(2, [10, 10]), []) fails Misuse.indistinct_items
   expect bag.keys.is_empty()
 }
 
 test "an insertion that returns an existing item is refused, and that item isn't deleted" {
   var bag = Bag { keys: [20] }
-  expect run(edit bag, trial(2, [10, 20]), [20]) fails Misuse.indistinct_items
+  expect run_once(edit bag, trial(2, [10, 20]), [20]) fails Misuse.indistinct_items
   expect bag.keys.has(20) and not bag.keys.has(10)
 }
 
@@ -188,7 +208,7 @@ test "deleting a whole page spares the existing items on it" {
   first = Row { key: 5, id: -1 }
   var shelf = Shelf { rows: [first] }
   edits = [Edit { boundary: 1, change: :delete(:whole_page) }]
-  expect run(edit shelf, Trial { ..trial(2, [10, 20]), edits }, [first]) is :holds(tried)
+  expect run_once(edit shelf, Trial { ..trial(2, [10, 20]), edits }, [first]) is :holds(tried)
     and tried.edits == 1
   expect shelf.rows == [first]
 }
@@ -196,7 +216,8 @@ test "deleting a whole page spares the existing items on it" {
 test "an existing item has to be shown too" {
   last = Row { key: 99, id: -1 }
   var shelf = Shelf { design: :loses_last_row, rows: [last] }
-  expect run(edit shelf, trial(1, [10]), [last]) is :broken(story) and story.fault == :skipped(last)
+  expect run_once(edit shelf, trial(1, [10]), [last]) is :broken(story)
+    and story.fault == :skipped(last)
 }
 
 test "an ordering may say that tied items come before each other" {
