@@ -17,6 +17,22 @@ pub fn check<L: Listing>(
   options: Options = Options {},
 ) -> Verdict<L.Item, L.Cursor, L.Failure> fails L.Failure | Misuse {
   var stock = Stock<L>.new(listing.existing())
+  search(edit listing, edit stock, options)
+}
+
+fn search<L: Listing>(
+  edit listing: L,
+  edit stock: Stock<L>,
+  options: Options,
+) -> Verdict<L.Item, L.Cursor, L.Failure> {
+  proved require stock.log.current.is_blank() and stock.log.finished.is_empty()
+
+  // A check that gives a verdict has deleted all that it inserted.
+  claim if succeeds { stock.log.is_all_undone() }
+
+  // One that fails has tried to.
+  claim stock.log.current.is_blank() and every record in stock.log.finished { record.is_tidy() }
+
   var total = Coverage {}
   for page_size in options.page_sizes.sorted() {
     for direction in options.directions {
@@ -45,7 +61,13 @@ fn shortest_story<L: Listing>(
   take story: Story<L.Item, L.Cursor, L.Failure>,
   options: Options,
 ) -> Story<L.Item, L.Cursor, L.Failure> {
+  proved require stock.log.is_all_undone()
+  claim stock.log.current.is_blank()
+  claim if succeeds { stock.log.is_all_undone() }
+
   shrink.shrink(trial, options.max_shrinking_walks, smaller => {
+    invariant stock.log.is_all_undone()
+
     :broken(shorter) = walk.run(edit listing, edit stock, smaller) else return false
     if shorter.fault.kind() != story.fault.kind() { return false }
     story = shorter

@@ -1,9 +1,10 @@
 // Makes a check's insertions and deletions, and keeps track of them, so that it deletes only what
 // it inserted and can leave the listing as it was.
 
-import ./paging { Insertion, Listing, Misuse }
+import ./calls { CallLog }
+import ./paging { Insertion, Listing, Misuse, Page, Request }
 
-pub type Stock<L: Listing> {
+pub unique type Stock<L: Listing> {
   // The items that were there before the check.
   pub readonly existing: Set<L.Item>,
   // Each item that has been inserted for this walk, with its key, even if it has since been
@@ -11,29 +12,54 @@ pub type Stock<L: Listing> {
   pub readonly keys: Map<L.Item, Int>,
   // Those that haven't been deleted.
   pub readonly planted: Set<L.Item>,
+  pub readonly log: CallLog<L>,
 }
+  claim every item: L.Item { @existing.has(item) == @log.existing.has(item) }
+  claim every item in @planted { @log.current.surplus(item) > 0 and not @existing.has(item) }
+  claim every item: L.Item { @log.current.surplus(item) >= 0 }
+  // It loses track of nothing but a twin.
+  claim every item: L.Item {
+    @log.current.surplus(item) == (if @planted.has(item) { 1 } else { 0 })
+      or @log.current.twins.has(item)
+  }
+  claim @log.current.cleared.is_empty() and @log.current.refused.is_empty()
+  claim every record in @log.finished { record.is_tidy() }
 
 pub fn Stock.new(existing: [L.Item]) -> Stock<L> {
-  Stock { existing: Set.of(existing), keys: Map(), planted: Set() }
+  Stock { existing: Set.of(existing), keys: Map(), planted: Set(), log: CallLog(existing) }
 }
 
 // Whether the item has been in the listing at any time since the walk was set up.
 pub fn Stock.knows(self, item: L.Item) -> Bool { @keys.has(item) or @existing.has(item) }
 
+pub fn Stock.fetch(
+  edit self,
+  edit listing: L,
+  request: Request<L.Cursor>,
+) -> Page<L.Item, L.Cursor> {
+  @log.fetch(edit listing, request)
+}
+
 pub fn Stock.insert(edit self, edit listing: L, key: Size) -> Insertion<L.Item> {
-  item = listing.insert(key)
+  claim identical(@log.finished, old @log.finished)
+  claim if succeeds {
+    @log.current.went_smoothly() == (old @log.current).went_smoothly()
+  }
+
+  insertion = @log.insert(edit listing, key)
+  item = insertion.item
 
   // Two equal items would be taken for one that's repeated, and deleting one might delete the
   // other.
   if @existing.has(item) or not @planted.add(item) { fail Misuse.indistinct_items }
   @keys[item] = key
-  Insertion { key, item }
+  insertion
 }
 
 // Deletes the item if it's one that was planted and is still there, and says whether it was.
 pub fn Stock.delete(edit self, edit listing: L, item: L.Item) -> Bool {
   if not @planted.has(item) { return false }
-  listing.delete(item)
+  @log.delete(edit listing, item)
   @planted.swap_remove(item)
   true
 }
@@ -41,14 +67,37 @@ pub fn Stock.delete(edit self, edit listing: L, item: L.Item) -> Bool {
 // Ends a walk, by deleting all that's still planted. If some deletions fail, it tries the rest, and
 // then fails as the first did.
 pub fn Stock.clear(edit self, edit listing: L) {
+  spec was = old @log.current
+
+  claim @log.current.is_blank()
+  claim identical(@log.finished, old @log.finished + [@log.latest()])
+  claim @log.latest().twins == was.twins
+  claim succeeds == @log.latest().refused.is_empty()
+
   var first_failure: L.Failure? = none
   for item in @planted {
-    as_cleanup(() => listing.delete(item)) catch failure {
+    invariant every other: L.Item {
+      @log.current.surplus(other)
+        == was.surplus(other)
+          - if @planted.has(other)
+              and not _rest.has(other)
+              and not @log.current.refused.has(other) {
+                1
+              } else {
+                0
+              }
+    }
+
+    invariant (first_failure is none) == @log.current.refused.is_empty()
+    invariant every other in @log.current.refused { @planted.has(other) and not _rest.has(other) }
+
+    @log.clean_up(edit listing, item) catch failure {
       if first_failure is none { first_failure = failure }
     }
   }
 
   @keys.clear()
   @planted.clear()
+  @log.finish_walk()
   if take first_failure is some(failure) { fail failure }
 }

@@ -27,6 +27,9 @@ pub fn run<L: Listing>(
   edit stock: Stock<L>,
   trial: Trial,
 ) -> Verdict<L.Item, L.Cursor, L.Failure> {
+  claim stock.log.current.is_blank()
+  claim if succeeds and (old stock).log.is_all_undone() { stock.log.is_all_undone() }
+
   verdict = fill_and_walk(edit listing, edit stock, trial) catch failure {
     stock.clear(edit listing) catch _ {}  // The first failure is the one to report.
     fail failure
@@ -41,6 +44,11 @@ fn fill_and_walk<L: Listing>(
   edit stock: Stock<L>,
   trial: Trial,
 ) -> Verdict<L.Item, L.Cursor, L.Failure> {
+  claim identical(stock.log.finished, old stock.log.finished)
+  claim if succeeds {
+    stock.log.current.went_smoothly() == (old stock.log.current).went_smoothly()
+  }
+
   setup = trial.keys.map(key => stock.insert(edit listing, key))
   at_start = setup.map(insertion => insertion.item) + stock.existing.keys()
   var walk = Walk<L.Item, L.Cursor> { progress: Progress() }
@@ -68,6 +76,11 @@ fn follow_cursors<L: Listing>(
   edit walk: Walk<L.Item, L.Cursor>,
   trial: Trial,
 ) -> Fault<L.Item, L.Cursor, L.Failure>? {
+  claim identical(stock.log.finished, old stock.log.finished)
+  claim if succeeds {
+    stock.log.current.went_smoothly() == (old stock.log.current).went_smoothly()
+  }
+
   var request = Request<L.Cursor> {
     direction: trial.direction,
     size: trial.page_size,
@@ -75,7 +88,7 @@ fn follow_cursors<L: Listing>(
   }
 
   loop {
-    page = listing.fetch(request) catch failure { return :fetch_failed(failure) }
+    page = stock.fetch(edit listing, request) catch failure { return :fetch_failed(failure) }
     walk.steps.push(:fetched(page))
     if page.items.first_where(item => not stock.knows(item)) is some(item) { return :unknown(item) }
 
@@ -119,6 +132,11 @@ fn make_change<L: Listing>(
   boundary: Boundary<L.Item>,
   change: Change,
 ) {
+  claim identical(stock.log.finished, old stock.log.finished)
+  claim if succeeds {
+    stock.log.current.went_smoothly() == (old stock.log.current).went_smoothly()
+  }
+
   match change {
     :delete(which) => for item in boundary.victims(which) {
       if stock.delete(edit listing, item) { walk.record_edit(:deleted(item)) }

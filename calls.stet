@@ -1,0 +1,126 @@
+// Makes every call that pages or changes the listing, and notes each in a log. A claim can't name a
+// trait's member, so the claims about what was done to the listing read this log. Only proofs have
+// it, and only this module can write in it.
+
+import ./paging { Insertion, Listing, Page, Request, Step }
+
+// What was done to the listing for one walk.
+pub spec data Record<Item: Key + Owned, Cursor: Owned> {
+  // The insertions before the first fetch.
+  setup: List<Insertion<Item>> = [],
+  // The fetches, insertions and deletions from then on, in order, apart from any that failed.
+  steps: List<Step<Item, Cursor>> = [],
+  // The items that were deleted once the walk was over, and those for which that failed.
+  cleared: List<Item> = [],
+  refused: List<Item> = [],
+  // The items that `insert` returned though the listing already had an equal one.
+  twins: List<Item> = [],
+}
+
+// How many more times the item was inserted than deleted.
+pub spec fn Record.surplus(self, item: Item) -> Int {
+  @setup.count(insertion => insertion.item == item)
+    + @steps.count(step => step is :inserted(insertion) and insertion.item == item)
+    - @steps.count(step => step is :deleted(gone) and gone == item)
+    - @cleared.count(gone => gone == item)
+}
+
+pub spec fn Record.is_blank(self) -> Bool {
+  @setup.is_empty() and @steps.is_empty() and @cleared.is_empty() and @went_smoothly()
+}
+
+pub spec fn Record.went_smoothly(self) -> Bool { @refused.is_empty() and @twins.is_empty() }
+
+// An item is only left behind if the listing refused to delete it, or it had a twin.
+pub spec fn Record.is_tidy(self) -> Bool {
+  every item: Item {
+    @surplus(item) == 0 or @refused.has(item) or @twins.has(item)
+  }
+}
+
+// It can't be copied, so no call can be noted in a copy that's then dropped.
+pub unique type CallLog<L: Listing> {
+  // The items that were there before the check.
+  pub readonly existing: ProofOnly<List<L.Item>>,
+  pub readonly finished: ProofOnly<List<Record<L.Item, L.Cursor>>>,
+  pub readonly current: ProofOnly<Record<L.Item, L.Cursor>>,
+}
+
+pub spec fn CallLog.latest(self) -> Record<L.Item, L.Cursor> {
+  @finished.last() else Record<L.Item, L.Cursor> {}
+}
+
+// Whether each walk so far is over, and deleted each item exactly as often as it inserted it.
+pub spec fn CallLog.is_all_undone(self) -> Bool {
+  @current.is_blank() and every record in @finished {
+    every item: L.Item { record.surplus(item) == 0 }
+  }
+}
+
+pub fn CallLog.new(existing: [L.Item]) -> CallLog<L> {
+  CallLog {
+    existing: proof_only(existing),
+    finished: proof_only([]),
+    current: proof_only(Record<L.Item, L.Cursor> {}),
+  }
+}
+
+pub fn CallLog.fetch(
+  edit self,
+  edit listing: L,
+  request: Request<L.Cursor>,
+) -> Page<L.Item, L.Cursor> {
+  page = listing.fetch(request)
+  @current = proof_only(Record { ..@current, steps: @current.steps + [:fetched(page)] })
+  page
+}
+
+pub fn CallLog.insert(edit self, edit listing: L, key: Size) -> Insertion<L.Item> {
+  claim every item: L.Item {
+    @current.surplus(item)
+      == (old @current).surplus(item) + if succeeds and item == result.item { 1 } else { 0 }
+  }
+
+  insertion = Insertion { key, item: listing.insert(key) }
+  spec item = insertion.item
+  spec is_twin = @existing.has(item) or @current.surplus(item) > 0
+  spec noted = Record { ..@current, twins: @current.twins + if is_twin { [item] } else { [] } }
+  @current = proof_only(
+    if noted.steps.is_empty() {
+      Record { ..noted, setup: noted.setup + [insertion] }
+    } else {
+      Record { ..noted, steps: noted.steps + [:inserted(insertion)] }
+    }
+  )
+
+  insertion
+}
+
+// The item was inserted for this walk, hasn't been deleted since, and isn't one of the user's.
+spec fn CallLog.may_delete(self, item: L.Item) -> Bool {
+  @current.surplus(item) > 0 and not @existing.has(item)
+}
+
+pub fn CallLog.delete(edit self, edit listing: L, item: L.Item) {
+  proved require @may_delete(item)
+
+  listing.delete(item)
+  @current = proof_only(Record { ..@current, steps: @current.steps + [:deleted(item)] })
+}
+
+// Deletes an item once its walk is over, even if the task has been canceled.
+pub fn CallLog.clean_up(edit self, edit listing: L, item: L.Item) {
+  proved require @may_delete(item)
+
+  as_cleanup(() => listing.delete(item)) catch failure {
+    @current = proof_only(Record { ..@current, refused: @current.refused + [item] })
+    fail failure
+  }
+
+  @current = proof_only(Record { ..@current, cleared: @current.cleared + [item] })
+}
+
+pub fn CallLog.finish_walk(edit self) {
+  @finished = proof_only(@finished + [@current])
+  @current = proof_only(Record<L.Item, L.Cursor> {})
+}
