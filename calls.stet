@@ -81,6 +81,14 @@ pub fn CallLog.insert(edit self, edit listing: L, key: Size) -> Insertion<L.Item
       == (old @current).surplus(item) + if succeeds and item == result.item { 1 } else { 0 }
   }
 
+  claim @current.twins
+    == old @current.twins
+      + if succeeds and (@existing.has(result.item) or (old @current).surplus(result.item) > 0) {
+        [result.item]
+      } else {
+        []
+      }
+
   insertion = Insertion { key, item: listing.insert(key) }
   spec item = insertion.item
   spec is_twin = @existing.has(item) or @current.surplus(item) > 0
@@ -97,7 +105,7 @@ pub fn CallLog.insert(edit self, edit listing: L, key: Size) -> Insertion<L.Item
 }
 
 // The item was inserted for this walk, hasn't been deleted since, and isn't one of the user's.
-spec fn CallLog.may_delete(self, item: L.Item) -> Bool {
+pub spec fn CallLog.may_delete(self, item: L.Item) -> Bool {
   @current.surplus(item) > 0 and not @existing.has(item)
 }
 

@@ -3,6 +3,7 @@
 
 pub module
 
+import ./calls
 import ./plan
 import ./shrink
 import ./stock { Stock }
@@ -26,6 +27,9 @@ fn search<L: Listing>(
   options: Options,
 ) -> Verdict<L.Item, L.Cursor, L.Failure> {
   proved require stock.log.current.is_blank() and stock.log.finished.is_empty()
+
+  // There's no second log.
+  claim never uses calls.CallLog.new
 
   // A check that gives a verdict has deleted all that it inserted.
   claim if succeeds { stock.log.is_all_undone() }

@@ -48,6 +48,8 @@ pub fn Stock.insert(edit self, edit listing: L, key: Size) -> Insertion<L.Item> 
 
   insertion = @log.insert(edit listing, key)
   item = insertion.item
+  prove @log.current.surplus(item) > 0
+  prove every other in @planted { @log.current.surplus(other) > 0 }
 
   // Two equal items would be taken for one that's repeated, and deleting one might delete the
   // other.
