@@ -28,6 +28,9 @@ fn search<L: Listing>(
 ) -> Verdict<L.Item, L.Cursor, L.Failure> {
   proved require stock.log.current.is_blank() and stock.log.finished.is_empty()
 
+  // It ends, as long as each of the listing's calls does.
+  claim terminates
+
   // There's no second log.
   claim never uses calls.CallLog.new
 

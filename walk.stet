@@ -81,6 +81,8 @@ fn follow_cursors<L: Listing>(
     stock.log.current.went_smoothly() == (old stock.log.current).went_smoothly()
   }
 
+  claim terminates
+
   var request = Request<L.Cursor> {
     direction: trial.direction,
     size: trial.page_size,
@@ -88,11 +90,24 @@ fn follow_cursors<L: Listing>(
   }
 
   loop {
+    decreases (
+      trial.edits.count(each => each.boundary > walk.coverage.boundaries),
+      known(stock).count(item => not walk.progress.seen.has(item)),
+      max(trial.max_idle_pages - walk.progress.idle_pages, 0),
+    )
+
     page = stock.fetch(edit listing, request) catch failure { return :fetch_failed(failure) }
     walk.steps.push(:fetched(page))
     if page.items.first_where(item => not stock.knows(item)) is some(item) { return :unknown(item) }
 
+    spec seen = walk.progress.seen
     walk.progress.record(request.cursor, page.items)
+    prove every item in page.items { known(stock).has(item) }
+    proof count_falls(
+      known(stock),
+      item => not seen.has(item),
+      item => not walk.progress.seen.has(item),
+    )
     next = page.next else return none
     if walk.progress.has_come_around(next) { return :stuck(next) }
     if walk.progress.idle_pages > trial.max_idle_pages { return :endless(walk.progress.idle_pages) }
@@ -101,14 +116,53 @@ fn follow_cursors<L: Listing>(
     // A boundary counts only if it follows an inserted item, since an existing one can't be deleted
     // and has no known key.
     if not (page.items.last() is some(last) and stock.keys.has(last)) { continue }
+    spec boundaries = walk.coverage.boundaries
     walk.coverage.boundaries += 1
-    for Edit { boundary, change } in trial.edits {
-      if boundary == walk.coverage.boundaries {
-        here = boundary_after(listing, stock, walk, trial.direction, page.items)
-        make_change(edit listing, edit stock, edit walk, here, change)
-      }
+    proof count_falls(
+      trial.edits,
+      each => each.boundary > boundaries,
+      each => each.boundary > boundaries + 1,
+    )
+    make_edits(edit listing, edit stock, edit walk, trial, page.items)
+  }
+}
+
+// Makes the edits that the trial has for the boundary that the walk has reached.
+fn make_edits<L: Listing>(
+  edit listing: L,
+  edit stock: Stock<L>,
+  edit walk: Walk<L.Item, L.Cursor>,
+  trial: Trial,
+  page: [L.Item],
+) {
+  claim identical(stock.log.finished, old stock.log.finished)
+  claim if succeeds {
+    stock.log.current.went_smoothly() == (old stock.log.current).went_smoothly()
+  }
+
+  claim walk.coverage.boundaries == old walk.coverage.boundaries
+  claim if not trial.edits.any(each => each.boundary == old walk.coverage.boundaries) {
+    identical(stock, old stock) and identical(walk, old walk)
+  }
+
+  for Edit { boundary, change } in trial.edits {
+    if boundary == walk.coverage.boundaries {
+      here = boundary_after(listing, stock, walk, trial.direction, page)
+      make_change(edit listing, edit stock, edit walk, here, change)
     }
   }
+}
+
+// The items that a page may have.
+spec fn known<L: Listing>(stock: Stock<L>) -> [L.Item] { stock.keys.keys() + stock.existing.keys() }
+
+proof fn count_falls<T: Exact>(xs: [T], was: fn(T) -> Bool, now: fn(T) -> Bool) {
+  require every x in xs {
+    if now(x) { was(x) }
+  }
+
+  claim xs.count(now) <= xs.count(was)
+  claim if any x in xs { was(x) and not now(x) } { xs.count(now) < xs.count(was) }
 }
 
 fn boundary_after<L: Listing>(
