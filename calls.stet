@@ -2,19 +2,44 @@
 // trait's member, so the claims about what was done to the listing read this log. Only proofs have
 // it, and only this module can write in it.
 
-import ./paging { Insertion, Listing, Page, Request, Step }
+import ./paging { Direction, Insertion, Listing, Page, PageSize, Request, Step }
 
 // What was done to the listing for one walk.
-pub spec data Record<Item: Key + Owned, Cursor: Owned> {
+pub spec data Record<Item: Key + Owned, Cursor: Key + Owned, State> {
   // The insertions before the first fetch.
   setup: List<Insertion<Item>> = [],
   // The fetches, insertions and deletions from then on, in order, apart from any that failed.
   steps: List<Step<Item, Cursor>> = [],
+  last_fetch: Fetch<Cursor, State>? = none,
   // The items that were deleted once the walk was over, and those for which that failed.
   cleared: List<Item> = [],
   refused: List<Item> = [],
   // The items that `insert` returned though the listing already had an equal one.
   twins: List<Item> = [],
+}
+
+// A fetch that returned, and the listing as it was just afterward.
+pub spec data Fetch<Cursor: Key + Owned, State> {
+  request: Request<Cursor>,
+  next: Cursor?,
+  listing: State,
+}
+
+// A walk starts with no cursor, and then only sends the one that it was just given. Its direction
+// and page size never change.
+pub spec fn Record.may_fetch(self, request: Request<Cursor>) -> Bool {
+  match @last_fetch {
+    none => request.cursor is none
+    some(last) => last.next is not none
+      and request.cursor == last.next
+      and @was_asked_for(request.direction, request.size)
+  }
+}
+
+pub spec fn Record.was_asked_for(self, direction: Direction, size: PageSize) -> Bool {
+  if @last_fetch is some(last) {
+    last.request.direction == direction and last.request.size == size
+  }
 }
 
 // How many more times the item was inserted than deleted.
@@ -26,7 +51,11 @@ pub spec fn Record.surplus(self, item: Item) -> Int {
 }
 
 pub spec fn Record.is_blank(self) -> Bool {
-  @setup.is_empty() and @steps.is_empty() and @cleared.is_empty() and @went_smoothly()
+  @setup.is_empty()
+    and @steps.is_empty()
+    and @last_fetch is none
+    and @cleared.is_empty()
+    and @went_smoothly()
 }
 
 pub spec fn Record.went_smoothly(self) -> Bool { @refused.is_empty() and @twins.is_empty() }
@@ -42,12 +71,12 @@ pub spec fn Record.is_tidy(self) -> Bool {
 pub unique type CallLog<L: Listing> {
   // The items that were there before the check.
   pub readonly existing: ProofOnly<List<L.Item>>,
-  pub readonly finished: ProofOnly<List<Record<L.Item, L.Cursor>>>,
-  pub readonly current: ProofOnly<Record<L.Item, L.Cursor>>,
+  pub readonly finished: ProofOnly<List<Record<L.Item, L.Cursor, L>>>,
+  pub readonly current: ProofOnly<Record<L.Item, L.Cursor, L>>,
 }
 
-pub spec fn CallLog.latest(self) -> Record<L.Item, L.Cursor> {
-  @finished.last() else Record<L.Item, L.Cursor> {}
+pub spec fn CallLog.latest(self) -> Record<L.Item, L.Cursor, L> {
+  @finished.last() else Record<L.Item, L.Cursor, L> {}
 }
 
 // Whether each walk so far is over, and deleted each item exactly as often as it inserted it.
@@ -61,7 +90,7 @@ pub fn CallLog.new(existing: [L.Item]) -> CallLog<L> {
   CallLog {
     existing: proof_only(existing),
     finished: proof_only([]),
-    current: proof_only(Record<L.Item, L.Cursor> {}),
+    current: proof_only(Record<L.Item, L.Cursor, L> {}),
   }
 }
 
@@ -70,8 +99,16 @@ pub fn CallLog.fetch(
   edit listing: L,
   request: Request<L.Cursor>,
 ) -> Page<L.Item, L.Cursor> {
+  proved require @current.may_fetch(request)
+
   page = listing.fetch(request)
-  @current = proof_only(Record { ..@current, steps: @current.steps + [:fetched(page)] })
+  @current = proof_only(
+    Record {
+      ..@current,
+      steps: @current.steps + [:fetched(page)],
+      last_fetch: Fetch { request, next: page.next, listing },
+    }
+  )
   page
 }
 
@@ -130,5 +167,5 @@ pub fn CallLog.clean_up(edit self, edit listing: L, item: L.Item) {
 
 pub fn CallLog.finish_walk(edit self) {
   @finished = proof_only(@finished + [@current])
-  @current = proof_only(Record<L.Item, L.Cursor> {})
+  @current = proof_only(Record<L.Item, L.Cursor, L> {})
 }

@@ -10,7 +10,6 @@ pub fn find_fault<Item: Key + Copy + Owned, Cursor: Owned, Failure: Owned>(
   steps: [Step<Item, Cursor>],
   precedes: pure fn(Item, Item) -> Bool,
 ) -> Fault<Item, Cursor, Failure>? {
-  spec sequence = steady_sequence(at_start, steps)
   spec has_repeat = any item in at_start {
     is_steady(at_start, steps, item) and times_shown(steps, item) > 1
   }
@@ -20,26 +19,10 @@ pub fn find_fault<Item: Key + Copy + Owned, Cursor: Owned, Failure: Owned>(
   }
 
   // A walk passes exactly when it showed each steady item once, and in order.
-  claim (result is none)
-    == ((every item in at_start {
-      if is_steady(at_start, steps, item) { times_shown(steps, item) == 1 }
-    }) and every i in 1..sequence.size { not precedes(sequence[i], sequence[i - 1]) })
+  claim (result is none) == is_faultless(at_start, steps, precedes)
 
   // Every accusation is true, and none is about an item that came or went during the walk.
-  claim if result is some(:skipped(item)) {
-    is_steady(at_start, steps, item) and times_shown(steps, item) == 0
-  }
-
-  claim if result is some(:repeated(item)) {
-    is_steady(at_start, steps, item) and times_shown(steps, item) > 1
-  }
-
-  claim if result is some(:misordered(early, late)) {
-    is_steady(at_start, steps, early)
-      and is_steady(at_start, steps, late)
-      and precedes(late, early)
-      and any i in 1..sequence.size { sequence[i - 1] == early and sequence[i] == late }
-  }
+  claim if result is some(fault) { is_fair(fault, at_start, steps, precedes) }
 
   // A repeat is reported before a skip, and a skip before a wrong order.
   claim (result is some(:repeated(_))) == has_repeat
@@ -50,7 +33,7 @@ pub fn find_fault<Item: Key + Copy + Owned, Cursor: Owned, Failure: Owned>(
 
   steady = steady_items(at_start, steps)
   shown = steps.flat_map(step => items_of(step)).filter(item => steady.has(item))
-  prove shown == sequence
+  prove shown == steady_sequence(at_start, steps)
   prove every item in at_start {
     if steady.has(item) {
       shown.count(each => each == item) == times_shown(steps, item)
@@ -110,6 +93,35 @@ fn items_of<Item: Copy + Owned, Cursor: Owned>(step: Step<Item, Cursor>) -> List
 }
 
 // The claims above are written in these terms, which share no code with what they check.
+
+pub spec fn is_faultless<Item: Equal + Owned, Cursor: Owned>(
+  at_start: [Item],
+  steps: [Step<Item, Cursor>],
+  precedes: pure fn(Item, Item) -> Bool,
+) -> Bool {
+  sequence = steady_sequence(at_start, steps)
+  (every item in at_start {
+    if is_steady(at_start, steps, item) { times_shown(steps, item) == 1 }
+  }) and every i in 1..sequence.size { not precedes(sequence[i], sequence[i - 1]) }
+}
+
+pub spec fn is_fair<Item: Equal + Owned, Cursor: Owned, Failure: Owned>(
+  fault: Fault<Item, Cursor, Failure>,
+  at_start: [Item],
+  steps: [Step<Item, Cursor>],
+  precedes: pure fn(Item, Item) -> Bool,
+) -> Bool {
+  sequence = steady_sequence(at_start, steps)
+  match fault {
+    :skipped(item) => is_steady(at_start, steps, item) and times_shown(steps, item) == 0
+    :repeated(item) => is_steady(at_start, steps, item) and times_shown(steps, item) > 1
+    :misordered(early, late) => is_steady(at_start, steps, early)
+      and is_steady(at_start, steps, late)
+      and precedes(late, early)
+      and any i in 1..sequence.size { sequence[i - 1] == early and sequence[i] == late }
+    else => false
+  }
+}
 
 spec fn is_steady<Item: Equal + Owned, Cursor: Owned>(
   at_start: [Item],

@@ -1,7 +1,7 @@
 // The package's claims are proved for the listings that this folder gives it. The demo's never
 // fails, and its answers follow from its code. This one may answer anything, or fail at any call.
 
-import ./calls { CallLog, Record }
+import ./calls { CallLog, Fetch, Record }
 import ./paging { Insertion, Listing, Options, Page, Request, Verdict }
 
 pub port Database {
@@ -43,11 +43,17 @@ pub fn logged_fetch(
 ) {
   spec was = old log.current
 
+  proved require log.current.may_fetch(request)
   claim Database.fetch.calls.size == 1 and Database.fetch(request) called
   claim if fails { log.current == was }
   claim if succeeds {
     any Database.fetch(_) returned answer {
-      answer is some(page) and log.current == Record { ..was, steps: was.steps + [:fetched(page)] }
+      answer is some(page)
+        and log.current == Record {
+          ..was,
+          steps: was.steps + [:fetched(page)],
+          last_fetch: Fetch { request, next: page.next, listing },
+        }
     }
   }
 

@@ -1,7 +1,7 @@
 // Makes a check's insertions and deletions, and keeps track of them, so that it deletes only what
 // it inserted and can leave the listing as it was.
 
-import ./calls { CallLog }
+import ./calls { CallLog, Record }
 import ./paging { Insertion, Listing, Misuse, Page, Request }
 
 pub unique type Stock<L: Listing> {
@@ -37,13 +37,27 @@ pub fn Stock.fetch(
   edit listing: L,
   request: Request<L.Cursor>,
 ) -> Page<L.Item, L.Cursor> {
+  proved require @log.current.may_fetch(request)
+
   @log.fetch(edit listing, request)
 }
 
 pub fn Stock.insert(edit self, edit listing: L, key: Size) -> Insertion<L.Item> {
+  spec was = old @log.current
+
   claim identical(@log.finished, old @log.finished)
   claim if succeeds {
     @log.current.went_smoothly() == (old @log.current).went_smoothly()
+  }
+
+  claim identical(@log.current.last_fetch, was.last_fetch)
+  claim if succeeds {
+    result.key == key
+      and if was.steps.is_empty() {
+        @log.current.setup == was.setup + [result] and @log.current.steps.is_empty()
+      } else {
+        @log.current.setup == was.setup and @log.current.steps == was.steps + [:inserted(result)]
+      }
   }
 
   insertion = @log.insert(edit listing, key)
@@ -73,7 +87,12 @@ pub fn Stock.clear(edit self, edit listing: L) {
 
   claim @log.current.is_blank()
   claim identical(@log.finished, old @log.finished + [@log.latest()])
-  claim @log.latest().twins == was.twins
+  claim identical(@log.latest(), Record {
+    ..was,
+    cleared: @log.latest().cleared,
+    refused: @log.latest().refused,
+  })
+
   claim succeeds == @log.latest().refused.is_empty()
 
   var first_failure: L.Failure? = none
@@ -89,6 +108,12 @@ pub fn Stock.clear(edit self, edit listing: L) {
                 0
               }
     }
+
+    invariant identical(@log.current, Record {
+      ..was,
+      cleared: @log.current.cleared,
+      refused: @log.current.refused,
+    })
 
     invariant (first_failure is none) == @log.current.refused.is_empty()
     invariant every other in @log.current.refused { @planted.has(other) and not _rest.has(other) }

@@ -1,10 +1,14 @@
 // Runs one trial: fills the listing, walks it from one end to the other while editing it, judges
 // what it showed, and empties it again.
 
+import ./calls { Record }
 import ./changes { Boundary, Change, Edit }
 import ./judge
-import ./paging { Coverage, Direction, Fault, Listing, PageSize, Request, Step, Story, Verdict }
+import ./paging {
+  Coverage, Direction, Fault, Insertion, Listing, PageSize, Request, Step, Story, Verdict,
+}
 import ./progress { Progress }
+import ./rules
 import ./stock { Stock }
 
 pub data Trial {
@@ -22,12 +26,36 @@ type Walk<Item: Key + Owned, Cursor: Key + Owned> {
   coverage: Coverage = Coverage { walks: 1 },
 }
 
+// The walk's own steps are those in the log.
+spec fn is_in_step<L: Listing>(stock: Stock<L>, walk: Walk<L.Item, L.Cursor>) -> Bool {
+  walk.steps == stock.log.current.steps and stock.log.current.went_smoothly()
+}
+
+// The walk that was logged is the one that the trial asked for, and the verdict is true of it.
+spec fn is_right<L: Listing>(
+  verdict: Verdict<L.Item, L.Cursor, L.Failure>,
+  record: Record<L.Item, L.Cursor, L>,
+  existing: [L.Item],
+  trial: Trial,
+) -> Bool {
+  record.was_asked_for(trial.direction, trial.page_size) and match verdict {
+    :holds(_) => rules.has_passed<L>(record, existing)
+    :broken(story) => rules.is_told_by<L>(record, existing, story)
+  }
+}
+
 pub fn run<L: Listing>(
   edit listing: L,
   edit stock: Stock<L>,
   trial: Trial,
 ) -> Verdict<L.Item, L.Cursor, L.Failure> {
+  proved require stock.log.current.is_blank()
   claim stock.log.current.is_blank()
+  claim identical(stock.log.finished, old stock.log.finished + [stock.log.latest()])
+  claim if succeeds {
+    is_right(result, stock.log.latest(), stock.existing.keys(), trial)
+  }
+
   claim if succeeds and (old stock).log.is_all_undone() { stock.log.is_all_undone() }
 
   verdict = fill_and_walk(edit listing, edit stock, trial) catch failure {
@@ -44,12 +72,21 @@ fn fill_and_walk<L: Listing>(
   edit stock: Stock<L>,
   trial: Trial,
 ) -> Verdict<L.Item, L.Cursor, L.Failure> {
+  proved require stock.log.current.is_blank()
   claim identical(stock.log.finished, old stock.log.finished)
   claim if succeeds {
-    stock.log.current.went_smoothly() == (old stock.log.current).went_smoothly()
+    stock.log.current.went_smoothly()
+      and is_right(result, stock.log.current, stock.existing.keys(), trial)
   }
 
-  setup = trial.keys.map(key => stock.insert(edit listing, key))
+  var setup = List<Insertion<L.Item>>()
+  for key in trial.keys {
+    invariant stock.log.current.setup == setup and stock.log.current.steps.is_empty()
+    invariant stock.log.current.went_smoothly() and stock.log.current.last_fetch is none
+
+    setup.push(stock.insert(edit listing, key))
+  }
+
   at_start = setup.map(insertion => insertion.item) + stock.existing.keys()
   var walk = Walk<L.Item, L.Cursor> { progress: Progress() }
   var found = follow_cursors(edit listing, edit stock, edit walk, trial)
@@ -76,9 +113,25 @@ fn follow_cursors<L: Listing>(
   edit walk: Walk<L.Item, L.Cursor>,
   trial: Trial,
 ) -> Fault<L.Item, L.Cursor, L.Failure>? {
+  proved require is_in_step(stock, walk)
+    and walk.steps.is_empty()
+    and stock.log.current.last_fetch is none
   claim identical(stock.log.finished, old stock.log.finished)
   claim if succeeds {
-    stock.log.current.went_smoothly() == (old stock.log.current).went_smoothly()
+    is_in_step(stock, walk) and stock.log.current.setup == old stock.log.current.setup
+  }
+
+  claim stock.log.current.was_asked_for(trial.direction, trial.page_size)
+
+  // It only stops without a fault at the last page, and leaves those about an item to the judge.
+  claim if succeeds and result is none {
+    stock.log.current.last_fetch is some(last)
+      and last.next is none
+      and identical(last.listing, listing)
+  }
+
+  claim if succeeds {
+    result is not some(:skipped(_) | :repeated(_) | :misordered(_, _))
   }
 
   claim terminates
@@ -95,6 +148,9 @@ fn follow_cursors<L: Listing>(
       known(stock).count(item => not walk.progress.seen.has(item)),
       max(trial.max_idle_pages - walk.progress.idle_pages, 0),
     )
+
+    invariant is_in_step(stock, walk) and stock.log.current.may_fetch(request)
+    invariant request.direction == trial.direction and request.size == trial.page_size
 
     page = stock.fetch(edit listing, request) catch failure { return :fetch_failed(failure) }
     walk.steps.push(:fetched(page))
@@ -135,10 +191,11 @@ fn make_edits<L: Listing>(
   trial: Trial,
   page: [L.Item],
 ) {
+  proved require is_in_step(stock, walk) and not walk.steps.is_empty()
   claim identical(stock.log.finished, old stock.log.finished)
-  claim if succeeds {
-    stock.log.current.went_smoothly() == (old stock.log.current).went_smoothly()
-  }
+  claim identical(stock.log.current.last_fetch, old stock.log.current.last_fetch)
+  claim if succeeds { is_in_step(stock, walk) and not walk.steps.is_empty() }
+  claim if succeeds { stock.log.current.setup == old stock.log.current.setup }
 
   claim walk.coverage.boundaries == old walk.coverage.boundaries
   claim if not trial.edits.any(each => each.boundary == old walk.coverage.boundaries) {
@@ -186,10 +243,11 @@ fn make_change<L: Listing>(
   boundary: Boundary<L.Item>,
   change: Change,
 ) {
+  proved require is_in_step(stock, walk) and not walk.steps.is_empty()
   claim identical(stock.log.finished, old stock.log.finished)
-  claim if succeeds {
-    stock.log.current.went_smoothly() == (old stock.log.current).went_smoothly()
-  }
+  claim identical(stock.log.current.last_fetch, old stock.log.current.last_fetch)
+  claim if succeeds { is_in_step(stock, walk) and not walk.steps.is_empty() }
+  claim if succeeds { stock.log.current.setup == old stock.log.current.setup }
 
   match change {
     :delete(which) => for item in boundary.victims(which) {

@@ -1,0 +1,51 @@
+// What makes a verdict right, in terms of the calls that were really made. It's only for claims,
+// and shares no code with what they check.
+
+import ./calls { Record }
+import ./judge
+import ./paging { Direction, Listing, Story }
+
+type RecordOf<L: Listing> = Record<L.Item, L.Cursor, L>
+
+// The walk went on to its last page, and showed each steady item once and in order.
+pub spec fn has_passed<L: Listing>(record: RecordOf<L>, existing: [L.Item]) -> Bool {
+  record.last_fetch is some(last)
+    and last.next is none
+    and judge.is_faultless(
+      at_start<L>(record, existing),
+      record.steps,
+      (a, b) => belongs_before(last.listing, last.request.direction, a, b),
+    )
+}
+
+// The story has just this walk's calls, in order. If it blames an item, the walk went on to its
+// last page, and the item really was at fault.
+pub spec fn is_told_by<L: Listing>(
+  record: RecordOf<L>,
+  existing: [L.Item],
+  story: Story<L.Item, L.Cursor, L.Failure>,
+) -> Bool {
+  story.setup == record.setup
+    and story.steps == record.steps
+    and record.was_asked_for(story.direction, story.page_size)
+    and if story.fault is :skipped(_) | :repeated(_) | :misordered(_, _) {
+      record.last_fetch is some(last)
+        and last.next is none
+        and judge.is_fair(
+          story.fault,
+          at_start<L>(record, existing),
+          record.steps,
+          (a, b) => belongs_before(last.listing, last.request.direction, a, b),
+        )
+    }
+}
+
+spec fn at_start<L: Listing>(record: RecordOf<L>, existing: [L.Item]) -> [L.Item] {
+  record.setup.map(insertion => insertion.item) + existing
+}
+
+// Tied items belong in either order, whether `comes_before` is true both ways or neither.
+spec fn belongs_before<L: Listing>(listing: L, direction: Direction, a: L.Item, b: L.Item) -> Bool {
+  listing.comes_before(a, b) != listing.comes_before(b, a)
+    and listing.comes_before(a, b) == (direction is :forward)
+}
