@@ -5,6 +5,7 @@ pub module
 
 import ./calls
 import ./plan
+import ./rules
 import ./shrink
 import ./stock { Stock }
 import ./telling
@@ -28,6 +29,17 @@ fn search<L: Listing>(
 ) -> Verdict<L.Item, L.Cursor, L.Failure> {
   proved require stock.log.current.is_blank() and stock.log.finished.is_empty()
 
+  // The paging only holds if every planned walk was made, and every walk passed.
+  claim if succeeds and result is :holds(_) {
+    all_passed(stock) and every page_size in options.page_sizes {
+      every direction in options.directions {
+        were_made(stock, plan.trials(direction, page_size, options.max_idle_pages))
+      }
+    }
+  }
+
+  claim if succeeds and result is :broken(story) { really_happened(stock, story) }
+
   // It ends, as long as each of the listing's calls does.
   claim terminates
 
@@ -41,10 +53,43 @@ fn search<L: Listing>(
   claim stock.log.current.is_blank() and every record in stock.log.finished { record.is_tidy() }
 
   var total = Coverage {}
-  for page_size in options.page_sizes.sorted() {
-    for direction in options.directions {
+  page_sizes = options.page_sizes.sorted()
+  for sizes_done, page_size in page_sizes {
+    invariant all_passed(stock) and stock.log.is_all_undone()
+    invariant every size in page_sizes[..sizes_done] {
+      every way in options.directions {
+        were_made(stock, plan.trials(way, size, options.max_idle_pages))
+      }
+    }
+
+    for ways_done, direction in options.directions {
+      invariant all_passed(stock) and stock.log.is_all_undone()
+      invariant every size in page_sizes[..sizes_done] {
+        every way in options.directions {
+          were_made(stock, plan.trials(way, size, options.max_idle_pages))
+        }
+      }
+
+      invariant every way in options.directions[..ways_done] {
+        were_made(stock, plan.trials(way, page_size, options.max_idle_pages))
+      }
+
       boundaries_before = total.boundaries
-      for trial in plan.trials(direction, page_size, options.max_idle_pages) {
+      trials = plan.trials(direction, page_size, options.max_idle_pages)
+      for done, trial in trials {
+        invariant all_passed(stock) and stock.log.is_all_undone()
+        invariant every size in page_sizes[..sizes_done] {
+          every way in options.directions {
+            were_made(stock, plan.trials(way, size, options.max_idle_pages))
+          }
+        }
+
+        invariant every way in options.directions[..ways_done] {
+          were_made(stock, plan.trials(way, page_size, options.max_idle_pages))
+        }
+
+        invariant were_made(stock, trials[..done])
+
         match take walk.run(edit listing, edit stock, trial) {
           :holds(coverage) => total.add(coverage)
           :broken(story) =>
@@ -60,6 +105,23 @@ fn search<L: Listing>(
   :holds(total)
 }
 
+spec fn all_passed<L: Listing>(stock: Stock<L>) -> Bool {
+  every record in stock.log.finished { rules.has_passed<L>(record, stock.existing.keys()) }
+}
+
+spec fn were_made<L: Listing>(stock: Stock<L>, trials: [Trial]) -> Bool {
+  every trial in trials {
+    any record in stock.log.finished { rules.is_walk_of<L>(record, trial) }
+  }
+}
+
+spec fn really_happened<L: Listing>(
+  stock: Stock<L>,
+  story: Story<L.Item, L.Cursor, L.Failure>,
+) -> Bool {
+  any record in stock.log.finished { rules.is_told_by<L>(record, stock.existing.keys(), story) }
+}
+
 // Every story comes from a walk that was really made, and has the same kind of fault as the first.
 fn shortest_story<L: Listing>(
   edit listing: L,
@@ -68,12 +130,12 @@ fn shortest_story<L: Listing>(
   take story: Story<L.Item, L.Cursor, L.Failure>,
   options: Options,
 ) -> Story<L.Item, L.Cursor, L.Failure> {
-  proved require stock.log.is_all_undone()
+  proved require stock.log.is_all_undone() and really_happened(stock, story)
   claim stock.log.current.is_blank()
-  claim if succeeds { stock.log.is_all_undone() }
+  claim if succeeds { stock.log.is_all_undone() and really_happened(stock, result) }
 
   shrink.shrink(trial, options.max_shrinking_walks, smaller => {
-    invariant stock.log.is_all_undone()
+    invariant stock.log.is_all_undone() and really_happened(stock, story)
 
     :broken(shorter) = walk.run(edit listing, edit stock, smaller) else return false
     if shorter.fault.kind() != story.fault.kind() { return false }

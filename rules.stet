@@ -4,8 +4,15 @@
 import ./calls { Record }
 import ./judge
 import ./paging { Direction, Listing, Story }
+import ./walk { Trial }
 
 type RecordOf<L: Listing> = Record<L.Item, L.Cursor, L>
+
+// The walk started with the trial's keys, and went in its direction and at its page size.
+pub spec fn is_walk_of<L: Listing>(record: RecordOf<L>, trial: Trial) -> Bool {
+  record.setup.map(insertion => insertion.key) == trial.keys
+    and record.was_asked_for(trial.direction, trial.page_size)
+}
 
 // The walk went on to its last page, and showed each steady item once and in order.
 pub spec fn has_passed<L: Listing>(record: RecordOf<L>, existing: [L.Item]) -> Bool {

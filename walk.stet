@@ -38,7 +38,7 @@ spec fn is_right<L: Listing>(
   existing: [L.Item],
   trial: Trial,
 ) -> Bool {
-  record.was_asked_for(trial.direction, trial.page_size) and match verdict {
+  rules.is_walk_of<L>(record, trial) and match verdict {
     :holds(_) => rules.has_passed<L>(record, existing)
     :broken(story) => rules.is_told_by<L>(record, existing, story)
   }
@@ -80,7 +80,8 @@ fn fill_and_walk<L: Listing>(
   }
 
   var setup = List<Insertion<L.Item>>()
-  for key in trial.keys {
+  for done, key in trial.keys {
+    invariant setup.map(insertion => insertion.key) == trial.keys[..done]
     invariant stock.log.current.setup == setup and stock.log.current.steps.is_empty()
     invariant stock.log.current.went_smoothly() and stock.log.current.last_fetch is none
 
