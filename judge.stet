@@ -54,6 +54,29 @@ pub fn find_fault<Item: Key + Copy + Owned, Cursor: Owned, Failure: Owned>(
   none
 }
 
+// The judge only compares neighbors. That's enough if the ordering's ties are transitive, as they
+// are when it compares sort keys: then no two steady items of a walk that passes are out of order.
+pub proof fn neighbors_are_enough<Item: Equal + Owned, Cursor: Owned>(
+  at_start: [Item],
+  steps: [Step<Item, Cursor>],
+  precedes: pure fn(Item, Item) -> Bool,
+) {
+  sequence = steady_sequence(at_start, steps)
+
+  require is_faultless(at_start, steps, precedes)
+  require every a in sequence {
+    every b in sequence {
+      every c in sequence {
+        if precedes(a, c) { precedes(a, b) or precedes(b, c) }
+      }
+    }
+  }
+
+  claim every late in 0..sequence.size {
+    every early in 0..late { not precedes(sequence[late], sequence[early]) }
+  }
+}
+
 fn first_repeat<Item: Key + Copy + Owned>(items: [Item]) -> Item? {
   claim if result is some(item) {
     items.has(item) and items.count(each => each == item) > 1

@@ -23,6 +23,9 @@ pub fn Progress.record<Item: Key + Copy + Owned, Cursor: Key + Copy + Owned>(
 ) {
   spec is_idle = every item in items { (old @seen).has(item) }
 
+  // A walk has to end, and not send a cursor that has come around.
+  proved require if sent is some(cursor) { not @has_come_around(cursor) }
+
   claim every item: Item {
     @seen.has(item) == ((old @seen).has(item) or items.has(item))
   }

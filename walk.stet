@@ -135,6 +135,19 @@ fn follow_cursors<L: Listing>(
     result is not some(:skipped(_) | :repeated(_) | :misordered(_, _))
   }
 
+  // Its own accusations are true.
+  claim if succeeds and result is some(:unknown(item)) {
+    not stock.knows(item) and walk.steps.last() is some(:fetched(page)) and page.items.has(item)
+  }
+
+  claim if succeeds and result is some(:stuck(cursor)) {
+    walk.progress.has_come_around(cursor) and stock.log.current.last_fetch?.next == cursor
+  }
+
+  claim if succeeds and result is some(:endless(pages)) {
+    pages == walk.progress.idle_pages and pages > trial.max_idle_pages
+  }
+
   claim terminates
 
   var request = Request<L.Cursor> {
@@ -151,6 +164,7 @@ fn follow_cursors<L: Listing>(
     )
 
     invariant is_in_step(stock, walk) and stock.log.current.may_fetch(request)
+    invariant if request.cursor is some(cursor) { not walk.progress.has_come_around(cursor) }
     invariant request.direction == trial.direction and request.size == trial.page_size
 
     page = stock.fetch(edit listing, request) catch failure { return :fetch_failed(failure) }
@@ -197,6 +211,10 @@ fn make_edits<L: Listing>(
   claim identical(stock.log.current.last_fetch, old stock.log.current.last_fetch)
   claim if succeeds { is_in_step(stock, walk) and not walk.steps.is_empty() }
   claim if succeeds { stock.log.current.setup == old stock.log.current.setup }
+
+  claim every cursor: L.Cursor {
+    walk.progress.has_come_around(cursor) == (old walk).progress.has_come_around(cursor)
+  }
 
   claim walk.coverage.boundaries == old walk.coverage.boundaries
   claim if not trial.edits.any(each => each.boundary == old walk.coverage.boundaries) {
