@@ -104,6 +104,15 @@ test "a listing needn't start empty" {
   expect fault_in(Shelf { rows, design: :looks_up_row }, options) is some(:fetch_failed(_))
 }
 
+test "existing rows don't hide a cursor that rounds, starts again or is lost at key 0" {
+  rows = List.filled_by(each(1, 2, 9), at => Row { key: [1000, 500, 3000][at % 3], id: -at - 1 })
+  options = Options { page_sizes: [each(1, 2, 3)], directions: [each(Direction.all)] }
+  for design in [Design.rounds_down, :restarts_if_gone, :zero_is_no_cursor] {
+    expect fault_in(Shelf { rows, design, is_descending: each(false, true) }, options)
+      is some(:skipped(_) | :repeated(_) | :stuck(_))
+  }
+}
+
 test "a design that's only wrong going backward holds going forward" {
   shelf = Shelf { design: each(Design.unreversed, :ties_unreversed) }
   expect fault_in(shelf) is some(:misordered(_, _))
