@@ -94,7 +94,7 @@ pub fn CallLog.new(existing: [L.Item]) -> CallLog<L> {
   }
 }
 
-pub fn CallLog.fetch(
+internal fn CallLog.fetch(
   edit self,
   edit listing: L,
   request: Request<L.Cursor>,
@@ -146,7 +146,7 @@ pub spec fn CallLog.may_delete(self, item: L.Item) -> Bool {
   @current.surplus(item) > 0 and not @existing.has(item)
 }
 
-pub fn CallLog.delete(edit self, edit listing: L, item: L.Item) {
+internal fn CallLog.delete(edit self, edit listing: L, item: L.Item) {
   proved require @may_delete(item)
 
   listing.delete(item)
@@ -154,7 +154,7 @@ pub fn CallLog.delete(edit self, edit listing: L, item: L.Item) {
 }
 
 // Deletes an item once its walk is over, even if the task has been canceled.
-pub fn CallLog.clean_up(edit self, edit listing: L, item: L.Item) {
+internal fn CallLog.clean_up(edit self, edit listing: L, item: L.Item) {
   proved require @may_delete(item)
 
   as_cleanup(() => listing.delete(item)) catch failure {

@@ -16,7 +16,7 @@ pub fn Progress.new() -> Progress<Item, Cursor> {
 }
 
 // Records the items that were fetched by sending a cursor.
-pub fn Progress.record<Item: Key + Copy + Owned, Cursor: Key + Copy + Owned>(
+internal fn Progress.record<Item: Key + Copy + Owned, Cursor: Key + Copy + Owned>(
   edit self,
   sent: Cursor?,
   items: [Item],

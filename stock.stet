@@ -32,7 +32,7 @@ pub fn Stock.new(existing: [L.Item]) -> Stock<L> {
 // Whether the item has been in the listing at any time since the walk was set up.
 pub fn Stock.knows(self, item: L.Item) -> Bool { @keys.has(item) or @existing.has(item) }
 
-pub fn Stock.fetch(
+internal fn Stock.fetch(
   edit self,
   edit listing: L,
   request: Request<L.Cursor>,

@@ -44,7 +44,7 @@ spec fn is_right<L: Listing>(
   }
 }
 
-pub fn run<L: Listing>(
+internal fn run<L: Listing>(
   edit listing: L,
   edit stock: Stock<L>,
   trial: Trial,
