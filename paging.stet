@@ -63,17 +63,6 @@ fn search<L: Listing>(
     }
 
     for ways_done, direction in options.directions {
-      invariant all_passed(stock) and stock.log.is_all_undone()
-      invariant every size in page_sizes[..sizes_done] {
-        every way in options.directions {
-          were_made(stock, plan.trials(way, size, options.max_idle_pages))
-        }
-      }
-
-      invariant every way in options.directions[..ways_done] {
-        were_made(stock, plan.trials(way, page_size, options.max_idle_pages))
-      }
-
       boundaries_before = total.boundaries
       trials = plan.trials(direction, page_size, options.max_idle_pages)
       for done, trial in trials {

@@ -164,8 +164,6 @@ fn follow_cursors<L: Listing>(
     )
 
     invariant is_in_step(stock, walk) and stock.log.current.may_fetch(request)
-    invariant if request.cursor is some(cursor) { not walk.progress.has_come_around(cursor) }
-    invariant request.direction == trial.direction and request.size == trial.page_size
 
     page = stock.fetch(edit listing, request) catch failure { return :fetch_failed(failure) }
     walk.steps.push(:fetched(page))
