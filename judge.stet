@@ -8,7 +8,7 @@ import ./paging { Fault, Step }
 pub fn find_fault<Item: Key + Copy + Owned, Cursor: Owned, Failure: Owned>(
   at_start: [Item],
   steps: [Step<Item, Cursor>],
-  precedes: pure fn(Item, Item) -> Bool,
+  precedes: fn(Item, Item) -> Bool,
 ) -> Fault<Item, Cursor, Failure>? {
   spec has_repeat = any item in at_start {
     is_steady(at_start, steps, item) and times_shown(steps, item) > 1
@@ -59,7 +59,7 @@ pub fn find_fault<Item: Key + Copy + Owned, Cursor: Owned, Failure: Owned>(
 pub proof fn neighbors_are_enough<Item: Equal + Owned, Cursor: Owned>(
   at_start: [Item],
   steps: [Step<Item, Cursor>],
-  precedes: pure fn(Item, Item) -> Bool,
+  precedes: fn(Item, Item) -> Bool,
 ) {
   sequence = steady_sequence(at_start, steps)
 
@@ -120,7 +120,7 @@ fn items_of<Item: Copy + Owned, Cursor: Owned>(step: Step<Item, Cursor>) -> List
 pub spec fn is_faultless<Item: Equal + Owned, Cursor: Owned>(
   at_start: [Item],
   steps: [Step<Item, Cursor>],
-  precedes: pure fn(Item, Item) -> Bool,
+  precedes: fn(Item, Item) -> Bool,
 ) -> Bool {
   sequence = steady_sequence(at_start, steps)
   (every item in at_start {
@@ -132,7 +132,7 @@ pub spec fn is_fair<Item: Equal + Owned, Cursor: Owned, Failure: Owned>(
   fault: Fault<Item, Cursor, Failure>,
   at_start: [Item],
   steps: [Step<Item, Cursor>],
-  precedes: pure fn(Item, Item) -> Bool,
+  precedes: fn(Item, Item) -> Bool,
 ) -> Bool {
   sequence = steady_sequence(at_start, steps)
   match fault {

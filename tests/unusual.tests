@@ -94,3 +94,21 @@ test "the server library's own paging holds" {
   expect paging.check(edit stored) is :holds(_)
   expect stored.table.size() == 0
 }
+
+// It holds something that has to be given back, as one that owns a scratch database does.
+unique type Leased { shelf: Shelf = Shelf {} } cleanup Log.line("given back")
+
+Leased is Listing {
+  fn fetch(edit self, request: Request<Mark>) -> Page<Row, Mark> fails Trouble {
+    @shelf.fetch(request)
+  }
+
+  fn insert(edit self, key: Int) -> Row fails Trouble { @shelf.insert(key) }
+  fn delete(edit self, row: Row) fails Trouble { @shelf.delete(row) }
+  fn comes_before(self, a: Row, b: Row) -> Bool { @shelf.comes_before(a, b) }
+}
+
+test "a listing that has a cleanup can be checked" {
+  var leased = Leased {}
+  expect paging.check(edit leased, Options { page_sizes: [2] }) is :holds(_)
+}
