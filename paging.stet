@@ -22,6 +22,7 @@ pub fn check<L: Listing>(
   search(edit listing, edit stock, options)
 }
 
+// This is the whole check. It's apart so that its claims can read the stock's log of calls.
 fn search<L: Listing>(
   edit listing: L,
   edit stock: Stock<L>,
@@ -29,13 +30,10 @@ fn search<L: Listing>(
 ) -> Verdict<L.Item, L.Cursor, L.Failure> {
   proved require stock.log.current.is_blank() and stock.log.finished.is_empty()
 
-  // The paging only holds if every planned walk was made, and every walk passed.
+  // The paging only holds if every walk passed, and each planned list of keys was walked at each
+  // page size and in each direction. That the planned edits were made is only tested.
   claim if succeeds and result is :holds(_) {
-    all_passed(stock) and every page_size in options.page_sizes {
-      every direction in options.directions {
-        were_made(stock, plan.trials(direction, page_size, options.max_idle_pages))
-      }
-    }
+    all_passed(stock) and were_tried(stock, options.page_sizes, options.directions, options)
   }
 
   claim if succeeds and result is :broken(story) { really_happened(stock, story) }
@@ -56,27 +54,15 @@ fn search<L: Listing>(
   page_sizes = options.page_sizes.sorted()
   for sizes_done, page_size in page_sizes {
     invariant all_passed(stock) and stock.log.is_all_undone()
-    invariant every size in page_sizes[..sizes_done] {
-      every way in options.directions {
-        were_made(stock, plan.trials(way, size, options.max_idle_pages))
-      }
-    }
+    invariant were_tried(stock, page_sizes[..sizes_done], options.directions, options)
 
     for ways_done, direction in options.directions {
       boundaries_before = total.boundaries
       trials = plan.trials(direction, page_size, options.max_idle_pages)
       for done, trial in trials {
         invariant all_passed(stock) and stock.log.is_all_undone()
-        invariant every size in page_sizes[..sizes_done] {
-          every way in options.directions {
-            were_made(stock, plan.trials(way, size, options.max_idle_pages))
-          }
-        }
-
-        invariant every way in options.directions[..ways_done] {
-          were_made(stock, plan.trials(way, page_size, options.max_idle_pages))
-        }
-
+        invariant were_tried(stock, page_sizes[..sizes_done], options.directions, options)
+        invariant were_tried(stock, [page_size], options.directions[..ways_done], options)
         invariant were_made(stock, trials[..done])
 
         match take walk.run(edit listing, edit stock, trial) {
@@ -96,6 +82,19 @@ fn search<L: Listing>(
 
 spec fn all_passed<L: Listing>(stock: Stock<L>) -> Bool {
   every record in stock.log.finished { rules.has_passed<L>(record, stock.existing.keys()) }
+}
+
+spec fn were_tried<L: Listing>(
+  stock: Stock<L>,
+  sizes: [PageSize],
+  directions: [Direction],
+  options: Options,
+) -> Bool {
+  every size in sizes {
+    every direction in directions {
+      were_made(stock, plan.trials(direction, size, options.max_idle_pages))
+    }
+  }
 }
 
 spec fn were_made<L: Listing>(stock: Stock<L>, trials: [Trial]) -> Bool {

@@ -26,6 +26,8 @@ pub unique type Stock<L: Listing> {
   claim every record in @log.finished { record.is_tidy() }
 
 pub fn Stock.new(existing: [L.Item]) -> Stock<L> {
+  claim every item: L.Item { result.existing.has(item) == existing.has(item) }
+
   Stock { existing: Set.of(existing), keys: Map(), planted: Set(), log: CallLog(existing) }
 }
 
