@@ -23,4 +23,6 @@
 - A story's text folds long lists, and the story's fields have all of it.
 - If `insert` returns an item equal to one in the listing, the extra one isn't deleted by itself, since that might delete an existing item.
 - If `insert` or `delete` fails after a fault was found, the caller gets that failure and no story.
+- If `insert` saves an item and then fails, or the listing panics, what was inserted may stay.
+- A check's first walk inserts nothing, so an item that it shows and `existing` left out is reported before the listing is changed.
 - A check sets no time limit on the listing's calls.

@@ -52,7 +52,7 @@ Skipped: Post { minute: 20, id: 79 } was there for the whole walk, and never app
 demo/main.stet is a whole program, which also has a cursor that holds. The verdict is data too: either `:holds(coverage)` or `:broken(story)`, with the story's `setup`, `steps` and `fault`. To print it, your items, cursors and failures have to be printable.
 
 - **An item** is an id and what it's sorted by. Leave out anything that changes between fetches.
-- **A key** is a small whole number, never negative. Make the sort key from it, so that equal keys tie. If that's a time, use its smallest unit, which exposes a cursor that rounds.
+- **A key** is a small whole number, from 0 up. Make the sort key from it, so that equal keys tie. If that's a time, use its smallest unit, which exposes a cursor that rounds.
 - **A cursor** is of any type that you like. Return `next: none` on the last page, however your API marks that.
 - **A backward walk** starts at the end, and goes from last to first, within each page too. If your API gives a "previous" page in the usual order, reverse it in `fetch`.
 - **If the listing doesn't start empty,** add `fn existing(edit self) -> List<Post>`, which returns what's there. Nothing else may change the listing during a check.
@@ -79,8 +79,31 @@ The check really inserts and deletes, so point it at test data. By default, it m
 Items that are added or removed during a walk are never blamed. If `insert` or `delete` fails, so does `check`, after it has tried to remove what it inserted. It fails with a `Misuse` if two items can't be told apart, or if no page boundary ever fell among its items.
 
 ## What's proved
-- Given the record of a walk that reached its last page, the judge passes it exactly when each item that was there throughout appears once, and none of them comes right after one that it should precede.
-- An item that the judge calls skipped, repeated or misordered really is so in that record, and was there for the whole walk.
-- A cursor counts as having come around exactly when it was sent before, and no page from then on had a new item.
+The proofs read a log of the calls that a check makes to `fetch`, `insert` and `delete`. They hold for a listing that may answer anything, and fail at any call.
 
-The proofs are checked for the item and cursor types of the programs in this folder. The rest is only tested: recording a walk and ending it, turning `comes_before` into each direction's order, placing ties and edits on boundaries, shortening and wording a story, and cleaning up. The tests check over a dozen faulty designs and several correct ones, watch a check from the listing's side, and replay stories by hand.
+**Your data**
+- An item is only deleted if `insert` returned it for that walk, it hasn't been deleted since, and it isn't one of the existing items.
+- A check that gives a verdict has deleted each item exactly as often as it inserted it. One that fails only leaves an item behind if deleting it failed, or if `insert` returned it while the listing had an equal one.
+- A key is never negative.
+
+**The verdict**
+- The paging only holds if every walk went on to its last page, and showed each item that was there throughout exactly once, with none right after one that it should precede. If the ordering's ties are transitive, as when it compares sort keys, then no two of them were out of order.
+- It also only holds if each planned list of keys was walked, at each page size and in each direction that you asked for.
+- A story, shortened or not, has just the insertions, fetches and deletions of one real walk, in order, up to its cleanup. Each fetch sent the cursor from the one before.
+- An item that a story calls skipped, repeated or misordered really was, and was there for the whole walk. The judge reports a repeat before a skip, and a skip before a wrong order.
+
+**Ending**
+- A check ends, as long as each of your listing's calls does.
+- A cursor counts as having come around exactly when it was sent before, and no page from then on had a new item. Such a cursor isn't sent again, and no other is called stuck. Keeping count of what's new, as pages and insertions arrive, is only tested.
+
+**Where the proofs stop**
+- They're checked for the item and cursor types of the programs in this folder, which include the listing in proved.stet.
+- Each call that's in the log is proved to have been made as logged. That no call goes around the log is checked by a search of the source, in test/calls_are_logged.sh. Passing on the answer of `existing` is only tested.
+- They know what your listing answered, and not what it did. If `insert` saves an item and then fails, as when a reply is lost, that item stays. If your listing panics, nothing is cleaned up.
+
+**Only tested**
+- That a faulty listing gets caught. A check makes a fixed set of walks, so a fault that needs other keys or edits can be missed. This covers the choice of keys and ties, and making the planned edits on their boundaries.
+- That a correct listing gets the verdict `:holds`, and which items count as `unknown`.
+- That a story is short, its wording, the counts in `Coverage`, and cleaning up after a deadline.
+
+The tests check about twenty faulty designs and several correct ones, watch a check from the listing's side, fail each call of one in turn, and replay stories by hand.
