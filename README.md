@@ -87,7 +87,7 @@ The proofs read a log of the calls that a check makes to `fetch`, `insert` and `
 - A key is never negative.
 
 **The verdict**
-- The paging only holds if every walk went on to its last page, and showed each item that was there throughout exactly once, with none right after one that it should precede. If the ordering's ties are transitive, as when it compares sort keys, then no two of them were out of order.
+- The paging only holds if every walk went on to its last page, and showed each item that was there throughout exactly once, with none right after one that it should precede. If the ordering and its ties are transitive, as when it compares sort keys, then no two of them were out of order.
 - It also only holds if each planned list of keys was walked, at each page size and in each direction that you asked for.
 - A story, shortened or not, has just the insertions, fetches and deletions of one real walk, in order, up to its cleanup. Each fetch sent the cursor from the one before.
 - An item that a story calls skipped, repeated or misordered really was, and was there for the whole walk. The judge reports a repeat before a skip, and a skip before a wrong order.

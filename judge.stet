@@ -54,8 +54,9 @@ pub fn find_fault<Item: Key + Copy + Owned, Cursor: Owned, Failure: Owned>(
   none
 }
 
-// The judge only compares neighbors. That's enough if the ordering's ties are transitive, as they
-// are when it compares sort keys: then no two steady items of a walk that passes are out of order.
+// The judge only compares neighbors. That's enough if the ordering and its ties are transitive, as
+// they are when it compares sort keys: then no two steady items of a walk that passes are out of
+// order.
 pub proof fn neighbors_are_enough<Item: Equal + Owned, Cursor: Owned>(
   at_start: [Item],
   steps: [Step<Item, Cursor>],

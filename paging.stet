@@ -54,12 +54,15 @@ fn search<L: Listing>(
   page_sizes = options.page_sizes.sorted()
   for sizes_done, page_size in page_sizes {
     invariant all_passed(stock) and stock.log.is_all_undone()
+
+    // The smaller page sizes have been tried in each direction.
     invariant were_tried(stock, page_sizes[..sizes_done], options.directions, options)
 
     for ways_done, direction in options.directions {
       boundaries_before = total.boundaries
       trials = plan.trials(direction, page_size, options.max_idle_pages)
       for done, trial in trials {
+        // Each walk so far has passed, and been undone.
         invariant all_passed(stock) and stock.log.is_all_undone()
         invariant were_tried(stock, page_sizes[..sizes_done], options.directions, options)
         invariant were_tried(stock, [page_size], options.directions[..ways_done], options)
