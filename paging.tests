@@ -113,6 +113,11 @@ test "existing rows don't hide a cursor that rounds, starts again or is lost at 
   }
 }
 
+test "three existing rows don't hide a fault on the last page of seven" {
+  shelf = Shelf { design: each(Design.loses_last_row, :counts_once), rows: residents(3) }
+  expect fault_in(shelf, Options { page_sizes: [7] }) is some(:skipped(_))
+}
+
 test "a design that's only wrong going backward holds going forward" {
   shelf = Shelf { design: each(Design.unreversed, :ties_unreversed) }
   expect fault_in(shelf) is some(:misordered(_, _))
