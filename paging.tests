@@ -118,6 +118,30 @@ test "three existing rows don't hide a fault on the last page of seven" {
   expect fault_in(shelf, Options { page_sizes: [7] }) is some(:skipped(_))
 }
 
+type FewKeys = List<u8> where it.size <= 12
+
+test "each wrong design is caught, whatever rows the listing starts with" (
+  keys: FewKeys,
+  size: u8,
+  direction: Direction,
+  is_descending: Bool,
+) {
+  set_time_limit(120s)
+  rows = List.filled_by(keys.size, at => Row { key: Int(keys[at]), id: -at - 1 })
+  options = Options {
+    page_sizes: [Int(size) % 7 + 1],
+    directions: [direction],
+    max_idle_pages: 20,
+    max_shrinking_walks: 0,
+  }
+
+  missed = Design.all.filter(
+    design => design.is_wrong_both_ways()
+      and fault_in(Shelf { design, is_descending, rows }, options) is none
+  )
+  expect missed == []
+}
+
 test "a design that's only wrong going backward holds going forward" {
   shelf = Shelf { design: each(Design.unreversed, :ties_unreversed) }
   expect fault_in(shelf) is some(:misordered(_, _))

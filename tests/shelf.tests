@@ -57,6 +57,15 @@ pub type Design =
   // Looks the cursor's row up, and starts again from the top if it's gone.
   | restarts_if_gone
 
+// Whether a check has to find a fault, in whichever direction it walks.
+pub fn Design.is_wrong_both_ways(self) -> Bool {
+  match self {
+    :keyset | :from_next_row | :whole_ties | :empty_last_page | :ignores_size => false
+    :unreversed | :ties_unreversed => false
+    else => true
+  }
+}
+
 pub data Shelf {
   design: Design = :keyset,
   is_descending: Bool = false,
