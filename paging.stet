@@ -60,7 +60,7 @@ fn search<L: Listing>(
 
     for ways_done, direction in options.directions {
       boundaries_before = total.boundaries
-      trials = plan.trials(direction, page_size, options.max_idle_pages)
+      trials = plan.trials(direction, page_size, stock.existing.size, options.max_idle_pages)
       for done, trial in trials {
         // Each walk so far has passed, and been undone.
         invariant all_passed(stock) and stock.log.is_all_undone()
@@ -95,7 +95,7 @@ spec fn were_tried<L: Listing>(
 ) -> Bool {
   every size in sizes {
     every direction in directions {
-      were_made(stock, plan.trials(direction, size, options.max_idle_pages))
+      were_made(stock, plan.trials(direction, size, stock.existing.size, options.max_idle_pages))
     }
   }
 }

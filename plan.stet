@@ -26,11 +26,19 @@ type Ties =
   | long_runs
   | everywhere
 
-pub fn trials(direction: Direction, page_size: PageSize, max_idle_pages: Int) -> List<Trial> {
-  var all =
-    quiet_layouts(page_size).map(keys => Trial { direction, page_size, keys, max_idle_pages })
+pub fn trials(
+  direction: Direction,
+  page_size: PageSize,
+  existing_count: Size,
+  max_idle_pages: Int,
+) -> List<Trial> {
+  // The existing items change how full the last page is. So each walk that's about the last page is
+  // also made with this many more items, which round the existing ones up to whole pages.
+  padding = (-existing_count).floor_mod(page_size)
+  quiet = quiet_layouts(page_size, padding)
+  var all = quiet.map(keys => Trial { direction, page_size, keys, max_idle_pages })
 
-  for (layouts, boundaries) in edited_walks(page_size) {
+  for (layouts, boundaries) in edited_walks(page_size, padding) {
     for keys in Set.of(layouts) {
       for changes in change_groups() {
         edits = at_each_boundary(changes, boundaries)
@@ -44,12 +52,12 @@ pub fn trials(direction: Direction, page_size: PageSize, max_idle_pages: Int) ->
 
 // For each kind of walk that has edits, the keys that it may start with, and the boundaries at
 // which the same changes are made.
-fn edited_walks(size: PageSize) -> List<(List<List<Size>>, List<Int>)> {
+fn edited_walks(size: PageSize, padding: Size) -> List<(List<List<Size>>, List<Int>)> {
   distinct = rising_keys(:packed, :nowhere, 2 * size + 1, size)
   tied = rising_keys(:packed, :everywhere, 2 * size + 1, size)
   [
     // An insertion spills onto a page that wasn't there at the start.
-    (roomy_layouts(2 * size, size), [1]),
+    (roomy_layouts(2 * size, size) + roomy_layouts(2 * size + padding, size), [1]),
     // The first page is left alone, so that a listing which goes back to it has something to
     // repeat. The keys are packed, for a cursor whose key is only used once its item is gone.
     ([scrambled(distinct), distinct.reversed(), tied], [2]),
@@ -62,9 +70,9 @@ fn roomy_layouts(count: Size, page_size: PageSize) -> List<List<Size>> {
 }
 
 // The keys for the walks that have no edits.
-fn quiet_layouts(page_size: PageSize) -> Set<List<Size>> {
+fn quiet_layouts(page_size: PageSize, padding: Size) -> Set<List<Size>> {
   var layouts = Set<List<Size>>()
-  for count in item_counts(page_size) {
+  for count in item_counts(page_size, padding) {
     for spacing in Spacing.all {
       for ties in Ties.all {
         keys = rising_keys(spacing, ties, count, page_size)
@@ -102,8 +110,9 @@ fn at_each_boundary(changes: [Change], boundaries: [Int]) -> List<Edit> {
 
 // From an empty listing to a little over three pages, with last pages that are full, nearly full
 // and nearly empty.
-fn item_counts(size: PageSize) -> List<Int> {
-  [0, 1, size, size + 1, 2 * size - 1, 2 * size, 2 * size + 1, 3 * size, 3 * size + 1].sorted()
+fn item_counts(size: PageSize, padding: Size) -> List<Int> {
+  counts = [0, 1, size, size + 1, 2 * size - 1, 2 * size, 2 * size + 1, 3 * size, 3 * size + 1]
+  counts.flat_map(count => [count, count + padding].list()).sorted()
 }
 
 fn rising_keys(spacing: Spacing, ties: Ties, count: Size, page_size: PageSize) -> List<Size> {
