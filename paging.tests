@@ -118,6 +118,13 @@ test "three existing rows don't hide a fault on the last page of seven" {
   expect fault_in(shelf, Options { page_sizes: [7] }) is some(:skipped(_))
 }
 
+test "nor do existing rows that end the pages of most walks" {
+  keys = [31, 21, 61, 61, 21]
+  rows = List.filled_by(keys.size, at => Row { key: keys[at], id: -at - 1 })
+  shelf = Shelf { design: :counts_once, is_descending: true, rows }
+  expect fault_in(shelf, Options { page_sizes: [5], directions: [:forward] }) is some(:skipped(_))
+}
+
 type FewKeys = List<u8> where it.size <= 12
 
 test "each wrong design is caught, whatever rows the listing starts with" (
