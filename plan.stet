@@ -22,6 +22,9 @@ type Ties =
   // highest.
   | pairs_from_lowest
   | pairs_from_highest
+  // Runs as long as a page. Existing items with other keys can't keep a page from ending in the
+  // first run, and there's room for an insertion before the next.
+  | page_runs
   // Runs that are longer than a page, which cross a boundary wherever the pages begin.
   | long_runs
   | everywhere
@@ -133,6 +136,7 @@ fn ties_with_previous(ties: Ties, position: Size, count: Size, page_size: PageSi
     :nowhere => false
     :pairs_from_lowest => position % page_size == 0
     :pairs_from_highest => (count - position) % page_size == 0
+    :page_runs => position % page_size != 0
     :long_runs => position % (page_size + 1) != 0
     :everywhere => true
   }

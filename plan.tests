@@ -2,6 +2,7 @@ test rising_keys {
   :roomy, :nowhere, 4, 3            => [10, 20, 30, 40]
   :roomy, :pairs_from_lowest, 7, 3  => [10, 20, 30, 30, 40, 50, 50]
   :roomy, :pairs_from_highest, 7, 3 => [10, 10, 20, 30, 30, 40, 50]
+  :roomy, :page_runs, 5, 2          => [10, 10, 20, 20, 30]
   :roomy, :long_runs, 7, 2          => [10, 10, 10, 20, 20, 20, 30]
   :roomy, :everywhere, 3, 1         => [10, 10, 10]
   :roomy, :everywhere, 0, 1         => []
