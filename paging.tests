@@ -78,6 +78,11 @@ test "a cursor that's only wrong once its row is gone is caught" {
   expect fault_in(shelf, options) is none
 }
 
+test "the row that a cursor points to is deleted from a tie that the ordering leaves open" {
+  shelf = Shelf { design: :after_key_if_next_is_gone, is_descending: true, leaves_ties_open: true }
+  expect fault_in(shelf, Options { directions: [:forward] }) is some(:skipped(_))
+}
+
 test "a newest-first feed whose cursor rounds down is shown to lose a post" {
   shelf = Shelf { design: :rounds_down, is_descending: true, unit: each(2, 5, 10) }
   story = story_in(shelf, Options { directions: [:forward] })

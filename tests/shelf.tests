@@ -42,6 +42,8 @@ pub type Design =
   | looks_up_row
   // The same, but the cursor's row is the next page's first, and the listing ends if it's gone.
   | looks_up_next_row
+  // The same, but it starts after that row's key if it's gone, and so loses the rest of a tie.
+  | after_key_if_next_is_gone
   // Starts at the cursor's key, and skips as many rows as it has shown with that key.
   | key_and_offset
   // Counts the rows for the first page, and stops when it has shown that many.
@@ -69,6 +71,8 @@ pub fn Design.is_wrong_both_ways(self) -> Bool {
 pub data Shelf {
   design: Design = :keyset,
   is_descending: Bool = false,
+  // Whether `comes_before` only compares keys, and doesn't say that ids break their ties.
+  leaves_ties_open: Bool = false,
   // Whether a new row gets the lowest id that's free.
   reuses_ids: Bool = false,
   unit: Int = 10,
@@ -111,7 +115,10 @@ pub Shelf is Listing {
 
   fn existing(edit self) -> List<Row> fails Trouble { @rows }
 
-  fn comes_before(self, a: Row, b: Row) -> Bool { @rank(a, :forward) < @rank(b, :forward) }
+  fn comes_before(self, a: Row, b: Row) -> Bool {
+    if @leaves_ties_open and a.key == b.key { return false }
+    @rank(a, :forward) < @rank(b, :forward)
+  }
 }
 
 fn Shelf.count_call(edit self) fails Trouble {
@@ -146,6 +153,11 @@ fn Shelf.rows_from(self, rows: [Row], mark: Mark, direction: Direction) -> List<
     rank = @actual_rank(row, direction)
     match @design {
       :from_next_row | :looks_up_next_row => rank >= cursor
+      :after_key_if_next_is_gone => if rows.has(mark.row) {
+        rank >= cursor
+      } else {
+        rank.0 > cursor.0
+      }
       :after_key | :whole_ties => rank.0 > cursor.0
       :from_key | :key_and_offset => rank.0 >= cursor.0
       :after_id => rank.1 > cursor.1
@@ -183,7 +195,10 @@ fn Shelf.next_mark(self, request: Request<Mark>, shown: [Row], rest: [Row]) -> M
   last = shown[shown.size - 1]
   skipped = request.cursor?.offset else 0
   match @design {
-    :from_next_row | :looks_up_next_row => Mark { row: rest[0], offset: 0 }
+    :from_next_row | :looks_up_next_row | :after_key_if_next_is_gone => Mark {
+      row: rest[0],
+      offset: 0,
+    }
     :ignores_cursor | :offset => Mark { row: last, offset: skipped + shown.size }
     :counts_once => Mark { row: last, offset: uncounted }
     :key_and_offset => {
