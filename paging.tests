@@ -132,11 +132,12 @@ test "nor do existing rows that end the pages of most walks" {
 
 type FewKeys = List<u8> where it.size <= 12
 
-test "each wrong design is caught, whatever rows the listing starts with" (
+test "each wrong design is caught, whatever rows it starts with and however ties are ordered" (
   keys: FewKeys,
   size: u8,
   direction: Direction,
   is_descending: Bool,
+  leaves_ties_open: Bool,
 ) {
   set_time_limit(120s)
   rows = List.filled_by(keys.size, at => Row { key: Int(keys[at]), id: -at - 1 })
@@ -149,7 +150,7 @@ test "each wrong design is caught, whatever rows the listing starts with" (
 
   missed = Design.all.filter(
     design => design.is_wrong_both_ways()
-      and fault_in(Shelf { design, is_descending, rows }, options) is none
+      and fault_in(Shelf { design, is_descending, leaves_ties_open, rows }, options) is none
   )
   expect missed == []
 }
