@@ -57,7 +57,7 @@ demo/main.stet is a whole program, which also has a cursor that holds. The verdi
 - **A backward walk** starts at the end, and goes from last to first, within each page too. If your API gives a "previous" page in the usual order, reverse it in `fetch`.
 - **If the listing doesn't start empty,** add `fn existing(edit self) -> List<Post>`, which returns what's there. Nothing else may change the listing during a check.
 
-The check really inserts and deletes, so point it at test data. By default, it makes about 2,000 short walks, and up to twice as many if the listing doesn't start empty.
+The check really inserts and deletes, so point it at test data. By default, it makes about 2,100 short walks, and up to twice as many if the listing doesn't start empty.
 
 | Option, as in `paging.check(edit feed, paging.Options { page_sizes: [20] })` | Default |
 |-|-|

@@ -8,7 +8,15 @@ pub data Edit { boundary: Int, change: Change }
 pub type Change = delete(Victims) | insert(Place)
 
 // A cursor points to either the last item shown or the next one due, so both are deleted in turn.
-pub type Victims = last_shown | next_due | first_on_page | whole_page | all_due
+pub type Victims =
+  | last_shown
+  | next_due
+  | first_on_page
+  | whole_page
+  | all_due
+  // If the ordering leaves the due items tied, any of them may be the listing's next. When it isn't
+  // `next_due`, it's one of these, and `next_due` is left to be skipped.
+  | other_due
 
 // Low keys may come first or last, so each place is tried on both sides.
 pub type Place = tied_with_last | tied_with_next | just_below | just_above | lowest | highest
@@ -29,6 +37,7 @@ pub fn Boundary.victims<Item: Copy + Owned>(self, which: Victims) -> List<Item> 
     :first_on_page => @page.first_items(1)
     :whole_page => @page
     :all_due => @due
+    :other_due => @due[min(1, @due.size)..]
   }
 }
 

@@ -3,12 +3,14 @@ fn boundary(due: [Char]) -> Boundary<Char> { Boundary { page: ['b', 'c'], due: c
 fn victims_of(which: Victims, due: [Char]) -> List<Char> { boundary(due).victims(which) }
 
 test victims_of {
-  :last_shown, ['d', 'e']    => ['c']
-  :next_due, ['d', 'e']      => ['d']
-  :next_due, []              => []
-  :first_on_page, ['d', 'e'] => ['b']
-  :whole_page, ['d', 'e']    => ['b', 'c']
-  :all_due, ['d', 'e']       => ['d', 'e']
+  :last_shown, ['d', 'e']     => ['c']
+  :next_due, ['d', 'e']       => ['d']
+  :next_due, []               => []
+  :first_on_page, ['d', 'e']  => ['b']
+  :whole_page, ['d', 'e']     => ['b', 'c']
+  :all_due, ['d', 'e']        => ['d', 'e']
+  :other_due, ['d', 'e', 'f'] => ['e', 'f']
+  :other_due, []              => []
 }
 
 fn key_of(place: Place, due: [Char]) -> Int? {
