@@ -249,3 +249,13 @@ test "nor does one whose only boundaries are among its existing items" {
   expect check(edit listing, Options { page_sizes: [2] }) fails Misuse.never_paged(:forward, 2)
   expect check(edit listing, Options { page_sizes: [20], directions: [:forward] }) is :holds(_)
 }
+
+test "nor does one whose boundaries are never edited" {
+  // A page ends after an inserted row with key 0, and after none with a key from 10 up.
+  rows = List.filled_by(24, at => Row { key: if at < 19 { 0 } else { 9 }, id: -at - 1 })
+  var listing = FixedPages { shelf: Shelf { design: :offset, rows } }
+  expect check(edit listing, Options {
+    page_sizes: [2],
+    directions: [:forward],
+  }) fails Misuse.never_paged(:forward, 2)
+}
