@@ -31,7 +31,8 @@ fn search<L: Listing>(
   proved require stock.log.current.is_blank() and stock.log.finished.is_empty()
 
   // The paging only holds if every walk passed, and each planned list of keys was walked at each
-  // page size and in each direction. That the planned edits were made is only tested.
+  // page size and in each direction, with an edit between the pages of at least one. That the
+  // edits were the planned ones is only tested.
   claim if succeeds and result is :holds(_) {
     all_passed(stock) and were_tried(stock, options.page_sizes, options.directions, options)
   }
@@ -96,6 +97,7 @@ spec fn were_tried<L: Listing>(
   every size in sizes {
     every direction in directions {
       were_made(stock, plan.trials(direction, size, stock.existing.size, options.max_idle_pages))
+        and was_edited(stock, direction, size)
     }
   }
 }
@@ -104,6 +106,10 @@ spec fn were_made<L: Listing>(stock: Stock<L>, trials: [Trial]) -> Bool {
   every trial in trials {
     any record in stock.log.finished { rules.is_walk_of<L>(record, trial) }
   }
+}
+
+spec fn was_edited<L: Listing>(stock: Stock<L>, direction: Direction, size: PageSize) -> Bool {
+  any record in stock.log.finished { record.was_asked_for(direction, size) and record.has_edit() }
 }
 
 spec fn really_happened<L: Listing>(
