@@ -76,7 +76,7 @@ The check really inserts and deletes, so point it at test data. By default, it m
 | `unknown` | An item appeared that wasn't in the listing at any time during the walk |
 | `fetch_failed` | A fetch failed, as when the cursor's own item has been deleted |
 
-Items that are added or removed during a walk are never blamed. If `insert` or `delete` fails, so does `check`, after it has tried to remove what it inserted. It fails with a `Misuse` if two items can't be told apart, or if no page boundary ever fell among its items.
+Items that are added or removed during a walk are never blamed. If `insert` or `delete` fails, so does `check`, after it has tried to remove what it inserted. It fails with a `Misuse` if two items can't be told apart, or if it could make no edit at some page size, because no boundary fell among its items.
 
 ## What's proved
 The proofs read a log of the calls that a check makes to `fetch`, `insert` and `delete`. They hold for a listing that may answer anything, and fail at any call.

@@ -60,7 +60,7 @@ fn search<L: Listing>(
     invariant were_tried(stock, page_sizes[..sizes_done], options.directions, options)
 
     for ways_done, direction in options.directions {
-      boundaries_before = total.boundaries
+      edits_before = total.edits
       trials = plan.trials(direction, page_size, stock.existing.size, options.max_idle_pages)
       for done, trial in trials {
         // Each walk so far has passed, and been undone.
@@ -68,6 +68,7 @@ fn search<L: Listing>(
         invariant were_tried(stock, page_sizes[..sizes_done], options.directions, options)
         invariant were_tried(stock, [page_size], options.directions[..ways_done], options)
         invariant were_made(stock, trials[..done])
+        invariant total.edits == edits_before or was_edited(stock, direction, page_size)
 
         match take walk.run(edit listing, edit stock, trial) {
           :holds(coverage) => total.add(coverage)
@@ -76,8 +77,8 @@ fn search<L: Listing>(
         }
       }
 
-      // Passing would say that boundaries had been tested, when there were none.
-      if total.boundaries == boundaries_before { fail Misuse.never_paged(direction, page_size) }
+      // Passing would say that edits had been tried at boundaries, when none was made.
+      if total.edits == edits_before { fail Misuse.never_paged(direction, page_size) }
     }
   }
 
@@ -271,7 +272,8 @@ fn Fault.kind(self) -> FaultKind {
 pub type Misuse =
   // `insert` returned an item equal to one that was already in the listing.
   | indistinct_items
-  // No page boundary fell among the inserted items, though there were over three pages' worth.
+  // No edit could be made, since no page boundary fell among the inserted items of a walk that has
+  // edits, though there were over three pages' worth.
   | never_paged(Direction, PageSize)
 
 Misuse is Shown {

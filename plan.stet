@@ -35,6 +35,10 @@ pub fn trials(
   existing_count: Size,
   max_idle_pages: Int,
 ) -> List<Trial> {
+  claim every trial in result {
+    trial.direction == direction and trial.page_size == page_size
+  }
+
   // The existing items change how full the last page is. So each walk that's about the last page is
   // also made with this many more items, which round the existing ones up to whole pages.
   padding = (-existing_count).floor_mod(page_size)
