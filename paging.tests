@@ -224,6 +224,12 @@ test "a misuse says what to change" {
       + "set page_sizes to the sizes that it serves"
 }
 
+test "existing rows that can't be told apart are refused, and the paging isn't blamed" {
+  var shelf = Shelf { rows: [Row { key: 1, id: -1 }, Row { key: 1, id: -1 }] }
+  expect check(edit shelf, Options { page_sizes: [3] }) fails Misuse.indistinct_items
+  expect shelf.calls == 0
+}
+
 test "a listing that never turns a page doesn't pass" {
   var shelf = Shelf { design: :ignores_size }
   expect check(edit shelf, Options { page_sizes: [4, 2] }) fails Misuse.never_paged(:forward, 2)
