@@ -28,6 +28,9 @@ pub unique type Stock<L: Listing> {
 pub fn Stock.new(existing: [L.Item]) -> Stock<L> {
   claim every item: L.Item { result.existing.has(item) == existing.has(item) }
 
+  // Each item that the stock knows stands for just one in the listing.
+  claim every item in existing { existing.count(other => other == item) == 1 }
+
   Stock { existing: Set.of(existing), keys: Map(), planted: Set(), log: CallLog(existing) }
 }
 
