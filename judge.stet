@@ -78,7 +78,7 @@ pub proof fn neighbors_are_enough<Item: Equal + Owned, Cursor: Owned>(
   }
 }
 
-fn first_repeat<Item: Key + Copy + Owned>(items: [Item]) -> Item? {
+pub fn first_repeat<Item: Key + Copy + Owned>(items: [Item]) -> Item? {
   claim if result is some(item) {
     items.has(item) and items.count(each => each == item) > 1
   } else {

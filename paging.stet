@@ -270,7 +270,7 @@ fn Fault.kind(self) -> FaultKind {
 
 // The listing can't be judged as it was described.
 pub type Misuse =
-  // `insert` returned an item equal to one that was already in the listing.
+  // Two existing items are equal, or `insert` returned one equal to another in the listing.
   | indistinct_items
   // No edit could be made, since no page boundary fell among the inserted items of a walk that has
   // edits, though there were over three pages' worth.
@@ -279,7 +279,7 @@ pub type Misuse =
 Misuse is Shown {
   fn text(self) -> Text {
     match self {
-      :indistinct_items => "insert returned an item equal to one in the listing, so give each an id"
+      :indistinct_items => "two items in the listing are equal, so give each an id"
       :never_paged(direction, size) =>
         "asked for {direction} pages of {size}, the listing never broke a page among the "
           + "inserted items, so set page_sizes to the sizes that it serves"

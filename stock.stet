@@ -2,6 +2,7 @@
 // it inserted and can leave the listing as it was.
 
 import ./calls { CallLog, Record }
+import ./judge
 import ./paging { Insertion, Listing, Misuse, Page, Request }
 
 pub unique type Stock<L: Listing> {
@@ -26,11 +27,15 @@ pub unique type Stock<L: Listing> {
   claim every record in @log.finished { record.is_tidy() }
 
 pub fn Stock.new(existing: [L.Item]) -> Stock<L> {
-  claim every item: L.Item { result.existing.has(item) == existing.has(item) }
+  claim if succeeds {
+    every item: L.Item { result.existing.has(item) == existing.has(item) }
+  }
 
   // Each item that the stock knows stands for just one in the listing.
-  claim every item in existing { existing.count(other => other == item) == 1 }
+  claim succeeds == every item in existing { existing.count(other => other == item) == 1 }
 
+  // Two equal items would be taken for one that's repeated.
+  if judge.first_repeat(existing) is not none { fail Misuse.indistinct_items }
   Stock { existing: Set.of(existing), keys: Map(), planted: Set(), log: CallLog(existing) }
 }
 
