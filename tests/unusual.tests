@@ -95,6 +95,29 @@ test "the server library's own paging holds" {
   expect stored.table.size() == 0
 }
 
+// Its items are bare ids, so it has to look their rows up to compare them.
+type ById { shelf: Shelf = Shelf {} }
+
+ById is Listing {
+  fn fetch(edit self, request: Request<Mark>) -> Page<Int, Mark> fails Trouble {
+    page = @shelf.fetch(request)
+    Page { items: page.items.map(row => row.id), next: page.next }
+  }
+
+  fn insert(edit self, key: Int) -> Int fails Trouble { @shelf.insert(key).id }
+  fn delete(edit self, id: Int) fails Trouble { @shelf.delete(@row(id)) }
+  fn comes_before(self, a: Int, b: Int) -> Bool { @shelf.comes_before(@row(a), @row(b)) }
+}
+
+fn ById.row(self, id: Int) -> Row {
+  @shelf.rows.first_where(row => row.id == id) else panic("no row has that id")
+}
+
+test "a listing whose ordering looks its items up holds" {
+  var listing = ById {}
+  expect paging.check(edit listing) is :holds(_)
+}
+
 // It holds something that has to be given back, as one that owns a scratch database does.
 unique type Leased { shelf: Shelf = Shelf {} } cleanup Log.line("given back")
 
