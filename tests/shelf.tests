@@ -116,6 +116,7 @@ pub Shelf is Listing {
   fn existing(edit self) -> List<Row> fails Trouble { @rows }
 
   fn comes_before(self, a: Row, b: Row) -> Bool {
+    if not @rows.has(a) or not @rows.has(b) { panic("compared a row that isn't there") }
     if @leaves_ties_open and a.key == b.key { return false }
     @rank(a, :forward) < @rank(b, :forward)
   }
