@@ -197,6 +197,7 @@ pub trait Listing {
   delete(edit self, item: Self.Item) fails Self.Failure
 
   // The intended order of a forward walk. Items that it leaves tied may appear in either order.
+  // It's only asked about items that are in the listing at the time.
   comes_before(self, a: Self.Item, b: Self.Item) -> Bool uses nothing
 
   // The items that are there before the check, if the listing doesn't start empty. Every walk has

@@ -251,7 +251,13 @@ fn boundary_after<L: Listing>(
 ) -> Boundary<L.Item> {
   last = page[page.size - 1]
   var due = stock.planted.difference(walk.progress.seen).into_list()
-  due.retain(item => not precedes(listing, direction, item, last))
+
+  // This leaves out what was inserted behind the cursor. A deleted item can't be compared, since
+  // the ordering may look it up.
+  if stock.planted.has(last) {
+    due.retain(item => not precedes(listing, direction, item, last))
+  }
+
   due.sort_with((a, b) => precedes(listing, direction, a, b))
   Boundary { page: copy page, due }
 }
