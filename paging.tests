@@ -217,6 +217,16 @@ test "shortening a story doesn't swap its fault for another" {
   expect story.fault is :stuck(_) and story.setup.size == 2
 }
 
+test "nor does it swap a fetch's failure for one that has another cause" {
+  options = Options { page_sizes: [2], directions: [:forward] }
+  var probe = Shelf { design: :looks_up_row }
+  expect check(edit probe, Options { ..options, max_shrinking_walks: 0 }) is :broken(_)
+
+  // This would be the first fetch of a shorter walk, after its four insertions.
+  story = story_in(Shelf { design: :looks_up_row, failing_calls: [probe.calls + 5] }, options)
+  expect story.fault == :fetch_failed(Trouble.no_such_row)
+}
+
 test "a misuse says what to change" {
   expect "{Misuse.indistinct_items}".ends_with("so give each an id")
   expect "{Misuse.never_paged(:backward, 2)}"
