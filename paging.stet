@@ -132,6 +132,11 @@ fn shortest_story<L: Listing>(
   claim stock.log.current.is_blank()
   claim if succeeds { stock.log.is_all_undone() and really_happened(stock, result) }
 
+  // A failure that was found is the one that's reported.
+  claim if succeeds and (old story).fault is :fetch_failed(_) {
+    identical(result.fault, (old story).fault)
+  }
+
   shrink.shrink(trial, options.max_shrinking_walks, smaller => {
     invariant stock.log.is_all_undone() and really_happened(stock, story)
 
