@@ -20,6 +20,7 @@
 - An item that's deleted and then inserted again, as when an id is reused, counts as removed and added.
 - `comes_before` may be written with `<` or `<=`.
 - A story covers one walk. If a listing's fault depends on earlier walks, as with a stale cache, the story doesn't show those.
+- The story of a failed fetch isn't shortened, since another walk's failure may have another cause.
 - A story's text folds long lists, and the story's fields have all of it.
 - If `insert` returns an item equal to one in the listing, the extra one isn't deleted by itself, since that might delete an existing item.
 - If `insert` or `delete` fails after a fault was found, the caller gets that failure and no story.

@@ -137,6 +137,9 @@ fn shortest_story<L: Listing>(
     identical(result.fault, (old story).fault)
   }
 
+  // Failures can't be compared, so one in a shorter walk might be an outage or a deadline.
+  if story.fault is :fetch_failed(_) { return story }
+
   shrink.shrink(trial, options.max_shrinking_walks, smaller => {
     invariant stock.log.is_all_undone() and really_happened(stock, story)
 
