@@ -85,25 +85,27 @@ The proofs read a log of the calls that a check makes to `fetch`, `insert` and `
 - An item is only deleted if `insert` returned it for that walk, it hasn't been deleted since, and it isn't one of the existing items.
 - A check that gives a verdict has deleted each item exactly as often as it inserted it. One that fails only leaves an item behind if deleting it failed, or if `insert` returned it while the listing had an equal one.
 - A key is never negative.
+- A check is refused before it changes anything if two existing items are equal.
 
 **The verdict**
 - The paging only holds if every walk went on to its last page, and showed each item that was there throughout exactly once, with none right after one that it should precede. If the ordering and its ties are transitive, as when it compares sort keys, then no two of them were out of order.
-- It also only holds if each planned list of keys was walked, at each page size and in each direction that you asked for.
+- It also only holds if, at each page size and in each direction that you asked for, each planned list of keys was walked, and an item was inserted or deleted during at least one walk.
 - A story, shortened or not, has just the insertions, fetches and deletions of one real walk, in order, up to its cleanup. Each fetch sent the cursor from the one before.
+- Shortening never changes the failure that a story of a failed fetch reports.
 - An item that a story calls skipped, repeated or misordered really was, and was there for the whole walk. The judge reports a repeat before a skip, and a skip before a wrong order.
 
 **Ending**
 - A check ends, as long as each of your listing's calls does.
-- A cursor counts as having come around exactly when it was sent before, and no page from then on had a new item. Such a cursor isn't sent again, and no other is called stuck. Keeping count of what's new, as pages and insertions arrive, is only tested.
+- A cursor counts as having come around exactly when it was noted as sent, and no page noted from then on had a new item. A walk calls no other cursor stuck. That it notes each cursor, page and insertion is only tested, and so is that it stops when a cursor comes around.
 
 **Where the proofs stop**
 - They're checked for the item and cursor types of the programs in this folder, which include the listing in proved.stet.
-- Each call that's in the log is proved to have been made as logged. That no call goes around the log is checked by a search of the source, in test/calls_are_logged.sh. Passing on the answer of `existing` is only tested.
-- They know what your listing answered, and not what it did. If `insert` saves an item and then fails, as when a reply is lost, that item stays. If your listing panics, nothing is cleaned up.
+- Each call that's in the log is proved to have been made as logged. That no call goes around the log is checked by a search of the source, in test/calls_are_logged.sh. The two lines of `check` itself, which pass on the answer of `existing`, the options and the verdict, are only tested.
+- They know what your listing answered, and not what it did. If `insert` saves an item and then fails, as when a reply is lost, that item stays. If your listing panics, nothing is cleaned up. After a deadline or a cancel, Stet gives the cleanup five seconds, so a slow listing may keep some items.
 
 **Only tested**
-- That a faulty listing gets caught. A check makes a fixed set of walks, so a fault that needs other keys or edits can be missed. This covers the choice of keys and ties, and making the planned edits on their boundaries.
-- That a correct listing gets the verdict `:holds`, and which items count as `unknown`.
+- That a faulty listing gets caught. A check makes a fixed set of walks, so a fault that needs other keys or edits can be missed. That's likelier if existing items sort among the inserted ones, since a boundary that follows an existing item isn't edited. This covers the choice of keys and ties, and making the planned edits on their boundaries.
+- That a correct listing gets the verdict `:holds`, which items count as `unknown`, and that `comes_before` is never asked about a deleted item.
 - That a story is short, its wording, the counts in `Coverage`, and cleaning up after a deadline.
 
-The tests check about twenty faulty designs and several correct ones, watch a check from the listing's side, fail each call of one in turn, and replay stories by hand.
+The tests check about twenty faulty designs, also with drawn existing items, and several correct ones, watch a check from the listing's side, fail each call of one in turn, and replay stories by hand.
