@@ -1,13 +1,7 @@
 # Notes
 
 ## Open questions about the spec
-- **Is an item that was added or removed during a walk at fault if it appears twice, or out of order?** The spec says that it "may appear or be absent without blame". I took that as no blame of any kind.
-- **Which items does "in both directions" put first?** I took a backward walk to start at the listing's end, and to give its pages, and the items on them, from last to first. A walk never turns around.
-- **What if the cursors never repeat, and never get anywhere?** The spec only ends a walk whose cursor comes around. I also end one, with a failure, after a number of pages in a row with nothing new, which the user can set.
-- **Is it progress to get past an item that was deleted?** Say a scroll keeps one cursor, and drops deleted rows from its pages. If a whole page was deleted, it gives an empty page and the same cursor. I call that `stuck`, since a caller can't tell it from a loop, though the spec lets a removed item be absent. The alternative is to allow one such page for each item that was deleted unseen.
-- **Is a fetch at fault if it fails because the check's own time ran out?** I report `fetch_failed`, as for any failure. The alternative is to pass the failure on, but asking whether the task was canceled would make every importer grant `may use tasks`.
-- **May the ordering be partial, as in "later by more than a minute"?** I only compare neighbors, so two items in the wrong order are missed if those between them tie with both. Comparing every pair would take time that grows with the square of the listing's size.
-- **Should a story survive a failure of `insert` or `delete` that comes after it was found?** Now the caller gets the failure and no story, since that's the only sign that an item may have been left behind. Giving both would change `Verdict`.
+- **Does a turn that finds no way back count as made?** It's judged, and a story shows it. But I only count the turns that sent a cursor, so a check that never sent one is refused. Otherwise a listing that fits on one page would pass with its Previous untried.
 
 ## What must always hold
 1. If an item that was there for a whole walk is skipped, repeated or out of order, I'm told.
@@ -16,10 +10,13 @@
 4. Ties, insertions and deletions really land on page boundaries, at every page size and in each direction that I asked for.
 5. The story is what really happened, so doing the same by hand shows the same fault.
 6. The check deletes only what it inserted, and leaves my listing as it found it.
+7. If going back from a page, or forward again, skips, repeats or misorders an item that was there for the whole walk, I'm told, by a story that really happened.
+8. A listing that pages correctly both ways is never blamed for what a turn shows again, or for items that came or went.
+9. Walks that turn still end, delete only what they inserted, and leave my listing as it was.
 
 ## Other rules
-- A check stops at its first fault. It tries the smallest page size first, and at each size and direction, walks without edits before those with them. It uses no randomness.
-- A fault that ends a walk early (`stuck`, `endless`, `unknown` or `fetch_failed`) is the one that's reported. Otherwise a repeat is reported before a skip, and a skip before a wrong order.
+- A check stops at its first fault. It tries the smallest page size first, and at each size and direction, walks without edits before those with them, and then the walks that turn, in the same order. It uses no randomness.
+- A fault that ends a walk early (`stuck`, `endless`, `unknown` or `fetch_failed`) is the one that's reported. Otherwise it's one in the earliest faulty leg, where a repeat is reported before a skip, and a skip before a wrong order.
 - A page may be longer or shorter than was asked for, or empty.
 - An item that's deleted and then inserted again, as when an id is reused, counts as removed and added.
 - `comes_before` may be written with `<` or `<=`.
@@ -30,3 +27,12 @@
 - If `insert` saves an item and then fails, or the listing panics, what was inserted may stay.
 - A check's first walk inserts nothing, so an item that it shows and `existing` left out is reported before the listing is changed.
 - A check sets no time limit on the listing's calls.
+- An item that was added or removed during a walk isn't blamed even if it appears twice, or out of order.
+- A cursor that comes around with nothing new is `stuck`, even if the page was only empty because its items were deleted.
+- A fetch that fails because the check's own time ran out is `fetch_failed`, like any other.
+- Only neighbors are compared for their order, and an item that a leg didn't show is only compared with the furthest one that it did. So a partial ordering, as in "later by more than a minute", can hide a fault.
+- If `insert` or `delete` fails after a fault was found, the caller gets the failure and no story.
+- Turning is off unless it's asked for, and a page's way back is then ignored. It adds no case to `Step`, `Fault` or `Misuse`, so a program that matches on them still builds.
+- A walk turns at most twice, and never on an empty page. A turn that's meant for the last page is made on the last that has items.
+- Whether a walk is stuck or endless is judged afresh in each leg, with the page that it turned on counted as seen.
+- On a correct listing that starts empty, turning at most doubles a check's calls.
