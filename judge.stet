@@ -1,50 +1,77 @@
 // Decides whether a finished walk showed what it had to. Only a steady item can be blamed, which is
-// one that was in the listing for the whole walk.
+// one that was in the listing for the whole walk. Turns cut a walk into legs, which are counted
+// from 0 and judged one at a time.
 
-import ./paging { Fault, Step }
+import ./paging { Fault, Page, Step, Turn }
 
-// `precedes(a, b)` says that this walk has to show a before b. A repeat is reported first, since it
-// usually breaks the order too.
+pub data Finding<Item: Owned, Cursor: Owned, Failure: Owned> {
+  leg: Size,
+  fault: Fault<Item, Cursor, Failure>,
+}
+
+// `precedes(a, b)` says that the first leg has to show a before b. The walk has to have ended on a
+// last page, or at a turn that found no way back.
 pub fn find_fault<Item: Key + Copy + Owned, Cursor: Owned, Failure: Owned>(
   at_start: [Item],
   steps: [Step<Item, Cursor>],
+  turns: [Turn<Cursor>],
   precedes: fn(Item, Item) -> Bool,
-) -> Fault<Item, Cursor, Failure>? {
-  spec has_repeat = any item in at_start {
-    is_steady(at_start, steps, item) and times_shown(steps, item) > 1
-  }
-
-  spec has_skip = any item in at_start {
-    is_steady(at_start, steps, item) and times_shown(steps, item) == 0
-  }
-
-  // A walk passes exactly when it showed each steady item once, and in order.
-  claim (result is none) == is_faultless(at_start, steps, precedes)
+) -> Finding<Item, Cursor, Failure>? {
+  // A walk passes exactly when each leg showed the steady items on its way once, and in order.
+  claim (result is none) == is_faultless(at_start, steps, turns, precedes)
 
   // Every accusation is true, and none is about an item that came or went during the walk.
-  claim if result is some(fault) { is_fair(fault, at_start, steps, precedes) }
+  claim if result is some(found) {
+    is_fair(found.fault, at_start, steps, turns, found.leg, precedes)
+  }
 
-  // A repeat is reported before a skip, and a skip before a wrong order.
-  claim (result is some(:repeated(_))) == has_repeat
-  claim (result is some(:skipped(_))) == (has_skip and not has_repeat)
-  claim if result is not none and not has_repeat and not has_skip {
-    result is some(:misordered(_, _))
+  // It's about the earliest faulty leg, and is that leg's most pressing fault.
+  claim if result is some(found) {
+    (every leg in 0..found.leg { leg_passes(at_start, steps, turns, leg, precedes) })
+      and comes_first(found.fault, at_start, steps, turns, found.leg, precedes)
   }
 
   steady = steady_items(at_start, steps)
-  shown = steps.flat_map(step => items_of(step)).filter(item => steady.has(item))
-  prove shown == steady_sequence(at_start, steps)
-  prove every item in at_start {
-    if steady.has(item) {
-      shown.count(each => each == item) == times_shown(steps, item)
+  var behind = Set<Item>()
+  for leg in 0..turns.size + 1 {
+    invariant every done in 0..leg { leg_passes(at_start, steps, turns, done, precedes) }
+    invariant every item: Item {
+      behind.has(item) == is_still_ahead(at_start, steps, turns, leg - 1, item)
     }
+
+    shown = items_in_leg(steps, turns, leg).filter(item => steady.has(item))
+    seen = Set.of(shown)
+    unshown =
+      at_start.filter(item => steady.has(item) and not seen.has(item) and not behind.has(item))
+    is_complete = leg == turns.size or turning_page(steps, turns[leg]).next is none
+    found = fault_in_leg<Item, Cursor, Failure>(
+      shown,
+      unshown,
+      is_complete,
+      (a, b) => precedes_in(leg, precedes, a, b),
+    )
+    if take found is some(fault) { return Finding { leg, fault } }
+
+    // What one leg still has ahead is behind the next.
+    behind = Set.of(unshown)
   }
 
+  none
+}
+
+// A repeat is reported first, since it usually breaks the order too.
+fn fault_in_leg<Item: Key + Copy + Owned, Cursor: Owned, Failure: Owned>(
+  shown: [Item],
+  unshown: [Item],
+  is_complete: Bool,
+  precedes: fn(Item, Item) -> Bool,
+) -> Fault<Item, Cursor, Failure>? {
   if first_repeat(shown) is some(item) { return :repeated(item) }
 
-  seen = Set.of(shown)
-  for item in at_start {
-    if steady.has(item) and not seen.has(item) { return :skipped(item) }
+  if is_complete {
+    if unshown.first() is some(item) { return :skipped(item) }
+  } else if furthest(shown, precedes) is some(reached) {
+    if unshown.first_where(item => precedes(item, reached)) is some(item) { return :skipped(item) }
   }
 
   for i in 1..shown.size {
@@ -54,28 +81,67 @@ pub fn find_fault<Item: Key + Copy + Owned, Cursor: Owned, Failure: Owned>(
   none
 }
 
-// The judge only compares neighbors. That's enough if the ordering and its ties are transitive, as
-// they are when it compares sort keys: then no two steady items of a walk that passes are out of
-// order.
+// Comparing with just this item keeps a leg's cost in proportion to the listing's size.
+fn furthest<Item: Copy + Owned>(shown: [Item], precedes: fn(Item, Item) -> Bool) -> Item? {
+  if shown.is_empty() { return none }
+
+  var best = 0
+  for at in 1..shown.size {
+    if not precedes(shown[at], shown[best]) { best = at }
+  }
+
+  shown[best]
+}
+
+// Every other leg goes against the first.
+fn precedes_in<Item: Owned>(leg: Size, precedes: fn(Item, Item) -> Bool, a: Item, b: Item) -> Bool {
+  if leg % 2 == 0 { precedes(a, b) } else { precedes(b, a) }
+}
+
+// A leg after a turn begins with the page that it turned on, read the other way.
+fn items_in_leg<Item: Copy + Owned, Cursor: Owned>(
+  steps: [Step<Item, Cursor>],
+  turns: [Turn<Cursor>],
+  leg: Size,
+) -> List<Item> {
+  end = if leg < turns.size { turns[leg].step + 1 } else { steps.size }
+  if leg == 0 { return steps[..end].flat_map(step => items_of(step)) }
+
+  turn = turns[leg - 1]
+  turning_page(steps, turn).items.reversed()
+    + steps[turn.step + 1..end].flat_map(step => items_of(step))
+}
+
+fn turning_page<Item: Owned, Cursor: Owned>(
+  steps: [Step<Item, Cursor>],
+  turn: Turn<Cursor>,
+) -> read Page<Item, Cursor> {
+  :fetched(page) = steps[turn.step] else panic("a walk only turns on a page")
+  page
+}
+
+// The judge only compares neighbors, and the furthest item with those that weren't shown. That's
+// enough if the ordering and its ties are transitive, as they are when it compares sort keys: then
+// no two steady items of a leg that passes are out of order, and it skipped none.
 pub proof fn neighbors_are_enough<Item: Equal + Owned, Cursor: Owned>(
   at_start: [Item],
   steps: [Step<Item, Cursor>],
+  turns: [Turn<Cursor>],
+  leg: Size,
   precedes: fn(Item, Item) -> Bool,
 ) {
-  sequence = steady_sequence(at_start, steps)
+  sequence = steady_sequence(at_start, steps, turns, leg)
 
-  require is_faultless(at_start, steps, precedes)
-  require every a in sequence {
-    every b in sequence {
-      every c in sequence {
-        if precedes(a, c) { precedes(a, b) or precedes(b, c) }
-      }
+  require leg_passes(at_start, steps, turns, leg, precedes)
+  require is_transitive(at_start, precedes)
+
+  claim every late in 0..sequence.size {
+    every early in 0..late {
+      not is_before(precedes, leg, sequence[late], sequence[early])
     }
   }
 
-  claim every late in 0..sequence.size {
-    every early in 0..late { not precedes(sequence[late], sequence[early]) }
-  }
+  claim every item in at_start { not is_skipped(at_start, steps, turns, leg, precedes, item) }
 }
 
 pub fn first_repeat<Item: Key + Copy + Owned>(items: [Item]) -> Item? {
@@ -121,29 +187,129 @@ fn items_of<Item: Copy + Owned, Cursor: Owned>(step: Step<Item, Cursor>) -> List
 pub spec fn is_faultless<Item: Equal + Owned, Cursor: Owned>(
   at_start: [Item],
   steps: [Step<Item, Cursor>],
+  turns: [Turn<Cursor>],
   precedes: fn(Item, Item) -> Bool,
 ) -> Bool {
-  sequence = steady_sequence(at_start, steps)
-  (every item in at_start {
-    if is_steady(at_start, steps, item) { times_shown(steps, item) == 1 }
-  }) and every i in 1..sequence.size { not precedes(sequence[i], sequence[i - 1]) }
+  every leg in 0..turns.size + 1 { leg_passes(at_start, steps, turns, leg, precedes) }
+}
+
+// No steady item is shown twice, or right after one that it should precede. None is left ahead if
+// the leg ended on a last page, and otherwise none that belongs before the last one shown.
+spec fn leg_passes<Item: Equal + Owned, Cursor: Owned>(
+  at_start: [Item],
+  steps: [Step<Item, Cursor>],
+  turns: [Turn<Cursor>],
+  leg: Int,
+  precedes: fn(Item, Item) -> Bool,
+) -> Bool {
+  sequence = steady_sequence(at_start, steps, turns, leg)
+  not has_repeat(sequence)
+    and (every i in 1..sequence.size { not is_before(precedes, leg, sequence[i], sequence[i - 1]) })
+    and every item in at_start {
+      if is_still_ahead(at_start, steps, turns, leg, item) {
+        not ends_on_last_page(steps, turns, leg)
+          and not (sequence.last() is some(last) and is_before(precedes, leg, item, last))
+      }
+    }
 }
 
 pub spec fn is_fair<Item: Equal + Owned, Cursor: Owned, Failure: Owned>(
   fault: Fault<Item, Cursor, Failure>,
   at_start: [Item],
   steps: [Step<Item, Cursor>],
+  turns: [Turn<Cursor>],
+  leg: Int,
   precedes: fn(Item, Item) -> Bool,
 ) -> Bool {
-  sequence = steady_sequence(at_start, steps)
-  match fault {
-    :skipped(item) => is_steady(at_start, steps, item) and times_shown(steps, item) == 0
-    :repeated(item) => is_steady(at_start, steps, item) and times_shown(steps, item) > 1
+  sequence = steady_sequence(at_start, steps, turns, leg)
+  0 <= leg <= turns.size and match fault {
+    :skipped(item) =>
+      is_steady(at_start, steps, item) and is_skipped(at_start, steps, turns, leg, precedes, item)
+    :repeated(item) => is_steady(at_start, steps, item) and sequence.count(each => each == item) > 1
     :misordered(early, late) => is_steady(at_start, steps, early)
       and is_steady(at_start, steps, late)
-      and precedes(late, early)
+      and is_before(precedes, leg, late, early)
       and any i in 1..sequence.size { sequence[i - 1] == early and sequence[i] == late }
     else => false
+  }
+}
+
+// A repeat is reported before a skip, and a skip before a wrong order.
+spec fn comes_first<Item: Equal + Owned, Cursor: Owned, Failure: Owned>(
+  fault: Fault<Item, Cursor, Failure>,
+  at_start: [Item],
+  steps: [Step<Item, Cursor>],
+  turns: [Turn<Cursor>],
+  leg: Int,
+  precedes: fn(Item, Item) -> Bool,
+) -> Bool {
+  (fault is :repeated(_)) == has_repeat(steady_sequence(at_start, steps, turns, leg))
+    and if fault is :misordered(_, _)
+        and (ends_on_last_page(steps, turns, leg) or is_transitive(at_start, precedes)) {
+          every item in at_start { not is_skipped(at_start, steps, turns, leg, precedes, item) }
+        }
+}
+
+spec fn has_repeat<Item: Equal + Owned>(sequence: [Item]) -> Bool {
+  any item in sequence { sequence.count(each => each == item) > 1 }
+}
+
+spec fn is_skipped<Item: Equal + Owned, Cursor: Owned>(
+  at_start: [Item],
+  steps: [Step<Item, Cursor>],
+  turns: [Turn<Cursor>],
+  leg: Int,
+  precedes: fn(Item, Item) -> Bool,
+  item: Item,
+) -> Bool {
+  is_still_ahead(at_start, steps, turns, leg, item)
+    and (ends_on_last_page(steps, turns, leg)
+      or any other in steady_sequence(at_start, steps, turns, leg) {
+        is_before(precedes, leg, item, other)
+      })
+}
+
+// Whether the leg had the item ahead of it, and didn't show it. It has ahead every steady item but
+// those on its opening page, and those that the leg before still had ahead.
+spec fn is_still_ahead<Item: Equal + Owned, Cursor: Owned>(
+  at_start: [Item],
+  steps: [Step<Item, Cursor>],
+  turns: [Turn<Cursor>],
+  leg: Int,
+  item: Item,
+) -> Bool {
+  if leg < 0 { return false }
+  is_steady(at_start, steps, item)
+    and not steady_sequence(at_start, steps, turns, leg).has(item)
+    and not is_still_ahead(at_start, steps, turns, leg - 1, item)
+}
+
+spec fn ends_on_last_page<Item: Owned, Cursor: Owned>(
+  steps: [Step<Item, Cursor>],
+  turns: [Turn<Cursor>],
+  leg: Int,
+) -> Bool {
+  turn = turns.get(leg) else return true
+  steps.get(turn.step) is some(:fetched(page)) and page.next is none
+}
+
+spec fn is_before<Item: Owned>(
+  precedes: fn(Item, Item) -> Bool,
+  leg: Int,
+  a: Item,
+  b: Item,
+) -> Bool {
+  if leg % 2 == 0 { precedes(a, b) } else { precedes(b, a) }
+}
+
+// The ordering and its ties are transitive, and no two items each belong before the other.
+spec fn is_transitive<Item: Owned>(items: [Item], precedes: fn(Item, Item) -> Bool) -> Bool {
+  every a in items {
+    every c in items {
+      if precedes(a, c) {
+        not precedes(c, a) and every b in items { precedes(a, b) or precedes(b, c) }
+      }
+    }
   }
 }
 
@@ -159,16 +325,23 @@ spec fn all_shown<Item: Owned, Cursor: Owned>(steps: [Step<Item, Cursor>]) -> [I
   steps.flat_map(step => if step is :fetched(page) { page.items } else { [] })
 }
 
-spec fn times_shown<Item: Equal + Owned, Cursor: Owned>(
+// All that the leg showed, from its opening page up to the page that the next turn was made on.
+spec fn shown_in_leg<Item: Owned, Cursor: Owned>(
   steps: [Step<Item, Cursor>],
-  item: Item,
-) -> Int {
-  all_shown(steps).count(shown => shown == item)
+  turns: [Turn<Cursor>],
+  leg: Int,
+) -> [Item] {
+  so_far = if turns.get(leg) is some(closing) { steps.first_items(closing.step + 1) } else { steps }
+  turn = turns.get(leg - 1) else return all_shown(so_far)
+  some(:fetched(opening)) = so_far.get(turn.step) else return []
+  opening.items.reversed() + all_shown(so_far[turn.step + 1..])
 }
 
 spec fn steady_sequence<Item: Equal + Owned, Cursor: Owned>(
   at_start: [Item],
   steps: [Step<Item, Cursor>],
+  turns: [Turn<Cursor>],
+  leg: Int,
 ) -> [Item] {
-  all_shown(steps).filter(item => is_steady(at_start, steps, item))
+  shown_in_leg(steps, turns, leg).filter(item => is_steady(at_start, steps, item))
 }

@@ -5,7 +5,7 @@ fn page(items: [Int]) -> Step<Int, Int> { :fetched(Page { items: copy items, nex
 fn inserted(item: Int) -> Step<Int, Int> { :inserted(Insertion { key: item, item }) }
 
 fn judged(at_start: [Int], steps: [Step<Int, Int>]) -> Fault<Int, Int, ()>? {
-  find_fault(at_start, steps, (a, b) => a < b)
+  find_fault<Int, Int, ()>(at_start, steps, [], (a, b) => a < b)?.fault
 }
 
 test "a walk that shows each item once, in order, passes" {
@@ -45,5 +45,59 @@ test "an item that came or went doesn't hide two others that are out of order" {
 
 test "items that the ordering leaves tied may come in either order" {
   steps = [page([12]), page([11, 20])]
-  expect find_fault<Int, Int, ()>([11, 12, 20], steps, (a, b) => a / 10 < b / 10) is none
+  expect find_fault<Int, Int, ()>([11, 12, 20], steps, [], (a, b) => a / 10 < b / 10) is none
+}
+
+// A page that isn't the last.
+fn more(items: [Int]) -> Step<Int, Int> { :fetched(Page { items: copy items, next: 0 }) }
+
+// Judges a walk over the items 1 to 6, which turns on the pages at these positions.
+fn turned(steps: [Step<Int, Int>], positions: [Size]) -> (Int, Fault<Int, Int, ()>)? {
+  turns = positions.map(step => Turn<Int> { step, direction: :backward, cursor: 0 })
+  found = try find_fault<Int, Int, ()>([1, 2, 3, 4, 5, 6], steps, turns, (a, b) => a < b)
+  (found.leg, found.fault)
+}
+
+test "an item may appear again on a later leg, and needn't appear beyond a turn" {
+  there = [more([1, 2]), more([3, 4])].list()
+  expect turned(there + [page([2, 1])], [1]) is none
+  expect turned(there + [page([5, 6]), more([4, 3]), page([5, 6])], [2, 3]) is none
+  expect turned([more([1, 2])], [0]) is none
+}
+
+test "the page that a leg turned on counts as its first, read the other way" {
+  there = [more([1, 2]), more([3, 4])].list()
+  expect turned(there + [more([3, 2]), page([1])], [1]) == (1, :repeated(3))
+  expect turned(there + [page([5, 2, 1])], [1]) == (1, :misordered(3, 5))
+  expect turned(there + [page([1, 2])], [1]) == (1, :misordered(1, 2))
+}
+
+test "a leg that ends on a last page, or finds no way back, skips all that's still ahead" {
+  there = [more([1, 2]), more([3, 4])].list()
+  expect turned(there + [page([2])], [1]) == (1, :skipped(1))
+  expect turned(there, [1]) == (1, :skipped(1))
+  expect turned([more([1, 2]), page([3, 4]), page([2, 1])], [1]) == (0, :skipped(5))
+  expect turned(there + [page([2, 1]), page([3, 4, 5])], [1, 2]) == (2, :skipped(6))
+}
+
+test "a leg that's cut short only skips what belongs before an item that it showed" {
+  expect turned([more([1, 2]), more([4, 5]), page([2, 1])], [1]) == (0, :skipped(3))
+  expect turned([more([1, 5]), more([2, 3]), page([5, 1])], [1]) == (0, :skipped(4))
+
+  steps = [more([1, 2]), inserted(9), more([9]), page([2, 1])]
+  expect turned(steps, [2]) is none
+}
+
+test "the earliest faulty leg is reported, though a later one has a repeat" {
+  expect turned([more([2, 1]), more([3, 4]), page([3, 2, 1])], [1]) == (0, :misordered(2, 1))
+}
+
+test "an item that's deleted in one leg isn't blamed in another" {
+  expect turned([more([1]), more([3, 4]), :deleted(2), page([1])], [1]) is none
+}
+
+test "an item that ties with the last one shown may be on either side of a turn" {
+  steps = [more([12]), more([13]), page([12])]
+  turns = [Turn<Int> { step: 1, direction: :backward, cursor: 0 }]
+  expect find_fault<Int, Int, ()>([11, 12, 13, 14], steps, turns, (a, b) => a / 10 < b / 10) is none
 }

@@ -232,7 +232,14 @@ pub data Story<Item: Owned, Cursor: Owned, Failure: Owned> {
   setup: List<Insertion<Item>>,
   steps: List<Step<Item, Cursor>>,
   fault: Fault<Item, Cursor, Failure>,
+  // Turns cut a walk into legs. The fault is about one of them, which follows this many turns.
+  turns: List<Turn<Cursor>> = [],
+  faulty_leg: Size = 0,
 }
+
+// The walk turned on the page at this position in the story's steps. The next fetch went in this
+// direction, and sent the page's way back. If there was none, the walk ended.
+pub data Turn<Cursor: Owned> { step: Size, direction: Direction, cursor: Cursor? }
 
 Story<Item: Equal + Copy + Owned + Shown, Cursor: Owned + Shown, Failure: Owned + Shown> is Shown {
   fn text(self) -> Text { telling.tell(self) }
@@ -247,8 +254,9 @@ pub type Step<Item: Owned, Cursor: Owned> =
   | inserted(Insertion<Item>)
   | deleted(Item)
 
+// What went wrong in one leg. A leg after a turn begins with the page that it turned on.
 pub type Fault<Item: Owned, Cursor: Owned, Failure: Owned> =
-  // It was there for the whole walk, and was on no page.
+  // It was there for the whole walk, and the leg passed its place without showing it.
   | skipped(Item)
   // It was there for the whole walk, and appeared more than once.
   | repeated(Item)

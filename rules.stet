@@ -21,6 +21,7 @@ pub spec fn has_passed<L: Listing>(record: RecordOf<L>, existing: [L.Item]) -> B
     and judge.is_faultless(
       at_start<L>(record, existing),
       record.steps,
+      [],
       (a, b) => belongs_before(last.listing, last.request.direction, a, b),
     )
 }
@@ -42,6 +43,8 @@ pub spec fn is_told_by<L: Listing>(
           story.fault,
           at_start<L>(record, existing),
           record.steps,
+          story.turns,
+          story.faulty_leg,
           (a, b) => belongs_before(last.listing, last.request.direction, a, b),
         )
     }

@@ -3,7 +3,7 @@
 
 import ./calls { Record }
 import ./changes { Boundary, Change, Edit }
-import ./judge
+import ./judge { Finding }
 import ./paging {
   Coverage, Direction, Fault, Insertion, Listing, PageSize, Request, Step, Story, Verdict,
 }
@@ -93,19 +93,25 @@ fn fill_and_walk<L: Listing>(
 
   at_start = setup.map(insertion => insertion.item) + stock.existing.keys()
   var walk = Walk<L.Item, L.Cursor> { progress: Progress() }
-  var found = follow_cursors(edit listing, edit stock, edit walk, trial)
-  if found is none {
-    found =
-      judge.find_fault(at_start, walk.steps, (a, b) => precedes(listing, trial.direction, a, b))
+  found: Finding<L.Item, L.Cursor, L.Failure>? = match take follow_cursors(
+    edit listing,
+    edit stock,
+    edit walk,
+    trial,
+  ) {
+    some(fault) => Finding { leg: 0, fault }
+    none =>
+      judge.find_fault(at_start, walk.steps, [], (a, b) => precedes(listing, trial.direction, a, b))
   }
 
-  fault = take found else return :holds(walk.coverage)
+  Finding { leg, fault } = take found else return :holds(walk.coverage)
   :broken(Story {
     direction: trial.direction,
     page_size: trial.page_size,
     setup,
     steps: walk.steps,
     fault,
+    faulty_leg: leg,
   })
 }
 
