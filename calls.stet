@@ -2,7 +2,7 @@
 // trait's member, so the claims about what was done to the listing read this log. Only proofs have
 // it, and only this module can write in it.
 
-import ./paging { Direction, Insertion, Listing, Page, PageSize, Request, Step }
+import ./paging { Direction, Insertion, Listing, Page, PageSize, Request, Step, Turn }
 
 // What was done to the listing for one walk.
 pub spec data Record<Item: Key + Owned, Cursor: Key + Owned, State> {
@@ -10,6 +10,7 @@ pub spec data Record<Item: Key + Owned, Cursor: Key + Owned, State> {
   setup: List<Insertion<Item>> = [],
   // The fetches, insertions and deletions from then on, in order, apart from any that failed.
   steps: List<Step<Item, Cursor>> = [],
+  turns: List<Turn<Cursor>> = [],
   last_fetch: Fetch<Cursor, State>? = none,
   // The items that were deleted once the walk was over, and those for which that failed.
   cleared: List<Item> = [],
@@ -23,23 +24,43 @@ pub spec data Fetch<Cursor: Key + Owned, State> {
   request: Request<Cursor>,
   next: Cursor?,
   listing: State,
+  // The direction of the walk's first fetch.
+  start: Direction,
+  // The turn that has been made on this page, if any.
+  turn: Turn<Cursor>? = none,
 }
 
-// A walk starts with no cursor, and then only sends the one that it was just given. Its direction
-// and page size never change.
+// How the walk goes on from here. It's over if there's no cursor.
+pub spec fn Fetch.onward(self) -> Request<Cursor> {
+  match @turn {
+    some(turn) => Request { ..@request, direction: turn.direction, cursor: turn.cursor }
+    none => Request { ..@request, cursor: @next }
+  }
+}
+
+// A walk starts with no cursor, and then only sends the one that it was just given. Its page size
+// never changes, and its direction only does at a turn.
 pub spec fn Record.may_fetch(self, request: Request<Cursor>) -> Bool {
   match @last_fetch {
     none => request.cursor is none
-    some(last) => last.next is not none
-      and request.cursor == last.next
-      and @was_asked_for(request.direction, request.size)
+    some(last) => request.cursor is not none and request == last.onward()
   }
 }
 
+// A walk only turns on the page that it has just fetched, if that isn't empty, and by its way back.
+pub spec fn Record.may_turn(self, turn: Turn<Cursor>) -> Bool {
+  @last_fetch is some(last)
+    and last.turn is none
+    and turn.direction != last.request.direction
+    and turn.step == @steps.size - 1
+    and @steps.last() is some(:fetched(page))
+    and not page.items.is_empty()
+    and turn.cursor == page.back
+}
+
+// The walk started in this direction, and kept to this page size.
 pub spec fn Record.was_asked_for(self, direction: Direction, size: PageSize) -> Bool {
-  if @last_fetch is some(last) {
-    last.request.direction == direction and last.request.size == size
-  }
+  if @last_fetch is some(last) { last.start == direction and last.request.size == size }
 }
 
 // Whether an item was inserted or deleted after the first fetch, and before the cleanup.
@@ -56,6 +77,7 @@ pub spec fn Record.surplus(self, item: Item) -> Int {
 pub spec fn Record.is_blank(self) -> Bool {
   @setup.is_empty()
     and @steps.is_empty()
+    and @turns.is_empty()
     and @last_fetch is none
     and @cleared.is_empty()
     and @went_smoothly()
@@ -105,14 +127,28 @@ internal fn CallLog.fetch(
   proved require @current.may_fetch(request)
 
   page = listing.fetch(request)
+  spec start = @current.last_fetch?.start else request.direction
   @current = proof_only(
     Record {
       ..@current,
       steps: @current.steps + [:fetched(page)],
-      last_fetch: Fetch { request, next: page.next, listing },
+      last_fetch: Fetch { request, next: page.next, listing, start },
     }
   )
   page
+}
+
+// This calls nothing. It decides what the next fetch has to send.
+internal fn CallLog.turn(edit self, turn: Turn<L.Cursor>) {
+  proved require @current.may_turn(turn)
+
+  @current = proof_only(
+    Record {
+      ..@current,
+      turns: @current.turns + [turn],
+      last_fetch: @current.last_fetch.map(last => Fetch { ..last, turn }),
+    }
+  )
 }
 
 pub fn CallLog.insert(edit self, edit listing: L, key: Size) -> Insertion<L.Item> {

@@ -1,9 +1,9 @@
 // The insertions and deletions that can be made between two pages. They're described relative to
 // the boundary, so that they still land on it when the listing has other items.
 
-// Boundaries are counted from 1, in the order that the walk reaches them. Only those that follow an
-// inserted item count.
-pub data Edit { boundary: Int, change: Change }
+// Boundaries are counted from 1, in the order that a leg reaches them, so the one that a turn
+// crosses is the next leg's first. Only those that follow an inserted item count.
+pub data Edit { leg: Int = 0, boundary: Int, change: Change }
 
 pub type Change = delete(Victims) | insert(Place)
 
@@ -21,7 +21,8 @@ pub type Victims =
 // Low keys may come first or last, so each place is tried on both sides.
 pub type Place = tied_with_last | tied_with_next | just_below | just_above | lowest | highest
 
-// Where a walk stands between two pages. Both lists are in the order of the walk.
+// Where a walk stands between two pages. Both lists are in the order of the leg, so at a turn the
+// page is read the other way.
 pub data Boundary<Item: Owned> {
   page: List<Item> where not it.is_empty(),
   // The items that later pages have yet to show.

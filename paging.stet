@@ -178,13 +178,14 @@ pub fn Verdict.complaint<Item: Equal + Copy + Owned + Shown, Cursor: Owned + Sho
 }
 
 // How much was tried. The boundaries are those that followed an inserted item, and the edits are
-// the insertions and deletions that were made at them.
-pub data Coverage { walks: Int = 0, boundaries: Int = 0, edits: Int = 0 }
+// the insertions and deletions that were made at them. The turns are those that sent a way back.
+pub data Coverage { walks: Int = 0, boundaries: Int = 0, edits: Int = 0, turns: Int = 0 }
 
 fn Coverage.add(edit self, more: Coverage) {
   @walks += more.walks
   @boundaries += more.boundaries
   @edits += more.edits
+  @turns += more.turns
 }
 
 // The listing under test. Nothing else may change it while it's being checked.
@@ -213,16 +214,27 @@ pub trait Listing {
   existing(edit self) -> List<Self.Item> fails Self.Failure { [] }
 }
 
-// A backward walk starts at the listing's end, and shows its items from last to first.
+// Going backward shows the items from last to first. A walk that starts so starts at the end.
 pub type Direction = forward | backward
+
+internal fn Direction.opposite(self) -> Direction {
+  if self is :forward { :backward } else { :forward }
+}
 
 pub type PageSize = Size where it >= 1
 
-// The cursor is none for a walk's first page, and after that it's the `next` of the page before.
+// The cursor is none for a walk's first page, and after that it's the `next` of the page before, or
+// its `back` if the walk has just turned.
 pub data Request<Cursor: Owned> { direction: Direction, size: PageSize, cursor: Cursor? }
 
-// The items are in the order of the walk. `next` is none if this is the last page.
-pub data Page<Item: Owned, Cursor: Owned> { items: List<Item>, next: Cursor? }
+// The items are in the request's direction. `next` is none if this is the last page that way.
+pub data Page<Item: Owned, Cursor: Owned> {
+  items: List<Item>,
+  next: Cursor?,
+  // The way back: a cursor for going the other way from this page, or none if nothing lies there.
+  // So a backward page's leads forward. It's only used by walks that turn.
+  back: Cursor? = none,
+}
 
 // One walk that went wrong, as it happened.
 pub data Story<Item: Owned, Cursor: Owned, Failure: Owned> {
@@ -248,7 +260,8 @@ Story<Item: Equal + Copy + Owned + Shown, Cursor: Owned + Shown, Failure: Owned 
 // A call of `insert`, and what it returned.
 pub data Insertion<Item: Owned> { key: Int, item: Item }
 
-// One thing that was done during a walk. Each fetch used the `next` of the one before it.
+// One thing that was done during a walk. Each fetch used the `next` of the one before it, unless
+// the walk turned on that one.
 pub type Step<Item: Owned, Cursor: Owned> =
   | fetched(Page<Item, Cursor>)
   | inserted(Insertion<Item>)

@@ -52,7 +52,12 @@ pub fn logged_fetch(
         and log.current == Record {
           ..was,
           steps: was.steps + [:fetched(page)],
-          last_fetch: Fetch { request, next: page.next, listing },
+          last_fetch: Fetch {
+            request,
+            next: page.next,
+            listing,
+            start: was.last_fetch?.start else request.direction,
+          },
         }
     }
   }

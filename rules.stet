@@ -14,20 +14,20 @@ pub spec fn is_walk_of<L: Listing>(record: RecordOf<L>, trial: Trial) -> Bool {
     and record.was_asked_for(trial.direction, trial.page_size)
 }
 
-// The walk went on to its last page, and showed each steady item once and in order.
+// The walk went on to its end, and each leg showed the steady items on its way once and in order.
 pub spec fn has_passed<L: Listing>(record: RecordOf<L>, existing: [L.Item]) -> Bool {
   record.last_fetch is some(last)
-    and last.next is none
+    and last.onward().cursor is none
     and judge.is_faultless(
       at_start<L>(record, existing),
       record.steps,
-      [],
-      (a, b) => belongs_before(last.listing, last.request.direction, a, b),
+      record.turns,
+      (a, b) => belongs_before(last.listing, last.start, a, b),
     )
 }
 
-// The story has just this walk's calls, in order. If it blames an item, the walk went on to its
-// last page, and the item really was at fault.
+// The story has just this walk's calls and turns, in order. If it blames an item, the walk went on
+// to its end, and the item really was at fault in the leg that the story names.
 pub spec fn is_told_by<L: Listing>(
   record: RecordOf<L>,
   existing: [L.Item],
@@ -35,17 +35,18 @@ pub spec fn is_told_by<L: Listing>(
 ) -> Bool {
   story.setup == record.setup
     and story.steps == record.steps
+    and story.turns == record.turns
     and record.was_asked_for(story.direction, story.page_size)
     and if story.fault is :skipped(_) | :repeated(_) | :misordered(_, _) {
       record.last_fetch is some(last)
-        and last.next is none
+        and last.onward().cursor is none
         and judge.is_fair(
           story.fault,
           at_start<L>(record, existing),
           record.steps,
           story.turns,
           story.faulty_leg,
-          (a, b) => belongs_before(last.listing, last.request.direction, a, b),
+          (a, b) => belongs_before(last.listing, last.start, a, b),
         )
     }
 }

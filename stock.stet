@@ -3,7 +3,7 @@
 
 import ./calls { CallLog, Record }
 import ./judge
-import ./paging { Insertion, Listing, Misuse, Page, Request }
+import ./paging { Insertion, Listing, Misuse, Page, Request, Turn }
 
 pub unique type Stock<L: Listing> {
   // The items that were there before the check.
@@ -52,6 +52,12 @@ internal fn Stock.fetch(
   @log.fetch(edit listing, request)
 }
 
+internal fn Stock.turn(edit self, turn: Turn<L.Cursor>) {
+  proved require @log.current.may_turn(turn)
+
+  @log.turn(turn)
+}
+
 pub fn Stock.insert(edit self, edit listing: L, key: Size) -> Insertion<L.Item> {
   spec was = old @log.current
 
@@ -60,7 +66,7 @@ pub fn Stock.insert(edit self, edit listing: L, key: Size) -> Insertion<L.Item> 
     @log.current.went_smoothly() == (old @log.current).went_smoothly()
   }
 
-  claim identical(@log.current.last_fetch, was.last_fetch)
+  claim identical(@log.current.last_fetch, was.last_fetch) and @log.current.turns == was.turns
   claim if succeeds {
     result.key == key
       and if was.steps.is_empty() {

@@ -1,11 +1,12 @@
-// Runs one trial: fills the listing, walks it from one end to the other while editing it, judges
-// what it showed, and empties it again.
+// Runs one trial: fills the listing, walks it from one end while editing it and turning around,
+// judges what it showed, and empties it again.
 
 import ./calls { Record }
 import ./changes { Boundary, Change, Edit }
 import ./judge { Finding }
 import ./paging {
-  Coverage, Direction, Fault, Insertion, Listing, PageSize, Request, Step, Story, Verdict,
+  Coverage, Direction, Fault, Insertion, Listing, Page, PageSize, Request, Step, Story, Turn,
+  Verdict,
 }
 import ./progress { Progress }
 import ./rules
@@ -17,18 +18,28 @@ pub data Trial {
   // The keys to insert before the walk, in this order.
   keys: List<Size>,
   edits: List<Edit> = [],
+  turns: List<TurningPoint> = [],
   max_idle_pages: Int,
 }
 
+// Where a leg ends: on the first page with items once it has crossed this many boundaries, or on
+// the last page with items. A leg that has too few boundaries turns on its last page too.
+pub type TurningPoint = after(Int) | last_page
+
 type Walk<Item: Key + Owned, Cursor: Key + Owned> {
+  // These three are about the current leg. What's behind it is what the leg before still had ahead.
   progress: Progress<Item, Cursor>,
+  boundaries: Int = 0,
+  behind: Set<Item> = Set(),
   steps: List<Step<Item, Cursor>> = [],
+  turns: List<Turn<Cursor>> = [],
   coverage: Coverage = Coverage { walks: 1 },
 }
 
-// The walk's own steps are those in the log, and it only counts edits if it made one.
+// The walk's own steps and turns are those in the log, and it only counts edits if it made one.
 spec fn is_in_step<L: Listing>(stock: Stock<L>, walk: Walk<L.Item, L.Cursor>) -> Bool {
   walk.steps == stock.log.current.steps
+    and walk.turns == stock.log.current.turns
     and stock.log.current.went_smoothly()
     and (walk.coverage.edits == 0 or stock.log.current.has_edit())
 }
@@ -87,6 +98,7 @@ fn fill_and_walk<L: Listing>(
     invariant setup.map(insertion => insertion.key) == trial.keys[..done]
     invariant stock.log.current.setup == setup and stock.log.current.steps.is_empty()
     invariant stock.log.current.went_smoothly() and stock.log.current.last_fetch is none
+    invariant stock.log.current.turns.is_empty()
 
     setup.push(stock.insert(edit listing, key))
   }
@@ -99,9 +111,13 @@ fn fill_and_walk<L: Listing>(
     edit walk,
     trial,
   ) {
-    some(fault) => Finding { leg: 0, fault }
-    none =>
-      judge.find_fault(at_start, walk.steps, [], (a, b) => precedes(listing, trial.direction, a, b))
+    some(fault) => Finding { leg: walk.turns.size, fault }
+    none => judge.find_fault(
+      at_start,
+      walk.steps,
+      walk.turns,
+      (a, b) => precedes(listing, trial.direction, a, b),
+    )
   }
 
   Finding { leg, fault } = take found else return :holds(walk.coverage)
@@ -111,12 +127,14 @@ fn fill_and_walk<L: Listing>(
     setup,
     steps: walk.steps,
     fault,
+    turns: walk.turns,
     faulty_leg: leg,
   })
 }
 
-// Fetches pages up to the last one, or up to a fault that ends the walk early. It can't go on
-// forever, since only so many items are known, and only so many pages in a row may lack a new one.
+// Fetches pages up to the last leg's last one, or up to a fault that ends the walk early. It can't
+// go on forever, since it only turns so often, only so many items are known, and only so many pages
+// in a row may lack a new one.
 fn follow_cursors<L: Listing>(
   edit listing: L,
   edit stock: Stock<L>,
@@ -133,10 +151,11 @@ fn follow_cursors<L: Listing>(
 
   claim stock.log.current.was_asked_for(trial.direction, trial.page_size)
 
-  // It only stops without a fault at the last page, and leaves those about an item to the judge.
+  // It only stops without a fault where there's no cursor to send, and leaves those about an item
+  // to the judge.
   claim if succeeds and result is none {
     stock.log.current.last_fetch is some(last)
-      and last.next is none
+      and last.onward().cursor is none
       and identical(last.listing, listing)
   }
 
@@ -167,14 +186,15 @@ fn follow_cursors<L: Listing>(
 
   loop {
     decreases (
-      trial.edits.count(each => each.boundary > walk.coverage.boundaries),
+      max(trial.turns.size - walk.turns.size, 0),
+      trial.edits.count(each => each.boundary > walk.boundaries),
       known(stock).count(item => not walk.progress.seen.has(item)),
       max(trial.max_idle_pages - walk.progress.idle_pages, 0),
     )
 
     invariant is_in_step(stock, walk) and stock.log.current.may_fetch(request)
 
-    page = stock.fetch(edit listing, request) catch failure { return :fetch_failed(failure) }
+    var page = stock.fetch(edit listing, request) catch failure { return :fetch_failed(failure) }
     walk.steps.push(:fetched(page))
     if page.items.first_where(item => not stock.knows(item)) is some(item) { return :unknown(item) }
 
@@ -186,23 +206,75 @@ fn follow_cursors<L: Listing>(
       item => not seen.has(item),
       item => not walk.progress.seen.has(item),
     )
-    next = page.next else return none
-    if walk.progress.has_come_around(next) { return :stuck(next) }
-    if walk.progress.idle_pages > trial.max_idle_pages { return :endless(walk.progress.idle_pages) }
-    request.cursor = next
+    if page.next is some(next) {
+      if walk.progress.has_come_around(next) { return :stuck(next) }
+      if walk.progress.idle_pages > trial.max_idle_pages {
+        return :endless(walk.progress.idle_pages)
+      }
+    }
+
+    if trial.turns.get(walk.turns.size) is some(point) and has_reached(stock, walk, point, page) {
+      request.direction = request.direction.opposite()
+      page = turn_around(edit stock, edit walk, request.direction, page)
+    }
+
+    request.cursor = page.next else return none
 
     // A boundary counts only if it follows an inserted item, since an existing one can't be deleted
     // and has no known key.
     if not (page.items.last() is some(last) and stock.keys.has(last)) { continue }
-    spec boundaries = walk.coverage.boundaries
+    spec boundaries = walk.boundaries
+    walk.boundaries += 1
     walk.coverage.boundaries += 1
     proof count_falls(
       trial.edits,
       each => each.boundary > boundaries,
       each => each.boundary > boundaries + 1,
     )
-    make_edits(edit listing, edit stock, edit walk, trial, page.items)
+    make_edits(edit listing, edit stock, edit walk, trial, request.direction, page.items)
   }
+}
+
+// Whether the walk turns on the page that it has just fetched.
+fn has_reached<L: Listing>(
+  stock: Stock<L>,
+  walk: Walk<L.Item, L.Cursor>,
+  point: TurningPoint,
+  page: Page<L.Item, L.Cursor>,
+) -> Bool {
+  if page.items.is_empty() { return false }
+  if point is :after(boundaries) and walk.boundaries >= boundaries { return true }
+
+  // Some listings always end with an empty page, which would be too late.
+  passed = walk.progress.seen.size + walk.behind.size
+  page.next is none or passed >= stock.keys.size + stock.existing.size
+}
+
+// Starts a leg, and returns its opening page: the one that was just fetched, read the other way.
+fn turn_around<L: Listing>(
+  edit stock: Stock<L>,
+  edit walk: Walk<L.Item, L.Cursor>,
+  direction: Direction,
+  page: Page<L.Item, L.Cursor>,
+) -> Page<L.Item, L.Cursor> {
+  proved require is_in_step(stock, walk) and not walk.steps.is_empty()
+  proved require stock.log.current.may_turn(Turn {
+    step: walk.steps.size - 1,
+    direction,
+    cursor: page.back,
+  })
+
+  turn = Turn { step: walk.steps.size - 1, direction, cursor: page.back }
+  stock.turn(turn)
+  walk.turns.push(turn)
+  if page.back is not none { walk.coverage.turns += 1 }
+
+  everything = Set.of(stock.keys.keys()).union(stock.existing)
+  walk.behind = everything.difference(walk.progress.seen).difference(walk.behind)
+  walk.boundaries = 0
+  walk.progress = Progress()
+  walk.progress.record(none, page.items)
+  Page { items: page.items.reversed(), next: page.back }
 }
 
 // Makes the edits that the trial has for the boundary that the walk has reached.
@@ -211,6 +283,7 @@ fn make_edits<L: Listing>(
   edit stock: Stock<L>,
   edit walk: Walk<L.Item, L.Cursor>,
   trial: Trial,
+  direction: Direction,
   page: [L.Item],
 ) {
   proved require is_in_step(stock, walk) and not walk.steps.is_empty()
@@ -223,14 +296,14 @@ fn make_edits<L: Listing>(
     walk.progress.has_come_around(cursor) == (old walk).progress.has_come_around(cursor)
   }
 
-  claim walk.coverage.boundaries == old walk.coverage.boundaries
-  claim if not trial.edits.any(each => each.boundary == old walk.coverage.boundaries) {
+  claim walk.boundaries == old walk.boundaries and walk.turns == old walk.turns
+  claim if not trial.edits.any(each => each.boundary == old walk.boundaries) {
     identical(stock, old stock) and identical(walk, old walk)
   }
 
-  for Edit { boundary, change } in trial.edits {
-    if boundary == walk.coverage.boundaries {
-      here = boundary_after(listing, stock, walk, trial.direction, page)
+  for Edit { leg, boundary, change } in trial.edits {
+    if leg == walk.turns.size and boundary == walk.boundaries {
+      here = boundary_after(listing, stock, walk, direction, page)
       make_change(edit listing, edit stock, edit walk, here, change)
     }
   }
@@ -257,6 +330,7 @@ fn boundary_after<L: Listing>(
 ) -> Boundary<L.Item> {
   last = page[page.size - 1]
   var due = stock.planted.difference(walk.progress.seen).into_list()
+  due.retain(item => not walk.behind.has(item))
 
   // This leaves out what was inserted behind the cursor. A deleted item can't be compared, since
   // the ordering may look it up.

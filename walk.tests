@@ -1,5 +1,6 @@
 import tasks
 import ./paging { Insertion, Misuse, Page }
+import ./tests/pager { Pager, Quirk }
 import ./tests/shelf { Mark, Row, Shelf, Trouble }
 
 fn trial(page_size: PageSize, keys: [Size], direction: Direction = :forward) -> Trial {
@@ -224,4 +225,116 @@ test "an ordering may say that tied items come before each other" {
   var bag = Bag {}
   expect story_of(edit bag, trial(3, [12, 11, 20])) is none
   expect story_of(edit bag, trial(3, [20, 11]))?.fault is some(:misordered(20, 11))
+}
+
+const a_to_f: List<Size> = [10, 20, 30, 40, 50, 60]
+
+fn turning(keys: [Size], turns: [TurningPoint], edits: [Edit] = []) -> Trial {
+  Trial { ..trial(2, keys), turns: copy turns, edits: copy edits }
+}
+
+fn letter(row: Row) -> Char { "-ABCDEFGH".char_list()[row.id] }
+
+// A walk in short, and then its faulty leg and its fault.
+fn outline(quirk: Quirk, trial: Trial) -> Text {
+  var pager = Pager { quirk }
+  story = story_of(edit pager, trial) else return "passed"
+  expect pager.rows.is_empty()
+
+  var words = List<Text>()
+  for at, step in story.steps {
+    words.push(match step {
+      :fetched(page) => "[{page.items.map(row => "{letter(row)}").join("")}]"
+      :inserted(insertion) => "+{letter(insertion.item)}"
+      :deleted(row) => "-{letter(row)}"
+    })
+
+    if story.turns.any(turn => turn.step == at) { words.push("turn") }
+  }
+
+  fault = match story.fault {
+    :skipped(row) => "skipped {letter(row)}"
+    :repeated(row) => "repeated {letter(row)}"
+    :stuck(row) => "stuck at {letter(row)}"
+    else => "{story.fault}"
+  }
+
+  "{words.join(" ")}: leg {story.faulty_leg} {fault}"
+}
+
+test "a walk may go back over what it has shown, and then forward again" {
+  var pager = Pager {}
+  expect run_once(edit pager, turning(a_to_f, [:last_page, :after(1)]), []) is :holds(tried)
+    and tried.turns == 2
+
+  // Five fetches, and an insertion and a deletion for each row.
+  expect pager.turns == 2 and pager.calls == 5 + 12
+}
+
+test "each way of getting a turn wrong is shown by its own walk" {
+  a_to_d = a_to_f[..4]
+  expect outline(:forward_way_back_from_last_row, turning(a_to_d, [:last_page]))
+    == "[AB] [CD] turn [CB] [A]: leg 1 repeated C"
+  expect outline(:backward_by_key_alone, turning([10, 20, 20, 30], [:last_page]))
+    == "[AB] [CD] turn [A]: leg 1 skipped B"
+
+  edits = [Edit { leg: 1, boundary: 1, change: :delete(:last_shown) }]
+  expect outline(:backward_looks_up_row, turning(a_to_d, [:last_page], edits))
+    == "[AB] [CD] turn -C []: leg 1 skipped A"
+  expect outline(:backward_takes_lowest, turning(a_to_f, [:last_page]))
+    == "[AB] [CD] [EF] turn [BA]: leg 1 skipped C"
+  expect outline(:backward_takes_lowest, turning(a_to_f, [:after(1)])) == "passed"
+  expect outline(:last_page_has_no_way_back, turning(a_to_f[..3], [:last_page]))
+    == "[AB] [C] turn: leg 1 skipped A"
+  expect outline(:backward_way_back_from_last_row, turning(a_to_f, [:last_page, :after(1)]))
+    == "[AB] [CD] [EF] turn [DC] turn [DE] [F]: leg 2 repeated D"
+  expect outline(:backward_echoes_cursor, turning(a_to_f, [:last_page, :last_page]))
+    == "[AB] [CD] [EF] turn [DC] [DC]: leg 1 stuck at E"
+}
+
+test "the item beyond a turn's boundary is found, even in a tie that's left open" {
+  var pager = Pager { quirk: :backward_by_key_alone, leaves_ties_open: true }
+  edits = [Edit { leg: 1, boundary: 1, change: :delete(:next_due) }]
+  story =
+    story_of(edit pager, turning([5, 5, 5, 5, 5, 5], [:after(1)], edits)) else panic("it passed")
+  expect story.steps[2] is :deleted(row) and letter(row) is 'A' | 'B'
+}
+
+test "a turn that finds no way back ends the walk, and isn't counted" {
+  var pager = Pager {}
+  expect run_once(edit pager, turning(a_to_f, [:after(0), :after(0)]), []) is :holds(tried)
+    and tried.turns == 0
+  expect pager.calls == 1 + 12
+}
+
+test "a walk turns on the last page that has items, and never on an empty one" {
+  var pager = Pager { quirk: :always_has_next, rows: [Row { key: 99, id: -1 }] }
+  twice = turning(a_to_f, [:last_page, :last_page])
+  expect run_once(edit pager, twice, copy pager.rows) is :holds(tried) and tried.turns == 2
+
+  // Four pages there, three back, and three more and an empty one.
+  expect pager.calls == 11 + 12
+
+  var emptied = Pager {}
+  edits = [Edit { boundary: 1, change: :delete(:all_due) }]
+  expect run_once(edit emptied, turning(a_to_f, [:after(1)], edits), []) is :holds(tried_too)
+    and tried_too.turns == 0
+}
+
+test "a correct listing passes wherever it's turned and changed" (
+  keys: FewKeys,
+  points: List<u8>,
+  changes: List<(u8, Change)>,
+  size: u8,
+  direction: Direction,
+  leaves_ties_open: Bool,
+) {
+  quirk = each(Quirk.plain, :always_has_way_back, :always_has_next)
+  var pager = Pager { quirk, leaves_ties_open, can_start_at_end: true }
+  var planned = trial(Int(size) % 3 + 1, keys.map(key => Int(key) % 8), direction)
+  planned.turns = points.map(point => if point % 5 == 4 { :last_page } else { :after(point % 5) })
+  planned.edits =
+    changes.map(((at, change)) => Edit { leg: at % 3, boundary: at / 3 % 3 + 1, change })
+  expect run_once(edit pager, planned, []) is :holds(tried) and tried.turns == pager.turns
+  expect pager.rows.is_empty()
 }
