@@ -7,6 +7,7 @@ import ./paging { Fault, Page, Step, Turn }
 pub data Finding<Item: Owned, Cursor: Owned, Failure: Owned> {
   leg: Size,
   fault: Fault<Item, Cursor, Failure>,
+  skipped_to: Item? = none,
 }
 
 // `precedes(a, b)` says that the first leg has to show a before b. The walk has to have ended on a
@@ -31,6 +32,12 @@ pub fn find_fault<Item: Key + Copy + Owned, Cursor: Owned, Failure: Owned>(
       and comes_first(found.fault, at_start, steps, turns, found.leg, precedes)
   }
 
+  claim if result is some(found) and found.skipped_to is some(other) {
+    found.fault is :skipped(item)
+      and steady_sequence(at_start, steps, turns, found.leg).has(other)
+      and is_before(precedes, found.leg, item, other)
+  }
+
   steady = steady_items(at_start, steps)
   var behind = Set<Item>()
   for leg in 0..turns.size + 1 {
@@ -50,7 +57,14 @@ pub fn find_fault<Item: Key + Copy + Owned, Cursor: Owned, Failure: Owned>(
       is_complete,
       (a, b) => precedes_in(leg, precedes, a, b),
     )
-    if take found is some(fault) { return Finding { leg, fault } }
+    if take found is some(fault) {
+      var skipped_to: Item? = none
+      if fault is :skipped(item) and not turns.is_empty() {
+        skipped_to = shown.first_where(other => precedes_in(leg, precedes, item, other))
+      }
+
+      return Finding { leg, fault, skipped_to }
+    }
 
     // What one leg still has ahead is behind the next.
     behind = Set.of(unshown)

@@ -101,3 +101,10 @@ test "an item that ties with the last one shown may be on either side of a turn"
   turns = [Turn<Int> { step: 1, direction: :backward, cursor: 0 }]
   expect find_fault<Int, Int, ()>([11, 12, 13, 14], steps, turns, (a, b) => a / 10 < b / 10) is none
 }
+
+test "a skip in a walk that turns comes with the first item that belongs after it" {
+  steps = [more([1, 2, 3, 4]), page([5, 6]), more([4, 2]), page([1])]
+  turns = [Turn<Int> { step: 1, direction: :backward, cursor: 0 }]
+  expect find_fault<Int, Int, ()>([1, 2, 3, 4, 5, 6], steps, turns, (a, b) => a < b)
+    == Finding<Int, Int, ()> { leg: 1, fault: :skipped(3), skipped_to: 2 }
+}

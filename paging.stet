@@ -247,6 +247,8 @@ pub data Story<Item: Owned, Cursor: Owned, Failure: Owned> {
   // Turns cut a walk into legs. The fault is about one of them, which follows this many turns.
   turns: List<Turn<Cursor>> = [],
   faulty_leg: Size = 0,
+  // If a walk that turned skipped an item, the first in that leg that belongs after it, if any.
+  skipped_to: Item? = none,
 }
 
 // The walk turned on the page at this position in the story's steps. The next fetch went in this

@@ -1,7 +1,7 @@
 // Puts a story into words. What doesn't bear on the fault is folded away, so that the text stays
 // short even when the pages are large or many.
 
-import ./paging { Fault, Insertion, Page, Step, Story }
+import ./paging { Fault, Insertion, Page, Step, Story, Turn }
 
 // A list that's longer than this is folded.
 const most_shown_in_full = 6
@@ -12,7 +12,9 @@ type Part = entry(Size) | gap(Size)
 pub fn tell<Item: Equal + Copy + Owned + Shown, Cursor: Owned + Shown, Failure: Owned + Shown>(
   story: Story<Item, Cursor, Failure>,
 ) -> Text {
-  blamed = blamed_items(story.fault)
+  var blamed = blamed_items(story.fault)
+  if story.skipped_to is some(item) { blamed.push(item) }
+
   var lines: List<Text> = ["Walking {story.direction} in pages of {story.page_size}:"]
 
   for part in folded(story.setup.size, at => blamed.has(story.setup[at].item)) {
@@ -22,16 +24,69 @@ pub fn tell<Item: Equal + Copy + Owned + Shown, Cursor: Owned + Shown, Failure: 
     })
   }
 
-  sightings = first_sightings(story.steps, blamed)
-  for part in folded(story.steps.size, at => sightings.has(at) or is_at_edit(story.steps, at)) {
-    lines.push(match part {
-      :entry(at) => "  {step_line(story.steps[at], blamed)}"
-      :gap(count) => "  ... {count} more steps"
-    })
+  turns = story.turns.map(turn => next_fetch(story.steps, turn.step))
+  kept = if story.turns.is_empty() {
+    first_sightings(story.steps, blamed)
+  } else {
+    key_steps(story, blamed)
   }
 
-  lines.push(conclusion(story.fault))
+  for part in folded(story.steps.size, at => kept.has(at) or is_at_edit(story.steps, at)) {
+    match part {
+      :entry(at) => {
+        if turns.find(at) is some(done) { lines.push("  {turn_line(done + 1, story.turns[done])}") }
+        lines.push("  {step_line(story.steps[at], blamed)}")
+      }
+      :gap(count) => lines.push("  ... {count} more steps")
+    }
+  }
+
+  // The last turn has no page if it found no way back, or its fetch failed.
+  if turns.find(story.steps.size) is some(done) {
+    lines.push("  {turn_line(done + 1, story.turns[done])}")
+  }
+
+  lines.push(if story.turns.is_empty() { conclusion(story.fault) } else { leg_conclusion(story) })
   lines.join("\n")
+}
+
+// The position of the first fetch after this step, or the number of steps if there's none.
+fn next_fetch<Item: Owned, Cursor: Owned>(steps: [Step<Item, Cursor>], after: Size) -> Int {
+  rest = steps[after + 1..]
+  after + 1 + (rest.find_where(step => step is :fetched(_)) else rest.size)
+}
+
+// The positions of the pages to keep in view when a walk has turned: those on either side of each
+// turn, and those that show the fault.
+fn key_steps<Item: Equal + Copy + Owned, Cursor: Owned + Shown, Failure: Owned>(
+  story: Story<Item, Cursor, Failure>,
+  blamed: [Item],
+) -> List<Int> {
+  steps = story.steps
+  leg = story.faulty_leg
+  start = if leg == 0 { 0 } else { story.turns[leg - 1].step }
+  end = if leg < story.turns.size { story.turns[leg].step + 1 } else { steps.size }
+
+  var kept = story.turns.flat_map(turn => [turn.step, next_fetch(steps, turn.step)].list())
+  kept += first_sightings(steps, blamed)
+  for item in blamed {
+    for at in first_sightings(steps[start..end], [item]) {
+      kept.push(start + at)
+
+      // The skipped item belongs between this page and the one before, if not within this one.
+      if story.skipped_to == item and at > 0 { kept.push(start + at - 1) }
+    }
+  }
+
+  // The page that gave the cursor the time before. Cursors are compared as the reader sees them.
+  if story.fault is :stuck(cursor) {
+    before = steps[..steps.size - 1].find_last_where(
+      step => step is :fetched(page) and page.next is some(next) and "{next}" == "{cursor}"
+    )
+    if before is some(at) { kept.push(at) }
+  }
+
+  kept
 }
 
 // Keeps the first two of `size` entries, the last two, and those that matter.
@@ -98,6 +153,16 @@ fn step_line<Item: Equal + Owned + Shown, Cursor: Owned + Shown>(
   }
 }
 
+fn turn_line<Cursor: Owned + Shown>(number: Int, turn: Turn<Cursor>) -> Text {
+  ending = if turn.cursor is some(cursor) {
+    "with cursor {cursor}"
+  } else {
+    "but there was no way back"
+  }
+
+  "turn {number} {turn.direction}, {ending}"
+}
+
 fn page_line<Item: Equal + Owned + Shown, Cursor: Owned + Shown>(
   page: Page<Item, Cursor>,
   blamed: [Item],
@@ -123,5 +188,40 @@ fn conclusion<Item: Owned + Shown, Cursor: Owned + Shown, Failure: Owned + Shown
       "Endless: {pages} pages in a row had no new item, which is more than max_idle_pages."
     :unknown(item) => "Unknown: {item} appeared, but it had been deleted before this walk, or `existing` left it out."
     :fetch_failed(failure) => "Failed: the next fetch failed with {failure}"
+  }
+}
+
+// The conclusion of a walk that turned, which only speaks of the faulty leg.
+fn leg_conclusion<Item: Owned + Shown, Cursor: Owned + Shown, Failure: Owned + Shown>(
+  story: Story<Item, Cursor, Failure>,
+) -> Text {
+  leg = story.faulty_leg
+  going = if leg == 0 {
+    "going {story.direction} before turn 1"
+  } else {
+    "going {story.turns[leg - 1].direction} from turn {leg}"
+  }
+
+  match story.fault {
+    :skipped(item) => {
+      reason = if story.skipped_to is some(other) {
+        ", though {other} belongs after it and appeared"
+      } else {
+        ""
+      }
+
+      "Skipped: {item} was there for the whole walk, and was missed {going}{reason}."
+    }
+    :repeated(item) => {
+      opening = if leg == 0 { "" } else { ", counting the page that the walk turned on" }
+      "Repeated: {item} was there for the whole walk, and appeared more than once {going}{opening}."
+    }
+    :misordered(early, late) =>
+      "Misordered: {going}, {early} appeared before {late}, and belongs after it."
+    :stuck(cursor) =>
+      "Stuck: {going}, the cursor {cursor} came around again, with no new item in between."
+    :endless(pages) =>
+      "Endless: {going}, {pages} pages in a row had no new item, which is more than max_idle_pages."
+    :unknown(_) | :fetch_failed(_) => conclusion(story.fault)
   }
 }

@@ -100,3 +100,108 @@ test "folding accounts for each entry, and hides none that matters" (matters: Li
 
   expect at == matters.size
 }
+
+// A walk that starts forward, and turns on the pages at these positions.
+fn turned(
+  steps: [Step<Int, Text>],
+  positions: [Size],
+  faulty_leg: Size,
+  fault: Fault<Int, Text, Text>,
+) -> Story<Int, Text, Text> {
+  turns = List.filled_by(positions.size, at => Turn<Text> {
+    step: positions[at],
+    direction: if at % 2 == 0 { :backward } else { :forward },
+    cursor: "back",
+  })
+
+  Story {
+    direction: :forward,
+    page_size: 1,
+    setup: [],
+    steps: copy steps,
+    fault,
+    turns,
+    faulty_leg,
+  }
+}
+
+test "a turn is told after the edits at its boundary, with the cursor that it sent" {
+  steps: List<Step<Int, Text>> = [page([1], "a"), page([2], none), :deleted(2), page([], none)]
+  expect tell(turned(steps, [1], 1, :skipped(1))) == """
+    Walking forward in pages of 1:
+      fetch  [1], with next cursor a
+      fetch  [2], the last page
+      delete 2
+      turn 1 backward, with cursor back
+      fetch  [], the last page
+    Skipped: 1 was there for the whole walk, and was missed going backward from turn 1.
+    """
+}
+
+test "so is a turn that fetched no page" {
+  var story = turned([page([1], "a"), page([2], none)], [1], 1, :fetch_failed("a 404"))
+  expect tell(story).lines()[3..]
+    == ["  turn 1 backward, with cursor back", "Failed: the next fetch failed with a 404"]
+
+  story.turns[0].cursor = none
+  expect tell(story).lines()[3] == "  turn 1 backward, but there was no way back"
+}
+
+// A page for each of these items.
+fn singles(items: [Int]) -> List<Step<Int, Text>> { items.map(item => page([item], "{item}")) }
+
+fn up_to(last: Size) -> List<Int> { List.filled_by(last, at => at + 1) }
+
+test "folding keeps each turn, and the place where an item was skipped" {
+  back = up_to(29).reversed().filter(item => item != 15)
+  steps = singles(up_to(30) + back + up_to(30)[1..])
+  expect tell(Story { ..turned(steps, [29, 57], 1, :skipped(15)), skipped_to: 14 }) == """
+    Walking forward in pages of 1:
+      fetch  [1], with next cursor 1
+      fetch  [2], with next cursor 2
+      ... 11 more steps
+      fetch  [14], with next cursor 14
+      fetch  [15], with next cursor 15
+      ... 14 more steps
+      fetch  [30], with next cursor 30
+      turn 1 backward, with cursor back
+      fetch  [29], with next cursor 29
+      ... 12 more steps
+      fetch  [16], with next cursor 16
+      fetch  [14], with next cursor 14
+      ... 12 more steps
+      fetch  [1], with next cursor 1
+      turn 2 forward, with cursor back
+      fetch  [2], with next cursor 2
+      ... 26 more steps
+      fetch  [29], with next cursor 29
+      fetch  [30], with next cursor 30
+    Skipped: 15 was there for the whole walk, and was missed going backward from turn 1, though 14 belongs after it and appeared.
+    """
+}
+
+test "folding keeps both sightings of a repeat, though earlier legs showed the item too" {
+  again = up_to(20)[1..] + [10] + up_to(30)[20..]
+  steps = singles(up_to(30) + up_to(29).reversed() + again)
+  text = tell(turned(steps, [29, 58], 2, :repeated(10)))
+  expect text.cut_text("turn 2 forward").1?.count("fetch  [10]") == 2
+}
+
+test "folding keeps both pages that gave a cursor which came around" {
+  lap = up_to(19).reversed()
+  text = tell(turned(singles(up_to(20) + lap + lap), [19], 1, :stuck("1")))
+  expect text.cut_text("turn 1 backward").1?.count("fetch  [1], with next cursor 1") == 2
+}
+
+fn last_line_of(leg: Size, fault: Fault<Int, Text, Text>) -> Text {
+  leg_conclusion(turned(singles([1, 2, 3]), [0, 1], leg, fault))
+}
+
+test last_line_of {
+  0, :skipped(1)       => "Skipped: 1 was there for the whole walk, and was missed going forward before turn 1."
+  0, :repeated(1)      => "Repeated: 1 was there for the whole walk, and appeared more than once going forward before turn 1."
+  2, :repeated(1)      => "Repeated: 1 was there for the whole walk, and appeared more than once going forward from turn 2, counting the page that the walk turned on."
+  1, :misordered(1, 2) => "Misordered: going backward from turn 1, 1 appeared before 2, and belongs after it."
+  2, :stuck("a")       => "Stuck: going forward from turn 2, the cursor a came around again, with no new item in between."
+  2, :endless(6)       => "Endless: going forward from turn 2, 6 pages in a row had no new item, which is more than max_idle_pages."
+}

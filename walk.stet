@@ -120,7 +120,7 @@ fn fill_and_walk<L: Listing>(
     )
   }
 
-  Finding { leg, fault } = take found else return :holds(walk.coverage)
+  Finding { leg, fault, skipped_to } = take found else return :holds(walk.coverage)
   :broken(Story {
     direction: trial.direction,
     page_size: trial.page_size,
@@ -129,6 +129,7 @@ fn fill_and_walk<L: Listing>(
     fault,
     turns: walk.turns,
     faulty_leg: leg,
+    skipped_to,
   })
 }
 
