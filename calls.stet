@@ -66,6 +66,9 @@ pub spec fn Record.was_asked_for(self, direction: Direction, size: PageSize) -> 
 // Whether an item was inserted or deleted after the first fetch, and before the cleanup.
 pub spec fn Record.has_edit(self) -> Bool { @steps.any(step => step is not :fetched(_)) }
 
+// Whether the walk turned on a page that had a way back.
+pub spec fn Record.has_turn(self) -> Bool { @turns.any(turn => turn.cursor is not none) }
+
 // How many more times the item was inserted than deleted.
 pub spec fn Record.surplus(self, item: Item) -> Int {
   @setup.count(insertion => insertion.item == item)

@@ -31,8 +31,8 @@ fn search<L: Listing>(
   proved require stock.log.current.is_blank() and stock.log.finished.is_empty()
 
   // The paging only holds if every walk passed, and each planned list of keys was walked at each
-  // page size and in each direction, with an edit between the pages of at least one. That the
-  // edits were the planned ones is only tested.
+  // page size and in each direction, with an edit between the pages of at least one, and a turn
+  // if turning is on. That the edits and turns were the planned ones is only tested.
   claim if succeeds and result is :holds(_) {
     all_passed(stock) and were_tried(stock, options.page_sizes, options.directions, options)
   }
@@ -60,29 +60,80 @@ fn search<L: Listing>(
     invariant were_tried(stock, page_sizes[..sizes_done], options.directions, options)
 
     for ways_done, direction in options.directions {
-      edits_before = total.edits
-      trials = plan.trials(direction, page_size, stock.existing.size, options.max_idle_pages)
-      for done, trial in trials {
-        // Each walk so far has passed, and been undone.
-        invariant all_passed(stock) and stock.log.is_all_undone()
-        invariant were_tried(stock, page_sizes[..sizes_done], options.directions, options)
-        invariant were_tried(stock, [page_size], options.directions[..ways_done], options)
-        invariant were_made(stock, trials[..done])
-        invariant total.edits == edits_before or was_edited(stock, direction, page_size)
-
-        match take walk.run(edit listing, edit stock, trial) {
-          :holds(coverage) => total.add(coverage)
-          :broken(story) =>
-            return :broken(shortest_story(edit listing, edit stock, trial, story, options))
-        }
-      }
+      invariant all_passed(stock) and stock.log.is_all_undone()
+      invariant were_tried(stock, page_sizes[..sizes_done], options.directions, options)
+      invariant were_tried(stock, [page_size], options.directions[..ways_done], options)
 
       // Passing would say that edits had been tried at boundaries, when none was made.
+      edits_before = total.edits
+      trials = plan.trials(direction, page_size, stock.existing.size, options.max_idle_pages)
+      if take first_story(edit listing, edit stock, edit total, trials, options) is some(story) {
+        return :broken(story)
+      }
+
       if total.edits == edits_before { fail Misuse.never_paged(direction, page_size) }
+      if not options.turning { continue }
+
+      // The same goes for turns.
+      turns_before = total.turns
+      turning =
+        plan.turning_trials(direction, page_size, stock.existing.size, options.max_idle_pages)
+      if take first_story(edit listing, edit stock, edit total, turning, options) is some(story) {
+        return :broken(story)
+      }
+
+      if total.turns == turns_before { fail Misuse.never_paged(direction, page_size) }
     }
   }
 
   :holds(total)
+}
+
+// Makes each walk until one has a fault, and adds those that pass to the total.
+fn first_story<L: Listing>(
+  edit listing: L,
+  edit stock: Stock<L>,
+  edit total: Coverage,
+  trials: [Trial],
+  options: Options,
+) -> Story<L.Item, L.Cursor, L.Failure>? {
+  proved require all_passed(stock) and stock.log.is_all_undone()
+  claim stock.log.current.is_blank()
+  claim if succeeds { stock.log.is_all_undone() }
+  claim if succeeds and result is some(story) { really_happened(stock, story) }
+  claim if succeeds and result is none {
+    all_passed(stock)
+      and (old stock.log.finished).is_prefix_of(stock.log.finished)
+      and were_made(stock, trials)
+      and is_backed(stock, trials, old total, total)
+  }
+
+  for done, trial in trials {
+    // Each walk so far has passed, and been undone.
+    invariant all_passed(stock) and stock.log.is_all_undone()
+    invariant (old stock.log.finished).is_prefix_of(stock.log.finished)
+    invariant were_made(stock, trials[..done]) and is_backed(stock, trials, old total, total)
+
+    match take walk.run(edit listing, edit stock, trial) {
+      :holds(coverage) => total.add(coverage)
+      :broken(story) => return shortest_story(edit listing, edit stock, trial, story, options)
+    }
+  }
+
+  none
+}
+
+// The counts of edits and turns have only changed if a walk like one of these trials made one.
+spec fn is_backed<L: Listing>(
+  stock: Stock<L>,
+  trials: [Trial],
+  before: Coverage,
+  after: Coverage,
+) -> Bool {
+  (after.edits == before.edits
+      or any trial in trials { was_edited(stock, trial.direction, trial.page_size) })
+    and (after.turns == before.turns
+      or any trial in trials { was_turned(stock, trial.direction, trial.page_size) })
 }
 
 spec fn all_passed<L: Listing>(stock: Stock<L>) -> Bool {
@@ -99,6 +150,12 @@ spec fn were_tried<L: Listing>(
     every direction in directions {
       were_made(stock, plan.trials(direction, size, stock.existing.size, options.max_idle_pages))
         and was_edited(stock, direction, size)
+        and if options.turning {
+          were_made(
+            stock,
+            plan.turning_trials(direction, size, stock.existing.size, options.max_idle_pages),
+          ) and was_turned(stock, direction, size)
+        }
     }
   }
 }
@@ -111,6 +168,10 @@ spec fn were_made<L: Listing>(stock: Stock<L>, trials: [Trial]) -> Bool {
 
 spec fn was_edited<L: Listing>(stock: Stock<L>, direction: Direction, size: PageSize) -> Bool {
   any record in stock.log.finished { record.was_asked_for(direction, size) and record.has_edit() }
+}
+
+spec fn was_turned<L: Listing>(stock: Stock<L>, direction: Direction, size: PageSize) -> Bool {
+  any record in stock.log.finished { record.was_asked_for(direction, size) and record.has_turn() }
 }
 
 spec fn really_happened<L: Listing>(
@@ -154,12 +215,16 @@ fn shortest_story<L: Listing>(
 
 pub data Options {
   page_sizes: List<PageSize> where not it.is_empty() = [1, 2, 3, 7],
+  // The directions that walks start in. One that turns goes the other way too.
   directions: List<Direction> where not it.is_empty() = [:forward, :backward],
   // How many pages in a row may have no new item, before a walk is called endless. Raise it for a
   // listing that gives long runs of empty pages, as one that filters each page afterward may.
   max_idle_pages: Size = 10_000,
   // How many more walks may be spent on making a story shorter.
   max_shrinking_walks: Size = 200,
+  // Whether to add walks that turn around, as the Previous button does. Each page then has to give
+  // its `back`.
+  turning: Bool = false,
 }
 
 pub type Verdict<Item: Owned, Cursor: Owned, Failure: Owned> =
@@ -305,7 +370,8 @@ pub type Misuse =
   // Two existing items are equal, or `insert` returned one equal to another in the listing.
   | indistinct_items
   // No edit could be made, since no page boundary fell among the inserted items of a walk that has
-  // edits, though there were over three pages' worth.
+  // edits, though there were over three pages' worth. Or no turn could be made, since no walk that
+  // was to turn had a second page with items.
   | never_paged(Direction, PageSize)
 
 Misuse is Shown {

@@ -3,7 +3,7 @@
 
 import ./changes { Change, Edit, Place, Victims }
 import ./paging { Direction, PageSize }
-import ./walk { Trial }
+import ./walk { Trial, TurningPoint }
 
 // The lowest key, and how much the keys of neighbors that don't tie differ by.
 table Spacing | first: Size | step: Size {
@@ -55,6 +55,46 @@ pub fn trials(
   }
 
   all
+}
+
+// The walks that turn. In all, they may make no more calls than those above. That's tightest in
+// pages of 1, so each route only gets the keys that it needs.
+pub fn turning_trials(
+  direction: Direction,
+  page_size: PageSize,
+  existing_count: Size,
+  max_idle_pages: Int,
+) -> List<Trial> {
+  claim every trial in result {
+    trial.direction == direction and trial.page_size == page_size
+  }
+
+  padding = (-existing_count).floor_mod(page_size)
+  var all = List<Trial>()
+  for (layouts, turns) in quiet_routes(page_size, padding) {
+    for keys in Set.of(layouts) {
+      all.push(Trial { direction, page_size, keys, turns, max_idle_pages })
+    }
+  }
+
+  all
+}
+
+// For each route that's taken without edits, the keys that it may start with, and where it turns.
+fn quiet_routes(size: PageSize, padding: Size) -> List<(List<List<Size>>, List<TurningPoint>)> {
+  counts =
+    [size + 1, 2 * size, 3 * size, 3 * size + 1].flat_map(count => [count, count + padding].list())
+  ends = counts.map(count => scrambled(rising_keys(:roomy, :nowhere, count, size)))
+  ties = Spacing.all.flat_map(
+    spacing => Ties.all.map(ties => scrambled(rising_keys(spacing, ties, 3 * size + 1, size)))
+  )
+  [
+    (ends, [:after(0)]),
+    (ends, [:after(1)]),
+    (ends + ties, [:last_page]),
+    (ends, [:after(2), :after(1)]),
+    (ends + ties, [:last_page, :last_page]),
+  ]
 }
 
 // For each kind of walk that has edits, the keys that it may start with, and the boundaries at

@@ -36,12 +36,14 @@ type Walk<Item: Key + Owned, Cursor: Key + Owned> {
   coverage: Coverage = Coverage { walks: 1 },
 }
 
-// The walk's own steps and turns are those in the log, and it only counts edits if it made one.
+// The walk's own steps and turns are those in the log, and it only counts edits or turns if it
+// made one.
 spec fn is_in_step<L: Listing>(stock: Stock<L>, walk: Walk<L.Item, L.Cursor>) -> Bool {
   walk.steps == stock.log.current.steps
     and walk.turns == stock.log.current.turns
     and stock.log.current.went_smoothly()
     and (walk.coverage.edits == 0 or stock.log.current.has_edit())
+    and (walk.coverage.turns == 0 or stock.log.current.has_turn())
 }
 
 // The walk that was logged is the one that the trial asked for, and the verdict is true of it.
@@ -52,8 +54,9 @@ spec fn is_right<L: Listing>(
   trial: Trial,
 ) -> Bool {
   rules.is_walk_of<L>(record, trial) and match verdict {
-    :holds(coverage) =>
-      rules.has_passed<L>(record, existing) and (coverage.edits == 0 or record.has_edit())
+    :holds(coverage) => rules.has_passed<L>(record, existing)
+      and (coverage.edits == 0 or record.has_edit())
+      and (coverage.turns == 0 or record.has_turn())
     :broken(story) => rules.is_told_by<L>(record, existing, story)
   }
 }

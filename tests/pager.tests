@@ -27,6 +27,8 @@ pub data Pager {
   can_start_at_end: Bool = false,
   // Whether `comes_before` only compares keys.
   leaves_ties_open: Bool = false,
+  // The page size that it serves, whatever it's asked for.
+  fixed_size: Size? = none,
   rows: List<Row> = [],
   last_id: Int = 0,
   calls: Int = 0,
@@ -54,7 +56,7 @@ pub Pager is Listing {
       start = max(start, rows.size - request.size)
     }
 
-    items = copy rows[start..].first_items(request.size)
+    items = copy rows[start..].first_items(@fixed_size else request.size)
     if items.is_empty() { return Page { items, next: none } }
 
     (first, last) = (items[0], items[items.size - 1])

@@ -1,0 +1,104 @@
+// Whole checks of a listing that has Previous and Next.
+
+import ../paging { Misuse, Options, Story }
+import ./pager { Pager, Quirk }
+import ./shelf { Row, Trouble }
+
+fn in_twos() -> Options {
+  Options { page_sizes: [2], directions: [:forward], turning: true }
+}
+
+fn expect_it_holds(take pager: Pager, options: Options) {
+  rows_before = copy pager.rows
+  verdict = paging.check(edit pager, options)
+  expect verdict.complaint() == ""
+  expect verdict is :holds(tried) and tried.turns == pager.turns and tried.turns > 0
+  expect pager.rows == rows_before
+}
+
+test "a listing that pages correctly both ways holds, and its turns are counted" {
+  pager = Pager {
+    quirk: each(Quirk.plain, :always_has_way_back, :always_has_next),
+    leaves_ties_open: each(false, true),
+    rows: List.filled_by(each(0, 5), at => Row { key: [0, 10, 25, 25, 1000][at], id: -at - 1 }),
+  }
+
+  expect_it_holds(pager, in_twos())
+  expect_it_holds(pager, Options { directions: [:forward], turning: true })
+  expect_it_holds(Pager { ..pager, can_start_at_end: true }, Options { turning: true })
+}
+
+test "turning is off by default, and at most doubles a default check's calls" {
+  var off = Pager { can_start_at_end: true }, on = Pager { can_start_at_end: true }
+  expect paging.check(edit off) is :holds(tried) and tried.walks == 2124 and tried.turns == 0
+  expect off.calls == 47_138 and off.turns == 0
+
+  expect paging.check(edit on, Options { turning: true }) is :holds(_)
+  expect on.calls <= 94_276
+}
+
+fn calls_made(take pager: Pager, options: Options) -> Int {
+  expect paging.check(edit pager, options) is :holds(_)
+  pager.calls
+}
+
+test "nor does it more than double them at any one page size, in either direction" {
+  quirk = each(Quirk.plain, :always_has_way_back, :always_has_next)
+  pager = Pager { quirk, can_start_at_end: true }
+  options = Options {
+    page_sizes: [each(1, 2, 3, 4, 7, 20)],
+    directions: [each(:forward, :backward)],
+  }
+
+  expect calls_made(pager, Options { ..options, turning: true }) <= 2 * calls_made(pager, options)
+}
+
+// The story of a listing that holds with turning off.
+fn story_of(quirk: Quirk) -> Story<Row, Row, Trouble> {
+  var pager = Pager { quirk }
+  expect paging.check(edit pager, Options { ..in_twos(), turning: false }) is :holds(_)
+  :broken(story) = paging.check(edit pager, in_twos()) else panic("it held")
+  expect pager.rows.is_empty()
+  story
+}
+
+test "a way back from a forward page's last item repeats an item" {
+  story = story_of(:forward_way_back_from_last_row)
+  expect story.fault is :repeated(_) and story.faulty_leg == 1 and story.turns.size == 1
+}
+
+test "going backward by keys alone skips an item, which had appeared before the turn" {
+  story = story_of(:backward_by_key_alone)
+  expect story.fault is :skipped(_) and story.faulty_leg == 1
+  expect not "{story}".contains("never appeared")
+}
+
+test "going backward to the lowest items skips the nearest" {
+  story = story_of(:backward_takes_lowest)
+  expect story.fault is :skipped(_) and story.faulty_leg == 1 and story.skipped_to is not none
+}
+
+test "a last page without a way back skips all before it" {
+  story = story_of(:last_page_has_no_way_back)
+  expect story.fault is :skipped(_) and story.setup.size == 3
+  expect "{story}".contains("turn 1 backward, but there was no way back")
+}
+
+test "a way back from a backward page's last item takes two turns to show" {
+  story = story_of(:backward_way_back_from_last_row)
+  expect story.fault is :repeated(_) and story.faulty_leg == 2 and story.turns.size == 2
+}
+
+test "a backward page that gives back the cursor it was sent is stuck" {
+  story = story_of(:backward_echoes_cursor)
+  expect story.fault is :stuck(cursor) and story.turns[0].cursor == cursor
+  expect story.steps.last_items(2) is [:fetched(page), :fetched(again)] and page == again
+}
+
+test "a listing that's never turned doesn't pass, though it's edited" {
+  // Every row is on the first page, which is followed by an empty one.
+  var pager = Pager { quirk: :always_has_next, fixed_size: 100 }
+  expect paging.check(edit pager, Options { ..in_twos(), turning: false }) is :holds(_)
+  expect paging.check(edit pager, in_twos()) fails Misuse.never_paged(:forward, 2)
+  expect pager.rows.is_empty()
+}
