@@ -2,20 +2,22 @@
 
 import ./walk { Trial }
 
-// Drops edits and keys for as long as `still_fails` says that the fault remains, and asks it at
-// most `max_tries` times. The last trial that it accepted is the smallest.
+// Drops turns, edits and keys for as long as `still_fails` says that the fault remains, and asks it
+// at most `max_tries` times. The last trial that it accepted is the smallest.
 pub fn shrink<E>(take trial: Trial, max_tries: Size, still_fails: fn(Trial) -> Bool fails E)
     fails E {
   var tries_left = max_tries
   loop {
-    size_before = trial.edits.size + trial.keys.size
+    size_before = trial.turns.size + trial.edits.size + trial.keys.size
+    trial.turns =
+      drop_runs(trial.turns, edit tries_left, turns => still_fails(Trial { ..trial, turns }))
     trial.edits =
       drop_runs(trial.edits, edit tries_left, edits => still_fails(Trial { ..trial, edits }))
     trial.keys =
       drop_runs(trial.keys, edit tries_left, keys => still_fails(Trial { ..trial, keys }))
 
-    // Dropping keys may have made an edit needless, or another key.
-    if trial.edits.size + trial.keys.size == size_before { return }
+    // Dropping keys may have made a turn or an edit needless, or another key.
+    if trial.turns.size + trial.edits.size + trial.keys.size == size_before { return }
   }
 }
 

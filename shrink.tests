@@ -1,4 +1,5 @@
 import ./changes { Edit }
+import ./walk { TurningPoint }
 
 fn busy_trial() -> Trial {
   Trial {
@@ -6,6 +7,7 @@ fn busy_trial() -> Trial {
     page_size: 2,
     keys: List.filled_by(20, key => key),
     edits: List.filled_by(3, at => Edit { boundary: at + 1, change: :insert(:lowest) }),
+    turns: [:after(1), :last_page],
     max_idle_pages: 5,
   }
 }
@@ -33,6 +35,11 @@ test "only what the fault needs is kept" {
 test "an edit is dropped once the keys that needed it are gone" {
   best = smallest(trial => trial.keys.has(3) and (trial.keys.size == 1 or trial.edits.size == 3))
   expect best.keys == [3] and best.edits.is_empty()
+}
+
+test "a turn is only kept if the fault needs it" {
+  needed = each(List<TurningPoint>(), [:after(1)], [:last_page], [:after(1), :last_page])
+  expect smallest(trial => needed.all(point => trial.turns.has(point))).turns == needed
 }
 
 test "it stops when its tries run out" {
