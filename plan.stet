@@ -69,15 +69,25 @@ pub fn turning_trials(
     trial.direction == direction and trial.page_size == page_size
   }
 
-  padding = (-existing_count).floor_mod(page_size)
-  var all = List<Trial>()
-  for (layouts, turns) in quiet_routes(page_size, padding) {
-    for keys in Set.of(layouts) {
-      all.push(Trial { direction, page_size, keys, turns, max_idle_pages })
+  var all = Set<Trial>()
+  for (layouts, turns) in quiet_routes(page_size, (-existing_count).floor_mod(page_size)) {
+    for keys in layouts {
+      all.add(Trial { direction, page_size, keys, turns, max_idle_pages })
     }
   }
 
-  all
+  for (layouts, routes, groups) in edited_routes(page_size) {
+    for route in routes {
+      for keys in layouts {
+        for changes in groups {
+          edits = route.legs.flat_map(leg => at_each_boundary(changes, route.boundaries, leg))
+          all.add(Trial { direction, page_size, keys, edits, turns: route.turns, max_idle_pages })
+        }
+      }
+    }
+  }
+
+  all.into_list()
 }
 
 // For each route that's taken without edits, the keys that it may start with, and where it turns.
@@ -91,9 +101,64 @@ fn quiet_routes(size: PageSize, padding: Size) -> List<(List<List<Size>>, List<T
   [
     (ends, [:after(0)]),
     (ends, [:after(1)]),
-    (ends + ties, [:last_page]),
+    (ends, [:last_page]),
     (ends, [:after(2), :after(1)]),
     (ends + ties, [:last_page, :last_page]),
+  ]
+}
+
+// Where a walk turns, and the boundaries of which legs it edits. A leg's first is the turn's own.
+data Route { turns: List<TurningPoint>, legs: List<Int>, boundaries: List<Int> = [1] }
+
+// For each kind of walk that turns and has edits, the keys that it may start with, the routes that
+// it may take, and the changes that may be made.
+fn edited_routes(size: PageSize) -> List<(List<List<Size>>, List<Route>, List<List<Change>>)> {
+  count = 3 * size + 1
+  distinct = rising_keys(:packed, :nowhere, count, size)
+  tied = rising_keys(:packed, :everywhere, count, size)
+  pairs = [Ties.pairs_from_lowest, :pairs_from_highest].map(
+    ties => scrambled(rising_keys(:packed, ties, count, size))
+  )
+
+  // These fill their pages, so that an insertion spills onto a new one whichever way the leg goes.
+  full =
+    [Ties.nowhere, :page_runs].map(ties => scrambled(rising_keys(:roomy, ties, 3 * size, size)))
+
+  // Only one boundary is edited, since an item that's deleted later can't show an earlier fault.
+  // It's that of the first turn or the second, or the one after it.
+  middles: List<Route> = [
+    Route { turns: [:after(2)], legs: [1] },
+    Route { turns: [:last_page], legs: [1], boundaries: [2] },
+    Route { turns: [:after(2), :after(1)], legs: [2] },
+    Route { turns: [:after(1), :last_page], legs: [2], boundaries: [2] },
+  ]
+
+  // These turn on the second page, the last, and the first once they're back at it. The first edits
+  // the turn's boundary on the way out, before the way back has been made.
+  ends: List<Route> = [
+    Route { turns: [:after(1)], legs: [0] },
+    Route { turns: [:after(1)], legs: [1] },
+    Route { turns: [:last_page], legs: [1] },
+    Route { turns: [:after(1), :last_page], legs: [2] },
+  ]
+
+  // Insertions hide nothing, so one walk can have several.
+  throughout: List<Route> = [
+    Route { turns: [:after(1), :last_page], legs: [1, 2] },
+    Route { turns: [:last_page], legs: [1] },
+    Route { turns: [:last_page, :last_page], legs: [1, 2], boundaries: [2] },
+  ]
+
+  // A way back points to the item on one side of its boundary or the other.
+  pointed_to: List<List<Change>> = [[:delete(:last_shown)], [:delete(:next_due)]]
+  deletions = change_groups().filter(changes => changes[0] is :delete(_))
+  insertions = change_groups().filter(changes => changes[0] is :insert(_))
+  [
+    ([scrambled(distinct), tied], middles + ends, pointed_to),
+    (pairs, middles, pointed_to),
+    ([distinct.reversed()], middles, pointed_to[..1]),
+    (if size == 1 { [tied] } else { [tied, scrambled(distinct)] }, middles, deletions),
+    (full, throughout, insertions),
   ]
 }
 
@@ -146,10 +211,10 @@ fn change_groups() -> List<List<Change>> {
   groups
 }
 
-fn at_each_boundary(changes: [Change], boundaries: [Int]) -> List<Edit> {
+fn at_each_boundary(changes: [Change], boundaries: [Int], leg: Int = 0) -> List<Edit> {
   var edits = List<Edit>()
   for boundary in boundaries {
-    for change in changes { edits.push(Edit { boundary, change }) }
+    for change in changes { edits.push(Edit { leg, boundary, change }) }
   }
 
   edits

@@ -73,6 +73,15 @@ test "going backward by keys alone skips an item, which had appeared before the 
   expect not "{story}".contains("never appeared")
 }
 
+test "going backward from an item that's gone skips those before it, and it isn't blamed itself" {
+  story = story_of(:backward_looks_up_row)
+  expect story.steps is [:fetched(first), :fetched(second), :deleted(gone), :fetched(last)]
+    and gone == second.items[0]
+    and last.items.is_empty()
+    and story.fault is :skipped(row)
+    and first.items.has(row)
+}
+
 test "going backward to the lowest items skips the nearest" {
   story = story_of(:backward_takes_lowest)
   expect story.fault is :skipped(_) and story.faulty_leg == 1 and story.skipped_to is not none
