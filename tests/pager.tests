@@ -31,7 +31,10 @@ pub data Pager {
   fixed_size: Size? = none,
   rows: List<Row> = [],
   last_id: Int = 0,
+  // The number of calls so far, the one that fails, and the row that it then didn't delete.
   calls: Int = 0,
+  failing_call: Int? = none,
+  refused: Row? = none,
   // How often it was sent a cursor in the opposite direction to the fetch before.
   turns: Int = 0,
   last_direction: Direction = :forward,
@@ -39,7 +42,7 @@ pub data Pager {
 
 pub Pager is Listing {
   fn fetch(edit self, request: Request<Row>) -> Page<Row, Row> fails Trouble {
-    @calls += 1
+    @count_call()
     is_forward = request.direction is :forward
     if request.cursor is none and not is_forward and not @can_start_at_end { fail :unavailable }
     if request.cursor is not none and request.direction != @last_direction { @turns += 1 }
@@ -81,7 +84,7 @@ pub Pager is Listing {
   }
 
   fn insert(edit self, key: Int) -> Row fails Trouble {
-    @calls += 1
+    @count_call()
     @last_id += 1
     row = Row { key, id: @last_id }
     @rows.push(row)
@@ -89,7 +92,11 @@ pub Pager is Listing {
   }
 
   fn delete(edit self, row: Row) fails Trouble {
-    @calls += 1
+    @count_call() catch trouble {
+      @refused = row
+      fail trouble
+    }
+
     _ = @rows.remove(@rows.find(row) else panic("deleted a row that isn't there"))
   }
 
@@ -99,6 +106,11 @@ pub Pager is Listing {
     if not @rows.has(a) or not @rows.has(b) { panic("compared a row that isn't there") }
     if @leaves_ties_open { a.key < b.key } else { (a.key, a.id) < (b.key, b.id) }
   }
+}
+
+fn Pager.count_call(edit self) fails Trouble {
+  @calls += 1
+  if @calls == @failing_call { fail :unavailable }
 }
 
 fn Pager.is_beyond(self, row: Row, cursor: Row, direction: Direction) -> Bool {

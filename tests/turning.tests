@@ -1,6 +1,6 @@
 // Whole checks of a listing that has Previous and Next.
 
-import ../paging { Misuse, Options, Story }
+import ../paging { Insertion, Misuse, Options, Request, Story }
 import ./pager { Pager, Quirk }
 import ./shelf { Row, Trouble }
 
@@ -110,4 +110,50 @@ test "a listing that's never turned doesn't pass, though it's edited" {
   expect paging.check(edit pager, Options { ..in_twos(), turning: false }) is :holds(_)
   expect paging.check(edit pager, in_twos()) fails Misuse.never_paged(:forward, 2)
   expect pager.rows.is_empty()
+}
+
+test "a story's steps and turns give the same pages when they're made by hand" {
+  quirk = each(Quirk.all[3..])
+  story = story_of(quirk)
+
+  var pager = Pager { quirk, last_id: story.setup[0].item.id - 1 }
+  var request = Request<Row> { direction: story.direction, size: story.page_size, cursor: none }
+  for Insertion { key, item } in story.setup { expect pager.insert(key) == item }
+  for at, step in story.steps {
+    match step {
+      :inserted(_) => panic("none of these faults needs an insertion")
+      :deleted(item) => pager.delete(item)
+      :fetched(page) => {
+        expect pager.fetch(request) == page
+        request.cursor = page.next
+        if story.turns.first_where(turn => turn.step == at) is some(turn) {
+          expect turn.cursor == page.back and turn.direction != request.direction
+          request = Request { ..request, direction: turn.direction, cursor: turn.cursor }
+        }
+      }
+    }
+  }
+}
+
+test "a story that isn't shortened still names the faulty leg, and shortening drops the next" {
+  var pager = Pager { quirk: :backward_by_key_alone }
+  expect paging.check(edit pager, Options { ..in_twos(), max_shrinking_walks: 0 }) is :broken(long)
+    and long.turns.size == 2
+    and long.faulty_leg == 1
+  expect story_of(:backward_by_key_alone).turns.size == 1
+}
+
+test "whichever call of a walk that turns fails, only a row that couldn't be deleted is left" {
+  set_time_limit(120s)
+  own = [Row { key: 1, id: -1 }].list()
+  pager = Pager { quirk: :backward_looks_up_row, rows: own }
+  options = Options { ..in_twos(), page_sizes: [1] }
+  var probe = copy pager
+  expect paging.check(edit probe, options) is :broken(_)
+
+  for call in calls_made(pager, Options { ..options, turning: false }) + 1..=probe.calls {
+    var failing = Pager { ..pager, failing_call: call }
+    _ = (paging.check(edit failing, options) is :broken(_)) catch Trouble(:unavailable) { false }
+    expect failing.rows[..1] == own and failing.rows[1..].all(row => row == failing.refused)
+  }
 }
