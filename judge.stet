@@ -47,17 +47,29 @@ pub fn find_fault<Item: Key + Copy + Owned, Cursor: Owned, Failure: Owned>(
     }
 
     shown = items_in_leg(steps, turns, leg).filter(item => steady.has(item))
+    prove shown == steady_sequence(at_start, steps, turns, leg)
+
     seen = Set.of(shown)
     unshown =
       at_start.filter(item => steady.has(item) and not seen.has(item) and not behind.has(item))
+    prove every item: Item {
+      unshown.has(item) == is_still_ahead(at_start, steps, turns, leg, item)
+    }
+
     is_complete = leg == turns.size or turning_page(steps, turns[leg]).next is none
-    found = fault_in_leg<Item, Cursor, Failure>(
-      shown,
-      unshown,
-      is_complete,
-      (a, b) => precedes_in(leg, precedes, a, b),
-    )
+    prove is_complete == ends_on_last_page(steps, turns, leg)
+    prove every item in shown { at_start.has(item) and is_steady(at_start, steps, item) }
+    prove every item in unshown { at_start.has(item) and is_steady(at_start, steps, item) }
+
+    found = fault_in_leg<Item, Cursor, Failure>(shown, unshown, is_complete, leg, precedes)
+    prove (found is none) == leg_passes(at_start, steps, turns, leg, precedes)
     if take found is some(fault) {
+      prove is_fair(fault, at_start, steps, turns, leg, precedes)
+      prove if is_transitive(at_start, precedes) { is_transitive(shown + unshown, precedes) } by {
+        prove every item in shown + unshown { at_start.has(item) }
+      }
+
+      prove comes_first(fault, at_start, steps, turns, leg, precedes)
       var skipped_to: Item? = none
       if fault is :skipped(item) and not turns.is_empty() {
         skipped_to = shown.first_where(other => precedes_in(leg, precedes, item, other))
@@ -73,38 +85,90 @@ pub fn find_fault<Item: Key + Copy + Owned, Cursor: Owned, Failure: Owned>(
   none
 }
 
-// A repeat is reported first, since it usually breaks the order too.
+// `unshown` has the items that are still ahead. A repeat is reported first, since it usually breaks
+// the order too.
 fn fault_in_leg<Item: Key + Copy + Owned, Cursor: Owned, Failure: Owned>(
   shown: [Item],
   unshown: [Item],
   is_complete: Bool,
+  leg: Size,
   precedes: fn(Item, Item) -> Bool,
 ) -> Fault<Item, Cursor, Failure>? {
+  claim (result is some(:repeated(_))) == has_repeat(shown)
+  claim (result is none)
+    == (not has_repeat(shown)
+      and (every i in 1..shown.size { not is_before(precedes, leg, shown[i], shown[i - 1]) })
+      and every item in unshown {
+        not is_complete
+          and not (shown.last() is some(last) and is_before(precedes, leg, item, last))
+      })
+
+  claim if result is some(fault) {
+    match fault {
+      :repeated(item) => shown.has(item) and shown.count(each => each == item) > 1
+      :skipped(item) => unshown.has(item)
+        and (is_complete or any other in shown { is_before(precedes, leg, item, other) })
+      :misordered(early, late) => is_before(precedes, leg, late, early)
+        and any i in 1..shown.size { shown[i - 1] == early and shown[i] == late }
+      else => false
+    }
+  }
+
+  claim if result is some(:misordered(_, _))
+      and (is_complete or is_transitive(shown + unshown, precedes)) {
+    every item in unshown {
+      not is_complete and every other in shown { not is_before(precedes, leg, item, other) }
+    }
+  }
+
   if first_repeat(shown) is some(item) { return :repeated(item) }
 
   if is_complete {
     if unshown.first() is some(item) { return :skipped(item) }
-  } else if furthest(shown, precedes) is some(reached) {
-    if unshown.first_where(item => precedes(item, reached)) is some(item) { return :skipped(item) }
+  } else if not shown.is_empty() {
+    reached = shown[furthest(shown, leg, precedes)]
+    if unshown.first_where(item => precedes_in(leg, precedes, item, reached)) is some(item) {
+      return :skipped(item)
+    }
   }
 
   for i in 1..shown.size {
-    if precedes(shown[i], shown[i - 1]) { return :misordered(shown[i - 1], shown[i]) }
+    if precedes_in(leg, precedes, shown[i], shown[i - 1]) {
+      return :misordered(shown[i - 1], shown[i])
+    }
   }
 
   none
 }
 
-// Comparing with just this item keeps a leg's cost in proportion to the listing's size.
-fn furthest<Item: Copy + Owned>(shown: [Item], precedes: fn(Item, Item) -> Bool) -> Item? {
-  if shown.is_empty() { return none }
+// The position of the item that the leg got furthest with. Comparing with just that one keeps a
+// leg's cost in proportion to the listing's size.
+fn furthest<Item: Owned>(shown: [Item], leg: Size, precedes: fn(Item, Item) -> Bool) -> Size {
+  proved require not shown.is_empty()
+  claim result < shown.size
+  claim if every i in 1..shown.size { not is_before(precedes, leg, shown[i], shown[i - 1]) } {
+    result == shown.size - 1
+  }
+
+  claim if is_transitive(shown, precedes) {
+    every other in shown { not is_before(precedes, leg, shown[result], other) }
+  }
 
   var best = 0
   for at in 1..shown.size {
-    if not precedes(shown[at], shown[best]) { best = at }
+    invariant 0 <= best < at
+    invariant if every i in 1..shown.size { not is_before(precedes, leg, shown[i], shown[i - 1]) } {
+      best == at - 1
+    }
+
+    invariant if is_transitive(shown, precedes) {
+      every i in 0..at { not is_before(precedes, leg, shown[best], shown[i]) }
+    }
+
+    if not precedes_in(leg, precedes, shown[at], shown[best]) { best = at }
   }
 
-  shown[best]
+  best
 }
 
 // Every other leg goes against the first.
@@ -118,6 +182,8 @@ fn items_in_leg<Item: Copy + Owned, Cursor: Owned>(
   turns: [Turn<Cursor>],
   leg: Size,
 ) -> List<Item> {
+  claim result == shown_in_leg(steps, turns, leg)
+
   end = if leg < turns.size { turns[leg].step + 1 } else { steps.size }
   if leg == 0 { return steps[..end].flat_map(step => items_of(step)) }
 

@@ -98,6 +98,7 @@ fn first_story<L: Listing>(
   options: Options,
 ) -> Story<L.Item, L.Cursor, L.Failure>? {
   proved require all_passed(stock) and stock.log.is_all_undone()
+  claim terminates
   claim stock.log.current.is_blank()
   claim if succeeds { stock.log.is_all_undone() }
   claim if succeeds and result is some(story) { really_happened(stock, story) }

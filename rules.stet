@@ -3,7 +3,7 @@
 
 import ./calls { Record }
 import ./judge
-import ./paging { Direction, Listing, Story }
+import ./paging { Direction, Fault, Listing, Story }
 import ./walk { Trial }
 
 type RecordOf<L: Listing> = Record<L.Item, L.Cursor, L>
@@ -38,20 +38,29 @@ pub spec fn is_told_by<L: Listing>(
     and story.turns == record.turns
     and record.was_asked_for(story.direction, story.page_size)
     and if story.fault is :skipped(_) | :repeated(_) | :misordered(_, _) {
-      record.last_fetch is some(last)
-        and last.onward().cursor is none
-        and judge.is_fair(
-          story.fault,
-          at_start<L>(record, existing),
-          record.steps,
-          story.turns,
-          story.faulty_leg,
-          (a, b) => belongs_before(last.listing, last.start, a, b),
-        )
+      is_at_fault<L>(record, existing, story.faulty_leg, story.fault)
     }
 }
 
-spec fn at_start<L: Listing>(record: RecordOf<L>, existing: [L.Item]) -> [L.Item] {
+pub spec fn is_at_fault<L: Listing>(
+  record: RecordOf<L>,
+  existing: [L.Item],
+  leg: Int,
+  fault: Fault<L.Item, L.Cursor, L.Failure>,
+) -> Bool {
+  record.last_fetch is some(last)
+    and last.onward().cursor is none
+    and judge.is_fair(
+      fault,
+      at_start<L>(record, existing),
+      record.steps,
+      record.turns,
+      leg,
+      (a, b) => belongs_before(last.listing, last.start, a, b),
+    )
+}
+
+pub spec fn at_start<L: Listing>(record: RecordOf<L>, existing: [L.Item]) -> [L.Item] {
   record.setup.map(insertion => insertion.item) + existing
 }
 

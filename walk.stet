@@ -106,7 +106,6 @@ fn fill_and_walk<L: Listing>(
     setup.push(stock.insert(edit listing, key))
   }
 
-  at_start = setup.map(insertion => insertion.item) + stock.existing.keys()
   var walk = Walk<L.Item, L.Cursor> { progress: Progress() }
   found: Finding<L.Item, L.Cursor, L.Failure>? = match take follow_cursors(
     edit listing,
@@ -115,12 +114,7 @@ fn fill_and_walk<L: Listing>(
     trial,
   ) {
     some(fault) => Finding { leg: walk.turns.size, fault }
-    none => judge.find_fault(
-      at_start,
-      walk.steps,
-      walk.turns,
-      (a, b) => precedes(listing, trial.direction, a, b),
-    )
+    none => judge_walk(listing, stock, setup, walk, trial.direction)
   }
 
   Finding { leg, fault, skipped_to } = take found else return :holds(walk.coverage)
@@ -134,6 +128,32 @@ fn fill_and_walk<L: Listing>(
     faulty_leg: leg,
     skipped_to,
   })
+}
+
+fn judge_walk<L: Listing>(
+  listing: L,
+  stock: Stock<L>,
+  setup: [Insertion<L.Item>],
+  walk: Walk<L.Item, L.Cursor>,
+  direction: Direction,
+) -> Finding<L.Item, L.Cursor, L.Failure>? {
+  spec record = stock.log.current
+
+  proved require record.setup == setup and record.steps == walk.steps and record.turns == walk.turns
+  proved require record.last_fetch is some(last)
+    and last.onward().cursor is none
+    and last.start == direction
+    and identical(last.listing, listing)
+
+  claim match result {
+    none => rules.has_passed<L>(record, stock.existing.keys())
+    some(found) => rules.is_at_fault<L>(record, stock.existing.keys(), found.leg, found.fault)
+  }
+
+  at_start = setup.map(insertion => insertion.item) + stock.existing.keys()
+  prove identical(at_start[..], rules.at_start<L>(record, stock.existing.keys()))
+  prove identical(walk.steps, record.steps) and identical(walk.turns, record.turns)
+  judge.find_fault(at_start, walk.steps, walk.turns, (a, b) => precedes(listing, direction, a, b))
 }
 
 // Fetches pages up to the last leg's last one, or up to a fault that ends the walk early. It can't
@@ -197,9 +217,15 @@ fn follow_cursors<L: Listing>(
     )
 
     invariant is_in_step(stock, walk) and stock.log.current.may_fetch(request)
+    invariant stock.log.current.setup == old stock.log.current.setup
+    invariant stock.log.current.was_asked_for(trial.direction, trial.page_size)
+    invariant request.size == trial.page_size
+    invariant (stock.log.current.last_fetch?.start else request.direction) == trial.direction
 
     var page = stock.fetch(edit listing, request) catch failure { return :fetch_failed(failure) }
     walk.steps.push(:fetched(page))
+    prove is_in_step(stock, walk)
+    prove stands_at(stock, listing, trial, Request { ..request, cursor: page.next })
     if page.items.first_where(item => not stock.knows(item)) is some(item) { return :unknown(item) }
 
     spec seen = walk.progress.seen
@@ -222,6 +248,8 @@ fn follow_cursors<L: Listing>(
       page = turn_around(edit stock, edit walk, request.direction, page)
     }
 
+    prove is_in_step(stock, walk) and not walk.steps.is_empty()
+    prove stands_at(stock, listing, trial, Request { ..request, cursor: page.next })
     request.cursor = page.next else return none
 
     // A boundary counts only if it follows an inserted item, since an existing one can't be deleted
@@ -237,6 +265,20 @@ fn follow_cursors<L: Listing>(
     )
     make_edits(edit listing, edit stock, edit walk, trial, request.direction, page.items)
   }
+}
+
+// The trial's walk has just fetched a page of this listing, and this is how it goes on.
+spec fn stands_at<L: Listing>(
+  stock: Stock<L>,
+  listing: L,
+  trial: Trial,
+  onward: Request<L.Cursor>,
+) -> Bool {
+  stock.log.current.last_fetch is some(last)
+    and last.start == trial.direction
+    and last.request.size == trial.page_size
+    and last.onward() == onward
+    and identical(last.listing, listing)
 }
 
 // Whether the walk turns on the page that it has just fetched.
@@ -267,6 +309,21 @@ fn turn_around<L: Listing>(
     direction,
     cursor: page.back,
   })
+
+  claim is_in_step(stock, walk) and walk.steps == old walk.steps
+  claim identical(stock.log.finished, old stock.log.finished)
+  claim stock.log.current.setup == old stock.log.current.setup
+  claim walk.turns.size == old walk.turns.size + 1 and result.next == page.back
+  claim stock.log.current.last_fetch is some(last)
+    and (old stock).log.current.last_fetch is some(was)
+    and last.start == was.start
+    and last.request == was.request
+    and identical(last.listing, was.listing)
+    and last.onward() == Request { ..was.request, direction, cursor: page.back }
+
+  // The new leg's progress is judged afresh, with its opening page counted as seen.
+  claim every cursor: L.Cursor { not walk.progress.has_come_around(cursor) }
+  claim every item: L.Item { walk.progress.seen.has(item) == page.items.has(item) }
 
   turn = Turn { step: walk.steps.size - 1, direction, cursor: page.back }
   stock.turn(turn)
