@@ -6,7 +6,12 @@ import paging { Listing, Options, Page, Request }
 type Row = (Int, Int)
 
 // A cursor has both the last row and an offset, and `uses_offsets` says which of them is followed.
-type Sorted { uses_offsets: Bool = false, rows: List<Row> = [], last_id: Int = 0 }
+type Sorted {
+  uses_offsets: Bool = false,
+  turns_from_last_row: Bool = false,
+  rows: List<Row> = [],
+  last_id: Int = 0,
+}
 
 Sorted is Listing {
   fn fetch(edit self, request: Request<(Row, Int)>) -> Page<Row, (Row, Int)> {
@@ -23,7 +28,16 @@ Sorted is Listing {
       end - done,
       at => @rows[if is_forward { done + at } else { @rows.size - 1 - done - at }],
     )
-    Page { items, next: if end < @rows.size { (items[items.size - 1], end) } else { none } }
+    var page = Page {
+      items,
+      next: if end < @rows.size { (items[items.size - 1], end) } else { none },
+    }
+
+    if done > 0 and not items.is_empty() {
+      page.back = (items[if @turns_from_last_row { items.size - 1 } else { 0 }], @rows.size - done)
+    }
+
+    page
   }
 
   fn insert(edit self, key: Int) -> Row {
@@ -48,7 +62,7 @@ fn insist_it_holds(edit listing: Sorted, options: Options) {
 }
 
 fn main() {
-  large_pages = Options { page_sizes: [1000] }
+  large_pages = Options { page_sizes: [1000], turning: true }
   var correct = Sorted {}
   insist_it_holds(edit correct, large_pages)
   if not correct.rows.is_empty() { panic("rows were left behind") }
@@ -58,8 +72,13 @@ fn main() {
   Console.print("{story}")
   if "{story}".size > 1000 { panic("the story isn't short") }
 
+  var badly_turned = Sorted { turns_from_last_row: true }
+  :broken(turned) = paging.check(edit badly_turned, large_pages) else panic("a wrong turn held")
+  Console.print("{turned}")
+  if "{turned}".size > 1200 { panic("the turn's story isn't short") }
+
   rows = List.filled_by(20_000, at => (at * 3, -at))
   var crowded = Sorted { rows }
-  insist_it_holds(edit crowded, Options { page_sizes: [50] })
+  insist_it_holds(edit crowded, Options { page_sizes: [50], turning: true })
   if crowded.rows != rows { panic("the existing rows were changed") }
 }
