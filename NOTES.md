@@ -2,6 +2,7 @@
 
 ## Open questions about the spec
 - **Does a turn that finds no way back count as made?** It's judged, and a story shows it. But I only count the turns that sent a cursor, so a check that never sent one is refused. Otherwise a listing that fits on one page would pass with its Previous untried.
+- **Does the limit on turning's cost cover a listing that gets dearer with every walk?** Say it keeps deleted rows as tombstones, and pages over them. Then each added walk lengthens all later ones, and turning can more than double its calls. I keep the walks the same for every listing, since leaving some out would miss faults without a word.
 
 ## What must always hold
 1. If an item that was there for a whole walk is skipped, repeated or out of order, I'm told.
@@ -33,6 +34,7 @@
 - Only neighbors are compared for their order, and an item that a leg didn't show is only compared with the furthest one that it did. So a partial ordering, as in "later by more than a minute", can hide a fault.
 - If `insert` or `delete` fails after a fault was found, the caller gets the failure and no story.
 - Turning is off unless it's asked for, and a page's way back is then ignored. It adds no case to `Step`, `Fault` or `Misuse`, so a program that matches on them still builds.
+- A check that could make no turn is refused as `never_paged`, like one that could make no edit.
 - A walk turns at most twice, and never on an empty page. A turn that's meant for the last page is made on the last that has items.
 - Whether a walk is stuck or endless is judged afresh in each leg, with the page that it turned on counted as seen.
-- On a correct listing that starts empty, turning at most doubles a check's calls.
+- On a correct listing that starts empty, turning at most doubles a check's calls, however many empty pages follow each cursor.

@@ -57,8 +57,9 @@ pub fn trials(
   all
 }
 
-// The walks that turn. In all, they may make no more calls than those above. That's tightest in
-// pages of 1, so each route only gets the keys that it needs.
+// The walks that turn. In all, they may make no more calls than those above. They mustn't
+// follow more cursors either, since a listing may give many empty pages for each. So each route
+// only gets the keys and changes that it needs.
 pub fn turning_trials(
   direction: Direction,
   page_size: PageSize,
@@ -102,8 +103,8 @@ fn quiet_routes(size: PageSize, padding: Size) -> List<(List<List<Size>>, List<T
     (ends, [:after(0)]),
     (ends, [:after(1)]),
     (ends, [:last_page]),
-    (ends, [:after(2), :after(1)]),
-    (ends + ties, [:last_page, :last_page]),
+    (ends, [:last_page, :last_page]),
+    (ties, [:after(2), :last_page]),
   ]
 }
 
@@ -111,7 +112,7 @@ fn quiet_routes(size: PageSize, padding: Size) -> List<(List<List<Size>>, List<T
 data Route { turns: List<TurningPoint>, legs: List<Int>, boundaries: List<Int> = [1] }
 
 // For each kind of walk that turns and has edits, the keys that it may start with, the routes that
-// it may take, and the changes that may be made.
+// it may take, and the changes that may be made. A walk that two kinds share is only made once.
 fn edited_routes(size: PageSize) -> List<(List<List<Size>>, List<Route>, List<List<Change>>)> {
   count = 3 * size + 1
   distinct = rising_keys(:packed, :nowhere, count, size)
@@ -120,22 +121,24 @@ fn edited_routes(size: PageSize) -> List<(List<List<Size>>, List<Route>, List<Li
     ties => scrambled(rising_keys(:packed, ties, count, size))
   )
 
-  // These fill their pages, so that an insertion spills onto a new one whichever way the leg goes.
-  full =
-    [Ties.nowhere, :page_runs].map(ties => scrambled(rising_keys(:roomy, ties, 3 * size, size)))
+  // This fills its pages, so that an insertion spills onto a new one whichever way the leg goes.
+  full = scrambled(rising_keys(:roomy, :nowhere, 3 * size, size))
 
-  // Only one boundary is edited, since an item that's deleted later can't show an earlier fault.
-  // It's that of the first turn or the second, or the one after it.
-  middles: List<Route> = [
+  // A deletion is only made at one boundary, since a later one could take away an item that had
+  // shown a fault. These have it at the first turn or the second, on a page in the middle.
+  at_turn: List<Route> = [
     Route { turns: [:after(2)], legs: [1] },
-    Route { turns: [:last_page], legs: [1], boundaries: [2] },
     Route { turns: [:after(2), :after(1)], legs: [2] },
+  ]
+
+  at_or_after = at_turn + [
+    Route { turns: [:last_page], legs: [1], boundaries: [2] },
     Route { turns: [:after(1), :last_page], legs: [2], boundaries: [2] },
   ]
 
   // These turn on the second page, the last, and the first once they're back at it. The first edits
   // the turn's boundary on the way out, before the way back has been made.
-  ends: List<Route> = [
+  at_ends: List<Route> = [
     Route { turns: [:after(1)], legs: [0] },
     Route { turns: [:after(1)], legs: [1] },
     Route { turns: [:last_page], legs: [1] },
@@ -151,15 +154,34 @@ fn edited_routes(size: PageSize) -> List<(List<List<Size>>, List<Route>, List<Li
 
   // A way back points to the item on one side of its boundary or the other.
   pointed_to: List<List<Change>> = [[:delete(:last_shown)], [:delete(:next_due)]]
+  adjacent: List<List<Change>> = [[:insert(:just_below)], [:insert(:just_above)]]
   deletions = change_groups().filter(changes => changes[0] is :delete(_))
   insertions = change_groups().filter(changes => changes[0] is :insert(_))
-  [
-    ([scrambled(distinct), tied], middles + ends, pointed_to),
-    (pairs, middles, pointed_to),
-    ([distinct.reversed()], middles, pointed_to[..1]),
-    (if size == 1 { [tied] } else { [tied, scrambled(distinct)] }, middles, deletions),
-    (full, throughout, insertions),
+
+  // tests/one_flaw.tests shows what's lost by leaving one of these out.
+  var kinds: List<(List<List<Size>>, List<Route>, List<List<Change>>)> = [
+    ([scrambled(distinct)], at_or_after + at_ends, pointed_to),
+    ([distinct.reversed()], at_or_after, pointed_to[..1]),
+    ([tied], at_or_after, pointed_to + [[:delete(:other_due)]]),
+    (
+      [tied],
+      at_turn,
+      deletions.filter(changes => changes[0] is not :delete(:first_on_page | :whole_page)),
+    ),
+    ([full], throughout[..1], insertions),
+    ([full], throughout, adjacent),
   ]
+
+  // Pages of 1 have fewer walks that don't turn, which leaves no room for these.
+  if size > 1 {
+    kinds.push((pairs, at_or_after, pointed_to[..1]))
+    kinds.push((pairs, at_turn, pointed_to))
+    kinds.push(([tied], at_or_after, deletions))
+    kinds.push(([scrambled(distinct)], at_turn[..1], deletions))
+    kinds.push(([full], throughout[2..], [[:insert(:tied_with_next)]]))
+  }
+
+  kinds
 }
 
 // For each kind of walk that has edits, the keys that it may start with, and the boundaries at

@@ -35,7 +35,8 @@ pub data Pager {
   calls: Int = 0,
   failing_call: Int? = none,
   refused: Row? = none,
-  // How often it was sent a cursor in the opposite direction to the fetch before.
+  // How often it was sent a cursor, and how often in the opposite direction to the fetch before.
+  cursors: Int = 0,
   turns: Int = 0,
   last_direction: Direction = :forward,
 }
@@ -46,6 +47,7 @@ pub Pager is Listing {
     is_forward = request.direction is :forward
     if request.cursor is none and not is_forward and not @can_start_at_end { fail :unavailable }
     if request.cursor is not none and request.direction != @last_direction { @turns += 1 }
+    if request.cursor is not none { @cursors += 1 }
     @last_direction = request.direction
 
     var rows = @rows.sorted_by(row => (row.key, row.id))

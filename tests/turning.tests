@@ -53,6 +53,20 @@ test "nor does it more than double them at any one page size, in either directio
   expect calls_made(pager, Options { ..options, turning: true }) <= 2 * calls_made(pager, options)
 }
 
+// Otherwise a listing with a run of empty pages behind each cursor would get too many calls.
+test "nor does it more than double the cursors that are sent, or the other calls" {
+  var off = Pager { can_start_at_end: true }, on = Pager { can_start_at_end: true }
+  options = Options {
+    page_sizes: [each(1, 2, 3, 4, 7, 20)],
+    directions: [each(:forward, :backward)],
+  }
+
+  expect paging.check(edit off, options) is :holds(_)
+  expect paging.check(edit on, Options { ..options, turning: true }) is :holds(_)
+  expect on.cursors <= 2 * off.cursors
+  expect on.calls - on.cursors <= 2 * (off.calls - off.cursors)
+}
+
 // The story of a listing that holds with turning off.
 fn story_of(quirk: Quirk) -> Story<Row, Row, Trouble> {
   var pager = Pager { quirk }
@@ -156,4 +170,26 @@ test "whichever call of a walk that turns fails, only a row that couldn't be del
     _ = (paging.check(edit failing, options) is :broken(_)) catch Trouble(:unavailable) { false }
     expect failing.rows[..1] == own and failing.rows[1..].all(row => row == failing.refused)
   }
+}
+
+type FewKeys = List<u8> where it.size <= 12
+
+test "each fault is caught, and no correct listing blamed, whatever rows it starts with" (
+  keys: FewKeys,
+  size: u8,
+  leaves_ties_open: Bool,
+) {
+  set_time_limit(120s)
+  rows = List.filled_by(keys.size, at => Row { key: Int(keys[at]) % 64, id: -at - 1 })
+  options = Options { ..in_twos(), page_sizes: [Int(size) % 4 + 2], max_shrinking_walks: 0 }
+  passed = Quirk.all.filter(quirk => {
+    var pager = Pager { quirk, leaves_ties_open, rows }
+    paging.check(edit pager, options) is :holds(_)
+  })
+
+  expect passed == [Quirk.plain, :always_has_way_back, :always_has_next]
+}
+
+test "a listing that serves shorter or longer pages than it's asked for holds" {
+  expect_it_holds(Pager { fixed_size: each(1, 3, 5) }, in_twos())
 }
