@@ -1,5 +1,5 @@
 # paging
-Listings that look right on page one often lose rows between pages. This package tests any paged listing for skipped, repeated and misordered items. It walks yours at several page sizes, in both directions, while it plants ties, insertions and deletions right at the page boundaries. If something goes wrong, you get a short story of the edits and fetches that did it.
+Listings that look right on page one often lose rows between pages. This package tests any paged listing for skipped, repeated and misordered items. It walks yours at several page sizes, in both directions, while it plants ties, insertions and deletions right at the page boundaries. It can also turn around, as the Previous button does. If something goes wrong, you get a short story of the edits and fetches that did it.
 
 ## Using it
 Add it with `stet add DIR local/paging`, where DIR is this folder. Then say how to fetch a page, insert an item and delete one, and what the order should be. The first three may use your database or your HTTP API, and may fail. This listing is in memory, and pages by offset:
@@ -49,7 +49,7 @@ Walking forward in pages of 1:
 Skipped: Post { minute: 20, id: 79 } was there for the whole walk, and never appeared.
 ```
 
-demo/main.stet is a whole program, which also has a cursor that holds. The verdict is data too: either `:holds(coverage)` or `:broken(story)`, with the story's `setup`, `steps` and `fault`. To print it, your items, cursors and failures have to be printable.
+demo/main.stet is a whole program, which also has a cursor that holds. The verdict is data too: either `:holds(coverage)` or `:broken(story)`, with the story's `setup`, `steps`, `turns` and `fault`. To print it, your items, cursors and failures have to be printable.
 
 - **An item** is an id and what it's sorted by. Leave out anything that changes between fetches.
 - **A key** is a small whole number, from 0 up. Make the sort key from it, so that equal keys tie. If that's a time, use its smallest unit, which exposes a cursor that rounds.
@@ -62,21 +62,81 @@ The check really inserts and deletes, so point it at test data. By default, it m
 | Option, as in `paging.check(edit feed, paging.Options { page_sizes: [20] })` | Default |
 |-|-|
 | `page_sizes`: if your listing has a fixed size, give just that | `[1, 2, 3, 7]` |
-| `directions`: `[:forward]` if it can't go backward | both |
+| `directions` that walks start in: `[:forward]` if it can't start at its end | both |
 | `max_idle_pages`: pages in a row with no new item | 10,000 |
 | `max_shrinking_walks`: walks spent on shortening a story | 200 |
+| `turning`: whether to add walks that turn around | `false` |
+
+## Previous and Next
+Give each page its way back, as `back`, and set `turning`. The way back is a cursor for going the other way from that page, or none if nothing lies there. With the posts above, and `place(post)` for `(post.minute, post.id)`:
+
+```stet
+type Cursor = (Int, Int)
+
+Archive is Listing {
+  fn fetch(edit self, request: Request<Cursor>) -> Page<Post, Cursor> {
+    is_forward = request.direction is :forward
+    var posts = @posts.sorted_by(place)
+    if not is_forward { posts.reverse() }
+    start = match request.cursor {
+      none => 0
+      some(cursor) if is_forward => posts.count(post => place(post) <= cursor)
+      some(cursor) => posts.count(post => place(post) >= cursor)
+    }
+
+    end = min(start + request.size, posts.size)
+    Page {
+      items: copy posts[start..end],
+      next: if end < posts.size { place(posts[end - 1]) } else { none },
+      back: if 0 < start < end { place(posts[start]) } else { none },
+    }
+  }
+
+  // insert, delete and comes_before are as above.
+}
+
+test "the archive's Previous and Next hold" {
+  var archive = Archive {}
+  options = paging.Options { directions: [:forward], turning: true }
+  expect paging.check(edit archive, options).complaint() == ""
+}
+```
+
+If your API has Previous and Next links, they swap on a backward page:
+
+| Request | `items` | `next` | `back` |
+|-|-|-|-|
+| forward | as served | Next | Previous |
+| backward | from last to first | Previous | Next |
+
+With `directions: [:forward]`, a backward request always has a cursor. The listing above holds. If going backward compared minutes alone, it would still hold without `turning`, and with it you'd get:
+
+```
+Walking forward in pages of 1:
+  insert Post { minute: 10, id: 579 }, from key 10
+  insert Post { minute: 10, id: 580 }, from key 10
+  fetch  [Post { minute: 10, id: 579 }], with next cursor (10, 579)
+  fetch  [Post { minute: 10, id: 580 }], the last page
+  turn 1 backward, with cursor (10, 580)
+  fetch  [], the last page
+Skipped: Post { minute: 10, id: 579 } was there for the whole walk, and was missed going backward from turn 1.
+```
+
+Walks turn once or twice, on early, later and last pages, with ties and edits at the turn and after it. A passing verdict's `turns` counts the ways back that were sent. Turning adds about half to a default check's calls.
 
 ## What counts as a fault
 | Fault | Means |
 |-|-|
-| `skipped`, `repeated` | An item that was there for the whole walk didn't appear exactly once |
+| `skipped`, `repeated` | An item that was there for the whole walk didn't appear exactly once on its way |
 | `misordered` | Two such items appeared in the wrong order |
 | `stuck` | A cursor came around again, with no new item since it was last sent |
 | `endless` | More than `max_idle_pages` pages in a row had no new item |
 | `unknown` | An item appeared that wasn't in the listing at any time during the walk |
 | `fetch_failed` | A fetch failed, as when the cursor's own item has been deleted |
 
-Items that are added or removed during a walk are never blamed. If `insert` or `delete` fails, so does `check`, after it has tried to remove what it inserted. It fails with a `Misuse` if two items can't be told apart, or if it could make no edit at some page size, because no boundary fell among its items.
+Turns cut a walk into legs, and each is judged by itself, in its own direction. A later leg begins with the page that it turned on, read the other way, so showing an item of that page again is a repeat, and showing one of an earlier page isn't. An item is skipped if it lay ahead of a leg and didn't appear, though the leg ended on a last page or showed one that belongs after it. A turn that finds no way back ends the walk, as a last page would. A story's `faulty_leg` is the number of turns before its fault.
+
+Items that are added or removed during a walk are never blamed. If `insert` or `delete` fails, so does `check`, after it has tried to remove what it inserted. It fails with a `Misuse` if two items can't be told apart, or if at some page size it could make no edit, or no turn that was asked for, because no boundary fell among its items.
 
 ## What's proved
 The proofs read a log of the calls that a check makes to `fetch`, `insert` and `delete`. They hold for a listing that may answer anything, and fail at any call.
@@ -88,15 +148,15 @@ The proofs read a log of the calls that a check makes to `fetch`, `insert` and `
 - A check is refused before it changes anything if two existing items are equal.
 
 **The verdict**
-- The paging only holds if every walk went on to its last page, and showed each item that was there throughout exactly once, with none right after one that it should precede. If the ordering and its ties are transitive, as when it compares sort keys, then no two of them were out of order.
-- It also only holds if, at each page size and in each direction that you asked for, each planned list of keys was walked, and an item was inserted or deleted during at least one walk.
-- A story, shortened or not, has just the insertions, fetches and deletions of one real walk, in order, up to its cleanup. Each fetch sent the cursor from the one before.
+- The paging only holds if every walk went on to a last page, or to a turn with no way back, and each leg passed. Of the items that were there throughout, the leg showed none twice, and none right after one that it should precede. It showed all that lay ahead if it ended on a last page, and otherwise all that belong before the last one it showed. If the ordering and its ties are transitive, as when it compares sort keys, then no two of them were out of order, and none was skipped.
+- It also only holds if, at each page size and in each starting direction that you asked for, each planned list of keys was walked, and an item was inserted or deleted during at least one walk. With `turning`, at least one also turned by a way back.
+- A story, shortened or not, has just the insertions, fetches, turns and deletions of one real walk, in order, up to its cleanup. Each fetch but the first sent the `next` of the one before, or after a turn its `back`, in the opposite direction. No turn is on an empty page.
 - Shortening never changes the failure that a story of a failed fetch reports.
-- An item that a story calls skipped, repeated or misordered really was, and was there for the whole walk. The judge reports a repeat before a skip, and a skip before a wrong order.
+- An item that a story calls skipped, repeated or misordered really was, in the leg that the story names, and was there for the whole walk. The judge reports the earliest leg that doesn't pass, and there a repeat before a skip, and a skip before a wrong order. That last needs a transitive ordering if the leg was cut short by a turn.
 
 **Ending**
 - A check ends, as long as each of your listing's calls does.
-- A cursor counts as having come around exactly when it was noted as sent, and no page noted from then on had a new item. A walk calls no other cursor stuck. That it notes each cursor, page and insertion is only tested, and so is that it stops when a cursor comes around.
+- A cursor counts as having come around exactly when it was noted as sent, and no page noted from then on had a new item. A walk calls no other cursor stuck. A turn forgets all cursors, and all items but its page's. That it notes each cursor, page and insertion is only tested, and so is that it stops when a cursor comes around.
 
 **Where the proofs stop**
 - They're checked for the item and cursor types of the programs in this folder, which include the listing in proved.stet.
@@ -104,8 +164,9 @@ The proofs read a log of the calls that a check makes to `fetch`, `insert` and `
 - They know what your listing answered, and not what it did. If `insert` saves an item and then fails, as when a reply is lost, that item stays. If your listing panics, nothing is cleaned up. After a deadline or a cancel, Stet gives the cleanup five seconds, so a slow listing may keep some items.
 
 **Only tested**
-- That a faulty listing gets caught. A check makes a fixed set of walks, so a fault that needs other keys or edits can be missed. That's likelier if existing items sort among the inserted ones, since a boundary that follows an existing item isn't edited. This covers the choice of keys and ties, and making the planned edits on their boundaries.
+- That a faulty listing gets caught. A check makes a fixed set of walks, so a fault that needs other keys or edits can be missed. That's likelier if existing items sort among the inserted ones, since a boundary that follows an existing item isn't edited. This covers the choice of keys and ties, and making the planned edits and turns where they belong. One known gap is a forward page that lacks its way back only when just one item precedes it, if you only check pages of 3 or more.
+- That no walk turns without `turning`, and that turning at most doubles the calls to a correct listing that starts empty. One that pages over all the rows it ever deleted can get more.
 - That a correct listing gets the verdict `:holds`, which items count as `unknown`, and that `comes_before` is never asked about a deleted item.
 - That a story is short, its wording, the counts in `Coverage`, and cleaning up after a deadline.
 
-The tests check about twenty faulty designs, also with drawn existing items, and several correct ones, watch a check from the listing's side, fail each call of one in turn, and replay stories by hand.
+The tests check about twenty faulty designs, also with drawn existing items and in each kind of cursor that follows a turn, and several correct ones, watch a check from the listing's side, fail each call of one in turn, and replay stories by hand.

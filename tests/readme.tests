@@ -1,4 +1,4 @@
-// The example in README.md. If its story changes here, change it there too.
+// The examples in README.md. If a story changes here, change it there too.
 
 import ../paging { Listing, Page, Request }
 
@@ -36,5 +36,76 @@ test "the README's feed fails with the README's story" {
       delete Post \{ minute: 10, id: 80 }
       fetch  [], the last page
     Skipped: Post \{ minute: 20, id: 79 } was there for the whole walk, and never appeared.
+    """
+}
+
+type Cursor = (Int, Int)
+
+type Archive { posts: List<Post> = [], last_id: Int = 0 }
+
+fn place(post: Post) -> Cursor { (post.minute, post.id) }
+
+Archive is Listing {
+  fn fetch(edit self, request: Request<Cursor>) -> Page<Post, Cursor> {
+    is_forward = request.direction is :forward
+    var posts = @posts.sorted_by(place)
+    if not is_forward { posts.reverse() }
+    start = match request.cursor {
+      none => 0
+      some(cursor) if is_forward => posts.count(post => place(post) <= cursor)
+      some(cursor) => posts.count(post => place(post) >= cursor)
+    }
+
+    end = min(start + request.size, posts.size)
+    Page {
+      items: copy posts[start..end],
+      next: if end < posts.size { place(posts[end - 1]) } else { none },
+      back: if 0 < start < end { place(posts[start]) } else { none },
+    }
+  }
+
+  fn insert(edit self, key: Int) -> Post {
+    @last_id += 1
+    post = Post { minute: key, id: @last_id }
+    @posts.push(post)
+    post
+  }
+
+  fn delete(edit self, post: Post) { @posts.retain(other => other.id != post.id) }
+  fn comes_before(self, a: Post, b: Post) -> Bool { place(a) < place(b) }
+}
+
+test "the archive's Previous and Next hold" {
+  var archive = Archive {}
+  options = paging.Options { directions: [:forward], turning: true }
+  expect paging.check(edit archive, options).complaint() == ""
+}
+
+// The same, but going backward forgets the cursor's id.
+type Forgetful { archive: Archive = Archive {} }
+
+Forgetful is Listing {
+  fn fetch(edit self, request: Request<Cursor>) -> Page<Post, Cursor> {
+    if request.direction is :forward { return @archive.fetch(request) }
+    @archive.fetch(Request { ..request, cursor: request.cursor.map(((minute, _)) => (minute, 0)) })
+  }
+
+  fn insert(edit self, key: Int) -> Post { @archive.insert(key) }
+  fn delete(edit self, post: Post) { @archive.delete(post) }
+  fn comes_before(self, a: Post, b: Post) -> Bool { @archive.comes_before(a, b) }
+}
+
+test "an archive that goes back by minutes alone fails with the README's story" {
+  var archive = Forgetful {}
+  options = paging.Options { directions: [:forward], turning: true }
+  expect paging.check(edit archive, options).complaint() == """
+    Walking forward in pages of 1:
+      insert Post \{ minute: 10, id: 579 }, from key 10
+      insert Post \{ minute: 10, id: 580 }, from key 10
+      fetch  [Post \{ minute: 10, id: 579 }], with next cursor (10, 579)
+      fetch  [Post \{ minute: 10, id: 580 }], the last page
+      turn 1 backward, with cursor (10, 580)
+      fetch  [], the last page
+    Skipped: Post \{ minute: 10, id: 579 } was there for the whole walk, and was missed going backward from turn 1.
     """
 }
