@@ -33,7 +33,7 @@
 - A fetch that fails because the check's own time ran out is `fetch_failed`, like any other.
 - Only neighbors are compared for their order, and an item that a leg didn't show is only compared with the furthest one that it did. So a partial ordering, as in "later by more than a minute", can hide a fault.
 - If `insert` or `delete` fails after a fault was found, the caller gets the failure and no story.
-- Turning is off unless it's asked for, and a page's way back is then ignored. It adds no case to `Step`, `Fault` or `Misuse`, so a program that matches on them still builds.
+- Turning is off unless it's asked for, and a page's way back is then ignored. It adds no case to `Step`, `Fault` or `Misuse`, so a program that matches on them still builds. `Page`, `Options`, `Coverage` and `Story` have new fields with defaults, so only a pattern that lists all of a record's fields needs a `..`.
 - A check that could make no turn is refused as `never_paged`, like one that could make no edit.
 - A walk turns at most twice, and never on an empty page. A turn that's meant for the last page is made on the last that has items.
 - Whether a walk is stuck or endless is judged afresh in each leg, with the page that it turned on counted as seen.
