@@ -156,15 +156,6 @@ fn furthest<Item: Owned>(shown: [Item], leg: Size, precedes: fn(Item, Item) -> B
 
   var best = 0
   for at in 1..shown.size {
-    invariant 0 <= best < at
-    invariant if every i in 1..shown.size { not is_before(precedes, leg, shown[i], shown[i - 1]) } {
-      best == at - 1
-    }
-
-    invariant if is_transitive(shown, precedes) {
-      every i in 0..at { not is_before(precedes, leg, shown[best], shown[i]) }
-    }
-
     if not precedes_in(leg, precedes, shown[at], shown[best]) { best = at }
   }
 

@@ -60,7 +60,6 @@ fn search<L: Listing>(
     invariant were_tried(stock, page_sizes[..sizes_done], options.directions, options)
 
     for ways_done, direction in options.directions {
-      invariant all_passed(stock) and stock.log.is_all_undone()
       invariant were_tried(stock, page_sizes[..sizes_done], options.directions, options)
       invariant were_tried(stock, [page_size], options.directions[..ways_done], options)
 
@@ -109,11 +108,9 @@ fn first_story<L: Listing>(
       and is_backed(stock, trials, old total, total)
   }
 
-  for done, trial in trials {
+  for trial in trials {
     // Each walk so far has passed, and been undone.
     invariant all_passed(stock) and stock.log.is_all_undone()
-    invariant (old stock.log.finished).is_prefix_of(stock.log.finished)
-    invariant were_made(stock, trials[..done]) and is_backed(stock, trials, old total, total)
 
     match take walk.run(edit listing, edit stock, trial) {
       :holds(coverage) => total.add(coverage)

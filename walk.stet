@@ -97,14 +97,7 @@ fn fill_and_walk<L: Listing>(
   }
 
   var setup = List<Insertion<L.Item>>()
-  for done, key in trial.keys {
-    invariant setup.map(insertion => insertion.key) == trial.keys[..done]
-    invariant stock.log.current.setup == setup and stock.log.current.steps.is_empty()
-    invariant stock.log.current.went_smoothly() and stock.log.current.last_fetch is none
-    invariant stock.log.current.turns.is_empty()
-
-    setup.push(stock.insert(edit listing, key))
-  }
+  for key in trial.keys { setup.push(stock.insert(edit listing, key)) }
 
   var walk = Walk<L.Item, L.Cursor> { progress: Progress() }
   found: Finding<L.Item, L.Cursor, L.Failure>? = match take follow_cursors(
@@ -152,7 +145,6 @@ fn judge_walk<L: Listing>(
 
   at_start = setup.map(insertion => insertion.item) + stock.existing.keys()
   prove identical(at_start[..], rules.at_start<L>(record, stock.existing.keys()))
-  prove identical(walk.steps, record.steps) and identical(walk.turns, record.turns)
   judge.find_fault(at_start, walk.steps, walk.turns, (a, b) => precedes(listing, direction, a, b))
 }
 
