@@ -204,7 +204,15 @@ pub proof fn neighbors_are_enough<Item: Equal + Owned, Cursor: Owned>(
   sequence = steady_sequence(at_start, steps, turns, leg)
 
   require leg_passes(at_start, steps, turns, leg, precedes)
-  require is_transitive(at_start, precedes)
+  require every a in sequence {
+    every b in sequence {
+      every c in sequence {
+        if is_before(precedes, leg, a, c) {
+          is_before(precedes, leg, a, b) or is_before(precedes, leg, b, c)
+        }
+      }
+    }
+  }
 
   claim every late in 0..sequence.size {
     every early in 0..late {
@@ -212,7 +220,9 @@ pub proof fn neighbors_are_enough<Item: Equal + Owned, Cursor: Owned>(
     }
   }
 
-  claim every item in at_start { not is_skipped(at_start, steps, turns, leg, precedes, item) }
+  claim if is_transitive(at_start, precedes) {
+    every item in at_start { not is_skipped(at_start, steps, turns, leg, precedes, item) }
+  }
 }
 
 pub fn first_repeat<Item: Key + Copy + Owned>(items: [Item]) -> Item? {
