@@ -1,8 +1,8 @@
 # Notes
 
 ## Open questions about the spec
-- **Does a turn that finds no way back count as made?** It's judged, and a story shows it. But I only count the turns that sent a cursor, so a check that never sent one is refused. Otherwise a listing that fits on one page would pass with its Previous untried.
-- **Does the limit on turning's cost cover a listing that gets dearer with every walk?** Say it keeps deleted rows as tombstones, and pages over them. Then each added walk lengthens all later ones, and turning can more than double its calls. I keep the walks the same for every listing, since leaving some out would miss faults without a word.
+- **How small is too small for a proper check?** The ticket doesn't say, and rule 4 below still has to hold. So a check that leaves walks out only passes if, at each page size and in each direction, the walks that it made landed a tie, an insertion and a deletion on a boundary, and turned if turning is on. That depends on the listing's answers, so a check may use up its calls before it's refused.
+- **What of a walk that runs out of calls partway?** Its cost isn't known until it's made. It's cut short, cleaned up and counted as left out, and by rule 1 what it has shown is still judged. But a run of empty pages that outlasts the limit can't be told from one that would have ended, so it isn't called `endless`, and the check may pass on its other walks.
 
 ## What must always hold
 1. If an item that was there for a whole walk is skipped, repeated or out of order, I'm told.
@@ -14,9 +14,16 @@
 7. If going back from a page, or forward again, skips, repeats or misorders an item that was there for the whole walk, I'm told, by a story that really happened.
 8. A listing that pages correctly both ways is never blamed for what a turn shows again, or for items that came or went.
 9. Walks that turn still end, delete only what they inserted, and leave my listing as it was.
+10. A check never makes more calls than my limit.
+11. A passing verdict's counts of calls, and of walks left out, are true.
 
 ## Other rules
-- A check stops at its first fault. It tries the smallest page size first, and at each size and direction, walks without edits before those with them, and then the walks that turn, in the same order. It uses no randomness.
+- A check stops at its first fault. With no limit on calls, it tries the smallest page size first, and at each size and direction, walks without edits before those with them, and then the walks that turn, in the same order. It uses no randomness.
+- With a limit, it starts with the few walks that a proper check needs, at each page size and in each direction. The rest follow in a fixed order that mixes all sizes, directions and kinds of walk.
+- A fault that's found within the limit is reported, even if the limit is too small for a proper check.
+- A walk isn't started unless its insertions, their deletions and one fetch fit in the limit. The calls for cleaning up are always kept back.
+- A walk that's cut short counts as left out, and not as made. Its calls, and the boundaries, edits and turns that it got to, are in the verdict's other counts.
+- A listing that stretches a page to the end of a tie never has one on a boundary, so there the stretched page counts as a tie that landed.
 - A fault that ends a walk early (`stuck`, `endless`, `unknown` or `fetch_failed`) is the one that's reported. Otherwise it's one in the earliest faulty leg, where a repeat is reported before a skip, and a skip before a wrong order.
 - A page may be longer or shorter than was asked for, or empty.
 - An item that's deleted and then inserted again, as when an id is reused, counts as removed and added.
@@ -34,7 +41,8 @@
 - Only neighbors are compared for their order, and an item that a leg didn't show is only compared with the furthest one that it did. So a partial ordering, as in "later by more than a minute", can hide a fault.
 - If `insert` or `delete` fails after a fault was found, the caller gets the failure and no story.
 - Turning is off unless it's asked for, and a page's way back is then ignored. It adds no case to `Step`, `Fault` or `Misuse`, so a program that matches on them still builds. `Page`, `Options`, `Coverage` and `Story` have new fields with defaults, so only a pattern that lists all of a record's fields needs a `..`.
-- A check that could make no turn is refused as `never_paged`, like one that could make no edit.
+- A check that could make no turn is refused as `never_paged`, like one that could make no edit. If it left walks out, it's refused as `too_few_calls`, since those might have made one.
+- A turn that finds no way back is judged, and a story shows it, but it doesn't count as made.
 - A walk turns at most twice, and never on an empty page. A turn that's meant for the last page is made on the last that has items.
 - Whether a walk is stuck or endless is judged afresh in each leg, with the page that it turned on counted as seen.
-- On a correct listing that starts empty, turning at most doubles a check's calls, however many empty pages follow each cursor.
+- On a correct listing that starts empty, turning at most doubles a check's calls, however many empty pages follow each cursor. That doesn't cover one that gets dearer with every walk, as by paging over its tombstones.
