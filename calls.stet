@@ -1,6 +1,6 @@
 // Makes every call that pages or changes the listing, and notes each in a log. A claim can't name a
 // trait's member, so the claims about what was done to the listing read this log. Only proofs have
-// it, and only this module can write in it.
+// it, apart from its count of calls, and only this module can write in it.
 
 import ./paging { Direction, Insertion, Listing, Page, PageSize, Request, Step, Turn }
 
@@ -101,6 +101,8 @@ pub unique type CallLog<L: Listing> {
   pub readonly existing: ProofOnly<List<L.Item>>,
   pub readonly finished: ProofOnly<List<Record<L.Item, L.Cursor, L>>>,
   pub readonly current: ProofOnly<Record<L.Item, L.Cursor, L>>,
+  // The calls so far, including those that failed.
+  pub readonly calls: Int = 0,
 }
 
 pub spec fn CallLog.latest(self) -> Record<L.Item, L.Cursor, L> {
@@ -129,6 +131,7 @@ internal fn CallLog.fetch(
 ) -> Page<L.Item, L.Cursor> {
   proved require @current.may_fetch(request)
 
+  @calls += 1
   page = listing.fetch(request)
   spec start = @current.last_fetch?.start else request.direction
   @current = proof_only(
@@ -168,6 +171,7 @@ pub fn CallLog.insert(edit self, edit listing: L, key: Size) -> Insertion<L.Item
         []
       }
 
+  @calls += 1
   insertion = Insertion { key, item: listing.insert(key) }
   spec item = insertion.item
   spec is_twin = @existing.has(item) or @current.surplus(item) > 0
@@ -191,6 +195,7 @@ pub spec fn CallLog.may_delete(self, item: L.Item) -> Bool {
 internal fn CallLog.delete(edit self, edit listing: L, item: L.Item) {
   proved require @may_delete(item)
 
+  @calls += 1
   listing.delete(item)
   @current = proof_only(Record { ..@current, steps: @current.steps + [:deleted(item)] })
 }
@@ -199,6 +204,7 @@ internal fn CallLog.delete(edit self, edit listing: L, item: L.Item) {
 internal fn CallLog.clean_up(edit self, edit listing: L, item: L.Item) {
   proved require @may_delete(item)
 
+  @calls += 1
   as_cleanup(() => listing.delete(item)) catch failure {
     @current = proof_only(Record { ..@current, refused: @current.refused + [item] })
     fail failure

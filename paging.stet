@@ -37,6 +37,7 @@ fn search<L: Listing>(
     all_passed(stock) and were_tried(stock, options.page_sizes, options.directions, options)
   }
 
+  claim if succeeds and result is :holds(tried) { tried.calls == stock.log.calls }
   claim if succeeds and result is :broken(story) { really_happened(stock, story) }
 
   // It ends, as long as each of the listing's calls does.
@@ -85,7 +86,7 @@ fn search<L: Listing>(
     }
   }
 
-  :holds(total)
+  :holds(Coverage { ..total, calls: stock.log.calls })
 }
 
 // Makes each walk until one has a fault, and adds those that pass to the total.
@@ -242,7 +243,14 @@ pub fn Verdict.complaint<Item: Equal + Copy + Owned + Shown, Cursor: Owned + Sho
 
 // How much was tried. The boundaries are those that followed an inserted item, and the edits are
 // the insertions and deletions that were made at them. The turns are those that sent a way back.
-pub data Coverage { walks: Int = 0, boundaries: Int = 0, edits: Int = 0, turns: Int = 0 }
+pub data Coverage {
+  walks: Int = 0,
+  boundaries: Int = 0,
+  edits: Int = 0,
+  turns: Int = 0,
+  // The fetches, insertions and deletions of the whole check.
+  calls: Int = 0,
+}
 
 fn Coverage.add(edit self, more: Coverage) {
   @walks += more.walks

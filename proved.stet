@@ -34,7 +34,8 @@ pub fn check_any(edit listing: AnyListing, options: Options) -> Verdict<Int, Int
   paging.check(edit listing, options)
 }
 
-// The rest shows that the log is true: each of its methods makes one call, and notes just that.
+// The rest shows that the log is true: each of its methods makes one call, counts it even if it
+// fails, and notes just that.
 
 pub fn logged_fetch(
   edit log: CallLog<AnyListing>,
@@ -45,6 +46,7 @@ pub fn logged_fetch(
 
   proved require log.current.may_fetch(request)
   claim Database.fetch.calls.size == 1 and Database.fetch(request) called
+  claim log.calls == old log.calls + 1
   claim if fails { log.current == was }
   claim if succeeds {
     any Database.fetch(_) returned answer {
@@ -69,6 +71,7 @@ pub fn logged_insert(edit log: CallLog<AnyListing>, edit listing: AnyListing, ke
   spec was = old log.current
 
   claim Database.insert.calls.size == 1 and Database.insert(key) called
+  claim log.calls == old log.calls + 1
   claim if fails { log.current == was and Database.insert returned none }
   claim if succeeds {
     any Database.insert(_) returned answer {
@@ -91,6 +94,7 @@ pub fn logged_delete(edit log: CallLog<AnyListing>, edit listing: AnyListing, it
 
   proved require log.may_delete(item)
   claim Database.delete.calls.size == 1 and Database.delete(item) called
+  claim log.calls == old log.calls + 1
   claim succeeds == (Database.delete returned true)
   claim log.current
     == if succeeds { Record { ..was, steps: was.steps + [:deleted(item)] } } else { was }
@@ -103,6 +107,7 @@ pub fn logged_clean_up(edit log: CallLog<AnyListing>, edit listing: AnyListing, 
 
   proved require log.may_delete(item)
   claim Database.delete.calls.size == 1 and Database.delete(item) called
+  claim log.calls == old log.calls + 1
   claim succeeds == (Database.delete returned true)
   claim log.current
     == if succeeds {
