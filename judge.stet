@@ -1,4 +1,4 @@
-// Decides whether a finished walk showed what it had to. Only a steady item can be blamed, which is
+// Decides whether a walk showed what it had to. Only a steady item can be blamed, which is
 // one that was in the listing for the whole walk. Turns cut a walk into legs, which are counted
 // from 0 and judged one at a time.
 
@@ -10,26 +10,29 @@ pub data Finding<Item: Owned, Cursor: Owned, Failure: Owned> {
   skipped_to: Item? = none,
 }
 
-// `precedes(a, b)` says that the first leg has to show a before b. The walk has to have ended on a
-// last page, or at a turn that found no way back.
+// `precedes(a, b)` says that the first leg has to show a before b. A walk is finished if it ended
+// on a last page, or at a turn that found no way back. Otherwise its last leg is judged like one
+// that's cut short by a turn.
 pub fn find_fault<Item: Key + Copy + Owned, Cursor: Owned, Failure: Owned>(
   at_start: [Item],
   steps: [Step<Item, Cursor>],
   turns: [Turn<Cursor>],
+  is_finished: Bool,
   precedes: fn(Item, Item) -> Bool,
 ) -> Finding<Item, Cursor, Failure>? {
   // A walk passes exactly when each leg showed the steady items on its way once, and in order.
-  claim (result is none) == is_faultless(at_start, steps, turns, precedes)
+  claim (result is none) == is_faultless(at_start, steps, turns, is_finished, precedes)
 
   // Every accusation is true, and none is about an item that came or went during the walk.
   claim if result is some(found) {
-    is_fair(found.fault, at_start, steps, turns, found.leg, precedes)
+    is_fair(found.fault, at_start, steps, turns, is_finished, found.leg, precedes)
   }
 
   // It's about the earliest faulty leg, and is that leg's most pressing fault.
   claim if result is some(found) {
-    (every leg in 0..found.leg { leg_passes(at_start, steps, turns, leg, precedes) })
-      and comes_first(found.fault, at_start, steps, turns, found.leg, precedes)
+    (every leg in 0..found.leg {
+      leg_passes(at_start, steps, turns, is_finished, leg, precedes)
+    }) and comes_first(found.fault, at_start, steps, turns, is_finished, found.leg, precedes)
   }
 
   claim if result is some(found) and found.skipped_to is some(other) {
@@ -41,7 +44,10 @@ pub fn find_fault<Item: Key + Copy + Owned, Cursor: Owned, Failure: Owned>(
   steady = steady_items(at_start, steps)
   var behind = Set<Item>()
   for leg in 0..turns.size + 1 {
-    invariant every done in 0..leg { leg_passes(at_start, steps, turns, done, precedes) }
+    invariant every done in 0..leg {
+      leg_passes(at_start, steps, turns, is_finished, done, precedes)
+    }
+
     invariant every item: Item {
       behind.has(item) == is_still_ahead(at_start, steps, turns, leg - 1, item)
     }
@@ -56,22 +62,27 @@ pub fn find_fault<Item: Key + Copy + Owned, Cursor: Owned, Failure: Owned>(
       unshown.has(item) == is_still_ahead(at_start, steps, turns, leg, item)
     }
 
-    is_complete = leg == turns.size or turning_page(steps, turns[leg]).next is none
-    prove is_complete == ends_on_last_page(steps, turns, leg)
+    is_complete = if leg == turns.size {
+      is_finished
+    } else {
+      turning_page(steps, turns[leg]).next is none
+    }
+
+    prove is_complete == ends_on_last_page(steps, turns, is_finished, leg)
     prove every item in shown { at_start.has(item) and is_steady(at_start, steps, item) }
     prove every item in unshown { at_start.has(item) and is_steady(at_start, steps, item) }
 
     found = fault_in_leg<Item, Cursor, Failure>(shown, unshown, is_complete, leg, precedes)
-    prove (found is none) == leg_passes(at_start, steps, turns, leg, precedes)
+    prove (found is none) == leg_passes(at_start, steps, turns, is_finished, leg, precedes)
     if take found is some(fault) {
-      prove is_fair(fault, at_start, steps, turns, leg, precedes)
+      prove is_fair(fault, at_start, steps, turns, is_finished, leg, precedes)
       prove if is_transitive(at_start, precedes) { is_transitive(shown + unshown, precedes) } by {
         prove every item in shown + unshown { at_start.has(item) }
       }
 
-      prove comes_first(fault, at_start, steps, turns, leg, precedes)
+      prove comes_first(fault, at_start, steps, turns, is_finished, leg, precedes)
       var skipped_to: Item? = none
-      if fault is :skipped(item) and not turns.is_empty() {
+      if fault is :skipped(item) and (not turns.is_empty() or not is_finished) {
         skipped_to = shown.first_where(other => precedes_in(leg, precedes, item, other))
       }
 
@@ -198,12 +209,13 @@ pub proof fn neighbors_are_enough<Item: Equal + Owned, Cursor: Owned>(
   at_start: [Item],
   steps: [Step<Item, Cursor>],
   turns: [Turn<Cursor>],
+  is_finished: Bool,
   leg: Size,
   precedes: fn(Item, Item) -> Bool,
 ) {
   sequence = steady_sequence(at_start, steps, turns, leg)
 
-  require leg_passes(at_start, steps, turns, leg, precedes)
+  require leg_passes(at_start, steps, turns, is_finished, leg, precedes)
   require every a in sequence {
     every b in sequence {
       every c in sequence {
@@ -221,7 +233,9 @@ pub proof fn neighbors_are_enough<Item: Equal + Owned, Cursor: Owned>(
   }
 
   claim if is_transitive(at_start, precedes) {
-    every item in at_start { not is_skipped(at_start, steps, turns, leg, precedes, item) }
+    every item in at_start {
+      not is_skipped(at_start, steps, turns, is_finished, leg, precedes, item)
+    }
   }
 }
 
@@ -269,9 +283,12 @@ pub spec fn is_faultless<Item: Equal + Owned, Cursor: Owned>(
   at_start: [Item],
   steps: [Step<Item, Cursor>],
   turns: [Turn<Cursor>],
+  is_finished: Bool,
   precedes: fn(Item, Item) -> Bool,
 ) -> Bool {
-  every leg in 0..turns.size + 1 { leg_passes(at_start, steps, turns, leg, precedes) }
+  every leg in 0..turns.size + 1 {
+    leg_passes(at_start, steps, turns, is_finished, leg, precedes)
+  }
 }
 
 // No steady item is shown twice, or right after one that it should precede. None is left ahead if
@@ -280,6 +297,7 @@ spec fn leg_passes<Item: Equal + Owned, Cursor: Owned>(
   at_start: [Item],
   steps: [Step<Item, Cursor>],
   turns: [Turn<Cursor>],
+  is_finished: Bool,
   leg: Int,
   precedes: fn(Item, Item) -> Bool,
 ) -> Bool {
@@ -288,7 +306,7 @@ spec fn leg_passes<Item: Equal + Owned, Cursor: Owned>(
     and (every i in 1..sequence.size { not is_before(precedes, leg, sequence[i], sequence[i - 1]) })
     and every item in at_start {
       if is_still_ahead(at_start, steps, turns, leg, item) {
-        not ends_on_last_page(steps, turns, leg)
+        not ends_on_last_page(steps, turns, is_finished, leg)
           and not (sequence.last() is some(last) and is_before(precedes, leg, item, last))
       }
     }
@@ -299,13 +317,14 @@ pub spec fn is_fair<Item: Equal + Owned, Cursor: Owned, Failure: Owned>(
   at_start: [Item],
   steps: [Step<Item, Cursor>],
   turns: [Turn<Cursor>],
+  is_finished: Bool,
   leg: Int,
   precedes: fn(Item, Item) -> Bool,
 ) -> Bool {
   sequence = steady_sequence(at_start, steps, turns, leg)
   0 <= leg <= turns.size and match fault {
-    :skipped(item) =>
-      is_steady(at_start, steps, item) and is_skipped(at_start, steps, turns, leg, precedes, item)
+    :skipped(item) => is_steady(at_start, steps, item)
+      and is_skipped(at_start, steps, turns, is_finished, leg, precedes, item)
     :repeated(item) => is_steady(at_start, steps, item) and sequence.count(each => each == item) > 1
     :misordered(early, late) => is_steady(at_start, steps, early)
       and is_steady(at_start, steps, late)
@@ -321,14 +340,18 @@ spec fn comes_first<Item: Equal + Owned, Cursor: Owned, Failure: Owned>(
   at_start: [Item],
   steps: [Step<Item, Cursor>],
   turns: [Turn<Cursor>],
+  is_finished: Bool,
   leg: Int,
   precedes: fn(Item, Item) -> Bool,
 ) -> Bool {
   (fault is :repeated(_)) == has_repeat(steady_sequence(at_start, steps, turns, leg))
     and if fault is :misordered(_, _)
-        and (ends_on_last_page(steps, turns, leg) or is_transitive(at_start, precedes)) {
-          every item in at_start { not is_skipped(at_start, steps, turns, leg, precedes, item) }
-        }
+        and (ends_on_last_page(steps, turns, is_finished, leg)
+          or is_transitive(at_start, precedes)) {
+            every item in at_start {
+              not is_skipped(at_start, steps, turns, is_finished, leg, precedes, item)
+            }
+          }
 }
 
 spec fn has_repeat<Item: Equal + Owned>(sequence: [Item]) -> Bool {
@@ -339,12 +362,13 @@ spec fn is_skipped<Item: Equal + Owned, Cursor: Owned>(
   at_start: [Item],
   steps: [Step<Item, Cursor>],
   turns: [Turn<Cursor>],
+  is_finished: Bool,
   leg: Int,
   precedes: fn(Item, Item) -> Bool,
   item: Item,
 ) -> Bool {
   is_still_ahead(at_start, steps, turns, leg, item)
-    and (ends_on_last_page(steps, turns, leg)
+    and (ends_on_last_page(steps, turns, is_finished, leg)
       or any other in steady_sequence(at_start, steps, turns, leg) {
         is_before(precedes, leg, item, other)
       })
@@ -368,9 +392,10 @@ spec fn is_still_ahead<Item: Equal + Owned, Cursor: Owned>(
 spec fn ends_on_last_page<Item: Owned, Cursor: Owned>(
   steps: [Step<Item, Cursor>],
   turns: [Turn<Cursor>],
+  is_finished: Bool,
   leg: Int,
 ) -> Bool {
-  turn = turns.get(leg) else return true
+  turn = turns.get(leg) else return is_finished
   steps.get(turn.step) is some(:fetched(page)) and page.next is none
 }
 

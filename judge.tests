@@ -5,7 +5,7 @@ fn page(items: [Int]) -> Step<Int, Int> { :fetched(Page { items: copy items, nex
 fn inserted(item: Int) -> Step<Int, Int> { :inserted(Insertion { key: item, item }) }
 
 fn judged(at_start: [Int], steps: [Step<Int, Int>]) -> Fault<Int, Int, ()>? {
-  find_fault<Int, Int, ()>(at_start, steps, [], (a, b) => a < b)?.fault
+  find_fault<Int, Int, ()>(at_start, steps, [], true, (a, b) => a < b)?.fault
 }
 
 test "a walk that shows each item once, in order, passes" {
@@ -45,7 +45,7 @@ test "an item that came or went doesn't hide two others that are out of order" {
 
 test "items that the ordering leaves tied may come in either order" {
   steps = [page([12]), page([11, 20])]
-  expect find_fault<Int, Int, ()>([11, 12, 20], steps, [], (a, b) => a / 10 < b / 10) is none
+  expect find_fault<Int, Int, ()>([11, 12, 20], steps, [], true, (a, b) => a / 10 < b / 10) is none
 }
 
 // A page that isn't the last.
@@ -54,7 +54,7 @@ fn more(items: [Int]) -> Step<Int, Int> { :fetched(Page { items: copy items, nex
 // Judges a walk over the items 1 to 6, which turns on the pages at these positions.
 fn turned(steps: [Step<Int, Int>], positions: [Size]) -> (Int, Fault<Int, Int, ()>)? {
   turns = positions.map(step => Turn<Int> { step, direction: :backward, cursor: 0 })
-  found = try find_fault<Int, Int, ()>([1, 2, 3, 4, 5, 6], steps, turns, (a, b) => a < b)
+  found = try find_fault<Int, Int, ()>([1, 2, 3, 4, 5, 6], steps, turns, true, (a, b) => a < b)
   (found.leg, found.fault)
 }
 
@@ -99,12 +99,34 @@ test "an item that's deleted in one leg isn't blamed in another" {
 test "an item that ties with the last one shown may be on either side of a turn" {
   steps = [more([12]), more([13]), page([12])]
   turns = [Turn<Int> { step: 1, direction: :backward, cursor: 0 }]
-  expect find_fault<Int, Int, ()>([11, 12, 13, 14], steps, turns, (a, b) => a / 10 < b / 10) is none
+  expect find_fault<Int, Int, ()>([11, 12, 13, 14], steps, turns, true, (a, b) => a / 10 < b / 10)
+    is none
 }
 
 test "a skip in a walk that turns comes with the first item that belongs after it" {
   steps = [more([1, 2, 3, 4]), page([5, 6]), more([4, 2]), page([1])]
   turns = [Turn<Int> { step: 1, direction: :backward, cursor: 0 }]
-  expect find_fault<Int, Int, ()>([1, 2, 3, 4, 5, 6], steps, turns, (a, b) => a < b)
+  expect find_fault<Int, Int, ()>([1, 2, 3, 4, 5, 6], steps, turns, true, (a, b) => a < b)
     == Finding<Int, Int, ()> { leg: 1, fault: :skipped(3), skipped_to: 2 }
+}
+
+// Judges a walk over the items 1 to 6, which stopped while it still had a cursor to send.
+fn unfinished(steps: [Step<Int, Int>], positions: [Size] = []) -> Finding<Int, Int, ()>? {
+  turns = positions.map(step => Turn<Int> { step, direction: :backward, cursor: 0 })
+  find_fault<Int, Int, ()>([1, 2, 3, 4, 5, 6], steps, turns, false, (a, b) => a < b)
+}
+
+test "an unfinished walk isn't blamed for what it never got to" {
+  expect unfinished([more([])]) is none
+  expect unfinished([more([1, 2]), more([3, 4])]) is none
+  expect unfinished([more([1, 2]), more([3, 4])], [1]) is none
+  expect unfinished([more([1, 2]), page([3, 4, 5, 6]), more([2])], [1]) is none
+}
+
+test "an unfinished walk is blamed for what it has already got wrong" {
+  expect unfinished([more([1, 2]), more([2, 3])])?.fault == :repeated(2)
+  expect unfinished([more([2, 1])])?.fault == :misordered(2, 1)
+  expect unfinished([more([1, 2]), more([4, 5])])
+    == Finding<Int, Int, ()> { leg: 0, fault: :skipped(3), skipped_to: 4 }
+  expect unfinished([more([1, 2]), page([3, 4])], [1])?.fault == :skipped(5)
 }

@@ -318,7 +318,8 @@ pub data Story<Item: Owned, Cursor: Owned, Failure: Owned> {
   // Turns cut a walk into legs. The fault is about one of them, which follows this many turns.
   turns: List<Turn<Cursor>> = [],
   faulty_leg: Size = 0,
-  // If a walk that turned skipped an item, the first in that leg that belongs after it, if any.
+  // If a walk that turned or was cut short skipped an item, the first in that leg that belongs
+  // after it, if any.
   skipped_to: Item? = none,
 }
 

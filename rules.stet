@@ -22,6 +22,7 @@ pub spec fn has_passed<L: Listing>(record: RecordOf<L>, existing: [L.Item]) -> B
       at_start<L>(record, existing),
       record.steps,
       record.turns,
+      true,
       (a, b) => belongs_before(last.listing, last.start, a, b),
     )
 }
@@ -55,6 +56,7 @@ pub spec fn is_at_fault<L: Listing>(
       at_start<L>(record, existing),
       record.steps,
       record.turns,
+      true,
       leg,
       (a, b) => belongs_before(last.listing, last.start, a, b),
     )

@@ -46,7 +46,9 @@ pub fn tell<Item: Equal + Copy + Owned + Shown, Cursor: Owned + Shown, Failure: 
     lines.push("  {turn_line(done + 1, story.turns[done])}")
   }
 
-  lines.push(if story.turns.is_empty() { conclusion(story.fault) } else { leg_conclusion(story) })
+  // A walk that was cut short might still have shown the item, so it isn't said never to appear.
+  is_plain = story.turns.is_empty() and story.skipped_to is none
+  lines.push(if is_plain { conclusion(story.fault) } else { leg_conclusion(story) })
   lines.join("\n")
 }
 
@@ -191,12 +193,14 @@ fn conclusion<Item: Owned + Shown, Cursor: Owned + Shown, Failure: Owned + Shown
   }
 }
 
-// The conclusion of a walk that turned, which only speaks of the faulty leg.
+// The conclusion of a walk that turned or was cut short, which only speaks of the faulty leg.
 fn leg_conclusion<Item: Owned + Shown, Cursor: Owned + Shown, Failure: Owned + Shown>(
   story: Story<Item, Cursor, Failure>,
 ) -> Text {
   leg = story.faulty_leg
-  going = if leg == 0 {
+  going = if story.turns.is_empty() {
+    "going {story.direction}"
+  } else if leg == 0 {
     "going {story.direction} before turn 1"
   } else {
     "going {story.turns[leg - 1].direction} from turn {leg}"

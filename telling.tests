@@ -205,3 +205,10 @@ test last_line_of {
   2, :stuck("a")       => "Stuck: going forward from turn 2, the cursor a came around again, with no new item in between."
   2, :endless(6)       => "Endless: going forward from turn 2, 6 pages in a row had no new item, which is more than max_idle_pages."
 }
+
+test "a skip in a walk that was cut short says which item was shown past it" {
+  story = turned(singles([1, 3]), [], 0, :skipped(2))
+  expect tell(Story { ..story, skipped_to: 3 }).lines().last()
+    == "Skipped: 2 was there for the whole walk, and was missed going forward, though 3 belongs "
+      + "after it and appeared."
+}

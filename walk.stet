@@ -145,7 +145,13 @@ fn judge_walk<L: Listing>(
 
   at_start = setup.map(insertion => insertion.item) + stock.existing.keys()
   prove identical(at_start[..], rules.at_start<L>(record, stock.existing.keys()))
-  judge.find_fault(at_start, walk.steps, walk.turns, (a, b) => precedes(listing, direction, a, b))
+  judge.find_fault(
+    at_start,
+    walk.steps,
+    walk.turns,
+    true,
+    (a, b) => precedes(listing, direction, a, b),
+  )
 }
 
 // Fetches pages up to the last leg's last one, or up to a fault that ends the walk early. It can't
