@@ -2,7 +2,7 @@
 // trait's member, so the claims about what was done to the listing read this log. Only proofs have
 // it, apart from its count of calls, and only this module can write in it.
 
-import ./paging { Direction, Insertion, Listing, Page, PageSize, Request, Step, Turn }
+import ./paging { CallLimit, Direction, Insertion, Listing, Page, PageSize, Request, Step, Turn }
 
 // What was done to the listing for one walk.
 pub spec data Record<Item: Key + Owned, Cursor: Key + Owned, State> {
@@ -58,6 +58,11 @@ pub spec fn Record.may_turn(self, turn: Turn<Cursor>) -> Bool {
     and turn.cursor == page.back
 }
 
+// Whether the walk went on to a last page, or to a turn with no way back.
+pub spec fn Record.is_finished(self) -> Bool {
+  @last_fetch is some(last) and last.onward().cursor is none
+}
+
 // The walk started in this direction, and kept to this page size.
 pub spec fn Record.was_asked_for(self, direction: Direction, size: PageSize) -> Bool {
   if @last_fetch is some(last) { last.start == direction and last.request.size == size }
@@ -103,6 +108,13 @@ pub unique type CallLog<L: Listing> {
   pub readonly current: ProofOnly<Record<L.Item, L.Cursor, L>>,
   // The calls so far, including those that failed.
   pub readonly calls: Int = 0,
+  pub readonly max_calls: CallLimit?,
+}
+  claim @calls >= 0 and if @max_calls is some(limit) { @calls <= limit }
+
+// Whether this many more calls would be within the limit.
+pub fn CallLog.has_room_for(self, more: Int) -> Bool {
+  if @max_calls is some(limit) { more <= limit - @calls } else { true }
 }
 
 pub spec fn CallLog.latest(self) -> Record<L.Item, L.Cursor, L> {
@@ -116,11 +128,12 @@ pub spec fn CallLog.is_all_undone(self) -> Bool {
   }
 }
 
-pub fn CallLog.new(existing: [L.Item]) -> CallLog<L> {
+pub fn CallLog.new(existing: [L.Item], max_calls: CallLimit?) -> CallLog<L> {
   CallLog {
     existing: proof_only(existing),
     finished: proof_only([]),
     current: proof_only(Record<L.Item, L.Cursor, L> {}),
+    max_calls,
   }
 }
 
@@ -129,7 +142,7 @@ internal fn CallLog.fetch(
   edit listing: L,
   request: Request<L.Cursor>,
 ) -> Page<L.Item, L.Cursor> {
-  proved require @current.may_fetch(request)
+  proved require @current.may_fetch(request) and @has_room_for(1)
 
   @calls += 1
   page = listing.fetch(request)
@@ -157,7 +170,8 @@ internal fn CallLog.turn(edit self, turn: Turn<L.Cursor>) {
   )
 }
 
-pub fn CallLog.insert(edit self, edit listing: L, key: Size) -> Insertion<L.Item> {
+internal fn CallLog.insert(edit self, edit listing: L, key: Size) -> Insertion<L.Item> {
+  proved require @has_room_for(1)
   claim every item: L.Item {
     @current.surplus(item)
       == (old @current).surplus(item) + if succeeds and item == result.item { 1 } else { 0 }
@@ -193,7 +207,7 @@ pub spec fn CallLog.may_delete(self, item: L.Item) -> Bool {
 }
 
 internal fn CallLog.delete(edit self, edit listing: L, item: L.Item) {
-  proved require @may_delete(item)
+  proved require @may_delete(item) and @has_room_for(1)
 
   @calls += 1
   listing.delete(item)
@@ -202,7 +216,7 @@ internal fn CallLog.delete(edit self, edit listing: L, item: L.Item) {
 
 // Deletes an item once its walk is over, even if the task has been canceled.
 internal fn CallLog.clean_up(edit self, edit listing: L, item: L.Item) {
-  proved require @may_delete(item)
+  proved require @may_delete(item) and @has_room_for(1)
 
   @calls += 1
   as_cleanup(() => listing.delete(item)) catch failure {

@@ -177,7 +177,9 @@ spec fn really_happened<L: Listing>(
   stock: Stock<L>,
   story: Story<L.Item, L.Cursor, L.Failure>,
 ) -> Bool {
-  any record in stock.log.finished { rules.is_told_by<L>(record, stock.existing.keys(), story) }
+  any record in stock.log.finished {
+    rules.is_told_by<L>(record, stock.existing.keys(), stock.log.max_calls, story)
+  }
 }
 
 // Every story comes from a walk that was really made, and has the same kind of fault as the first.
@@ -226,6 +228,8 @@ pub data Options {
   turning: Bool = false,
 }
 
+pub type CallLimit = Int where it >= 0
+
 pub type Verdict<Item: Owned, Cursor: Owned, Failure: Owned> =
   | holds(Coverage)
   | broken(Story<Item, Cursor, Failure>)
@@ -250,6 +254,9 @@ pub data Coverage {
   turns: Int = 0,
   // The fetches, insertions and deletions of the whole check.
   calls: Int = 0,
+  // The planned walks that the limit on calls left no room to start, or to finish. They aren't
+  // among `walks`.
+  left_out: Int = 0,
 }
 
 fn Coverage.add(edit self, more: Coverage) {
@@ -257,6 +264,7 @@ fn Coverage.add(edit self, more: Coverage) {
   @boundaries += more.boundaries
   @edits += more.edits
   @turns += more.turns
+  @left_out += more.left_out
 }
 
 // The listing under test. Nothing else may change it while it's being checked.

@@ -44,7 +44,7 @@ pub fn logged_fetch(
 ) {
   spec was = old log.current
 
-  proved require log.current.may_fetch(request)
+  proved require log.current.may_fetch(request) and log.has_room_for(1)
   claim Database.fetch.calls.size == 1 and Database.fetch(request) called
   claim log.calls == old log.calls + 1
   claim if fails { log.current == was }
@@ -70,6 +70,7 @@ pub fn logged_fetch(
 pub fn logged_insert(edit log: CallLog<AnyListing>, edit listing: AnyListing, key: Size) {
   spec was = old log.current
 
+  proved require log.has_room_for(1)
   claim Database.insert.calls.size == 1 and Database.insert(key) called
   claim log.calls == old log.calls + 1
   claim if fails { log.current == was and Database.insert returned none }
@@ -92,7 +93,7 @@ pub fn logged_insert(edit log: CallLog<AnyListing>, edit listing: AnyListing, ke
 pub fn logged_delete(edit log: CallLog<AnyListing>, edit listing: AnyListing, item: Int) {
   spec was = old log.current
 
-  proved require log.may_delete(item)
+  proved require log.may_delete(item) and log.has_room_for(1)
   claim Database.delete.calls.size == 1 and Database.delete(item) called
   claim log.calls == old log.calls + 1
   claim succeeds == (Database.delete returned true)
@@ -105,7 +106,7 @@ pub fn logged_delete(edit log: CallLog<AnyListing>, edit listing: AnyListing, it
 pub fn logged_clean_up(edit log: CallLog<AnyListing>, edit listing: AnyListing, item: Int) {
   spec was = old log.current
 
-  proved require log.may_delete(item)
+  proved require log.may_delete(item) and log.has_room_for(1)
   claim Database.delete.calls.size == 1 and Database.delete(item) called
   claim log.calls == old log.calls + 1
   claim succeeds == (Database.delete returned true)

@@ -3,7 +3,7 @@
 
 import ./calls { Record }
 import ./judge
-import ./paging { Direction, Fault, Listing, Story }
+import ./paging { CallLimit, Direction, Fault, Listing, Story }
 import ./walk { Trial }
 
 type RecordOf<L: Listing> = Record<L.Item, L.Cursor, L>
@@ -14,24 +14,24 @@ pub spec fn is_walk_of<L: Listing>(record: RecordOf<L>, trial: Trial) -> Bool {
     and record.was_asked_for(trial.direction, trial.page_size)
 }
 
-// The walk went on to its end, and each leg showed the steady items on its way once and in order.
+// As far as the walk went, each leg showed the steady items on its way once and in order.
 pub spec fn has_passed<L: Listing>(record: RecordOf<L>, existing: [L.Item]) -> Bool {
-  record.last_fetch is some(last)
-    and last.onward().cursor is none
-    and judge.is_faultless(
-      at_start<L>(record, existing),
-      record.steps,
-      record.turns,
-      true,
-      (a, b) => belongs_before(last.listing, last.start, a, b),
-    )
+  last = record.last_fetch else return record.is_blank()
+  judge.is_faultless(
+    at_start<L>(record, existing),
+    record.steps,
+    record.turns,
+    record.is_finished(),
+    (a, b) => belongs_before(last.listing, last.start, a, b),
+  )
 }
 
-// The story has just this walk's calls and turns, in order. If it blames an item, the walk went on
-// to its end, and the item really was at fault in the leg that the story names.
+// The story has just this walk's calls and turns, in order. If it blames an item, the item really
+// was at fault in the leg that the story names, and only a limit kept the walk from its end.
 pub spec fn is_told_by<L: Listing>(
   record: RecordOf<L>,
   existing: [L.Item],
+  max_calls: CallLimit?,
   story: Story<L.Item, L.Cursor, L.Failure>,
 ) -> Bool {
   story.setup == record.setup
@@ -40,6 +40,7 @@ pub spec fn is_told_by<L: Listing>(
     and record.was_asked_for(story.direction, story.page_size)
     and if story.fault is :skipped(_) | :repeated(_) | :misordered(_, _) {
       is_at_fault<L>(record, existing, story.faulty_leg, story.fault)
+        and (record.is_finished() or max_calls is not none)
     }
 }
 
@@ -50,13 +51,12 @@ pub spec fn is_at_fault<L: Listing>(
   fault: Fault<L.Item, L.Cursor, L.Failure>,
 ) -> Bool {
   record.last_fetch is some(last)
-    and last.onward().cursor is none
     and judge.is_fair(
       fault,
       at_start<L>(record, existing),
       record.steps,
       record.turns,
-      true,
+      record.is_finished(),
       leg,
       (a, b) => belongs_before(last.listing, last.start, a, b),
     )

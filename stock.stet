@@ -3,7 +3,7 @@
 
 import ./calls { CallLog, Record }
 import ./judge
-import ./paging { Insertion, Listing, Misuse, Page, Request, Turn }
+import ./paging { CallLimit, Insertion, Listing, Misuse, Page, Request, Turn }
 
 pub unique type Stock<L: Listing> {
   // The items that were there before the check.
@@ -25,8 +25,10 @@ pub unique type Stock<L: Listing> {
   }
   claim @log.current.cleared.is_empty() and @log.current.refused.is_empty()
   claim every record in @log.finished { record.is_tidy() }
+  // The limit always leaves enough calls to clean up.
+  claim @log.has_room_for(@planted.size)
 
-pub fn Stock.new(existing: [L.Item]) -> Stock<L> {
+pub fn Stock.new(existing: [L.Item], max_calls: CallLimit? = none) -> Stock<L> {
   claim if succeeds {
     every item: L.Item { result.existing.has(item) == existing.has(item) }
   }
@@ -36,8 +38,16 @@ pub fn Stock.new(existing: [L.Item]) -> Stock<L> {
 
   // Two equal items would be taken for one that's repeated.
   if judge.first_repeat(existing) is not none { fail Misuse.indistinct_items }
-  Stock { existing: Set.of(existing), keys: Map(), planted: Set(), log: CallLog(existing) }
+  Stock {
+    existing: Set.of(existing),
+    keys: Map(),
+    planted: Set(),
+    log: CallLog(existing, max_calls),
+  }
 }
+
+// Whether this many more calls can be made, besides those that would delete what's planted.
+pub fn Stock.can_afford(self, calls: Int) -> Bool { @log.has_room_for(calls + @planted.size) }
 
 // Whether the item has been in the listing at any time since the walk was set up.
 pub fn Stock.knows(self, item: L.Item) -> Bool { @keys.has(item) or @existing.has(item) }
@@ -47,7 +57,7 @@ internal fn Stock.fetch(
   edit listing: L,
   request: Request<L.Cursor>,
 ) -> Page<L.Item, L.Cursor> {
-  proved require @log.current.may_fetch(request)
+  proved require @log.current.may_fetch(request) and @can_afford(1)
 
   @log.fetch(edit listing, request)
 }
@@ -58,9 +68,11 @@ internal fn Stock.turn(edit self, turn: Turn<L.Cursor>) {
   @log.turn(turn)
 }
 
-pub fn Stock.insert(edit self, edit listing: L, key: Size) -> Insertion<L.Item> {
+internal fn Stock.insert(edit self, edit listing: L, key: Size) -> Insertion<L.Item> {
   spec was = old @log.current
 
+  // The item will have to be deleted too.
+  proved require @can_afford(2)
   claim identical(@log.finished, old @log.finished)
   claim if succeeds {
     @log.current.went_smoothly() == (old @log.current).went_smoothly()
@@ -89,7 +101,10 @@ pub fn Stock.insert(edit self, edit listing: L, key: Size) -> Insertion<L.Item> 
 }
 
 // Deletes the item if it's one that was planted and is still there, and says whether it was.
-pub fn Stock.delete(edit self, edit listing: L, item: L.Item) -> Bool {
+internal fn Stock.delete(edit self, edit listing: L, item: L.Item) -> Bool {
+  // A call is kept back for each item, but if this one fails, the cleanup makes another.
+  proved require @can_afford(1)
+
   if not @planted.has(item) { return false }
   @log.delete(edit listing, item)
   @planted.swap_remove(item)

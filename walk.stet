@@ -1,12 +1,13 @@
 // Runs one trial: fills the listing, walks it from one end while editing it and turning around,
-// judges what it showed, and empties it again.
+// judges what it showed, and empties it again. A walk that can't be afforded is left out, or cut
+// short.
 
 import ./calls { Record }
 import ./changes { Boundary, Change, Edit }
 import ./judge { Finding }
 import ./paging {
-  Coverage, Direction, Fault, Insertion, Listing, Page, PageSize, Request, Step, Story, Turn,
-  Verdict,
+  CallLimit, Coverage, Direction, Fault, Insertion, Listing, Page, PageSize, Request, Step, Story,
+  Turn, Verdict,
 }
 import ./progress { Progress }
 import ./rules
@@ -33,7 +34,8 @@ type Walk<Item: Key + Owned, Cursor: Key + Owned> {
   behind: Set<Item> = Set(),
   steps: List<Step<Item, Cursor>> = [],
   turns: List<Turn<Cursor>> = [],
-  coverage: Coverage = Coverage { walks: 1 },
+  coverage: Coverage = Coverage {},
+  is_cut_short: Bool = false,
 }
 
 // The walk's own steps and turns are those in the log, and it only counts edits or turns if it
@@ -46,18 +48,25 @@ spec fn is_in_step<L: Listing>(stock: Stock<L>, walk: Walk<L.Item, L.Cursor>) ->
     and (walk.coverage.turns == 0 or stock.log.current.has_turn())
 }
 
-// The walk that was logged is the one that the trial asked for, and the verdict is true of it.
+// The walk that was logged is the one that the trial asked for, and the verdict is true of it. One
+// that holds counts as made if it was finished, and otherwise as left out, which takes a limit.
 spec fn is_right<L: Listing>(
   verdict: Verdict<L.Item, L.Cursor, L.Failure>,
   record: Record<L.Item, L.Cursor, L>,
   existing: [L.Item],
+  max_calls: CallLimit?,
   trial: Trial,
 ) -> Bool {
-  rules.is_walk_of<L>(record, trial) and match verdict {
+  match verdict {
     :holds(coverage) => rules.has_passed<L>(record, existing)
+      and (record.is_blank() or rules.is_walk_of<L>(record, trial))
+      and coverage.walks == (if record.is_finished() { 1 } else { 0 })
+      and coverage.left_out == 1 - coverage.walks
+      and (record.is_finished() or max_calls is not none)
       and (coverage.edits == 0 or record.has_edit())
       and (coverage.turns == 0 or record.has_turn())
-    :broken(story) => rules.is_told_by<L>(record, existing, story)
+    :broken(story) =>
+      rules.is_walk_of<L>(record, trial) and rules.is_told_by<L>(record, existing, max_calls, story)
   }
 }
 
@@ -70,7 +79,7 @@ internal fn run<L: Listing>(
   claim stock.log.current.is_blank()
   claim identical(stock.log.finished, old stock.log.finished + [stock.log.latest()])
   claim if succeeds {
-    is_right(result, stock.log.latest(), stock.existing.keys(), trial)
+    is_right(result, stock.log.latest(), stock.existing.keys(), stock.log.max_calls, trial)
   }
 
   claim if succeeds and (old stock).log.is_all_undone() { stock.log.is_all_undone() }
@@ -93,8 +102,11 @@ fn fill_and_walk<L: Listing>(
   claim identical(stock.log.finished, old stock.log.finished)
   claim if succeeds {
     stock.log.current.went_smoothly()
-      and is_right(result, stock.log.current, stock.existing.keys(), trial)
+      and is_right(result, stock.log.current, stock.existing.keys(), stock.log.max_calls, trial)
   }
+
+  // The least that it can take is one fetch, and an insertion and a deletion for each key.
+  if not stock.can_afford(1 + 2 * trial.keys.size) { return :holds(Coverage { left_out: 1 }) }
 
   var setup = List<Insertion<L.Item>>()
   for key in trial.keys { setup.push(stock.insert(edit listing, key)) }
@@ -110,6 +122,7 @@ fn fill_and_walk<L: Listing>(
     none => judge_walk(listing, stock, setup, walk, trial.direction)
   }
 
+  if walk.is_cut_short { walk.coverage.left_out = 1 } else { walk.coverage.walks = 1 }
   Finding { leg, fault, skipped_to } = take found else return :holds(walk.coverage)
   :broken(Story {
     direction: trial.direction,
@@ -134,7 +147,7 @@ fn judge_walk<L: Listing>(
 
   proved require record.setup == setup and record.steps == walk.steps and record.turns == walk.turns
   proved require record.last_fetch is some(last)
-    and last.onward().cursor is none
+    and record.is_finished() != walk.is_cut_short
     and last.start == direction
     and identical(last.listing, listing)
 
@@ -149,14 +162,14 @@ fn judge_walk<L: Listing>(
     at_start,
     walk.steps,
     walk.turns,
-    true,
+    not walk.is_cut_short,
     (a, b) => precedes(listing, direction, a, b),
   )
 }
 
-// Fetches pages up to the last leg's last one, or up to a fault that ends the walk early. It can't
-// go on forever, since it only turns so often, only so many items are known, and only so many pages
-// in a row may lack a new one.
+// Fetches pages up to the last leg's last one, a fault that ends the walk early, or the limit on
+// calls. It can't go on forever, since it only turns so often, only so many items are known, and
+// only so many pages in a row may lack a new one.
 fn follow_cursors<L: Listing>(
   edit listing: L,
   edit stock: Stock<L>,
@@ -166,6 +179,8 @@ fn follow_cursors<L: Listing>(
   proved require is_in_step(stock, walk)
     and walk.steps.is_empty()
     and stock.log.current.last_fetch is none
+    and not walk.is_cut_short
+    and stock.can_afford(1)
   claim identical(stock.log.finished, old stock.log.finished)
   claim if succeeds {
     is_in_step(stock, walk) and stock.log.current.setup == old stock.log.current.setup
@@ -173,13 +188,16 @@ fn follow_cursors<L: Listing>(
 
   claim stock.log.current.was_asked_for(trial.direction, trial.page_size)
 
-  // It only stops without a fault where there's no cursor to send, and leaves those about an item
-  // to the judge.
+  // It only stops without a fault where there's no cursor to send, or it's cut short, and leaves
+  // those about an item to the judge.
   claim if succeeds and result is none {
     stock.log.current.last_fetch is some(last)
-      and last.onward().cursor is none
+      and stock.log.current.is_finished() != walk.is_cut_short
       and identical(last.listing, listing)
   }
+
+  // It's only cut short if the calls that are left might not cover its edits and another fetch.
+  claim if walk.is_cut_short { not stock.can_afford(1 + 2 * trial.edits.size) }
 
   claim if succeeds {
     result is not some(:skipped(_) | :repeated(_) | :misordered(_, _))
@@ -241,7 +259,9 @@ fn follow_cursors<L: Listing>(
       }
     }
 
-    if trial.turns.get(walk.turns.size) is some(point) and has_reached(stock, walk, point, page) {
+    is_turning =
+      trial.turns.get(walk.turns.size) is some(point) and has_reached(stock, walk, point, page)
+    if is_turning {
       request.direction = request.direction.opposite()
       page = turn_around(edit stock, edit walk, request.direction, page)
     }
@@ -252,7 +272,22 @@ fn follow_cursors<L: Listing>(
 
     // A boundary counts only if it follows an inserted item, since an existing one can't be deleted
     // and has no known key.
-    if not (page.items.last() is some(last) and stock.keys.has(last)) { continue }
+    is_at_boundary = page.items.last() is some(last) and stock.keys.has(last)
+
+    // Edits are only made if the next fetch can be too, and an insertion has to be undone.
+    insertions = if is_at_boundary {
+      insertions_at(trial.edits, walk.turns.size, walk.boundaries + 1)
+    } else {
+      0
+    }
+
+    if not stock.can_afford(1 + 2 * insertions) {
+      walk.is_cut_short = true
+      return none
+    }
+
+    if is_turning { walk.coverage.turns += 1 }
+    if not is_at_boundary { continue }
     spec boundaries = walk.boundaries
     walk.boundaries += 1
     walk.coverage.boundaries += 1
@@ -263,6 +298,10 @@ fn follow_cursors<L: Listing>(
     )
     make_edits(edit listing, edit stock, edit walk, trial, request.direction, page.items)
   }
+}
+
+fn insertions_at(edits: [Edit], leg: Int, boundary: Int) -> Int {
+  edits.count(each => each.leg == leg and each.boundary == boundary and each.change is :insert(_))
 }
 
 // The trial's walk has just fetched a page of this listing, and this is how it goes on.
@@ -326,7 +365,6 @@ fn turn_around<L: Listing>(
   turn = Turn { step: walk.steps.size - 1, direction, cursor: page.back }
   stock.turn(turn)
   walk.turns.push(turn)
-  if page.back is not none { walk.coverage.turns += 1 }
 
   everything = Set.of(stock.keys.keys()).union(stock.existing)
   walk.behind = everything.difference(walk.progress.seen).difference(walk.behind)
@@ -346,6 +384,10 @@ fn make_edits<L: Listing>(
   page: [L.Item],
 ) {
   proved require is_in_step(stock, walk) and not walk.steps.is_empty()
+  proved require stock.can_afford(
+    1 + 2 * insertions_at(trial.edits, walk.turns.size, walk.boundaries)
+  )
+  claim if succeeds { stock.can_afford(1) }
   claim identical(stock.log.finished, old stock.log.finished)
   claim identical(stock.log.current.last_fetch, old stock.log.current.last_fetch)
   claim if succeeds { is_in_step(stock, walk) and not walk.steps.is_empty() }
@@ -409,6 +451,7 @@ fn make_change<L: Listing>(
   change: Change,
 ) {
   proved require is_in_step(stock, walk) and not walk.steps.is_empty()
+  proved require stock.can_afford(if change is :insert(_) { 2 } else { 1 })
   claim identical(stock.log.finished, old stock.log.finished)
   claim identical(stock.log.current.last_fetch, old stock.log.current.last_fetch)
   claim if succeeds { is_in_step(stock, walk) and not walk.steps.is_empty() }

@@ -338,3 +338,56 @@ test "a correct listing passes wherever it's turned and changed" (
   expect run_once(edit pager, planned, []) is :holds(tried) and tried.turns == pager.turns
   expect pager.rows.is_empty()
 }
+
+fn run_within(edit pager: Pager, trial: Trial, limit: CallLimit) -> Verdict<Row, Row, Trouble> {
+  var stock = Stock<Pager>.new([], limit)
+  run(edit pager, edit stock, trial)
+}
+
+test "a walk isn't started unless it can be set up, fetched from and undone" {
+  var pager = Pager {}
+  expect run_within(edit pager, trial(2, a_to_f), each(0, 12)) == :holds(Coverage { left_out: 1 })
+  expect pager.calls == 0
+}
+
+// It takes 19 calls: five fetches, and two for each of seven rows.
+fn busy_trial() -> Trial {
+  turning(
+    a_to_f,
+    [:last_page],
+    [
+      Edit { boundary: 1, change: :delete(:last_shown) },
+      Edit { leg: 1, boundary: 1, change: :insert(:tied_with_last) },
+    ],
+  )
+}
+
+test "a walk is cut short and undone if it runs out of calls, and only then" {
+  limit = each(13..=20)
+  var pager = Pager {}
+  :holds(tried) = run_within(edit pager, busy_trial(), limit) else panic("it was blamed")
+  expect (tried.walks, tried.left_out) == if limit < 19 { (0, 1) } else { (1, 0) }
+  expect pager.calls <= limit and pager.rows.is_empty() and tried.turns == pager.turns
+}
+
+test "whichever call fails, a walk stays within its limit and is undone" {
+  limit = each(13..=20)
+  var pager = Pager { failing_call: each(1..=20) }
+  _ = (run_within(edit pager, busy_trial(), limit) is :broken(_)) catch Trouble(_) { false }
+  expect pager.calls <= limit and pager.rows.all(row => row == pager.refused)
+}
+
+test "a walk that's cut short is still blamed for what it showed" {
+  var pager = Pager { quirk: :forward_way_back_from_last_row }
+  expect run_within(edit pager, turning(a_to_f, [:last_page]), 16) is :broken(story)
+    and story.fault is :repeated(_)
+    and story.steps.last() is some(:fetched(page))
+    and page.next is not none
+  expect pager.calls == 16 and pager.rows.is_empty()
+}
+
+test "a cursor that comes around on the last call that can be afforded is stuck" {
+  var shelf = Shelf { design: :from_key }, stock = Stock<Shelf>.new([], 6)
+  expect run(edit shelf, edit stock, trial(1, [10, 20])) is :broken(story)
+    and story.fault is :stuck(_)
+}
