@@ -68,8 +68,9 @@ pub spec fn Record.was_asked_for(self, direction: Direction, size: PageSize) -> 
   if @last_fetch is some(last) { last.start == direction and last.request.size == size }
 }
 
-// Whether an item was inserted or deleted after the first fetch, and before the cleanup.
-pub spec fn Record.has_edit(self) -> Bool { @steps.any(step => step is not :fetched(_)) }
+// Whether an item was inserted, or one deleted, after the first fetch and before the cleanup.
+pub spec fn Record.has_insertion(self) -> Bool { @steps.any(step => step is :inserted(_)) }
+pub spec fn Record.has_deletion(self) -> Bool { @steps.any(step => step is :deleted(_)) }
 
 // Whether the walk turned on a page that had a way back.
 pub spec fn Record.has_turn(self) -> Bool { @turns.any(turn => turn.cursor is not none) }

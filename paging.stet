@@ -4,12 +4,13 @@
 pub module
 
 import ./calls
-import ./plan
+import ./hazards { Hazard }
+import ./plan { Course }
 import ./rules
 import ./shrink
 import ./stock { Stock }
 import ./telling
-import ./walk { Trial }
+import ./walk { Outcome, Trial }
 
 // Walks the listing many times, and returns the story of the first fault that it finds. It deletes
 // all that it inserts. A `fetch` that fails is a fault, but a failure of `insert` or `delete` is
@@ -53,48 +54,24 @@ fn search<L: Listing>(
   claim stock.log.current.is_blank() and every record in stock.log.finished { record.is_tidy() }
 
   var total = Coverage {}
-  page_sizes = options.page_sizes.sorted()
-  for sizes_done, page_size in page_sizes {
+  courses = plan.courses(options)
+  for batch in courses.chunks(1) {
     invariant all_passed(stock) and stock.log.is_all_undone()
 
-    // The smaller page sizes have been tried in each direction.
-    invariant were_tried(stock, page_sizes[..sizes_done], options.directions, options)
-
-    for ways_done, direction in options.directions {
-      invariant were_tried(stock, page_sizes[..sizes_done], options.directions, options)
-      invariant were_tried(stock, [page_size], options.directions[..ways_done], options)
-
-      // Passing would say that edits had been tried at boundaries, when none was made.
-      edits_before = total.edits
-      trials = plan.trials(direction, page_size, stock.existing.size, options.max_idle_pages)
-      if take first_story(edit listing, edit stock, edit total, trials, options) is some(story) {
-        return :broken(story)
-      }
-
-      if total.edits == edits_before { fail Misuse.never_paged(direction, page_size) }
-      if not options.turning { continue }
-
-      // The same goes for turns.
-      turns_before = total.turns
-      turning =
-        plan.turning_trials(direction, page_size, stock.existing.size, options.max_idle_pages)
-      if take first_story(edit listing, edit stock, edit total, turning, options) is some(story) {
-        return :broken(story)
-      }
-
-      if total.turns == turns_before { fail Misuse.never_paged(direction, page_size) }
+    if take try_courses(edit listing, edit stock, edit total, batch, options) is some(story) {
+      return :broken(story)
     }
   }
 
   :holds(Coverage { ..total, calls: stock.log.calls })
 }
 
-// Makes each walk until one has a fault, and adds those that pass to the total.
-fn first_story<L: Listing>(
+// Makes the walks of these courses until one has a fault, and adds those that pass to the total.
+fn try_courses<L: Listing>(
   edit listing: L,
   edit stock: Stock<L>,
   edit total: Coverage,
-  trials: [Trial],
+  courses: [Course],
   options: Options,
 ) -> Story<L.Item, L.Cursor, L.Failure>? {
   proved require all_passed(stock) and stock.log.is_all_undone()
@@ -103,36 +80,36 @@ fn first_story<L: Listing>(
   claim if succeeds { stock.log.is_all_undone() }
   claim if succeeds and result is some(story) { really_happened(stock, story) }
   claim if succeeds and result is none {
-    all_passed(stock)
-      and (old stock.log.finished).is_prefix_of(stock.log.finished)
-      and were_made(stock, trials)
-      and is_backed(stock, trials, old total, total)
+    all_passed(stock) and (old stock.log.finished).is_prefix_of(stock.log.finished)
   }
 
+  trials = courses.flat_map(course => course.trials(stock.existing.size, options.max_idle_pages))
+  var landings = Set<(Course, Hazard)>()
   for trial in trials {
     // Each walk so far has passed, and been undone.
     invariant all_passed(stock) and stock.log.is_all_undone()
 
-    match take walk.run(edit listing, edit stock, trial) {
+    Outcome { verdict, landed } = take walk.run(edit listing, edit stock, trial)
+    match take verdict {
       :holds(coverage) => total.add(coverage)
       :broken(story) => return shortest_story(edit listing, edit stock, trial, story, options)
     }
+
+    for hazard in landed { landings.add((plan.course_of(trial), hazard)) }
+  }
+
+  for course in courses {
+    if refusal(course, landings) is some(misuse) { fail misuse }
   }
 
   none
 }
 
-// The counts of edits and turns have only changed if a walk like one of these trials made one.
-spec fn is_backed<L: Listing>(
-  stock: Stock<L>,
-  trials: [Trial],
-  before: Coverage,
-  after: Coverage,
-) -> Bool {
-  (after.edits == before.edits
-      or any trial in trials { was_edited(stock, trial.direction, trial.page_size) })
-    and (after.turns == before.turns
-      or any trial in trials { was_turned(stock, trial.direction, trial.page_size) })
+// Passing would say that edits or turns had been tried at boundaries, when none was made.
+fn refusal(course: Course, landings: Set<(Course, Hazard)>) -> Misuse? {
+  signs: List<Hazard> = if course.is_turning { [:turn] } else { [:insertion, :deletion] }
+  if signs.any(hazard => landings.has((course, hazard))) { return none }
+  :never_paged(course.direction, course.page_size)
 }
 
 spec fn all_passed<L: Listing>(stock: Stock<L>) -> Bool {
@@ -148,12 +125,13 @@ spec fn were_tried<L: Listing>(
   every size in sizes {
     every direction in directions {
       were_made(stock, plan.trials(direction, size, stock.existing.size, options.max_idle_pages))
-        and was_edited(stock, direction, size)
+        and (was_landed(stock, direction, size, :insertion)
+          or was_landed(stock, direction, size, :deletion))
         and if options.turning {
           were_made(
             stock,
             plan.turning_trials(direction, size, stock.existing.size, options.max_idle_pages),
-          ) and was_turned(stock, direction, size)
+          ) and was_landed(stock, direction, size, :turn)
         }
     }
   }
@@ -165,12 +143,15 @@ spec fn were_made<L: Listing>(stock: Stock<L>, trials: [Trial]) -> Bool {
   }
 }
 
-spec fn was_edited<L: Listing>(stock: Stock<L>, direction: Direction, size: PageSize) -> Bool {
-  any record in stock.log.finished { record.was_asked_for(direction, size) and record.has_edit() }
-}
-
-spec fn was_turned<L: Listing>(stock: Stock<L>, direction: Direction, size: PageSize) -> Bool {
-  any record in stock.log.finished { record.was_asked_for(direction, size) and record.has_turn() }
+spec fn was_landed<L: Listing>(
+  stock: Stock<L>,
+  direction: Direction,
+  size: PageSize,
+  hazard: Hazard,
+) -> Bool {
+  any record in stock.log.finished {
+    record.was_asked_for(direction, size) and rules.has_landed<L>(record, hazard)
+  }
 }
 
 spec fn really_happened<L: Listing>(
@@ -205,7 +186,8 @@ fn shortest_story<L: Listing>(
   shrink.shrink(trial, options.max_shrinking_walks, smaller => {
     invariant stock.log.is_all_undone() and really_happened(stock, story)
 
-    :broken(shorter) = walk.run(edit listing, edit stock, smaller) else return false
+    outcome = walk.run(edit listing, edit stock, smaller)
+    :broken(shorter) = take outcome.verdict else return false
     if shorter.fault.kind() != story.fault.kind() { return false }
     story = shorter
     true

@@ -1,9 +1,40 @@
-// Chooses the trials for one page size and direction. The simplest come first, so that the first
+// Chooses the trials for each page size and direction. The simplest come first, so that the first
 // fault to be found has a short story.
 
 import ./changes { Change, Edit, Place, Victims }
-import ./paging { Direction, PageSize }
+import ./paging { Direction, Options, PageSize }
 import ./walk { Trial, TurningPoint }
+
+// The walks that start in one direction at one page size: either those that turn, or the others.
+pub data Course { direction: Direction, page_size: PageSize, is_turning: Bool }
+
+pub fn courses(options: Options) -> List<Course> {
+  var all = List<Course>()
+  for page_size in options.page_sizes.sorted() {
+    for direction in options.directions {
+      all.push(Course { direction, page_size, is_turning: false })
+      if options.turning { all.push(Course { direction, page_size, is_turning: true }) }
+    }
+  }
+
+  all
+}
+
+pub fn Course.trials(self, existing_count: Size, max_idle_pages: Int) -> List<Trial> {
+  if @is_turning {
+    turning_trials(@direction, @page_size, existing_count, max_idle_pages)
+  } else {
+    trials(@direction, @page_size, existing_count, max_idle_pages)
+  }
+}
+
+pub fn course_of(trial: Trial) -> Course {
+  Course {
+    direction: trial.direction,
+    page_size: trial.page_size,
+    is_turning: not trial.turns.is_empty(),
+  }
+}
 
 // The lowest key, and how much the keys of neighbors that don't tie differ by.
 table Spacing | first: Size | step: Size {

@@ -2,6 +2,7 @@
 // and shares no code with what they check.
 
 import ./calls { Record }
+import ./hazards { Hazard }
 import ./judge
 import ./paging { CallLimit, Direction, Fault, Listing, Story }
 import ./walk { Trial }
@@ -12,6 +13,16 @@ type RecordOf<L: Listing> = Record<L.Item, L.Cursor, L>
 pub spec fn is_walk_of<L: Listing>(record: RecordOf<L>, trial: Trial) -> Bool {
   record.setup.map(insertion => insertion.key) == trial.keys
     and record.was_asked_for(trial.direction, trial.page_size)
+}
+
+// The walk was finished, and had this hazard. That a tie landed is only tested.
+pub spec fn has_landed<L: Listing>(record: RecordOf<L>, hazard: Hazard) -> Bool {
+  record.is_finished() and match hazard {
+    :tie => true
+    :insertion => record.has_insertion()
+    :deletion => record.has_deletion()
+    :turn => record.has_turn()
+  }
 }
 
 // As far as the walk went, each leg showed the steady items on its way once and in order.

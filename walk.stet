@@ -4,6 +4,7 @@
 
 import ./calls { Record }
 import ./changes { Boundary, Change, Edit }
+import ./hazards { Hazard }
 import ./judge { Finding }
 import ./paging {
   CallLimit, Coverage, Direction, Fault, Insertion, Listing, Page, PageSize, Request, Step, Story,
@@ -27,6 +28,12 @@ pub data Trial {
 // the last page with items. A leg that has too few boundaries turns on its last page too.
 pub type TurningPoint = after(Int) | last_page
 
+pub data Outcome<Item: Owned, Cursor: Owned, Failure: Owned> {
+  verdict: Verdict<Item, Cursor, Failure>,
+  // What the walk landed on its boundaries, if it passed and was finished.
+  landed: List<Hazard> = [],
+}
+
 type Walk<Item: Key + Owned, Cursor: Key + Owned> {
   // These three are about the current leg. What's behind it is what the leg before still had ahead.
   progress: Progress<Item, Cursor>,
@@ -38,33 +45,29 @@ type Walk<Item: Key + Owned, Cursor: Key + Owned> {
   is_cut_short: Bool = false,
 }
 
-// The walk's own steps and turns are those in the log, and it only counts edits or turns if it
-// made one.
+// The walk's own steps and turns are those in the log.
 spec fn is_in_step<L: Listing>(stock: Stock<L>, walk: Walk<L.Item, L.Cursor>) -> Bool {
   walk.steps == stock.log.current.steps
     and walk.turns == stock.log.current.turns
     and stock.log.current.went_smoothly()
-    and (walk.coverage.edits == 0 or stock.log.current.has_edit())
-    and (walk.coverage.turns == 0 or stock.log.current.has_turn())
 }
 
 // The walk that was logged is the one that the trial asked for, and the verdict is true of it. One
 // that holds counts as made if it was finished, and otherwise as left out, which takes a limit.
 spec fn is_right<L: Listing>(
-  verdict: Verdict<L.Item, L.Cursor, L.Failure>,
+  outcome: Outcome<L.Item, L.Cursor, L.Failure>,
   record: Record<L.Item, L.Cursor, L>,
   existing: [L.Item],
   max_calls: CallLimit?,
   trial: Trial,
 ) -> Bool {
-  match verdict {
+  match outcome.verdict {
     :holds(coverage) => rules.has_passed<L>(record, existing)
       and (record.is_blank() or rules.is_walk_of<L>(record, trial))
       and coverage.walks == (if record.is_finished() { 1 } else { 0 })
       and coverage.left_out == 1 - coverage.walks
       and (record.is_finished() or max_calls is not none)
-      and (coverage.edits == 0 or record.has_edit())
-      and (coverage.turns == 0 or record.has_turn())
+      and every hazard in outcome.landed { rules.has_landed<L>(record, hazard) }
     :broken(story) =>
       rules.is_walk_of<L>(record, trial) and rules.is_told_by<L>(record, existing, max_calls, story)
   }
@@ -74,7 +77,7 @@ internal fn run<L: Listing>(
   edit listing: L,
   edit stock: Stock<L>,
   trial: Trial,
-) -> Verdict<L.Item, L.Cursor, L.Failure> {
+) -> Outcome<L.Item, L.Cursor, L.Failure> {
   proved require stock.log.current.is_blank()
   claim stock.log.current.is_blank()
   claim identical(stock.log.finished, old stock.log.finished + [stock.log.latest()])
@@ -84,20 +87,20 @@ internal fn run<L: Listing>(
 
   claim if succeeds and (old stock).log.is_all_undone() { stock.log.is_all_undone() }
 
-  verdict = fill_and_walk(edit listing, edit stock, trial) catch failure {
+  outcome = fill_and_walk(edit listing, edit stock, trial) catch failure {
     stock.clear(edit listing) catch _ {}  // The first failure is the one to report.
     fail failure
   }
 
   stock.clear(edit listing)
-  verdict
+  outcome
 }
 
 fn fill_and_walk<L: Listing>(
   edit listing: L,
   edit stock: Stock<L>,
   trial: Trial,
-) -> Verdict<L.Item, L.Cursor, L.Failure> {
+) -> Outcome<L.Item, L.Cursor, L.Failure> {
   proved require stock.log.current.is_blank()
   claim identical(stock.log.finished, old stock.log.finished)
   claim if succeeds {
@@ -106,7 +109,9 @@ fn fill_and_walk<L: Listing>(
   }
 
   // The least that it can take is one fetch, and an insertion and a deletion for each key.
-  if not stock.can_afford(1 + 2 * trial.keys.size) { return :holds(Coverage { left_out: 1 }) }
+  if not stock.can_afford(1 + 2 * trial.keys.size) {
+    return Outcome { verdict: :holds(Coverage { left_out: 1 }) }
+  }
 
   var setup = List<Insertion<L.Item>>()
   for key in trial.keys { setup.push(stock.insert(edit listing, key)) }
@@ -122,9 +127,16 @@ fn fill_and_walk<L: Listing>(
     none => judge_walk(listing, stock, setup, walk, trial.direction)
   }
 
-  if walk.is_cut_short { walk.coverage.left_out = 1 } else { walk.coverage.walks = 1 }
-  Finding { leg, fault, skipped_to } = take found else return :holds(walk.coverage)
-  :broken(Story {
+  Finding { leg, fault, skipped_to } = take found else {
+    if walk.is_cut_short {
+      return Outcome { verdict: :holds(Coverage { ..walk.coverage, left_out: 1 }) }
+    }
+
+    landed = hazards.landed(walk.steps, walk.turns, stock.keys, trial.page_size)
+    return Outcome { verdict: :holds(Coverage { ..walk.coverage, walks: 1 }), landed }
+  }
+
+  story = Story {
     direction: trial.direction,
     page_size: trial.page_size,
     setup,
@@ -133,7 +145,9 @@ fn fill_and_walk<L: Listing>(
     turns: walk.turns,
     faulty_leg: leg,
     skipped_to,
-  })
+  }
+
+  Outcome { verdict: :broken(story) }
 }
 
 fn judge_walk<L: Listing>(

@@ -13,7 +13,7 @@ fn run_once<L: Listing>(
   existing: [L.Item],
 ) -> Verdict<L.Item, L.Cursor, L.Failure> {
   var stock = Stock<L>.new(existing)
-  run(edit listing, edit stock, trial)
+  run(edit listing, edit stock, trial).verdict
 }
 
 fn story_of<L: Listing>(edit listing: L, trial: Trial) -> Story<L.Item, L.Cursor, L.Failure>? {
@@ -113,11 +113,11 @@ test "an item that was never inserted is reported, and isn't deleted" {
 
 test "an item that was deleted after an earlier walk is unknown" {
   var shelf = Shelf {}, stock = Stock<Shelf>.new([])
-  expect run(edit shelf, edit stock, trial(1, [10])) is :holds(_)
+  expect run(edit shelf, edit stock, trial(1, [10])).verdict is :holds(_)
 
   stale = Row { key: 10, id: 1 }
   shelf.rows.push(stale)
-  expect run(edit shelf, edit stock, trial(1, [20])) is :broken(story)
+  expect run(edit shelf, edit stock, trial(1, [20])).verdict is :broken(story)
     and story.fault == :unknown(stale)
   expect shelf.rows == [stale]
 }
@@ -341,7 +341,7 @@ test "a correct listing passes wherever it's turned and changed" (
 
 fn run_within(edit pager: Pager, trial: Trial, limit: CallLimit) -> Verdict<Row, Row, Trouble> {
   var stock = Stock<Pager>.new([], limit)
-  run(edit pager, edit stock, trial)
+  run(edit pager, edit stock, trial).verdict
 }
 
 test "a walk isn't started unless it can be set up, fetched from and undone" {
@@ -388,6 +388,6 @@ test "a walk that's cut short is still blamed for what it showed" {
 
 test "a cursor that comes around on the last call that can be afforded is stuck" {
   var shelf = Shelf { design: :from_key }, stock = Stock<Shelf>.new([], 6)
-  expect run(edit shelf, edit stock, trial(1, [10, 20])) is :broken(story)
+  expect run(edit shelf, edit stock, trial(1, [10, 20])).verdict is :broken(story)
     and story.fault is :stuck(_)
 }

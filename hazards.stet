@@ -1,0 +1,44 @@
+// Finds what a walk really landed on its page boundaries, which may be less than was planned.
+
+import ./paging { Page, PageSize, Step, Turn }
+
+pub type Hazard = tie | insertion | deletion | turn
+
+// `keys` has the key of each inserted item. Ties are only looked for in a walk that didn't turn.
+pub fn landed<Item: Key + Copy + Owned, Cursor: Owned>(
+  steps: [Step<Item, Cursor>],
+  turns: [Turn<Cursor>],
+  keys: Map<Item, Int>,
+  page_size: PageSize,
+) -> List<Hazard> {
+  Hazard.all.filter(hazard => match hazard {
+    :tie => turns.is_empty() and has_tie(steps, keys, page_size)
+    :insertion => steps.any(step => step is :inserted(_))
+    :deletion => steps.any(step => step is :deleted(_))
+    :turn => turns.any(turn => turn.cursor is not none)
+  })
+}
+
+// Whether a boundary fell between two inserted items with one key. A listing may avoid that by
+// stretching the page to the end of their tie, so that counts too.
+fn has_tie<Item: Key + Copy + Owned, Cursor: Owned>(
+  steps: [Step<Item, Cursor>],
+  keys: Map<Item, Int>,
+  page_size: PageSize,
+) -> Bool {
+  var last_key: Int? = none
+  for step in steps {
+    :fetched(Page { items, .. }) = step else continue
+    if items.is_empty() { continue }
+    if last_key is some(key) and keys.get(items[0]) == key { return true }
+
+    last_key = keys.get(items[items.size - 1])
+    if items.size > page_size
+        and last_key is some(key)
+        and items[page_size - 1..].all(item => keys.get(item) == key) {
+      return true
+    }
+  }
+
+  false
+}
