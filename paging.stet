@@ -19,7 +19,7 @@ pub fn check<L: Listing>(
   edit listing: L,
   options: Options = Options {},
 ) -> Verdict<L.Item, L.Cursor, L.Failure> fails L.Failure | Misuse {
-  var stock = Stock<L>.new(listing.existing())
+  var stock = Stock<L>.new(listing.existing(), options.max_calls)
   search(edit listing, edit stock, options)
 }
 
@@ -55,7 +55,10 @@ fn search<L: Listing>(
 
   var total = Coverage {}
   courses = plan.courses(options)
-  for batch in courses.chunks(1) {
+
+  // With a limit, the courses are mixed, so that the first don't use up the calls.
+  batch_size = if options.max_calls is none { 1 } else { courses.size }
+  for batch in courses.chunks(batch_size) {
     invariant all_passed(stock) and stock.log.is_all_undone()
 
     if take try_courses(edit listing, edit stock, edit total, batch, options) is some(story) {
@@ -83,7 +86,10 @@ fn try_courses<L: Listing>(
     all_passed(stock) and (old stock.log.finished).is_prefix_of(stock.log.finished)
   }
 
-  trials = courses.flat_map(course => course.trials(stock.existing.size, options.max_idle_pages))
+  var trials =
+    courses.flat_map(course => course.trials(stock.existing.size, options.max_idle_pages))
+  if options.max_calls is not none { trials = plan.by_priority(trials) }
+
   var landings = Set<(Course, Hazard)>()
   for trial in trials {
     // Each walk so far has passed, and been undone.
@@ -99,14 +105,19 @@ fn try_courses<L: Listing>(
   }
 
   for course in courses {
-    if refusal(course, landings) is some(misuse) { fail misuse }
+    if refusal(course, landings, total.left_out) is some(misuse) { fail misuse }
   }
 
   none
 }
 
-// Passing would say that edits or turns had been tried at boundaries, when none was made.
-fn refusal(course: Course, landings: Set<(Course, Hazard)>) -> Misuse? {
+// A pass says that hazards were tried at the course's boundaries, so it's refused if they weren't.
+fn refusal(course: Course, landings: Set<(Course, Hazard)>, left_out: Int) -> Misuse? {
+  needed: List<Hazard> = if course.is_turning { [:turn] } else { [:tie, :insertion, :deletion] }
+  if left_out > 0 and not needed.all(hazard => landings.has((course, hazard))) {
+    return :too_few_calls(course.direction, course.page_size)
+  }
+
   signs: List<Hazard> = if course.is_turning { [:turn] } else { [:insertion, :deletion] }
   if signs.any(hazard => landings.has((course, hazard))) { return none }
   :never_paged(course.direction, course.page_size)
@@ -208,6 +219,9 @@ pub data Options {
   // Whether to add walks that turn around, as the Previous button does. Each page then has to give
   // its `back`.
   turning: Bool = false,
+  // The most fetches, insertions and deletions that the check may make, including any that fail,
+  // clean up or shorten a story. Walks that don't fit are left out.
+  max_calls: CallLimit? = none,
 }
 
 pub type CallLimit = Int where it >= 0
@@ -362,7 +376,7 @@ fn Fault.kind(self) -> FaultKind {
   }
 }
 
-// The listing can't be judged as it was described.
+// The listing can't be judged as it was described, or within the limit on calls.
 pub type Misuse =
   // Two existing items are equal, or `insert` returned one equal to another in the listing.
   | indistinct_items
@@ -370,6 +384,9 @@ pub type Misuse =
   // edits, though there were over three pages' worth. Or no turn could be made, since no walk that
   // was to turn had a second page with items.
   | never_paged(Direction, PageSize)
+  // Walks were left out for `max_calls`, and the others didn't land a tie, an insertion and a
+  // deletion on these pages' boundaries, or make a turn that was asked for.
+  | too_few_calls(Direction, PageSize)
 
 Misuse is Shown {
   fn text(self) -> Text {
@@ -378,6 +395,7 @@ Misuse is Shown {
       :never_paged(direction, size) =>
         "asked for {direction} pages of {size}, the listing never broke a page among the "
           + "inserted items, so set page_sizes to the sizes that it serves"
+      :too_few_calls(direction, size) => "max_calls is too small for a proper check of {direction} pages of {size}, so raise the limit"
     }
   }
 }

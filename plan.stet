@@ -36,6 +36,40 @@ pub fn course_of(trial: Trial) -> Course {
   }
 }
 
+// The same trials, in the order for a check that may not get to them all.
+pub fn by_priority(trials: [Trial]) -> List<Trial> {
+  positions = List.filled_by(trials.size, at => at)
+  ranks = positions.map(at => rank(trials[at], at))
+  positions.sorted_by(at => ranks[at]).map(at => trials[at])
+}
+
+// Lower ranks go first.
+fn rank(trial: Trial, position: Int) -> Int {
+  if is_essential(trial) { return 0 }
+
+  // A walk of one item shows the least. Keeping these for last also lets a limit that's just high
+  // enough cover every walk, though the others set calls aside for insertions that have no place.
+  if trial.keys.size == 1 { return 65_537 }
+
+  // Steps of the golden ratio spread the rest evenly over the plan, wherever the check stops.
+  1 + position * 40_503 % 65_536
+}
+
+// A course has one of these for each hazard that it has to land, with the keys that are surest to
+// land it. The walk that inserts nothing stays first, to find items that `existing` left out.
+fn is_essential(trial: Trial) -> Bool {
+  size = trial.page_size
+  if trial.edits.is_empty() {
+    return trial.keys.is_empty()
+      or trial.keys == rising_keys(:roomy, :everywhere, 3 * size + 1, size)
+  }
+
+  trial.keys == scrambled(rising_keys(:roomy, :page_runs, 3 * size + 1, size))
+    and [Change.delete(:last_shown), :insert(:tied_with_last)].any(
+      change => trial.edits == at_each_boundary([change], [1, 2, 3])
+    )
+}
+
 // The lowest key, and how much the keys of neighbors that don't tie differ by.
 table Spacing | first: Size | step: Size {
   // This leaves room for insertions between neighbors, and between the lowest and zero.

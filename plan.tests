@@ -10,6 +10,17 @@ test rising_keys {
   :packed, :long_runs, 4, 2         => [0, 0, 0, 1]
 }
 
+test "ordering by priority keeps every trial, and starts a course with its essential ones" {
+  course = Course { direction: :forward, page_size: each(1, 2, 7), is_turning: each(false, true) }
+  planned = course.trials(each(0, 5), 20)
+  ordered = by_priority(planned)
+  expect ordered.size == planned.size and Set.of(ordered) == Set.of(planned)
+
+  essential = if course.is_turning { 1 } else { 4 }
+  expect ordered.count(is_essential) == essential and ordered[..essential].all(is_essential)
+  expect course.is_turning or ordered[0].keys.is_empty()
+}
+
 test scrambled {
   [1, 2]          => [2, 1]
   [1, 2, 3, 4, 5] => [4, 2, 1, 3, 5]

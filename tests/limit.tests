@@ -1,10 +1,12 @@
 // Whole checks whose calls are counted, and limited.
 
-import ../paging { Coverage, Options }
-import ./pager { Pager }
-import ./shelf { Row }
+import ../paging { Coverage, Listing, Misuse, Options, Page, Request }
+import ./pager { Pager, Quirk }
+import ./shelf { Row, Trouble }
 
-fn in_twos() -> Options { Options { page_sizes: [2], directions: [:forward] } }
+fn in_twos(max_calls: Size? = none) -> Options {
+  Options { page_sizes: [2], directions: [:forward], max_calls }
+}
 
 // Checks a listing that has to hold, be left as it was, and get as many calls as the verdict says.
 fn coverage_of(take pager: Pager, options: Options) -> Coverage {
@@ -15,14 +17,95 @@ fn coverage_of(take pager: Pager, options: Options) -> Coverage {
   tried
 }
 
-fn counts(take pager: Pager, options: Options) -> (Int, Int) {
+fn counts(take pager: Pager, options: Options) -> (Int, Int, Int) {
   tried = coverage_of(pager, options)
-  (tried.walks, tried.calls)
+  (tried.walks, tried.calls, tried.left_out)
 }
 
 test "with no limit, every walk is made, and the calls are counted" {
   pager = Pager { can_start_at_end: true }
-  expect counts(pager, in_twos()) == (275, 3981)
-  expect counts(pager, Options {}) == (2124, 47_138)
-  expect counts(pager, Options { turning: true }) == (2906, 69_035)
+  expect counts(pager, in_twos()) == (275, 3981, 0)
+  expect counts(pager, Options {}) == (2124, 47_138, 0)
+  expect counts(pager, Options { turning: true }) == (2906, 69_035, 0)
+}
+
+test "a limit that's high enough leaves nothing out" {
+  expect counts(Pager {}, in_twos(10_000)) == (275, 3981, 0)
+  expect counts(Pager {}, Options { ..in_twos(10_000), turning: true }) == (382, 6043, 0)
+
+  rows = List.filled_by(5, at => Row { key: [5, 10, 10, 25, 900][at], id: at - 5 })
+  expect counts(Pager { rows }, in_twos(20_000)) == (363, 6172, 0)
+}
+
+test "nor does one that's just high enough" {
+  pager = Pager { can_start_at_end: true }
+  expect counts(pager, in_twos(3981)) == (275, 3981, 0)
+  expect coverage_of(pager, in_twos(3980)).left_out == 1
+  expect counts(pager, Options { max_calls: 47_138 }) == (2124, 47_138, 0)
+  expect counts(pager, Options { max_calls: 69_035, turning: true }) == (2906, 69_035, 0)
+  expect counts(pager, Options { max_calls: Int.max_value() }) == (2124, 47_138, 0)
+}
+
+test "that goes for any one page size and direction" {
+  pager = Pager { quirk: each(Quirk.plain, :always_has_next), can_start_at_end: true }
+  options = Options {
+    page_sizes: [each(1, 2, 3, 7)],
+    directions: [each(:forward, :backward)],
+    turning: each(false, true),
+  }
+
+  in_full = coverage_of(pager, options)
+  expect coverage_of(pager, Options { ..options, max_calls: in_full.calls }) == in_full
+}
+
+test "a lower limit leaves walks out, and the same ones each time" {
+  tried = coverage_of(Pager {}, in_twos(3000))
+  expect tried.calls <= 3000 and tried.left_out >= 1 and tried.walks + tried.left_out == 275
+  expect coverage_of(Pager {}, in_twos(3000)) == tried
+}
+
+test "a limit of 0 is refused, with no call" {
+  var pager = Pager {}
+  expect paging.check(edit pager, in_twos(0)) fails Misuse.too_few_calls(:forward, 2)
+  expect pager.calls == 0
+  expect "{Misuse.too_few_calls(:forward, 2)}"
+    == "max_calls is too small for a proper check of forward pages of 2, so raise the limit"
+}
+
+// Its fetch compares keys alone.
+type ByKey { pager: Pager = Pager {} }
+
+ByKey is Listing {
+  fn fetch(edit self, request: Request<Row>) -> Page<Row, Row> fails Trouble {
+    cursor = request.cursor.map(row => Row { ..row, id: Int.max_value() })
+    @pager.fetch(Request { ..request, cursor })
+  }
+
+  fn insert(edit self, key: Int) -> Row fails Trouble { @pager.insert(key) }
+  fn delete(edit self, row: Row) fails Trouble { @pager.delete(row) }
+  fn comes_before(self, a: Row, b: Row) -> Bool { @pager.comes_before(a, b) }
+}
+
+test "a fault is found and its story shortened within the limit" {
+  var listing = ByKey {}
+  expect paging.check(edit listing, in_twos(3000)) is :broken(story)
+    and story.fault is :skipped(_)
+    and story.setup.size == 3
+  expect listing.pager.calls <= 3000 and listing.pager.rows.is_empty()
+}
+
+test "a story is left longer if the limit has no room to shorten it" {
+  var listing = ByKey {}
+  expect paging.check(edit listing, in_twos(17)) is :broken(story)
+    and story.fault is :skipped(_)
+    and story.setup.size == 7
+  expect listing.pager.calls == 17 and listing.pager.rows.is_empty()
+}
+
+test "if every fetch fails, the story is the same as with no limit" {
+  // It can't start at its end.
+  var limited = Pager {}, unlimited = Pager {}
+  verdict = paging.check(edit limited, Options { ..in_twos(3000), directions: [:backward] })
+  expect verdict is :broken(story) and story.fault is :fetch_failed(_) and limited.calls == 1
+  expect verdict == paging.check(edit unlimited, Options { ..in_twos(), directions: [:backward] })
 }
