@@ -97,6 +97,7 @@ Unlisted is Listing {
 
 test "items that `existing` leaves out are reported before anything is inserted or deleted" {
   var listing = Unlisted { keys: [10] }
-  expect paging.check(edit listing) is :broken(story) and story.fault is :unknown(10)
+  options = each(Options {}, Options { max_calls: 1 }, Options { max_calls: 3000 })
+  expect paging.check(edit listing, options) is :broken(story) and story.fault is :unknown(10)
   expect listing.keys == [10] and listing.changes == 0
 }

@@ -1,6 +1,6 @@
 // Watches a check from the listing's side, to see where its walks turn and what they plant there.
 
-import ../paging { Direction, Listing, Options, Page, Request }
+import ../paging { Direction, Listing, Misuse, Options, Page, Request }
 import ./pager { Pager }
 import ./shelf { Row, Trouble }
 
@@ -80,6 +80,21 @@ test "every hazard is planted at every kind of turn and after it, at each size a
         missing = Hazard.all.filter(hazard => not spy.seen.has((direction, size, site, hazard)))
         expect (direction, size, site, missing) == (direction, size, site, [])
       }
+    }
+  }
+}
+
+test "a check that passes within a limit has turned at each size and from each end" {
+  for limit in 600..1100 by 5 {
+    var spy = Spy { pager: Pager { can_start_at_end: true } }
+    verdict = paging.check(edit spy, Options { turning: true, max_calls: limit }) catch Misuse(_) {
+      expect limit < 1000
+      continue
+    }
+
+    expect verdict is :holds(_)
+    for direction in Direction.all {
+      for size in [1, 2, 3, 7] { expect spy.seen.has((direction, size, :later_page, :tie)) }
     }
   }
 }

@@ -69,6 +69,13 @@ test "long runs of empty pages hold, unless the caller sets a lower limit" {
     and story.fault is :endless(11)
 }
 
+test "they hold within a limit on calls too, though each walk is dearer than the last" {
+  var listing = Tombstones {}
+  options = Options { page_sizes: [1], directions: [:forward], max_calls: each(500, 3000) }
+  expect paging.check(edit listing, options) is :holds(tried) and tried.left_out > 0
+  expect listing.deleted.size == listing.rows.size
+}
+
 // Paging that somebody else wrote. Its ids are random, and its ordering says nothing about ties.
 type Stored { table: store.Table<(Int, Int), Bool> = store.Table() }
 
