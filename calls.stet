@@ -59,7 +59,7 @@ pub spec fn Record.may_turn(self, turn: Turn<Cursor>) -> Bool {
 }
 
 // Whether the walk went on to a last page, or to a turn with no way back.
-pub spec fn Record.is_finished(self) -> Bool {
+pub spec fn Record.reached_its_end(self) -> Bool {
   @last_fetch is some(last) and last.onward().cursor is none
 }
 
@@ -161,6 +161,7 @@ internal fn CallLog.fetch(
 // This calls nothing. It decides what the next fetch has to send.
 internal fn CallLog.turn(edit self, turn: Turn<L.Cursor>) {
   proved require @current.may_turn(turn)
+  claim @calls == old @calls
 
   @current = proof_only(
     Record {
@@ -229,6 +230,8 @@ internal fn CallLog.clean_up(edit self, edit listing: L, item: L.Item) {
 }
 
 pub fn CallLog.finish_walk(edit self) {
+  claim @calls == old @calls
+
   @finished = proof_only(@finished + [@current])
   @current = proof_only(Record<L.Item, L.Cursor, L> {})
 }

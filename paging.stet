@@ -30,15 +30,42 @@ fn search<L: Listing>(
   options: Options,
 ) -> Verdict<L.Item, L.Cursor, L.Failure> {
   proved require stock.log.current.is_blank() and stock.log.finished.is_empty()
+  proved require stock.log.calls == 0 and stock.log.max_calls == options.max_calls
 
-  // The paging only holds if every walk passed, and each planned list of keys was walked at each
-  // page size and in each direction, with an edit between the pages of at least one, and a turn
-  // if turning is on. That the edits and turns were the planned ones is only tested.
-  claim if succeeds and result is :holds(_) {
-    all_passed(stock) and were_tried(stock, options.page_sizes, options.directions, options)
+  // However it ends, it has kept to the limit.
+  claim if options.max_calls is some(limit) { stock.log.calls <= limit }
+
+  // The paging only holds if every walk passed as far as it went, and enough was tried at each page
+  // size and in each direction. That the edits and turns were the planned ones is only tested.
+  claim if succeeds and result is :holds(tried) {
+    all_passed(stock) and every size in options.page_sizes {
+      every direction in options.directions {
+        was_tried(
+          stock,
+          Course { direction, page_size: size, is_turning: false },
+          options,
+          tried.left_out,
+        )
+          and if options.turning {
+            was_tried(
+              stock,
+              Course { direction, page_size: size, is_turning: true },
+              options,
+              tried.left_out,
+            )
+          }
+      }
+    }
   }
 
-  claim if succeeds and result is :holds(tried) { tried.calls == stock.log.calls }
+  // Its counts are true: each planned walk was either finished or left out.
+  claim if succeeds and result is :holds(tried) {
+    tried.calls == stock.log.calls
+      and is_counted(stock, tried)
+      and tried.walks + tried.left_out == planned_walks(stock, plan.courses(options), options)
+      and if options.max_calls is none { tried.left_out == 0 }
+  }
+
   claim if succeeds and result is :broken(story) { really_happened(stock, story) }
 
   // It ends, as long as each of the listing's calls does.
@@ -53,17 +80,28 @@ fn search<L: Listing>(
   // One that fails has tried to.
   claim stock.log.current.is_blank() and every record in stock.log.finished { record.is_tidy() }
 
-  var total = Coverage {}
   courses = plan.courses(options)
+  var total = Coverage {}, done = 0
+  while done < courses.size {
+    invariant 0 <= done <= courses.size and all_passed(stock) and stock.log.is_all_undone()
+    invariant if options.max_calls is none {
+      total.left_out == 0
+    } else {
+      done == 0 or done == courses.size
+    }
 
-  // With a limit, the courses are mixed, so that the first don't use up the calls.
-  batch_size = if options.max_calls is none { 1 } else { courses.size }
-  for batch in courses.chunks(batch_size) {
-    invariant all_passed(stock) and stock.log.is_all_undone()
+    invariant total.left_out >= 0 and is_counted(stock, total)
+    invariant total.walks + total.left_out == planned_walks(stock, courses[..done], options)
+    invariant every course in courses[..done] { was_tried(stock, course, options, total.left_out) }
 
+    // With a limit, the courses are mixed, so that the first don't use up the calls.
+    end = if options.max_calls is none { done + 1 } else { courses.size }
+    batch = courses[done..end]
     if take try_courses(edit listing, edit stock, edit total, batch, options) is some(story) {
       return :broken(story)
     }
+
+    done = end
   }
 
   :holds(Coverage { ..total, calls: stock.log.calls })
@@ -78,12 +116,23 @@ fn try_courses<L: Listing>(
   options: Options,
 ) -> Story<L.Item, L.Cursor, L.Failure>? {
   proved require all_passed(stock) and stock.log.is_all_undone()
+  proved require total.left_out >= 0 and is_counted(stock, total)
   claim terminates
   claim stock.log.current.is_blank()
   claim if succeeds { stock.log.is_all_undone() }
   claim if succeeds and result is some(story) { really_happened(stock, story) }
   claim if succeeds and result is none {
-    all_passed(stock) and (old stock.log.finished).is_prefix_of(stock.log.finished)
+    all_passed(stock)
+      and (old stock.log.finished).is_prefix_of(stock.log.finished)
+      and every course in courses { was_tried(stock, course, options, total.left_out) }
+  }
+
+  claim if succeeds and result is none {
+    is_counted(stock, total)
+      and total.walks + total.left_out
+        == old total.walks + old total.left_out + planned_walks(stock, courses, options)
+      and total.left_out >= old total.left_out
+      and if stock.log.max_calls is none { total.left_out == old total.left_out }
   }
 
   var trials =
@@ -91,9 +140,15 @@ fn try_courses<L: Listing>(
   if options.max_calls is not none { trials = plan.by_priority(trials) }
 
   var landings = Set<(Course, Hazard)>()
-  for trial in trials {
+  for at, trial in trials {
     // Each walk so far has passed, and been undone.
     invariant all_passed(stock) and stock.log.is_all_undone()
+    invariant (old stock.log.finished).is_prefix_of(stock.log.finished)
+    invariant is_counted(stock, total) and total.left_out >= old total.left_out
+    invariant total.walks + total.left_out == old total.walks + old total.left_out + at
+    invariant if stock.log.max_calls is none { total.left_out == old total.left_out }
+    invariant total.left_out > 0 or were_made(stock, trials[..at])
+    invariant every landing in landings { was_landed(stock, landing.0, landing.1) }
 
     Outcome { verdict, landed } = take walk.run(edit listing, edit stock, trial)
     match take verdict {
@@ -127,41 +182,45 @@ spec fn all_passed<L: Listing>(stock: Stock<L>) -> Bool {
   every record in stock.log.finished { rules.has_passed<L>(record, stock.existing.keys()) }
 }
 
-spec fn were_tried<L: Listing>(
+// The log has a record of each walk that was considered, even if it was never started.
+spec fn is_counted<L: Listing>(stock: Stock<L>, total: Coverage) -> Bool {
+  total.walks == stock.log.finished.count(record => record.reached_its_end())
+    and total.left_out == stock.log.finished.size - total.walks
+}
+
+spec fn planned_walks<L: Listing>(stock: Stock<L>, courses: [Course], options: Options) -> Int {
+  courses.flat_map(course => course.trials(stock.existing.size, options.max_idle_pages)).size
+}
+
+// If no walk was left out, each of the course's lists of keys was walked, and at least one walk had
+// an edit. Otherwise there was both an insertion and a deletion. A course that turns needs a turn.
+spec fn was_tried<L: Listing>(
   stock: Stock<L>,
-  sizes: [PageSize],
-  directions: [Direction],
+  course: Course,
   options: Options,
+  left_out: Int,
 ) -> Bool {
-  every size in sizes {
-    every direction in directions {
-      were_made(stock, plan.trials(direction, size, stock.existing.size, options.max_idle_pages))
-        and (was_landed(stock, direction, size, :insertion)
-          or was_landed(stock, direction, size, :deletion))
-        and if options.turning {
-          were_made(
-            stock,
-            plan.turning_trials(direction, size, stock.existing.size, options.max_idle_pages),
-          ) and was_landed(stock, direction, size, :turn)
-        }
+  (left_out > 0 or were_made(stock, course.trials(stock.existing.size, options.max_idle_pages)))
+    and if course.is_turning {
+      was_landed(stock, course, :turn)
+    } else if left_out > 0 {
+      was_landed(stock, course, :insertion) and was_landed(stock, course, :deletion)
+    } else {
+      was_landed(stock, course, :insertion) or was_landed(stock, course, :deletion)
     }
-  }
 }
 
 spec fn were_made<L: Listing>(stock: Stock<L>, trials: [Trial]) -> Bool {
   every trial in trials {
-    any record in stock.log.finished { rules.is_walk_of<L>(record, trial) }
+    any record in stock.log.finished {
+      record.reached_its_end() and rules.is_walk_of<L>(record, trial)
+    }
   }
 }
 
-spec fn was_landed<L: Listing>(
-  stock: Stock<L>,
-  direction: Direction,
-  size: PageSize,
-  hazard: Hazard,
-) -> Bool {
+spec fn was_landed<L: Listing>(stock: Stock<L>, course: Course, hazard: Hazard) -> Bool {
   any record in stock.log.finished {
-    record.was_asked_for(direction, size) and rules.has_landed<L>(record, hazard)
+    record.was_asked_for(course.direction, course.page_size) and rules.has_landed<L>(record, hazard)
   }
 }
 

@@ -9,15 +9,42 @@ import ./walk { Trial, TurningPoint }
 pub data Course { direction: Direction, page_size: PageSize, is_turning: Bool }
 
 pub fn courses(options: Options) -> List<Course> {
+  claim every course: Course {
+    result.has(course) == is_among(course, options.page_sizes, options.directions, options.turning)
+  }
+
   var all = List<Course>()
-  for page_size in options.page_sizes.sorted() {
-    for direction in options.directions {
+  page_sizes = options.page_sizes.sorted()
+  for sizes_done, page_size in page_sizes {
+    invariant every course: Course {
+      all.has(course)
+        == is_among(course, page_sizes[..sizes_done], options.directions, options.turning)
+    }
+
+    for ways_done, direction in options.directions {
+      invariant every course: Course {
+        all.has(course)
+          == (is_among(course, page_sizes[..sizes_done], options.directions, options.turning)
+            or is_among(course, [page_size], options.directions[..ways_done], options.turning))
+      }
+
       all.push(Course { direction, page_size, is_turning: false })
       if options.turning { all.push(Course { direction, page_size, is_turning: true }) }
     }
   }
 
   all
+}
+
+spec fn is_among(
+  course: Course,
+  sizes: [PageSize],
+  directions: [Direction],
+  turning: Bool,
+) -> Bool {
+  sizes.has(course.page_size)
+    and directions.has(course.direction)
+    and (turning or not course.is_turning)
 }
 
 pub fn Course.trials(self, existing_count: Size, max_idle_pages: Int) -> List<Trial> {
@@ -38,9 +65,14 @@ pub fn course_of(trial: Trial) -> Course {
 
 // The same trials, in the order for a check that may not get to them all.
 pub fn by_priority(trials: [Trial]) -> List<Trial> {
-  positions = List.filled_by(trials.size, at => at)
-  ranks = positions.map(at => rank(trials[at], at))
-  positions.sorted_by(at => ranks[at]).map(at => trials[at])
+  claim is_permutation(result, trials)
+
+  ranked = List.filled_by(trials.size, at => (rank(trials[at], at), trials[at]))
+  spec unsorted = ranked
+  sorted = ranked.sorted_by(pair => pair.0)
+  proof permutation_map(sorted, unsorted, pair => pair.1)
+  prove unsorted.map(pair => pair.1) == trials
+  sorted.map(pair => pair.1)
 }
 
 // Lower ranks go first.

@@ -17,7 +17,7 @@ pub spec fn is_walk_of<L: Listing>(record: RecordOf<L>, trial: Trial) -> Bool {
 
 // The walk was finished, and had this hazard. That a tie landed is only tested.
 pub spec fn has_landed<L: Listing>(record: RecordOf<L>, hazard: Hazard) -> Bool {
-  record.is_finished() and match hazard {
+  record.reached_its_end() and match hazard {
     :tie => true
     :insertion => record.has_insertion()
     :deletion => record.has_deletion()
@@ -27,12 +27,12 @@ pub spec fn has_landed<L: Listing>(record: RecordOf<L>, hazard: Hazard) -> Bool 
 
 // As far as the walk went, each leg showed the steady items on its way once and in order.
 pub spec fn has_passed<L: Listing>(record: RecordOf<L>, existing: [L.Item]) -> Bool {
-  last = record.last_fetch else return record.is_blank()
+  last = record.last_fetch else return record.setup.is_empty() and record.steps.is_empty()
   judge.is_faultless(
     at_start<L>(record, existing),
     record.steps,
     record.turns,
-    record.is_finished(),
+    record.reached_its_end(),
     (a, b) => belongs_before(last.listing, last.start, a, b),
   )
 }
@@ -51,7 +51,7 @@ pub spec fn is_told_by<L: Listing>(
     and record.was_asked_for(story.direction, story.page_size)
     and if story.fault is :skipped(_) | :repeated(_) | :misordered(_, _) {
       is_at_fault<L>(record, existing, story.faulty_leg, story.fault)
-        and (record.is_finished() or max_calls is not none)
+        and (record.reached_its_end() or max_calls is not none)
     }
 }
 
@@ -67,7 +67,7 @@ pub spec fn is_at_fault<L: Listing>(
       at_start<L>(record, existing),
       record.steps,
       record.turns,
-      record.is_finished(),
+      record.reached_its_end(),
       leg,
       (a, b) => belongs_before(last.listing, last.start, a, b),
     )

@@ -26,7 +26,7 @@ pub unique type Stock<L: Listing> {
   claim @log.current.cleared.is_empty() and @log.current.refused.is_empty()
   claim every record in @log.finished { record.is_tidy() }
   // The limit always leaves enough calls to clean up.
-  claim @log.has_room_for(@planted.size)
+  claim if @log.max_calls is some(limit) { @log.calls + @planted.size <= limit }
 
 pub fn Stock.new(existing: [L.Item], max_calls: CallLimit? = none) -> Stock<L> {
   claim if succeeds {
@@ -73,6 +73,7 @@ internal fn Stock.insert(edit self, edit listing: L, key: Size) -> Insertion<L.I
 
   // The item will have to be deleted too.
   proved require @can_afford(2)
+  claim @log.calls == old @log.calls + 1 and @planted.size <= old @planted.size + 1
   claim identical(@log.finished, old @log.finished)
   claim if succeeds {
     @log.current.went_smoothly() == (old @log.current).went_smoothly()
@@ -104,6 +105,9 @@ internal fn Stock.insert(edit self, edit listing: L, key: Size) -> Insertion<L.I
 internal fn Stock.delete(edit self, edit listing: L, item: L.Item) -> Bool {
   // A call is kept back for each item, but if this one fails, the cleanup makes another.
   proved require @can_afford(1)
+  claim if succeeds {
+    @log.calls + @planted.size == old @log.calls + old @planted.size
+  }
 
   if not @planted.has(item) { return false }
   @log.delete(edit listing, item)

@@ -63,10 +63,10 @@ spec fn is_right<L: Listing>(
 ) -> Bool {
   match outcome.verdict {
     :holds(coverage) => rules.has_passed<L>(record, existing)
-      and (record.is_blank() or rules.is_walk_of<L>(record, trial))
-      and coverage.walks == (if record.is_finished() { 1 } else { 0 })
+      and (record.last_fetch is none or rules.is_walk_of<L>(record, trial))
+      and coverage.walks == (if record.reached_its_end() { 1 } else { 0 })
       and coverage.left_out == 1 - coverage.walks
-      and (record.is_finished() or max_calls is not none)
+      and (record.reached_its_end() or max_calls is not none)
       and every hazard in outcome.landed { rules.has_landed<L>(record, hazard) }
     :broken(story) =>
       rules.is_walk_of<L>(record, trial) and rules.is_told_by<L>(record, existing, max_calls, story)
@@ -161,7 +161,7 @@ fn judge_walk<L: Listing>(
 
   proved require record.setup == setup and record.steps == walk.steps and record.turns == walk.turns
   proved require record.last_fetch is some(last)
-    and record.is_finished() != walk.is_cut_short
+    and record.reached_its_end() != walk.is_cut_short
     and last.start == direction
     and identical(last.listing, listing)
 
@@ -206,7 +206,7 @@ fn follow_cursors<L: Listing>(
   // those about an item to the judge.
   claim if succeeds and result is none {
     stock.log.current.last_fetch is some(last)
-      and stock.log.current.is_finished() != walk.is_cut_short
+      and stock.log.current.reached_its_end() != walk.is_cut_short
       and identical(last.listing, listing)
   }
 
@@ -416,7 +416,11 @@ fn make_edits<L: Listing>(
     identical(stock, old stock) and identical(walk, old walk)
   }
 
-  for Edit { leg, boundary, change } in trial.edits {
+  for at, Edit { leg, boundary, change } in trial.edits {
+    invariant stock.can_afford(
+      1 + 2 * insertions_at(trial.edits[at..], walk.turns.size, walk.boundaries)
+    )
+
     if leg == walk.turns.size and boundary == walk.boundaries {
       here = boundary_after(listing, stock, walk, direction, page)
       make_change(edit listing, edit stock, edit walk, here, change)
@@ -466,6 +470,11 @@ fn make_change<L: Listing>(
 ) {
   proved require is_in_step(stock, walk) and not walk.steps.is_empty()
   proved require stock.can_afford(if change is :insert(_) { 2 } else { 1 })
+  claim if succeeds {
+    stock.log.calls + stock.planted.size
+      <= old stock.log.calls + old stock.planted.size + if change is :insert(_) { 2 } else { 0 }
+  }
+
   claim identical(stock.log.finished, old stock.log.finished)
   claim identical(stock.log.current.last_fetch, old stock.log.current.last_fetch)
   claim if succeeds { is_in_step(stock, walk) and not walk.steps.is_empty() }
@@ -473,6 +482,8 @@ fn make_change<L: Listing>(
 
   match change {
     :delete(which) => for item in boundary.victims(which) {
+      invariant stock.log.current.setup == old stock.log.current.setup
+
       if stock.delete(edit listing, item) { walk.record_edit(:deleted(item)) }
     }
     :insert(place) => if boundary.key_at(place, stock.keys) is some(key) {
