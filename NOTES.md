@@ -21,7 +21,7 @@
 - A check stops at its first fault. With no limit on calls, it tries the smallest page size first, and at each size and direction, walks without edits before those with them, and then the walks that turn, in the same order. It uses no randomness.
 - With a limit, it starts with the few walks that a proper check needs, at each page size and in each direction. The rest follow in a fixed order that mixes all sizes, directions and kinds of walk.
 - A fault that's found within the limit is reported, even if the limit is too small for a proper check.
-- A walk isn't started unless its insertions, their deletions and one fetch fit in the limit. The calls for cleaning up are always kept back.
+- A walk isn't started unless inserting its keys, deleting them and one fetch fit in the limit. It's cut short if the next fetch and the insertions planned before it don't. The calls for cleaning up are always kept back.
 - A walk that's cut short counts as left out, and not as made. Its calls, and the boundaries, edits and turns that it got to, are in the verdict's other counts.
 - A listing that stretches a page to the end of a tie never has one on a boundary, so there the stretched page counts as a tie that landed.
 - A fault that ends a walk early (`stuck`, `endless`, `unknown` or `fetch_failed`) is the one that's reported. Otherwise it's one in the earliest faulty leg, where a repeat is reported before a skip, and a skip before a wrong order.

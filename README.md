@@ -66,6 +66,7 @@ The check really inserts and deletes, so point it at test data. By default, it m
 | `max_idle_pages`: pages in a row with no new item | 10,000 |
 | `max_shrinking_walks`: walks spent on shortening a story | 200 |
 | `turning`: whether to add walks that turn around | `false` |
+| `max_calls`: the most fetches, insertions and deletions that the check may make | no limit |
 
 ## Previous and Next
 Give each page its way back, as `back`, and set `turning`. The way back is a cursor for going the other way from that page, or none if nothing lies there. With the posts above, and `place(post)` for `(post.minute, post.id)`:
@@ -124,6 +125,25 @@ Skipped: Post { minute: 10, id: 579 } was there for the whole walk, and was miss
 
 Walks turn once or twice, on early, later and last pages, with ties and edits at the turn and after it. A passing verdict's `turns` counts the ways back that were sent. Turning adds about half to a default check's calls.
 
+## Staying within a number of calls
+A default check makes about 47,000 calls, or 69,000 with `turning`. Against a slow API, set `max_calls` for each commit, and run the whole check at night:
+
+```stet
+test "the archive holds within a few thousand calls" {
+  var archive = Archive {}
+  verdict = paging.check(edit archive, paging.Options { max_calls: 3000 })
+  expect verdict.complaint() == ""
+}
+```
+
+Each fetch, insertion and deletion is one call, even if it fails, cleans up or shortens a story. So a story may be longer than it would be with no limit. `existing` and `comes_before` are free. The check leaves out the walks that it can't afford, and the same listing and options always give the same verdict. A pass's `Coverage` gives the `calls` that were made, the `walks` that were finished, and the planned walks that were `left_out`. Here it finishes 137 walks, and leaves out 1,987.
+
+**A pass that left walks out only says that the others found no fault.** Those did land a tie, an insertion and a deletion on a page boundary, and made a turn if you set `turning`, at each page size and in each direction. The rest of the calls went on a sample of the whole plan. It's the same sample each time, so a fault that needs another walk stays hidden until you raise the limit. If `left_out` is 0, every walk was made.
+
+If the limit is too small even for that, `check` fails with `Misuse.too_few_calls`, which says to raise it. It may use up its calls before it does. At the default sizes and directions, a listing that starts empty needs about 700, or about 900 with `turning`. Existing items add to that, since walks page through them.
+
+A walk that runs out of calls is cut short, cleaned up and counted as left out. A fault that it has already shown is still reported. But a run of empty pages that outlasts the limit isn't called `endless`, so lower `max_idle_pages` if your listing has no long ones.
+
 ## What counts as a fault
 | Fault | Means |
 |-|-|
@@ -136,7 +156,7 @@ Walks turn once or twice, on early, later and last pages, with ties and edits at
 
 Turns cut a walk into legs, and each is judged by itself, in its own direction. A later leg begins with the page that it turned on, read the other way, so showing an item of that page again is a repeat, and showing one of an earlier page isn't. An item is skipped if it lay ahead of a leg and didn't appear, though the leg ended on a last page or showed one that belongs after it. A turn that finds no way back ends the walk, as a last page would. A story's `faulty_leg` is the number of turns before its fault.
 
-Items that are added or removed during a walk are never blamed. If `insert` or `delete` fails, so does `check`, after it has tried to remove what it inserted. It fails with a `Misuse` if two items can't be told apart, or if at some page size it could make no edit, or no turn that was asked for, because no boundary fell among its items.
+Items that are added or removed during a walk are never blamed. If `insert` or `delete` fails, so does `check`, after it has tried to remove what it inserted. It fails with a `Misuse` if two items can't be told apart, or if at some page size it could make no edit, or no turn that was asked for, because no boundary fell among its items. It also does if `max_calls` is too small.
 
 ## What's proved
 The proofs read a log of the calls that a check makes to `fetch`, `insert` and `delete`. They hold for a listing that may answer anything, and fail at any call.
@@ -147,12 +167,16 @@ The proofs read a log of the calls that a check makes to `fetch`, `insert` and `
 - A key is never negative.
 - A check is refused before it changes anything if two existing items are equal.
 
+**The limit**
+- A check never makes more calls than `max_calls`, whether it holds, finds a fault or fails. That includes its cleanup, and all of the above is still true.
+- A pass's `calls` is the number that were made. Its `walks` is the number that went on to a last page, or to a turn with no way back, and `left_out` is the rest of those planned. With no limit, none is left out.
+
 **The verdict**
-- The paging only holds if every walk went on to a last page, or to a turn with no way back, and each leg passed. Of the items that were there throughout, the leg showed none twice, and none right after one that it should precede. It showed all that lay ahead if it ended on a last page, and otherwise all that belong before the last one it showed. If the ordering and its ties are transitive, as when it compares sort keys, then no two of them were out of order, and none was skipped.
-- It also only holds if, at each page size and in each starting direction that you asked for, each planned list of keys was walked, and an item was inserted or deleted during at least one walk. With `turning`, at least one also turned by a way back.
+- The paging only holds if each leg of every walk passed, even in a walk that was cut short. Of the items that were there throughout, the leg showed none twice, and none right after one that it should precede. It showed all that lay ahead if it ended on a last page, and otherwise all that belong before the last one it showed. If the ordering and its ties are transitive, as when it compares sort keys, then no two of them were out of order, and none was skipped.
+- It also only holds if enough was tried at each page size and in each starting direction that you asked for. If no walk was left out, each planned list of keys was walked to the end, and an item was inserted or deleted during at least one walk. Otherwise a finished walk had an insertion, and one had a deletion. Either way, with `turning`, at least one turned by a way back.
 - A story, shortened or not, has just the insertions, fetches, turns and deletions of one real walk, in order, up to its cleanup. Each fetch but the first sent the `next` of the one before, or after a turn its `back`, in the opposite direction. No turn is on an empty page.
 - Shortening never changes the failure that a story of a failed fetch reports.
-- An item that a story calls skipped, repeated or misordered really was, in the leg that the story names, and was there for the whole walk. The judge reports the earliest leg that doesn't pass, and there a repeat before a skip, and a skip before a wrong order. That last needs a transitive ordering if the leg was cut short by a turn.
+- An item that a story calls skipped, repeated or misordered really was, in the leg that the story names, and was there for the whole walk. The judge reports the earliest leg that doesn't pass, and there a repeat before a skip, and a skip before a wrong order. That last needs a transitive ordering if the leg was cut short by a turn or the limit.
 
 **Ending**
 - A check ends, as long as each of your listing's calls does.
@@ -160,13 +184,14 @@ The proofs read a log of the calls that a check makes to `fetch`, `insert` and `
 
 **Where the proofs stop**
 - They're checked for the item and cursor types of the programs in this folder, which include the listing in proved.stet.
-- Each call that's in the log is proved to have been made as logged. That no call goes around the log is checked by a search of the source, in test/calls_are_logged.sh. The two lines of `check` itself, which pass on the answer of `existing`, the options and the verdict, are only tested.
+- Each call that's in the log is proved to have been made as logged, and counted once. That no call goes around the log is checked by a search of the source, in test/calls_are_logged.sh. The two lines of `check` itself, which pass on the answer of `existing`, the options and the verdict, are only tested.
 - They know what your listing answered, and not what it did. If `insert` saves an item and then fails, as when a reply is lost, that item stays. If your listing panics, nothing is cleaned up. After a deadline or a cancel, Stet gives the cleanup five seconds, so a slow listing may keep some items.
 
 **Only tested**
 - That a faulty listing gets caught. A check makes a fixed set of walks, so a fault that needs other keys or edits can be missed. That's likelier if existing items sort among the inserted ones, since a boundary that follows an existing item isn't edited. This covers the choice of keys and ties, and making the planned edits and turns where they belong. One known gap is a forward page that lacks its way back only when just one item precedes it, if you only check pages of 3 or more.
+- That a pass which left walks out landed a tie, that a walk is only left out when it can't be afforded, and that a check is only refused when its limit is too small. A listing that stretches its pages to keep ties whole needn't have one on a boundary.
 - That no walk turns without `turning`, and that turning at most doubles the calls to a correct listing that starts empty. One that pages over all the rows it ever deleted can get more.
 - That a correct listing gets the verdict `:holds`, which items count as `unknown`, and that `comes_before` is never asked about a deleted item.
-- That a story is short, its wording, the counts in `Coverage`, and cleaning up after a deadline.
+- That a story is short, its wording, the counts of boundaries, edits and turns in `Coverage`, and cleaning up after a deadline.
 
-The tests check about twenty faulty designs, also with drawn existing items and in each kind of cursor that follows a turn, and several correct ones, watch a check from the listing's side, fail each call of one in turn, and replay stories by hand.
+The tests check about twenty faulty designs, also with drawn existing items and in each kind of cursor that follows a turn, and several correct ones, watch a check from the listing's side, also at hundreds of limits, fail each call of one in turn, and replay stories by hand.

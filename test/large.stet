@@ -61,10 +61,17 @@ fn insist_it_holds(edit listing: Sorted, options: Options) {
   panic("a correct listing was blamed")
 }
 
+fn insist_it_holds_within(edit listing: Sorted, options: Options, limit: Size) {
+  :holds(tried) = paging.check(edit listing, Options { ..options, max_calls: limit })
+    else panic("a correct listing was blamed")
+  if tried.calls > limit or tried.left_out == 0 { panic("the limit wasn't kept to") }
+}
+
 fn main() {
   large_pages = Options { page_sizes: [1000], turning: true }
   var correct = Sorted {}
   insist_it_holds(edit correct, large_pages)
+  insist_it_holds_within(edit correct, large_pages, 100_000)
   if not correct.rows.is_empty() { panic("rows were left behind") }
 
   var by_offset = Sorted { uses_offsets: true }
@@ -80,5 +87,6 @@ fn main() {
   rows = List.filled_by(20_000, at => (at * 3, -at))
   var crowded = Sorted { rows }
   insist_it_holds(edit crowded, Options { page_sizes: [50], turning: true })
+  insist_it_holds_within(edit crowded, Options { page_sizes: [50], turning: true }, 10_000)
   if crowded.rows != rows { panic("the existing rows were changed") }
 }

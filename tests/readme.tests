@@ -81,6 +81,13 @@ test "the archive's Previous and Next hold" {
   expect paging.check(edit archive, options).complaint() == ""
 }
 
+test "the archive holds within a few thousand calls" {
+  var archive = Archive {}
+  verdict = paging.check(edit archive, paging.Options { max_calls: 3000 })
+  expect verdict.complaint() == ""
+  expect verdict is :holds(tried) and tried.walks == 137 and tried.left_out == 1987
+}
+
 // The same, but going backward forgets the cursor's id.
 type Forgetful { archive: Archive = Archive {} }
 
