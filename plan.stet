@@ -96,10 +96,9 @@ fn is_essential(trial: Trial) -> Bool {
       or trial.keys == rising_keys(:roomy, :everywhere, 3 * size + 1, size)
   }
 
+  changes: List<Change> = [:delete(:last_shown), :insert(:tied_with_last)]
   trial.keys == scrambled(rising_keys(:roomy, :page_runs, 3 * size + 1, size))
-    and [Change.delete(:last_shown), :insert(:tied_with_last)].any(
-      change => trial.edits == at_each_boundary([change], [1, 2, 3])
-    )
+    and changes.any(change => trial.edits == at_each_boundary([change], [1, 2, 3]))
 }
 
 // The lowest key, and how much the keys of neighbors that don't tie differ by.
