@@ -83,14 +83,13 @@ fn search<L: Listing>(
   courses = plan.courses(options)
   var total = Coverage {}, done = 0
   while done < courses.size {
-    invariant 0 <= done <= courses.size and all_passed(stock) and stock.log.is_all_undone()
+    // With a limit there's only one batch, so no course is accepted before all walks are counted.
     invariant if options.max_calls is none {
       total.left_out == 0
     } else {
       done == 0 or done == courses.size
     }
 
-    invariant total.left_out >= 0 and is_counted(stock, total)
     invariant total.walks + total.left_out == planned_walks(stock, courses[..done], options)
     invariant every course in courses[..done] { was_tried(stock, course, options, total.left_out) }
 
@@ -145,8 +144,6 @@ fn try_courses<L: Listing>(
     invariant all_passed(stock) and stock.log.is_all_undone()
     invariant (old stock.log.finished).is_prefix_of(stock.log.finished)
     invariant is_counted(stock, total) and total.left_out >= old total.left_out
-    invariant total.walks + total.left_out == old total.walks + old total.left_out + at
-    invariant if stock.log.max_calls is none { total.left_out == old total.left_out }
     invariant total.left_out > 0 or were_made(stock, trials[..at])
     invariant every landing in landings { was_landed(stock, landing.0, landing.1) }
 

@@ -16,11 +16,6 @@ pub fn courses(options: Options) -> List<Course> {
   var all = List<Course>()
   page_sizes = options.page_sizes.sorted()
   for sizes_done, page_size in page_sizes {
-    invariant every course: Course {
-      all.has(course)
-        == is_among(course, page_sizes[..sizes_done], options.directions, options.turning)
-    }
-
     for ways_done, direction in options.directions {
       invariant every course: Course {
         all.has(course)
@@ -70,7 +65,6 @@ pub fn by_priority(trials: [Trial]) -> List<Trial> {
   ranked = List.filled_by(trials.size, at => (rank(trials[at], at), trials[at]))
   spec unsorted = ranked
   sorted = ranked.sorted_by(pair => pair.0)
-  proof permutation_map(sorted, unsorted, pair => pair.1)
   prove unsorted.map(pair => pair.1) == trials
   sorted.map(pair => pair.1)
 }

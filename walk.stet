@@ -247,9 +247,6 @@ fn follow_cursors<L: Listing>(
     )
 
     invariant is_in_step(stock, walk) and stock.log.current.may_fetch(request)
-    invariant stock.log.current.setup == old stock.log.current.setup
-    invariant stock.log.current.was_asked_for(trial.direction, trial.page_size)
-    invariant request.size == trial.page_size
     invariant (stock.log.current.last_fetch?.start else request.direction) == trial.direction
 
     var page = stock.fetch(edit listing, request) catch failure { return :fetch_failed(failure) }
@@ -482,8 +479,6 @@ fn make_change<L: Listing>(
 
   match change {
     :delete(which) => for item in boundary.victims(which) {
-      invariant stock.log.current.setup == old stock.log.current.setup
-
       if stock.delete(edit listing, item) { walk.record_edit(:deleted(item)) }
     }
     :insert(place) => if boundary.key_at(place, stock.keys) is some(key) {
