@@ -159,39 +159,57 @@ Turns cut a walk into legs, and each is judged by itself, in its own direction. 
 Items that are added or removed during a walk are never blamed. If `insert` or `delete` fails, so does `check`, after it has tried to remove what it inserted. It fails with a `Misuse` if two items can't be told apart, or if at some page size it could make no edit, or no turn that was asked for, because no boundary fell among its items. It also does if `max_calls` is too small.
 
 ## What's proved
-The proofs read a log of the calls that a check makes to `fetch`, `insert` and `delete`. They hold for a listing that may answer anything, and fail at any call.
+These hold for a listing that may answer anything, and fail at any call.
 
 **Your data**
-- An item is only deleted if `insert` returned it for that walk, it hasn't been deleted since, and it isn't one of the existing items.
+- An item is only deleted if `insert` returned it for that walk, it hasn't been deleted since, and it isn't one that `existing` returned.
 - A check that gives a verdict has deleted each item exactly as often as it inserted it. One that fails only leaves an item behind if deleting it failed, or if `insert` returned it while the listing had an equal one.
 - A key is never negative.
 - A check is refused before it changes anything if two existing items are equal.
 
 **The limit**
-- A check never makes more calls than `max_calls`, whether it holds, finds a fault or fails. That includes its cleanup, and all of the above is still true.
-- A pass's `calls` is the number that were made. Its `walks` is the number that went on to a last page, or to a turn with no way back, and `left_out` is the rest of those planned. With no limit, none is left out.
+- A check never makes more calls than `max_calls`, whether it holds, finds a fault or fails. That includes its cleanup, which the limit never cuts short.
+- A pass's counts are true. `calls` is the number of calls made, `walks` is the number of walks finished, and `left_out` is the rest of those planned. With no limit, none is left out.
 
-**The verdict**
-- The paging only holds if each leg of every walk passed, even in a walk that was cut short. Of the items that were there throughout, the leg showed none twice, and none right after one that it should precede. It showed all that lay ahead if it ended on a last page, and otherwise all that belong before the last one it showed. If the ordering and its ties are transitive, as when it compares sort keys, then no two of them were out of order, and none was skipped.
-- It also only holds if enough was tried at each page size and in each starting direction that you asked for. If no walk was left out, each planned list of keys was walked to the end, and an item was inserted or deleted during at least one walk. Otherwise a finished walk had an insertion, and one had a deletion. Either way, with `turning`, at least one turned by a way back.
-- A story, shortened or not, has just the insertions, fetches, turns and deletions of one real walk, in order, up to its cleanup. Each fetch but the first sent the `next` of the one before, or after a turn its `back`, in the opposite direction. No turn is on an empty page.
+**A pass**
+
+A walk is finished when it reaches a last page, or a turn with no way back. These rules are about the items that were there for a whole walk, and cover each leg of every walk, even one that was cut short.
+- No item appeared twice in a leg.
+- None appeared out of order.
+- None was skipped. A leg that was cut short, by a turn or the limit, only had to show the items that belong before the last one that it showed.
+
+The order is proved for items that appeared one right after the other. It follows for all of them if `comes_before` is transitive, ties included, as it is when it compares sort keys.
+
+A pass also means that this much was tried, at each page size and in each starting direction that you asked for:
+- If no walk was left out, each planned list of keys was walked to the end, and at least one walk had an insertion or a deletion along the way.
+- If some were left out, a finished walk had an insertion along the way, and one had a deletion.
+- With `turning`, a finished walk turned by a way back.
+
+**A story**
+- Its fields have just the insertions, fetches, turns and deletions of one real walk, in order, up to its cleanup. That's so even if it was shortened.
+- Each fetch but the first sent the `next` of the page before, or after a turn its `back`, in the opposite direction. No turn is on an empty page.
+- An item that it calls skipped, repeated or misordered really was, in the leg that it names, and was there for the whole walk. In a leg that was cut short, "skipped" only means that a later item appeared and this one hadn't yet, so the real fault may be a wrong order.
 - Shortening never changes the failure that a story of a failed fetch reports.
-- An item that a story calls skipped, repeated or misordered really was, in the leg that the story names, and was there for the whole walk. The judge reports the earliest leg that doesn't pass, and there a repeat before a skip, and a skip before a wrong order. That last needs a transitive ordering if the leg was cut short by a turn or the limit.
 
 **Ending**
 - A check ends, as long as each of your listing's calls does.
-- A cursor counts as having come around exactly when it was noted as sent, and no page noted from then on had a new item. A walk calls no other cursor stuck. A turn forgets all cursors, and all items but its page's. That it notes each cursor, page and insertion is only tested, and so is that it stops when a cursor comes around.
 
 **Where the proofs stop**
-- They're checked for the item and cursor types of the programs in this folder, which include the listing in proved.stet.
-- Each call that's in the log is proved to have been made as logged, and counted once. That no call goes around the log is checked by a search of the source, in test/calls_are_logged.sh. The two lines of `check` itself, which pass on the answer of `existing`, the options and the verdict, are only tested.
-- They know what your listing answered, and not what it did. If `insert` saves an item and then fails, as when a reply is lost, that item stays. If your listing panics, nothing is cleaned up. After a deadline or a cancel, Stet gives the cleanup five seconds, so a slow listing may keep some items.
+- They're checked for the item and cursor types of the programs in this folder, such as the listing in proved.stet, and not again for yours.
+- They read a log of the calls to `fetch`, `insert` and `delete`. Each call in the log is proved to have been made as logged, and counted once. That no call goes around the log is checked by a search of the source, in test/calls_are_logged.sh. The two lines of `check` itself, which pass on the existing items, the options and the verdict, are only tested.
+- They know what your listing answered, and not what it did. If `insert` saves an item and then fails, as when a reply is lost or a deadline passes, that item stays.
+- After a deadline or a cancel, Stet gives the cleanup five seconds, so a slow listing may keep some items.
+- After a panic, nothing is cleaned up. That the package itself never panics is only tested.
 
 **Only tested**
-- That a faulty listing gets caught. A check makes a fixed set of walks, so a fault that needs other keys or edits can be missed. That's likelier if existing items sort among the inserted ones, since a boundary that follows an existing item isn't edited. This covers the choice of keys and ties, and making the planned edits and turns where they belong. One known gap is a forward page that lacks its way back only when just one item precedes it, if you only check pages of 3 or more.
-- That a pass which left walks out landed a tie, that a walk is only left out when it can't be afforded, and that a check is only refused when its limit is too small. A listing that stretches its pages to keep ties whole needn't have one on a boundary.
+- That a faulty listing gets caught. That rests on the choice of keys, and on ties, edits and turns landing at the page boundaries where they were planned. A check makes a fixed set of walks, so a fault that needs other keys or edits can be missed. That's likelier if existing items sort among the inserted ones, since a boundary that follows an existing item isn't edited. One known gap is a forward page that lacks its way back only when just one item precedes it, if you only check pages of 3 or more.
+- That a correct listing gets the verdict `:holds`.
+- The faults `stuck`, `endless`, `unknown` and `fetch_failed`: both that they're always reported, and that a story which reports one is right about it. Only the test for a cursor that has come around is proved, and not the code that feeds it or reports its answer.
+- That a story reports the earliest faulty leg, and there a repeat before a skip, and a skip before a wrong order. The function that chooses is proved to, if the ordering is transitive.
+- That any pass had a tie on a boundary. A listing that stretches its pages to keep ties whole needn't have one.
+- That a walk is only left out when it can't be afforded, and that a check is only refused as `too_few_calls` when its limit is too small.
 - That no walk turns without `turning`, and that turning at most doubles the calls to a correct listing that starts empty. One that pages over all the rows it ever deleted can get more.
-- That a correct listing gets the verdict `:holds`, which items count as `unknown`, and that `comes_before` is never asked about a deleted item.
+- That `comes_before` is never asked about a deleted item.
 - That a story is short, its wording, the counts of boundaries, edits and turns in `Coverage`, and cleaning up after a deadline.
 
-The tests check about twenty faulty designs, also with drawn existing items and in each kind of cursor that follows a turn, and several correct ones, watch a check from the listing's side, also at hundreds of limits, fail each call of one in turn, and replay stories by hand.
+The tests check about twenty faulty designs and several correct ones, with drawn existing items and with turns. They also watch a check from the listing's side at hundreds of limits, fail each of its calls in turn, and replay stories by hand.
