@@ -19,7 +19,8 @@
 
 ## Other rules
 - A check stops at its first fault. With no limit on calls, it tries the smallest page size first, and at each size and direction, walks without edits before those with them, and then the walks that turn, in the same order. It uses no randomness.
-- With a limit, it starts with the few walks that a proper check needs, at each page size and in each direction. The rest follow in a fixed order that mixes all sizes, directions and kinds of walk.
+- With a limit, it starts with the few walks that a proper check needs, at each page size and in each direction. Next come those that delete the whole next page or fill it with new items, which a pass doesn't need. The rest follow in a fixed order that mixes all sizes, directions and kinds of walk.
+- Existing items among the inserted ones, or an order that ignores keys, can keep every walk from deleting exactly the next page, or from filling it. The check isn't refused for that.
 - A fault that's found within the limit is reported, even if the limit is too small for a proper check.
 - A walk isn't started unless inserting its keys, deleting them and one fetch fit in the limit. It's cut short if the next fetch and the insertions planned before it don't. The calls for cleaning up are always kept back.
 - A walk that's cut short counts as left out, and not as made. Its calls, and the boundaries, edits and turns that it got to, are in the verdict's other counts.

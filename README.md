@@ -1,5 +1,5 @@
 # paging
-Listings that look right on page one often lose rows between pages. This package tests any paged listing for skipped, repeated and misordered items. It walks yours at several page sizes, in both directions, while it plants ties, insertions and deletions right at the page boundaries. It can also turn around, as the Previous button does. If something goes wrong, you get a short story of the edits and fetches that did it.
+Listings that look right on page one often lose rows between pages. This package tests any paged listing for skipped, repeated and misordered items. It walks yours at several page sizes, in both directions, while it plants ties, insertions and deletions right at the page boundaries. Some walks delete the whole next page, or fill it with new items. It can also turn around, as the Previous button does. If something goes wrong, you get a short story of the edits and fetches that did it.
 
 ## Using it
 Add it with `stet add DIR local/paging`, where DIR is this folder. Then say how to fetch a page, insert an item and delete one, and what the order should be. The first three may use your database or your HTTP API, and may fail. This listing is in memory, and pages by offset:
@@ -114,19 +114,19 @@ With `directions: [:forward]`, a backward request always has a cursor. The listi
 
 ```
 Walking forward in pages of 1:
-  insert Post { minute: 10, id: 579 }, from key 10
-  insert Post { minute: 10, id: 580 }, from key 10
-  fetch  [Post { minute: 10, id: 579 }], with next cursor (10, 579)
-  fetch  [Post { minute: 10, id: 580 }], the last page
-  turn 1 backward, with cursor (10, 580)
+  insert Post { minute: 10, id: 590 }, from key 10
+  insert Post { minute: 10, id: 591 }, from key 10
+  fetch  [Post { minute: 10, id: 590 }], with next cursor (10, 590)
+  fetch  [Post { minute: 10, id: 591 }], the last page
+  turn 1 backward, with cursor (10, 591)
   fetch  [], the last page
-Skipped: Post { minute: 10, id: 579 } was there for the whole walk, and was missed going backward from turn 1.
+Skipped: Post { minute: 10, id: 590 } was there for the whole walk, and was missed going backward from turn 1.
 ```
 
 Walks turn once or twice, on early, later and last pages, with ties and edits at the turn and after it. A passing verdict's `turns` counts the ways back that were sent. Turning adds about half to a default check's calls.
 
 ## Staying within a number of calls
-A default check makes about 47,000 calls, or 69,000 with `turning`. Against a slow API, set `max_calls` for each commit, and run the whole check at night:
+A default check makes about 48,000 calls, or 70,000 with `turning`. Against a slow API, set `max_calls` for each commit, and run the whole check at night:
 
 ```stet
 test "the archive holds within a few thousand calls" {
@@ -136,9 +136,9 @@ test "the archive holds within a few thousand calls" {
 }
 ```
 
-Each fetch, insertion and deletion is one call, even if it fails, cleans up or shortens a story. So a story may be longer than it would be with no limit. `existing` and `comes_before` are free. The check leaves out the walks that it can't afford, and the same listing and options always give the same verdict. A pass's `Coverage` gives the `calls` that were made, the `walks` that were finished, and the planned walks that were `left_out`. Here it finishes 137 walks, and leaves out 1,987.
+Each fetch, insertion and deletion is one call, even if it fails, cleans up or shortens a story. So a story may be longer than it would be with no limit. `existing` and `comes_before` are free. The check leaves out the walks that it can't afford, and the same listing and options always give the same verdict. A pass's `Coverage` gives the `calls` that were made, the `walks` that were finished, and the planned walks that were `left_out`. Here it finishes 137 walks, and leaves out 2,011.
 
-**A pass that left walks out only says that the others found no fault.** Those did land a tie, an insertion and a deletion on a page boundary, and made a turn if you set `turning`, at each page size and in each direction. The rest of the calls went on a sample of the whole plan. It's the same sample each time, so a fault that needs another walk stays hidden until you raise the limit. If `left_out` is 0, every walk was made.
+**A pass that left walks out only says that the others found no fault.** Those did land a tie, an insertion and a deletion on a page boundary, and made a turn if you set `turning`, at each page size and in each direction. The calls that were left went first on deleting and filling the next page, and then on a sample of the whole plan. It's the same sample each time, so a fault that needs another walk stays hidden until you raise the limit. If `left_out` is 0, every walk was made.
 
 If the limit is too small even for that, `check` fails with `Misuse.too_few_calls`, which says to raise it. It may use up its calls before it does. At the default sizes and directions, a listing that starts empty needs about 700, or about 900 with `turning`. Existing items add to that, since walks page through them.
 

@@ -1,11 +1,22 @@
 // The insertions and deletions that can be made between two pages. They're described relative to
 // the boundary, so that they still land on it when the listing has other items.
 
+import ./paging { PageSize }
+
 // Boundaries are counted from 1, in the order that a leg reaches them, so the one that a turn
 // crosses is the next leg's first. Only those that follow an inserted item count.
 pub data Edit { leg: Int = 0, boundary: Int, change: Change }
 
-pub type Change = delete(Victims) | insert(Place)
+// To fill a place is to insert a whole page of items there.
+pub type Change = delete(Victims) | insert(Place) | fill(Place)
+
+pub fn Change.insertions(self, page_size: PageSize) -> Size {
+  match self {
+    :delete(_) => 0
+    :insert(_) => 1
+    :fill(_) => page_size
+  }
+}
 
 // A cursor points to either the last item shown or the next one due, so both are deleted in turn.
 pub type Victims =
@@ -17,6 +28,7 @@ pub type Victims =
   // If the ordering leaves the due items tied, any of them may be the listing's next. When it isn't
   // `next_due`, it's one of these, and `next_due` is left to be skipped.
   | other_due
+  | next_page
 
 // Low keys may come first or last, so each place is tried on both sides.
 pub type Place = tied_with_last | tied_with_next | just_below | just_above | lowest | highest
@@ -31,7 +43,11 @@ pub data Boundary<Item: Owned> {
 
 fn Boundary.last_shown(self) -> read Item { @page[@page.size - 1] }
 
-pub fn Boundary.victims<Item: Copy + Owned>(self, which: Victims) -> List<Item> {
+pub fn Boundary.victims<Item: Copy + Owned>(
+  self,
+  which: Victims,
+  page_size: PageSize,
+) -> List<Item> {
   match which {
     :last_shown => [@last_shown()]
     :next_due => @due.first_items(1)
@@ -39,6 +55,7 @@ pub fn Boundary.victims<Item: Copy + Owned>(self, which: Victims) -> List<Item> 
     :whole_page => @page
     :all_due => @due
     :other_due => @due[min(1, @due.size)..]
+    :next_page => @due.first_items(page_size)
   }
 }
 

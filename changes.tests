@@ -1,6 +1,6 @@
 fn boundary(due: [Char]) -> Boundary<Char> { Boundary { page: ['b', 'c'], due: copy due } }
 
-fn victims_of(which: Victims, due: [Char]) -> List<Char> { boundary(due).victims(which) }
+fn victims_of(which: Victims, due: [Char]) -> List<Char> { boundary(due).victims(which, 2) }
 
 test victims_of {
   :last_shown, ['d', 'e']     => ['c']
@@ -11,6 +11,7 @@ test victims_of {
   :all_due, ['d', 'e']        => ['d', 'e']
   :other_due, ['d', 'e', 'f'] => ['e', 'f']
   :other_due, []              => []
+  :next_page, ['d', 'e', 'f'] => ['d', 'e']
 }
 
 fn key_of(place: Place, due: [Char]) -> Int? {

@@ -72,13 +72,14 @@ pub fn by_priority(trials: [Trial]) -> List<Trial> {
 // Lower ranks go first.
 fn rank(trial: Trial, position: Int) -> Int {
   if is_essential(trial) { return 0 }
+  if edits_one_whole_page(trial) { return 1 }
 
   // A walk of one item shows the least. Keeping these for last also lets a limit that's just high
   // enough cover every walk, though the others set calls aside for insertions that have no place.
-  if trial.keys.size == 1 { return 65_537 }
+  if trial.keys.size == 1 { return 65_538 }
 
   // Steps of the golden ratio spread the rest evenly over the plan, wherever the check stops.
-  1 + position * 40_503 % 65_536
+  2 + position * 40_503 % 65_536
 }
 
 // A course has one of these for each hazard that it has to land, with the keys that are surest to
@@ -93,6 +94,12 @@ fn is_essential(trial: Trial) -> Bool {
   changes: List<Change> = [:delete(:last_shown), :insert(:tied_with_last)]
   trial.keys == scrambled(rising_keys(:roomy, :page_runs, 3 * size + 1, size))
     and changes.any(change => trial.edits == at_each_boundary([change], [1, 2, 3]))
+}
+
+// A pass doesn't need these walks, but a sample of the plan would seldom have one.
+fn edits_one_whole_page(trial: Trial) -> Bool {
+  [Edit { change, .. }] = trial.edits else return false
+  change is :delete(:next_page) | :fill(_)
 }
 
 // The lowest key, and how much the keys of neighbors that don't tie differ by.
@@ -142,6 +149,10 @@ pub fn trials(
         all.push(Trial { direction, page_size, keys, edits, max_idle_pages })
       }
     }
+  }
+
+  for (keys, edits) in next_page_walks(page_size, existing_count > 0) {
+    all.push(Trial { direction, page_size, keys, edits, max_idle_pages })
   }
 
   all
@@ -289,6 +300,32 @@ fn edited_walks(size: PageSize, padding: Size) -> List<(List<List<Size>>, List<I
   ]
 }
 
+// The keys and edits of the walks that delete the whole next page, or fill it with new items, and
+// leave older ones beyond. Either gives an empty page in a listing that filters after it cuts.
+fn next_page_walks(size: PageSize, has_existing: Bool) -> List<(List<Size>, List<Edit>)> {
+  distinct = scrambled(rising_keys(:roomy, :nowhere, 2 * size + 1, size))
+  changes: List<Change> = [:delete(:next_page), :fill(:just_below), :fill(:just_above)]
+  var walks = changes.map(change => (distinct, at_each_boundary([change], [1])))
+  if not has_existing { return walks }
+
+  // An existing item may be on that page, or end the one before. Few can sort among keys that are
+  // tied or packed.
+  for ties in [Ties.everywhere, :nowhere] {
+    keys =
+      rising_keys(:packed, ties, 2 * size + 1, size).map(key => Size(Spacing.roomy.first + key))
+    walks.push((keys, at_each_boundary([:delete(:next_page)], [1])))
+  }
+
+  // These move the boundaries, to where there may be more room.
+  for change in changes + [:fill(:tied_with_last)] {
+    for keys in Set.of(roomy_layouts(3 * size + 1, size)) {
+      walks.push((keys, at_each_boundary([change], [1, 2, 3])))
+    }
+  }
+
+  walks
+}
+
 fn roomy_layouts(count: Size, page_size: PageSize) -> List<List<Size>> {
   Ties.all.map(ties => scrambled(rising_keys(:roomy, ties, count, page_size)))
 }
@@ -312,7 +349,12 @@ fn quiet_layouts(page_size: PageSize, padding: Size) -> Set<List<Size>> {
 // The changes that are made together at a boundary.
 fn change_groups() -> List<List<Change>> {
   var groups = List<List<Change>>()
-  for victims in Victims.all { groups.push([:delete(victims)]) }
+
+  // The next page has walks of its own.
+  for victims in Victims.all {
+    if victims is not :next_page { groups.push([:delete(victims)]) }
+  }
+
   for place in Place.all { groups.push([:insert(place)]) }
 
   // A replacement keeps the count the same, and may be given the id that was just freed.

@@ -211,7 +211,9 @@ fn follow_cursors<L: Listing>(
   }
 
   // It's only cut short if the calls that are left might not cover its edits and another fetch.
-  claim if walk.is_cut_short { not stock.can_afford(1 + 2 * trial.edits.size) }
+  claim if walk.is_cut_short {
+    not can_go_on(stock, trial.edits.sum(each => each.change.insertions(trial.page_size)))
+  }
 
   claim if succeeds {
     result is not some(:skipped(_) | :repeated(_) | :misordered(_, _))
@@ -287,7 +289,7 @@ fn follow_cursors<L: Listing>(
 
     // Edits are only made if the next fetch can be too, and an insertion has to be undone.
     insertions = if is_at_boundary {
-      insertions_at(trial.edits, walk.turns.size, walk.boundaries + 1)
+      insertions_at(trial.edits, trial.page_size, walk.turns.size, walk.boundaries + 1)
     } else {
       0
     }
@@ -311,8 +313,34 @@ fn follow_cursors<L: Listing>(
   }
 }
 
-fn insertions_at(edits: [Edit], leg: Int, boundary: Int) -> Int {
-  edits.count(each => each.leg == leg and each.boundary == boundary and each.change is :insert(_))
+fn insertions_at(edits: [Edit], page_size: PageSize, leg: Int, boundary: Int) -> Int {
+  claim result <= edits.sum(each => each.change.insertions(page_size))
+
+  edits.sum(each => {
+    if each.leg == leg and each.boundary == boundary {
+      each.change.insertions(page_size)
+    } else {
+      0
+    }
+  })
+}
+
+// The same sum, for claims, where it can't overflow.
+spec fn exact_insertions_at(edits: [Edit], page_size: PageSize, leg: Int, boundary: Int) -> Int {
+  edits.sum(each => {
+    if each.leg == leg and each.boundary == boundary {
+      each.change.insertions(page_size)
+    } else {
+      0
+    }
+  })
+}
+
+// The limit has room to insert this many items, fetch a page, and then clean up.
+spec fn can_go_on<L: Listing>(stock: Stock<L>, insertions: Int) -> Bool {
+  if stock.log.max_calls is some(limit) {
+    stock.log.calls + stock.planted.size + 2 * insertions < limit
+  }
 }
 
 // The trial's walk has just fetched a page of this listing, and this is how it goes on.
@@ -395,8 +423,9 @@ fn make_edits<L: Listing>(
   page: [L.Item],
 ) {
   proved require is_in_step(stock, walk) and not walk.steps.is_empty()
-  proved require stock.can_afford(
-    1 + 2 * insertions_at(trial.edits, walk.turns.size, walk.boundaries)
+  proved require can_go_on(
+    stock,
+    exact_insertions_at(trial.edits, trial.page_size, walk.turns.size, walk.boundaries),
   )
   claim if succeeds { stock.can_afford(1) }
   claim identical(stock.log.finished, old stock.log.finished)
@@ -414,13 +443,14 @@ fn make_edits<L: Listing>(
   }
 
   for at, Edit { leg, boundary, change } in trial.edits {
-    invariant stock.can_afford(
-      1 + 2 * insertions_at(trial.edits[at..], walk.turns.size, walk.boundaries)
+    invariant can_go_on(
+      stock,
+      exact_insertions_at(trial.edits[at..], trial.page_size, walk.turns.size, walk.boundaries),
     )
 
     if leg == walk.turns.size and boundary == walk.boundaries {
       here = boundary_after(listing, stock, walk, direction, page)
-      make_change(edit listing, edit stock, edit walk, here, change)
+      make_change(edit listing, edit stock, edit walk, here, change, trial.page_size)
     }
   }
 }
@@ -464,12 +494,13 @@ fn make_change<L: Listing>(
   edit walk: Walk<L.Item, L.Cursor>,
   boundary: Boundary<L.Item>,
   change: Change,
+  page_size: PageSize,
 ) {
   proved require is_in_step(stock, walk) and not walk.steps.is_empty()
-  proved require stock.can_afford(if change is :insert(_) { 2 } else { 1 })
+  proved require stock.can_afford(1 + 2 * change.insertions(page_size))
   claim if succeeds {
     stock.log.calls + stock.planted.size
-      <= old stock.log.calls + old stock.planted.size + if change is :insert(_) { 2 } else { 0 }
+      <= old stock.log.calls + old stock.planted.size + 2 * change.insertions(page_size)
   }
 
   claim identical(stock.log.finished, old stock.log.finished)
@@ -478,13 +509,15 @@ fn make_change<L: Listing>(
   claim if succeeds { stock.log.current.setup == old stock.log.current.setup }
 
   match change {
-    :delete(which) => for item in boundary.victims(which) {
+    :delete(which) => for item in boundary.victims(which, page_size) {
       if stock.delete(edit listing, item) { walk.record_edit(:deleted(item)) }
     }
-    :insert(place) => if boundary.key_at(place, stock.keys) is some(key) {
-      insertion = stock.insert(edit listing, key)
-      walk.progress.forget(insertion.item)
-      walk.record_edit(:inserted(insertion))
+    :insert(place) | :fill(place) => if boundary.key_at(place, stock.keys) is some(key) {
+      for _ in 0..change.insertions(page_size) {
+        insertion = stock.insert(edit listing, key)
+        walk.progress.forget(insertion.item)
+        walk.record_edit(:inserted(insertion))
+      }
     }
   }
 }

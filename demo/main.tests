@@ -21,6 +21,6 @@ test "only the cursor with a time and an id holds" {
       fetch  [], the last page
     Skipped: post 7 (minute 10) was there for the whole walk, and never appeared.
     == by_time_and_id
-    It holds, in 2124 walks with 3664 edits.
+    It holds, in 2148 walks with 3742 edits.
     """
 }

@@ -70,7 +70,7 @@ fn is_enough(take shelf: Shelf, options: Options, limit: Size, planned: Int) -> 
 
 test "at each limit, a check is either refused or lands every hazard everywhere, and counts truly" {
   set_time_limit(120s)
-  enough = List.filled_by(900, limit => is_enough(Shelf {}, Options {}, limit, 2124))
+  enough = List.filled_by(900, limit => is_enough(Shelf {}, Options {}, limit, 2148))
   expect enough.is_sorted() and enough.find(true) == 673
 }
 
@@ -108,7 +108,7 @@ test "with turning, the turns are counted truly too, wherever a walk is cut shor
 
     :holds(tried) = verdict else panic("a correct listing was blamed")
     expect tried.calls == pager.calls and tried.calls <= limit and pager.rows.is_empty()
-    expect tried.walks + tried.left_out == 2906 and tried.turns == pager.turns and pager.turns >= 16
+    expect tried.walks + tried.left_out == 2930 and tried.turns == pager.turns and pager.turns >= 16
   }
 }
 

@@ -24,26 +24,26 @@ fn counts(take pager: Pager, options: Options) -> (Int, Int, Int) {
 
 test "with no limit, every walk is made, and the calls are counted" {
   pager = Pager { can_start_at_end: true }
-  expect counts(pager, in_twos()) == (275, 3981, 0)
-  expect counts(pager, Options {}) == (2124, 47_138, 0)
-  expect counts(pager, Options { turning: true }) == (2906, 69_035, 0)
+  expect counts(pager, in_twos()) == (278, 4028, 0)
+  expect counts(pager, Options {}) == (2148, 47_674, 0)
+  expect counts(pager, Options { turning: true }) == (2930, 69_571, 0)
 }
 
 test "a limit that's high enough leaves nothing out" {
-  expect counts(Pager {}, in_twos(10_000)) == (275, 3981, 0)
-  expect counts(Pager {}, Options { ..in_twos(10_000), turning: true }) == (382, 6043, 0)
+  expect counts(Pager {}, in_twos(10_000)) == (278, 4028, 0)
+  expect counts(Pager {}, Options { ..in_twos(10_000), turning: true }) == (385, 6090, 0)
 
   rows = List.filled_by(5, at => Row { key: [5, 10, 10, 25, 900][at], id: at - 5 })
-  expect counts(Pager { rows }, in_twos(20_000)) == (363, 6172, 0)
+  expect counts(Pager { rows }, in_twos(20_000)) == (388, 6854, 0)
 }
 
 test "nor does one that's just high enough" {
   pager = Pager { can_start_at_end: true }
-  expect counts(pager, in_twos(3981)) == (275, 3981, 0)
-  expect coverage_of(pager, in_twos(3980)).left_out == 1
-  expect counts(pager, Options { max_calls: 47_138 }) == (2124, 47_138, 0)
-  expect counts(pager, Options { max_calls: 69_035, turning: true }) == (2906, 69_035, 0)
-  expect counts(pager, Options { max_calls: Int.max_value() }) == (2124, 47_138, 0)
+  expect counts(pager, in_twos(4028)) == (278, 4028, 0)
+  expect coverage_of(pager, in_twos(4027)).left_out == 1
+  expect counts(pager, Options { max_calls: 47_674 }) == (2148, 47_674, 0)
+  expect counts(pager, Options { max_calls: 69_571, turning: true }) == (2930, 69_571, 0)
+  expect counts(pager, Options { max_calls: Int.max_value() }) == (2148, 47_674, 0)
 }
 
 test "that goes for any one page size and direction" {
@@ -60,7 +60,7 @@ test "that goes for any one page size and direction" {
 
 test "a lower limit leaves walks out, and the same ones each time" {
   tried = coverage_of(Pager {}, in_twos(3000))
-  expect tried.calls <= 3000 and tried.left_out >= 1 and tried.walks + tried.left_out == 275
+  expect tried.calls <= 3000 and tried.left_out >= 1 and tried.walks + tried.left_out == 278
   expect coverage_of(Pager {}, in_twos(3000)) == tried
 }
 

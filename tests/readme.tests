@@ -85,7 +85,7 @@ test "the archive holds within a few thousand calls" {
   var archive = Archive {}
   verdict = paging.check(edit archive, paging.Options { max_calls: 3000 })
   expect verdict.complaint() == ""
-  expect verdict is :holds(tried) and tried.walks == 137 and tried.left_out == 1987
+  expect verdict is :holds(tried) and tried.walks == 137 and tried.left_out == 2011
 }
 
 // The same, but going backward forgets the cursor's id.
@@ -107,12 +107,12 @@ test "an archive that goes back by minutes alone fails with the README's story" 
   options = paging.Options { directions: [:forward], turning: true }
   expect paging.check(edit archive, options).complaint() == """
     Walking forward in pages of 1:
-      insert Post \{ minute: 10, id: 579 }, from key 10
-      insert Post \{ minute: 10, id: 580 }, from key 10
-      fetch  [Post \{ minute: 10, id: 579 }], with next cursor (10, 579)
-      fetch  [Post \{ minute: 10, id: 580 }], the last page
-      turn 1 backward, with cursor (10, 580)
+      insert Post \{ minute: 10, id: 590 }, from key 10
+      insert Post \{ minute: 10, id: 591 }, from key 10
+      fetch  [Post \{ minute: 10, id: 590 }], with next cursor (10, 590)
+      fetch  [Post \{ minute: 10, id: 591 }], the last page
+      turn 1 backward, with cursor (10, 591)
       fetch  [], the last page
-    Skipped: Post \{ minute: 10, id: 579 } was there for the whole walk, and was missed going backward from turn 1.
+    Skipped: Post \{ minute: 10, id: 590 } was there for the whole walk, and was missed going backward from turn 1.
     """
 }

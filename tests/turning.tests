@@ -30,8 +30,8 @@ test "a listing that pages correctly both ways holds, and its turns are counted"
 
 test "turning is off by default, and at most doubles a default check's calls" {
   var off = Pager { can_start_at_end: true }, on = Pager { can_start_at_end: true }
-  expect paging.check(edit off) is :holds(tried) and tried.walks == 2124 and tried.turns == 0
-  expect off.calls == 47_138 and off.turns == 0
+  expect paging.check(edit off) is :holds(tried) and tried.walks == 2148 and tried.turns == 0
+  expect off.calls == 47_674 and off.turns == 0
 
   expect paging.check(edit on, Options { turning: true }) is :holds(_)
   expect on.calls <= 94_276
