@@ -3,19 +3,29 @@
 import sim
 import tasks
 import ../paging { Listing, Misuse, Options, Page, Request, Story }
-import ./shelf { Mark, Row, Shelf, Trouble }
+import ./shelf { Design, Mark, Row, Shelf, Trouble }
 
 const call_time = 20ms
 
-type Call = fetch | insert | delete
+type Call = fetch | insert | delete | existing
 
-// Each call waits, and fails if it's interrupted. An insertion saves its row before it waits, and a
-// deletion removes its row afterward.
-type Slow { shelf: Shelf = Shelf {}, calls: List<Call> = [] }
+// Each call waits, and fails if it's interrupted. An insertion saves its row before it waits.
+type Slow {
+  shelf: Shelf = Shelf {},
+  call_time: Duration = call_time,
+  deletes_before_waiting: Bool = false,
+  // Whether a fetch that's interrupted gives an empty last page, and doesn't fail.
+  hides_interruptions: Bool = false,
+  calls: List<Call> = [],
+}
 
 Slow is Listing {
   fn fetch(edit self, request: Request<Mark>) -> Page<Row, Mark> fails Trouble {
-    @wait(:fetch)
+    @wait(:fetch) catch trouble {
+      if @hides_interruptions { return Page { items: [], next: none } }
+      fail trouble
+    }
+
     @shelf.fetch(request)
   }
 
@@ -26,16 +36,22 @@ Slow is Listing {
   }
 
   fn delete(edit self, row: Row) fails Trouble {
+    if @deletes_before_waiting { @shelf.delete(row) }
     @wait(:delete)
-    @shelf.delete(row)
+    if not @deletes_before_waiting { @shelf.delete(row) }
   }
 
   fn comes_before(self, a: Row, b: Row) -> Bool { @shelf.comes_before(a, b) }
+
+  fn existing(edit self) -> List<Row> fails Trouble {
+    if not @shelf.rows.is_empty() { @wait(:existing) }
+    @shelf.rows
+  }
 }
 
 fn Slow.wait(edit self, call: Call) fails Trouble {
   @calls.push(call)
-  if tasks.sleep(call_time) is not :woke { fail :unavailable }
+  if tasks.sleep(@call_time) is not :woke { fail :unavailable }
 }
 
 type Ending = holds | broken(Story<Row, Mark, Trouble>) | refused(Text) | failed(Trouble)
@@ -90,4 +106,97 @@ test "a fetch that fails by itself, long before the deadline, is still a fault" 
   expect ending_by(1h, edit listing) is :broken(story)
     and story.fault is :fetch_failed(:unavailable)
   expect listing.shelf.rows.is_empty()
+}
+
+// Interrupts a check during one of its calls. It may only go on to delete what it inserted.
+fn ending_in_call(call: Int, is_cancel: Bool, take listing: Slow, options: Options) -> Ending {
+  rows_before = copy listing.shelf.rows
+  ending = if is_cancel {
+    tasks.cancel_when(
+      () => ending_of(edit listing, options),
+      () => { _ = tasks.sleep(during(call)) },
+    )
+  } else {
+    ending_by(during(call), edit listing, options)
+  }
+
+  expect listing.calls[call + 1..].all(late => late is :delete)
+  expect listing.shelf.rows == rows_before
+  ending
+}
+
+test "whichever call is interrupted, up to the last, a correct listing's check says so" {
+  set_time_limit(120s)
+  is_careless = each(false, true)
+  listing = Slow {
+    shelf: Shelf { rows: [Row { key: 1, id: -1 }] },
+    deletes_before_waiting: is_careless,
+    hides_interruptions: is_careless,
+  }
+
+  options = Options { ..in_twos(), max_calls: 200 }
+  var probe = copy listing
+  expect ending_by(forever, edit probe, options) is :holds
+
+  is_cancel = each(false, true)
+  for call in 0..probe.calls.size {
+    expect ending_in_call(call, is_cancel, listing, options) == interrupted()
+  }
+}
+
+test "an interruption neither makes up a fault nor loses one that was found" (
+  design: Design,
+  position: u16,
+  is_cancel: Bool,
+  deletes_before_waiting: Bool,
+  hides_interruptions: Bool,
+) {
+  set_time_limit(120s)
+  listing = Slow { shelf: Shelf { design }, deletes_before_waiting, hides_interruptions }
+  options = Options { ..in_twos(), max_calls: 300, max_idle_pages: 20, max_shrinking_walks: 0 }
+  var probe = copy listing
+  undisturbed = ending_by(forever, edit probe, options)
+
+  call = probe.calls.size - 1 - Int(position) % probe.calls.size
+  ending = ending_in_call(call, is_cancel, listing, options)
+  if undisturbed is :broken(_) and not probe.calls[call..].has(:fetch) {
+    expect ending == undisturbed
+  } else if ending is :broken(story) {
+    expect undisturbed is :broken(whole)
+      and story.setup == whole.setup
+      and story.steps == whole.steps.first_items(story.steps.size)
+      and story.fault is :skipped(_) | :repeated(_) | :misordered(_, _)
+  } else {
+    expect ending == interrupted()
+  }
+}
+
+test "a walk that's interrupted is still blamed for what it had shown" {
+  var listing = Slow { shelf: Shelf { design: :ignores_cursor } }
+  expect ending_by(1m, edit listing) is :broken(story) and story.fault is :repeated(_)
+  expect listing.shelf.rows.is_empty()
+}
+
+test "a story is still given if its shortening is interrupted" {
+  listing = Slow { shelf: Shelf { design: :offset } }
+  options = Options { ..in_twos(), max_calls: 3000 }
+  var found = copy listing, shortened = copy listing
+  expect ending_by(forever, edit found, Options { ..options, max_shrinking_walks: 0 }) is :broken(_)
+  expect ending_by(forever, edit shortened, options) is :broken(_)
+
+  call = each(found.calls.size..shortened.calls.size)
+  expect ending_in_call(call, false, listing, options) is :broken(story)
+    and story.fault is :skipped(_)
+}
+
+test "a check whose time has already run out makes no call" {
+  var listing = Slow {}
+  expect ending_by(0ms, edit listing) == interrupted() and listing.calls.is_empty()
+}
+
+// The second call is an insertion. In three seconds it can finish, and its deletion then can't.
+test "if five seconds aren't enough to leave the listing as it was, the failure is passed on" {
+  var listing = Slow { call_time: each(3s, 6s) }
+  expect ending_by(listing.call_time + 10ms, edit listing) == :failed(:unavailable)
+  expect listing.shelf.rows.size == 1
 }
