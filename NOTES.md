@@ -3,6 +3,7 @@
 ## Open questions about the spec
 - **How small is too small for a proper check?** The ticket doesn't say, and rule 4 below still has to hold. So a check that leaves walks out only passes if, at each page size and in each direction, the walks that it made landed a tie, an insertion and a deletion on a boundary, and turned if turning is on. That depends on the listing's answers, so a check may use up its calls before it's refused.
 - **What of a walk that runs out of calls partway?** Its cost isn't known until it's made. It's cut short, cleaned up and counted as left out, and by rule 1 what it has shown is still judged. But a run of empty pages that outlasts the limit can't be told from one that would have ended, so it isn't called `endless`, and the check may pass on its other walks.
+- **What if an insertion that's under way fails after an interruption,** as when it outlasts the five seconds? The ticket doesn't say. Its item may have been saved, so it's treated as a failed cleanup: the failure is passed on, and the check isn't refused as `interrupted`.
 
 ## What must always hold
 1. If an item that was there for a whole walk is skipped, repeated or out of order, I'm told.
@@ -16,6 +17,7 @@
 9. Walks that turn still end, delete only what they inserted, and leave my listing as it was.
 10. A check never makes more calls than my limit.
 11. A passing verdict's counts of calls, and of walks left out, are true.
+12. A check that runs out of time never blames my listing for that.
 
 ## Other rules
 - A check stops at its first fault. With no limit on calls, it tries the smallest page size first, and at each size and direction, walks without edits before those with them, and then the walks that turn, in the same order. It uses no randomness.
@@ -38,7 +40,8 @@
 - A check sets no time limit on the listing's calls.
 - An item that was added or removed during a walk isn't blamed even if it appears twice, or out of order.
 - A cursor that comes around with nothing new is `stuck`, even if the page was only empty because its items were deleted.
-- A fetch that fails because the check's own time ran out is `fetch_failed`, like any other.
+- A walk that's interrupted is judged by its earlier pages, like one that the limit cuts short.
+- A check is also refused as `interrupted` if its time runs out in `existing`, or in its last walk's cleanup. That comes before the refusals for what it couldn't try.
 - Only neighbors are compared for their order, and an item that a leg didn't show is only compared with the furthest one that it did. So a partial ordering, as in "later by more than a minute", can hide a fault.
 - If `insert` or `delete` fails after a fault was found, the caller gets the failure and no story.
 - Turning is off unless it's asked for, and a page's way back is then ignored. It adds no case to `Step`, `Fault` or `Misuse`, so a program that matches on them still builds. `Page`, `Options`, `Coverage` and `Story` have new fields with defaults, so only a pattern that lists all of a record's fields needs a `..`.

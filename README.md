@@ -2,7 +2,7 @@
 Listings that look right on page one often lose rows between pages. This package tests any paged listing for skipped, repeated and misordered items. It walks yours at several page sizes, in both directions, while it plants ties, insertions and deletions right at the page boundaries. Some walks delete the whole next page, or fill it with new items. It can also turn around, as the Previous button does. If something goes wrong, you get a short story of the edits and fetches that did it.
 
 ## Using it
-Add it with `stet add DIR local/paging`, where DIR is this folder. Then say how to fetch a page, insert an item and delete one, and what the order should be. The first three may use your database or your HTTP API, and may fail. This listing is in memory, and pages by offset:
+Add it with `stet add DIR local/paging`, where DIR is this folder, and write `may use tasks` below its entry in your package.stet, indented by two spaces. It only uses that to notice a deadline or a cancel. Then say how to fetch a page, insert an item and delete one, and what the order should be. The first three may use your database or your HTTP API, and may fail. This listing is in memory, and pages by offset:
 
 ```stet
 import local/paging { Listing, Page, Request }
@@ -144,6 +144,11 @@ If the limit is too small even for that, `check` fails with `Misuse.too_few_call
 
 A walk that runs out of calls is cut short, cleaned up and counted as left out. A fault that it has already shown is still reported. But a run of empty pages that outlasts the limit isn't called `endless`, so lower `max_idle_pages` if your listing has no long ones.
 
+## Deadlines and cancels
+Once a check's own time runs out, as under `tasks.within`, or it's canceled, it starts no more fetches or insertions, and deletes what it has inserted. A fetch that's under way isn't judged. If the pages so far show a fault, you get that story, which may be longer than usual. Otherwise `check` fails with `Misuse.interrupted`.
+
+**Cleaning up has five seconds in all,** from the deadline or the cancel. An insertion or a deletion that's under way may finish in that time too. If it isn't enough, `check` fails as that `insert` or `delete` did, and some items may stay. A walk has up to about three pages of them, or seven among existing items.
+
 ## What counts as a fault
 | Fault | Means |
 |-|-|
@@ -156,7 +161,7 @@ A walk that runs out of calls is cut short, cleaned up and counted as left out. 
 
 Turns cut a walk into legs, and each is judged by itself, in its own direction. A later leg begins with the page that it turned on, read the other way, so showing an item of that page again is a repeat, and showing one of an earlier page isn't. An item is skipped if it lay ahead of a leg and didn't appear, though the leg ended on a last page or showed one that belongs after it. A turn that finds no way back ends the walk, as a last page would. A story's `faulty_leg` is the number of turns before its fault.
 
-Items that are added or removed during a walk are never blamed. If `insert` or `delete` fails, so does `check`, after it has tried to remove what it inserted. It fails with a `Misuse` if two items can't be told apart, or if at some page size it could make no edit, or no turn that was asked for, because no boundary fell among its items. It also does if `max_calls` is too small.
+Items that are added or removed during a walk are never blamed. If `insert` or `delete` fails, so does `check`, after it has tried to remove what it inserted. It fails with a `Misuse` if two items can't be told apart, or if at some page size it could make no edit, or no turn that was asked for, because no boundary fell among its items. It also does if `max_calls` is too small, or it's interrupted.
 
 ## What's proved
 These hold for a listing that may answer anything, and fail at any call.
@@ -186,19 +191,22 @@ A pass also means that this much was tried, at each page size and in each starti
 - With `turning`, a finished walk turned by a way back.
 
 **A story**
-- Its fields have just the insertions, fetches, turns and deletions of one real walk, in order, up to its cleanup. That's so even if it was shortened.
+- Its fields have just the insertions, fetches, turns and deletions of one real walk, in order, up to its cleanup, apart from a fetch that was interrupted. That's so even if it was shortened.
 - Each fetch but the first sent the `next` of the page before, or after a turn its `back`, in the opposite direction. No turn is on an empty page.
 - An item that it calls skipped, repeated or misordered really was, in the leg that it names, and was there for the whole walk. In a leg that was cut short, "skipped" only means that a later item appeared and this one hadn't yet, so the real fault may be a wrong order.
 - Shortening never changes the failure that a story of a failed fetch reports.
 
+**Interruptions**
+- A fetch or an insertion only starts just after the check has looked for an interruption, and found none.
+- A fetch's page or failure only counts if there's still none when it ends.
+
 **Ending**
-- A check ends, as long as each of your listing's calls does.
+- A check ends, as long as each of your listing's calls does, and Stet's own test for an interruption.
 
 **Where the proofs stop**
 - They're checked for the item and cursor types of the programs in this folder, such as the listing in proved.stet, and not again for yours.
-- They read a log of the calls to `fetch`, `insert` and `delete`. Each call in the log is proved to have been made as logged, and counted once. That no call goes around the log is checked by a search of the source, in test/calls_are_logged.sh. The two lines of `check` itself, which pass on the existing items, the options and the verdict, are only tested.
-- They know what your listing answered, and not what it did. If `insert` saves an item and then fails, as when a reply is lost or a deadline passes, that item stays.
-- After a deadline or a cancel, Stet gives the cleanup five seconds, so a slow listing may keep some items.
+- They read a log of the calls to `fetch`, `insert` and `delete`. Each call in the log is proved to have been made as logged, and counted once. That no call goes around the log is checked by a search of the source, in test/calls_are_logged.sh. `check` itself, which passes on the existing items, the options, any interruption and the verdict, is only tested.
+- They know what your listing answered, and not what it did. If `insert` saves an item and then fails, as when a reply is lost, that item stays.
 - After a panic, nothing is cleaned up. That the package itself never panics is only tested.
 
 **Only tested**
@@ -210,6 +218,7 @@ A pass also means that this much was tried, at each page size and in each starti
 - That a walk is only left out when it can't be afforded, and that a check is only refused as `too_few_calls` when its limit is too small.
 - That no walk turns without `turning`, and that turning at most doubles the calls to a correct listing that starts empty. One that pages over all the rows it ever deleted can get more.
 - That `comes_before` is never asked about a deleted item.
-- That a story is short, its wording, the counts of boundaries, edits and turns in `Coverage`, and cleaning up after a deadline.
+- That a story is short, its wording, and the counts of boundaries, edits and turns in `Coverage`.
+- That an interrupted check is refused, and that its insertions and deletions get their five seconds.
 
-The tests check about twenty faulty designs and several correct ones, with drawn existing items and with turns. They also watch a check from the listing's side at hundreds of limits, fail each of its calls in turn, and replay stories by hand.
+The tests check about twenty faulty designs and several correct ones, with drawn existing items and with turns. They also watch a check from the listing's side at hundreds of limits, fail or interrupt each of its calls in turn, and replay stories by hand.

@@ -1,14 +1,29 @@
 // Makes every call that pages or changes the listing, and notes each in a log. A claim can't name a
 // trait's member, so the claims about what was done to the listing read this log. Only proofs have
-// it, apart from its count of calls, and only this module can write in it.
+// it, apart from its count of calls and whether the check was interrupted, and only this module can
+// write in it.
 
+import tasks
 import ./paging { CallLimit, Direction, Insertion, Listing, Page, PageSize, Request, Step, Turn }
+
+// Says whether the check has been canceled, or its time has run out. It's a port because a claim
+// can't name `tasks.is_canceled`, and `claim terminates` can't cover a call of it.
+pub port Interruption {
+  has_come() -> Bool
+}
+
+pub data CurrentTask {}
+
+pub CurrentTask is Interruption {
+  fn has_come(self) -> Bool { tasks.is_canceled() }
+}
 
 // What was done to the listing for one walk.
 pub spec data Record<Item: Key + Owned, Cursor: Key + Owned, State> {
   // The insertions before the first fetch.
   setup: List<Insertion<Item>> = [],
-  // The fetches, insertions and deletions from then on, in order, apart from any that failed.
+  // The fetches, insertions and deletions from then on, in order, apart from any that failed,
+  // and a fetch that was interrupted.
   steps: List<Step<Item, Cursor>> = [],
   turns: List<Turn<Cursor>> = [],
   last_fetch: Fetch<Cursor, State>? = none,
@@ -19,7 +34,8 @@ pub spec data Record<Item: Key + Owned, Cursor: Key + Owned, State> {
   twins: List<Item> = [],
 }
 
-// A fetch that returned, and the listing as it was just afterward.
+// A fetch that returned, and the listing as it was just afterward, or when the walk was
+// interrupted.
 pub spec data Fetch<Cursor: Key + Owned, State> {
   request: Request<Cursor>,
   next: Cursor?,
@@ -110,6 +126,7 @@ pub unique type CallLog<L: Listing> {
   // The calls so far, including those that failed.
   pub readonly calls: Int = 0,
   pub readonly max_calls: CallLimit?,
+  pub readonly is_interrupted: Bool = false,
 }
   claim @calls >= 0 and if @max_calls is some(limit) { @calls <= limit }
 
@@ -117,6 +134,9 @@ pub unique type CallLog<L: Listing> {
 pub fn CallLog.has_room_for(self, more: Int) -> Bool {
   if @max_calls is some(limit) { more <= limit - @calls } else { true }
 }
+
+// Only a limit or an interruption can keep a walk from its end.
+pub spec fn CallLog.may_cut_short(self) -> Bool { @max_calls is not none or @is_interrupted }
 
 pub spec fn CallLog.latest(self) -> Record<L.Item, L.Cursor, L> {
   @finished.last() else Record<L.Item, L.Cursor, L> {}
@@ -138,15 +158,29 @@ pub fn CallLog.new(existing: [L.Item], max_calls: CallLimit?) -> CallLog<L> {
   }
 }
 
+// Returns whether the check has been interrupted, and remembers it for the claims.
+pub fn CallLog.notice_interruption(edit self) -> Bool {
+  if Interruption.has_come() { @is_interrupted = true }
+  @is_interrupted
+}
+
+// Returns none if the check is interrupted before the fetch ends. Neither a failure nor a page
+// counts then, since a listing may answer with what little it had.
 internal fn CallLog.fetch(
   edit self,
   edit listing: L,
   request: Request<L.Cursor>,
-) -> Page<L.Item, L.Cursor> {
+) -> Page<L.Item, L.Cursor>? {
   proved require @current.may_fetch(request) and @has_room_for(1)
 
+  if @breaks_off(listing) { return none }
   @calls += 1
-  page = listing.fetch(request)
+  page = listing.fetch(request) catch failure {
+    if @breaks_off(listing) { return none }
+    fail failure
+  }
+
+  if @breaks_off(listing) { return none }
   spec start = @current.last_fetch?.start else request.direction
   @current = proof_only(
     Record {
@@ -156,6 +190,15 @@ internal fn CallLog.fetch(
     }
   )
   page
+}
+
+// An interrupted walk is judged by the listing's order as it is now, after any edits.
+fn CallLog.breaks_off(edit self, listing: L) -> Bool {
+  if not @notice_interruption() { return false }
+  @current = proof_only(
+    Record { ..@current, last_fetch: @current.last_fetch.map(last => Fetch { ..last, listing }) }
+  )
+  true
 }
 
 // This calls nothing. It decides what the next fetch has to send.
@@ -172,23 +215,29 @@ internal fn CallLog.turn(edit self, turn: Turn<L.Cursor>) {
   )
 }
 
-internal fn CallLog.insert(edit self, edit listing: L, key: Size) -> Insertion<L.Item> {
+// Returns none if the check has been interrupted. An insertion that's under way gets the cleanup's
+// time to finish, since it may have saved an item that only its answer can name.
+internal fn CallLog.insert(edit self, edit listing: L, key: Size) -> Insertion<L.Item>? {
   proved require @has_room_for(1)
   claim every item: L.Item {
     @current.surplus(item)
-      == (old @current).surplus(item) + if succeeds and item == result.item { 1 } else { 0 }
+      == (old @current).surplus(item)
+        + if succeeds and result is some(made) and item == made.item { 1 } else { 0 }
   }
 
   claim @current.twins
     == old @current.twins
-      + if succeeds and (@existing.has(result.item) or (old @current).surplus(result.item) > 0) {
-        [result.item]
-      } else {
-        []
-      }
+      + if succeeds
+          and result is some(made)
+          and (@existing.has(made.item) or (old @current).surplus(made.item) > 0) {
+            [made.item]
+          } else {
+            []
+          }
 
+  if @notice_interruption() { return none }
   @calls += 1
-  insertion = Insertion { key, item: listing.insert(key) }
+  insertion = Insertion { key, item: as_cleanup(() => listing.insert(key)) }
   spec item = insertion.item
   spec is_twin = @existing.has(item) or @current.surplus(item) > 0
   spec noted = Record { ..@current, twins: @current.twins + if is_twin { [item] } else { [] } }
@@ -208,11 +257,12 @@ pub spec fn CallLog.may_delete(self, item: L.Item) -> Bool {
   @current.surplus(item) > 0 and not @existing.has(item)
 }
 
+// This gets the cleanup's time too, or the cleanup couldn't know whether the item was gone.
 internal fn CallLog.delete(edit self, edit listing: L, item: L.Item) {
   proved require @may_delete(item) and @has_room_for(1)
 
   @calls += 1
-  listing.delete(item)
+  as_cleanup(() => listing.delete(item))
   @current = proof_only(Record { ..@current, steps: @current.steps + [:deleted(item)] })
 }
 

@@ -3,7 +3,8 @@
 
 pub module
 
-import ./calls
+import tasks
+import ./calls { CurrentTask, Interruption }
 import ./hazards { Hazard }
 import ./plan { Course }
 import ./rules
@@ -14,17 +15,23 @@ import ./walk { Outcome, Trial }
 
 // Walks the listing many times, and returns the story of the first fault that it finds. It deletes
 // all that it inserts. A `fetch` that fails is a fault, but a failure of `insert` or `delete` is
-// passed on.
+// passed on. After a deadline or a cancel, it cleans up, and is refused unless it has found a
+// fault.
 pub fn check<L: Listing>(
   edit listing: L,
   options: Options = Options {},
-) -> Verdict<L.Item, L.Cursor, L.Failure> fails L.Failure | Misuse {
-  var stock = Stock<L>.new(listing.existing(), options.max_calls)
-  search(edit listing, edit stock, options)
+) -> Verdict<L.Item, L.Cursor, L.Failure> fails L.Failure | Misuse uses tasks {
+  existing = listing.existing() catch failure {
+    if tasks.is_canceled() { fail Misuse.interrupted }
+    fail failure
+  }
+
+  var stock = Stock<L>.new(existing, options.max_calls)
+  with Interruption = CurrentTask {} { search(edit listing, edit stock, options) }
 }
 
 // This is the whole check. It's apart so that its claims can read the stock's log of calls.
-fn search<L: Listing>(
+internal fn search<L: Listing>(
   edit listing: L,
   edit stock: Stock<L>,
   options: Options,
@@ -67,9 +74,6 @@ fn search<L: Listing>(
   }
 
   claim if succeeds and result is :broken(story) { really_happened(stock, story) }
-
-  // It ends, as long as each of the listing's calls does.
-  claim terminates
 
   // There's no second log.
   claim never uses calls.CallLog.new
@@ -116,7 +120,6 @@ fn try_courses<L: Listing>(
 ) -> Story<L.Item, L.Cursor, L.Failure>? {
   proved require all_passed(stock) and stock.log.is_all_undone()
   proved require total.left_out >= 0 and is_counted(stock, total)
-  claim terminates
   claim stock.log.current.is_blank()
   claim if succeeds { stock.log.is_all_undone() }
   claim if succeeds and result is some(story) { really_happened(stock, story) }
@@ -153,6 +156,7 @@ fn try_courses<L: Listing>(
       :broken(story) => return shortest_story(edit listing, edit stock, trial, story, options)
     }
 
+    if stock.notice_interruption() { fail Misuse.interrupted }
     for hazard in landed { landings.add((plan.course_of(trial), hazard)) }
   }
 
@@ -226,7 +230,7 @@ spec fn really_happened<L: Listing>(
   story: Story<L.Item, L.Cursor, L.Failure>,
 ) -> Bool {
   any record in stock.log.finished {
-    rules.is_told_by<L>(record, stock.existing.keys(), stock.log.max_calls, story)
+    rules.is_told_by<L>(record, stock.existing.keys(), stock.log.may_cut_short(), story)
   }
 }
 
@@ -247,7 +251,7 @@ fn shortest_story<L: Listing>(
     identical(result.fault, (old story).fault)
   }
 
-  // Failures can't be compared, so one in a shorter walk might be an outage or a deadline.
+  // Failures can't be compared, so one in a shorter walk might be an outage.
   if story.fault is :fetch_failed(_) { return story }
 
   shrink.shrink(trial, options.max_shrinking_walks, smaller => {
@@ -432,7 +436,7 @@ fn Fault.kind(self) -> FaultKind {
   }
 }
 
-// The listing can't be judged as it was described, or within the limit on calls.
+// The listing can't be judged as it was described, or within the check's calls or time.
 pub type Misuse =
   // Two existing items are equal, or `insert` returned one equal to another in the listing.
   | indistinct_items
@@ -443,6 +447,8 @@ pub type Misuse =
   // Walks were left out for `max_calls`, and the others didn't land a tie, an insertion and a
   // deletion on these pages' boundaries, or make a turn that was asked for.
   | too_few_calls(Direction, PageSize)
+  // The check's time ran out, or it was canceled, before it had found a fault.
+  | interrupted
 
 Misuse is Shown {
   fn text(self) -> Text {
@@ -452,6 +458,7 @@ Misuse is Shown {
         "asked for {direction} pages of {size}, the listing never broke a page among the "
           + "inserted items, so set page_sizes to the sizes that it serves"
       :too_few_calls(direction, size) => "max_calls is too small for a proper check of {direction} pages of {size}, so raise the limit"
+      :interrupted => "the check was interrupted by a deadline or a cancel, so it has no verdict"
     }
   }
 }

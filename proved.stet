@@ -1,8 +1,9 @@
 // The package's claims are proved for the listings that this folder gives it. The demo's never
 // fails, and its answers follow from its code. This one may answer anything, or fail at any call.
 
-import ./calls { CallLog, Fetch, Record }
+import ./calls { CallLog, Fetch, Interruption, Record }
 import ./paging { Insertion, Listing, Options, Page, Request, Verdict }
+import ./stock { Stock }
 
 pub port Database {
   fetch(request: Request<Int>) -> Page<Int, Int>?
@@ -34,8 +35,18 @@ pub fn check_any(edit listing: AnyListing, options: Options) -> Verdict<Int, Int
   paging.check(edit listing, options)
 }
 
+// Here an interruption may come at any time, since nothing provides its port.
+pub fn search_any(edit listing: AnyListing, options: Options) -> Verdict<Int, Int, Outage> {
+  // A check ends, as long as each of the listing's calls does, and each test for an interruption.
+  claim terminates
+
+  var stock = Stock<AnyListing>.new(listing.existing(), options.max_calls)
+  paging.search(edit listing, edit stock, options)
+}
+
 // The rest shows that the log is true: each of its methods makes one call, counts it even if it
-// fails, and notes just that.
+// fails, and notes just that. But no fetch or insertion starts after an interruption, and a fetch's
+// answer only counts if there has still been none when it ends.
 
 pub fn logged_fetch(
   edit log: CallLog<AnyListing>,
@@ -45,10 +56,21 @@ pub fn logged_fetch(
   spec was = old log.current
 
   proved require log.current.may_fetch(request) and log.has_room_for(1)
-  claim Database.fetch.calls.size == 1 and Database.fetch(request) called
-  claim log.calls == old log.calls + 1
-  claim if fails { log.current == was }
-  claim if succeeds {
+  claim before Database.fetch(sent) {
+    sent == request and last Interruption.has_come returned false
+  }
+
+  claim after Database.fetch(_) returned _ { Interruption.has_come called }
+  claim log.is_interrupted == (old log.is_interrupted or Interruption.has_come returned true)
+  claim Database.fetch.calls.size <= 1 and (log.is_interrupted or Database.fetch called)
+  claim log.calls == old log.calls + Database.fetch.calls.size
+  claim if fails { log.current == was and not log.is_interrupted }
+  claim if log.is_interrupted {
+    log.current
+      == Record { ..was, last_fetch: was.last_fetch.map(last => Fetch { ..last, listing }) }
+  }
+
+  claim if succeeds and not log.is_interrupted {
     any Database.fetch(_) returned answer {
       answer is some(page)
         and log.current == Record {
@@ -71,10 +93,13 @@ pub fn logged_insert(edit log: CallLog<AnyListing>, edit listing: AnyListing, ke
   spec was = old log.current
 
   proved require log.has_room_for(1)
-  claim Database.insert.calls.size == 1 and Database.insert(key) called
-  claim log.calls == old log.calls + 1
+  claim before Database.insert(sent) { sent == key and last Interruption.has_come returned false }
+  claim log.is_interrupted == (old log.is_interrupted or Interruption.has_come returned true)
+  claim Database.insert.calls.size == if log.is_interrupted { 0 } else { 1 }
+  claim log.calls == old log.calls + Database.insert.calls.size
+  claim if log.is_interrupted { log.current == was }
   claim if fails { log.current == was and Database.insert returned none }
-  claim if succeeds {
+  claim if succeeds and not log.is_interrupted {
     any Database.insert(_) returned answer {
       answer is some(item)
         and if was.steps.is_empty() {

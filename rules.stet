@@ -4,7 +4,7 @@
 import ./calls { Record }
 import ./hazards { Hazard }
 import ./judge
-import ./paging { CallLimit, Direction, Fault, Listing, Story }
+import ./paging { Direction, Fault, Listing, Story }
 import ./walk { Trial }
 
 type RecordOf<L: Listing> = Record<L.Item, L.Cursor, L>
@@ -38,11 +38,12 @@ pub spec fn has_passed<L: Listing>(record: RecordOf<L>, existing: [L.Item]) -> B
 }
 
 // The story has just this walk's calls and turns, in order. If it blames an item, the item really
-// was at fault in the leg that the story names, and only a limit kept the walk from its end.
+// was at fault in the leg that the story names, and the walk was finished unless it might be cut
+// short.
 pub spec fn is_told_by<L: Listing>(
   record: RecordOf<L>,
   existing: [L.Item],
-  max_calls: CallLimit?,
+  may_be_cut_short: Bool,
   story: Story<L.Item, L.Cursor, L.Failure>,
 ) -> Bool {
   story.setup == record.setup
@@ -51,7 +52,7 @@ pub spec fn is_told_by<L: Listing>(
     and record.was_asked_for(story.direction, story.page_size)
     and if story.fault is :skipped(_) | :repeated(_) | :misordered(_, _) {
       is_at_fault<L>(record, existing, story.faulty_leg, story.fault)
-        and (record.reached_its_end() or max_calls is not none)
+        and (record.reached_its_end() or may_be_cut_short)
     }
 }
 

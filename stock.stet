@@ -52,12 +52,24 @@ pub fn Stock.can_afford(self, calls: Int) -> Bool { @log.has_room_for(calls + @p
 // Whether the item has been in the listing at any time since the walk was set up.
 pub fn Stock.knows(self, item: L.Item) -> Bool { @keys.has(item) or @existing.has(item) }
 
+pub fn Stock.notice_interruption(edit self) -> Bool { @log.notice_interruption() }
+
+// Like `insert`, this returns none once the check is interrupted.
 internal fn Stock.fetch(
   edit self,
   edit listing: L,
   request: Request<L.Cursor>,
-) -> Page<L.Item, L.Cursor> {
+) -> Page<L.Item, L.Cursor>? {
+  spec was = old @log.current
+
   proved require @log.current.may_fetch(request) and @can_afford(1)
+  claim @log.is_interrupted == (succeeds and result is none)
+  claim if old @log.is_interrupted { @log.is_interrupted }
+  claim identical(@log.current, Record {
+    ..was,
+    steps: was.steps + if succeeds and result is some(page) { [:fetched(page)] } else { [] },
+    last_fetch: @log.current.last_fetch,
+  })
 
   @log.fetch(edit listing, request)
 }
@@ -68,28 +80,34 @@ internal fn Stock.turn(edit self, turn: Turn<L.Cursor>) {
   @log.turn(turn)
 }
 
-internal fn Stock.insert(edit self, edit listing: L, key: Size) -> Insertion<L.Item> {
+internal fn Stock.insert(edit self, edit listing: L, key: Size) -> Insertion<L.Item>? {
   spec was = old @log.current
 
   // The item will have to be deleted too.
   proved require @can_afford(2)
-  claim @log.calls == old @log.calls + 1 and @planted.size <= old @planted.size + 1
+  claim if succeeds and result is none {
+    @log.is_interrupted and @log.calls == old @log.calls and identical(@log.current, was)
+  } else {
+    not @log.is_interrupted and not old @log.is_interrupted and @log.calls == old @log.calls + 1
+  }
+
+  claim @planted.size <= old @planted.size + 1
   claim identical(@log.finished, old @log.finished)
   claim if succeeds {
     @log.current.went_smoothly() == (old @log.current).went_smoothly()
   }
 
   claim identical(@log.current.last_fetch, was.last_fetch) and @log.current.turns == was.turns
-  claim if succeeds {
-    result.key == key
+  claim if succeeds and result is some(made) {
+    made.key == key
       and if was.steps.is_empty() {
-        @log.current.setup == was.setup + [result] and @log.current.steps.is_empty()
+        @log.current.setup == was.setup + [made] and @log.current.steps.is_empty()
       } else {
-        @log.current.setup == was.setup and @log.current.steps == was.steps + [:inserted(result)]
+        @log.current.setup == was.setup and @log.current.steps == was.steps + [:inserted(made)]
       }
   }
 
-  insertion = @log.insert(edit listing, key)
+  insertion = try @log.insert(edit listing, key)
   item = insertion.item
   prove @log.current.surplus(item) > 0
   prove every other in @planted { @log.current.surplus(other) > 0 }

@@ -1,14 +1,14 @@
 // Runs one trial: fills the listing, walks it from one end while editing it and turning around,
 // judges what it showed, and empties it again. A walk that can't be afforded is left out, or cut
-// short.
+// short, and so is one that's interrupted.
 
 import ./calls { Record }
 import ./changes { Boundary, Change, Edit }
 import ./hazards { Hazard }
 import ./judge { Finding }
 import ./paging {
-  CallLimit, Coverage, Direction, Fault, Insertion, Listing, Page, PageSize, Request, Step, Story,
-  Turn, Verdict,
+  Coverage, Direction, Fault, Insertion, Listing, Page, PageSize, Request, Step, Story, Turn,
+  Verdict,
 }
 import ./progress { Progress }
 import ./rules
@@ -54,22 +54,24 @@ spec fn is_in_step<L: Listing>(stock: Stock<L>, walk: Walk<L.Item, L.Cursor>) ->
 
 // The walk that was logged is the one that the trial asked for, and the verdict is true of it. One
 // that holds counts as made if it was finished, and otherwise as left out, which takes a limit.
+// An interrupted check never passes, so then only a story has to be right.
 spec fn is_right<L: Listing>(
   outcome: Outcome<L.Item, L.Cursor, L.Failure>,
   record: Record<L.Item, L.Cursor, L>,
-  existing: [L.Item],
-  max_calls: CallLimit?,
+  stock: Stock<L>,
   trial: Trial,
 ) -> Bool {
+  existing = stock.existing.keys()
   match outcome.verdict {
+    :holds(_) if stock.log.is_interrupted => true
     :holds(coverage) => rules.has_passed<L>(record, existing)
       and (record.last_fetch is none or rules.is_walk_of<L>(record, trial))
       and coverage.walks == (if record.reached_its_end() { 1 } else { 0 })
       and coverage.left_out == 1 - coverage.walks
-      and (record.reached_its_end() or max_calls is not none)
+      and (record.reached_its_end() or stock.log.max_calls is not none)
       and every hazard in outcome.landed { rules.has_landed<L>(record, hazard) }
-    :broken(story) =>
-      rules.is_walk_of<L>(record, trial) and rules.is_told_by<L>(record, existing, max_calls, story)
+    :broken(story) => rules.is_walk_of<L>(record, trial)
+      and rules.is_told_by<L>(record, existing, stock.log.may_cut_short(), story)
   }
 }
 
@@ -81,10 +83,9 @@ internal fn run<L: Listing>(
   proved require stock.log.current.is_blank()
   claim stock.log.current.is_blank()
   claim identical(stock.log.finished, old stock.log.finished + [stock.log.latest()])
-  claim if succeeds {
-    is_right(result, stock.log.latest(), stock.existing.keys(), stock.log.max_calls, trial)
-  }
+  claim if succeeds { is_right(result, stock.log.latest(), stock, trial) }
 
+  claim if succeeds and old stock.log.is_interrupted { stock.log.is_interrupted }
   claim if succeeds and (old stock).log.is_all_undone() { stock.log.is_all_undone() }
 
   outcome = fill_and_walk(edit listing, edit stock, trial) catch failure {
@@ -103,26 +104,31 @@ fn fill_and_walk<L: Listing>(
 ) -> Outcome<L.Item, L.Cursor, L.Failure> {
   proved require stock.log.current.is_blank()
   claim identical(stock.log.finished, old stock.log.finished)
+  claim if succeeds and old stock.log.is_interrupted { stock.log.is_interrupted }
   claim if succeeds {
-    stock.log.current.went_smoothly()
-      and is_right(result, stock.log.current, stock.existing.keys(), stock.log.max_calls, trial)
+    stock.log.current.went_smoothly() and is_right(result, stock.log.current, stock, trial)
   }
 
   // The least that it can take is one fetch, and an insertion and a deletion for each key.
-  if not stock.can_afford(1 + 2 * trial.keys.size) {
-    return Outcome { verdict: :holds(Coverage { left_out: 1 }) }
-  }
+  left_out = Outcome<L.Item, L.Cursor, L.Failure> { verdict: :holds(Coverage { left_out: 1 }) }
+  if not stock.can_afford(1 + 2 * trial.keys.size) { return left_out }
 
   var setup = List<Insertion<L.Item>>()
-  for key in trial.keys { setup.push(stock.insert(edit listing, key)) }
+  for at, key in trial.keys {
+    invariant stock.log.current.setup == setup and stock.log.current.steps.is_empty()
+    invariant setup.map(insertion => insertion.key) == trial.keys[..at]
+
+    insertion = stock.insert(edit listing, key) else return left_out
+    setup.push(insertion)
+  }
 
   var walk = Walk<L.Item, L.Cursor> { progress: Progress() }
-  found: Finding<L.Item, L.Cursor, L.Failure>? = match take follow_cursors(
-    edit listing,
-    edit stock,
-    edit walk,
-    trial,
-  ) {
+  early_fault = follow_cursors(edit listing, edit stock, edit walk, trial)
+
+  // It was interrupted before its first page.
+  if early_fault is none and walk.steps.is_empty() { return left_out }
+
+  found: Finding<L.Item, L.Cursor, L.Failure>? = match take early_fault {
     some(fault) => Finding { leg: walk.turns.size, fault }
     none => judge_walk(listing, stock, setup, walk, trial.direction)
   }
@@ -181,9 +187,9 @@ fn judge_walk<L: Listing>(
   )
 }
 
-// Fetches pages up to the last leg's last one, a fault that ends the walk early, or the limit on
-// calls. It can't go on forever, since it only turns so often, only so many items are known, and
-// only so many pages in a row may lack a new one.
+// Fetches pages up to the last leg's last one, a fault that ends the walk early, the limit on calls
+// or an interruption. It can't go on forever, since it only turns so often, only so many items are
+// known, and only so many pages in a row may lack a new one.
 fn follow_cursors<L: Listing>(
   edit listing: L,
   edit stock: Stock<L>,
@@ -201,17 +207,19 @@ fn follow_cursors<L: Listing>(
   }
 
   claim stock.log.current.was_asked_for(trial.direction, trial.page_size)
+  claim if succeeds and old stock.log.is_interrupted { stock.log.is_interrupted }
 
   // It only stops without a fault where there's no cursor to send, or it's cut short, and leaves
   // those about an item to the judge.
-  claim if succeeds and result is none {
+  claim if succeeds and result is none and walk.steps.is_empty() { stock.log.is_interrupted }
+  claim if succeeds and result is none and not walk.steps.is_empty() {
     stock.log.current.last_fetch is some(last)
       and stock.log.current.reached_its_end() != walk.is_cut_short
       and identical(last.listing, listing)
   }
 
-  // It's only cut short if the calls that are left might not cover its edits and another fetch.
-  claim if walk.is_cut_short {
+  // A limit only cuts it short if the calls that are left might not cover its edits and a fetch.
+  claim if walk.is_cut_short and not stock.log.is_interrupted {
     not can_go_on(stock, trial.edits.sum(each => each.change.insertions(trial.page_size)))
   }
 
@@ -219,7 +227,8 @@ fn follow_cursors<L: Listing>(
     result is not some(:skipped(_) | :repeated(_) | :misordered(_, _))
   }
 
-  // Its own accusations are true.
+  // Its own accusations are true, and none is made after an interruption.
+  claim if succeeds and result is not none { not stock.log.is_interrupted }
   claim if succeeds and result is some(:unknown(item)) {
     not stock.knows(item) and walk.steps.last() is some(:fetched(page)) and page.items.has(item)
   }
@@ -232,8 +241,6 @@ fn follow_cursors<L: Listing>(
     pages == walk.progress.idle_pages and pages > trial.max_idle_pages
   }
 
-  claim terminates
-
   var request = Request<L.Cursor> {
     direction: trial.direction,
     size: trial.page_size,
@@ -244,14 +251,21 @@ fn follow_cursors<L: Listing>(
     decreases (
       max(trial.turns.size - walk.turns.size, 0),
       trial.edits.count(each => each.boundary > walk.boundaries),
-      known(stock).count(item => not walk.progress.seen.has(item)),
+      unseen_count(stock, walk),
       max(trial.max_idle_pages - walk.progress.idle_pages, 0),
     )
 
     invariant is_in_step(stock, walk) and stock.log.current.may_fetch(request)
     invariant (stock.log.current.last_fetch?.start else request.direction) == trial.direction
 
-    var page = stock.fetch(edit listing, request) catch failure { return :fetch_failed(failure) }
+    spec unseen = unseen_count(stock, walk)
+    spec idle_pages = walk.progress.idle_pages
+    answer = stock.fetch(edit listing, request) catch failure { return :fetch_failed(failure) }
+    var page = answer else {
+      walk.is_cut_short = true
+      return none
+    }
+
     walk.steps.push(:fetched(page))
     prove is_in_step(stock, walk)
     prove stands_at(stock, listing, trial, Request { ..request, cursor: page.next })
@@ -265,6 +279,8 @@ fn follow_cursors<L: Listing>(
       item => not seen.has(item),
       item => not walk.progress.seen.has(item),
     )
+    prove unseen_count(stock, walk) <= unseen
+    prove unseen_count(stock, walk) < unseen or walk.progress.idle_pages == idle_pages + 1
     if page.next is some(next) {
       if walk.progress.has_come_around(next) { return :stuck(next) }
       if walk.progress.idle_pages > trial.max_idle_pages {
@@ -458,6 +474,10 @@ fn make_edits<L: Listing>(
 // The items that a page may have.
 spec fn known<L: Listing>(stock: Stock<L>) -> [L.Item] { stock.keys.keys() + stock.existing.keys() }
 
+spec fn unseen_count<L: Listing>(stock: Stock<L>, walk: Walk<L.Item, L.Cursor>) -> Int {
+  known(stock).count(item => not walk.progress.seen.has(item))
+}
+
 proof fn count_falls<T: Exact>(xs: [T], was: fn(T) -> Bool, now: fn(T) -> Bool) {
   require every x in xs {
     if now(x) { was(x) }
@@ -514,7 +534,7 @@ fn make_change<L: Listing>(
     }
     :insert(place) | :fill(place) => if boundary.key_at(place, stock.keys) is some(key) {
       for _ in 0..change.insertions(page_size) {
-        insertion = stock.insert(edit listing, key)
+        insertion = stock.insert(edit listing, key) else return
         walk.progress.forget(insertion.item)
         walk.record_edit(:inserted(insertion))
       }

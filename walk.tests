@@ -1,7 +1,10 @@
 import tasks
-import ./paging { Insertion, Misuse, Page }
+import ./calls { CurrentTask, Interruption }
+import ./paging { CallLimit, Insertion, Misuse, Page }
 import ./tests/pager { Pager, Quirk }
 import ./tests/shelf { Mark, Row, Shelf, Trouble }
+
+with Interruption = CurrentTask {}
 
 fn trial(page_size: PageSize, keys: [Size], direction: Direction = :forward) -> Trial {
   Trial { direction, page_size, keys: copy keys, max_idle_pages: 5 }

@@ -1,6 +1,7 @@
 // Checks large listings in a built program: pages of a thousand, and many existing items.
 
-import paging { Listing, Options, Page, Request }
+import paging { Listing, Misuse, Options, Page, Request }
+import tasks
 
 // A key and an id.
 type Row = (Int, Int)
@@ -67,11 +68,21 @@ fn insist_it_holds_within(edit listing: Sorted, options: Options, limit: Size) {
   if tried.calls > limit or tried.left_out == 0 { panic("the limit wasn't kept to") }
 }
 
+// The listing never waits, so only the check can notice the deadline.
+fn insist_it_is_interrupted(edit listing: Sorted, options: Options) {
+  _ = tasks.limit_waits(5ms, () => paging.check(edit listing, options)) catch Misuse(:interrupted) {
+    return
+  }
+
+  panic("the deadline wasn't noticed")
+}
+
 fn main() {
   large_pages = Options { page_sizes: [1000], turning: true }
   var correct = Sorted {}
   insist_it_holds(edit correct, large_pages)
   insist_it_holds_within(edit correct, large_pages, 100_000)
+  insist_it_is_interrupted(edit correct, large_pages)
   if not correct.rows.is_empty() { panic("rows were left behind") }
 
   var by_offset = Sorted { uses_offsets: true }
