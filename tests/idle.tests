@@ -4,12 +4,17 @@ import ../paging { Listing, Misuse, Options, Page, Request }
 import ./shelf { Mark, Row, Shelf, Trouble }
 
 // When the listing gives an empty page with a new cursor, in place of the usual page.
-type Stall = if_nothing_is_beyond | after_calls(Int) | before_each_cursor(Int)
+type Stall =
+  | if_nothing_is_beyond
+  | after_calls(Int)
+  | before_each_cursor(Int)
+  // The number of them before each usual cursor in turn.
+  | in_runs(List<Int>)
 
 // The usual cursor, and the number of empty pages that have been given for it.
 data Cursor { mark: Mark?, stalls: Int }
 
-type Stalling { stall: Stall, shelf: Shelf = Shelf {} }
+type Stalling { stall: Stall, shelf: Shelf = Shelf {}, cursors_served: Int = 0 }
 
 Stalling is Listing {
   fn fetch(edit self, request: Request<Cursor>) -> Page<Row, Cursor> fails Trouble {
@@ -19,12 +24,14 @@ Stalling is Listing {
       :if_nothing_is_beyond => mark is not none and page.items.is_empty()
       :after_calls(calls) => @shelf.calls > calls
       :before_each_cursor(pages) => mark is not none and stalls < pages
+      :in_runs(runs) => mark is not none and stalls < (runs.get(@cursors_served) else 0)
     }
 
     if is_stalled {
       return Page { items: [], next: Cursor { mark, stalls: stalls + 1 } }
     }
 
+    if mark is not none { @cursors_served += 1 }
     Page { items: page.items, next: page.next.map(next => Cursor { mark: next, stalls: 0 }) }
   }
 
@@ -64,4 +71,63 @@ fn in_twos(max_calls: Size) -> Options {
 
 test "a listing whose long runs of empty pages end holds" {
   expect answer_for(:before_each_cursor(150), in_twos(each(20_000, 20_050, 20_100))) == "holds"
+}
+
+// It measures the run of empty pages that it's in, and the longest in the walks that it has ended.
+type Watched { listing: Stalling, run: Int = 0, longest_in_walk: Int = 0, longest_ended: Int = 0 }
+
+Watched is Listing {
+  fn fetch(edit self, request: Request<Cursor>) -> Page<Row, Cursor> fails Trouble {
+    if request.cursor is none { (@run, @longest_in_walk) = (0, 0) }
+    page = @listing.fetch(request)
+    @run = if page.items.is_empty() { @run + 1 } else { 0 }
+    @longest_in_walk = max(@longest_in_walk, @run)
+    if page.next is none { @longest_ended = max(@longest_ended, @longest_in_walk) }
+    page
+  }
+
+  fn insert(edit self, key: Int) -> Row fails Trouble { @listing.insert(key) }
+  fn delete(edit self, row: Row) fails Trouble { @listing.delete(row) }
+  fn comes_before(self, a: Row, b: Row) -> Bool { @listing.comes_before(a, b) }
+}
+
+// Returns the length of the run that the check was refused for, if it was.
+fn refused_run(runs: [Int], limit: Size) -> Int? {
+  var watched = Watched { listing: Stalling { stall: :in_runs(copy runs) } }
+  text = answer(edit watched, in_twos(limit))
+  expect watched.listing.shelf.rows.is_empty()
+  if watched.run > 100 and watched.run > watched.longest_ended {
+    expect text == "the calls ran out after {watched.run} {advice}"
+    return watched.run
+  }
+
+  expect text == "holds" or text == "{Misuse.too_few_calls(:forward, 2)}"
+  none
+}
+
+type FewRuns = List<u8> where it.size <= 20
+
+test "a check is refused just when it ends in a run of over 100 pages that outlasts the others" (
+  runs: FewRuns,
+  limit: u16,
+) {
+  set_time_limit(120s)
+  lengths = runs.map(run => Int(run))
+  _ = refused_run(lengths, Int(limit) % (lengths.sum() + 200))
+}
+
+test "that holds to the page, and a run in the same walk excuses nothing" {
+  set_time_limit(120s)
+
+  // The first walk with any cursors sends three.
+  (runs, first) = each(
+    ([0, 0, 0, 130].list(), 101),
+    ([0, 120, 0, 130].list(), 121),
+    ([0, 0, 0, 120, 130].list(), 101),
+  )
+
+  earlier = runs.sum() - 130
+  refused =
+    List.filled_by(200, at => earlier + 50 + at).filter_map(limit => refused_run(runs, limit))
+  expect refused == List.filled_by(131 - first, at => first + at)
 }
