@@ -2,7 +2,6 @@
 
 ## Open questions about the spec
 - **How small is too small for a proper check?** The ticket doesn't say, and rule 4 below still has to hold. So a check that leaves walks out only passes if, at each page size and in each direction, the walks that it made landed a tie, an insertion and a deletion on a boundary, and turned if turning is on. That depends on the listing's answers, so a check may use up its calls before it's refused.
-- **What of a walk that runs out of calls partway?** Its cost isn't known until it's made. It's cut short, cleaned up and counted as left out, and by rule 1 what it has shown is still judged. But a run of empty pages that outlasts the limit can't be told from one that would have ended, so it isn't called `endless`, and the check may pass on its other walks.
 - **What if an insertion that's under way fails after an interruption,** as when it outlasts the five seconds? The ticket doesn't say. Its item may have been saved, so it's treated as a failed cleanup: the failure is passed on, and the check isn't refused as `interrupted`.
 
 ## What must always hold
@@ -48,5 +47,5 @@
 - A check that could make no turn is refused as `never_paged`, like one that could make no edit. If it left walks out, it's refused as `too_few_calls`, since those might have made one.
 - A turn that finds no way back is judged, and a story shows it, but it doesn't count as made.
 - A walk turns at most twice, and never on an empty page. A turn that's meant for the last page is made on the last that has items.
-- Whether a walk is stuck or endless is judged afresh in each leg, with the page that it turned on counted as seen.
+- Whether a walk is stuck or endless is judged afresh in each leg, with the page that it turned on counted as seen. So a turn also ends a run of pages with no new item.
 - On a correct listing that starts empty, turning at most doubles a check's calls, however many empty pages follow each cursor. That doesn't cover one that gets dearer with every walk, as by paging over its tombstones.

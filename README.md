@@ -142,7 +142,9 @@ Each fetch, insertion and deletion is one call, even if it fails, cleans up or s
 
 If the limit is too small even for that, `check` fails with `Misuse.too_few_calls`, which says to raise it. It may use up its calls before it does. At the default sizes and directions, a listing that starts empty needs about 700, or about 900 with `turning`. Existing items add to that, since walks page through them.
 
-A walk that runs out of calls is cut short, cleaned up and counted as left out. A fault that it has already shown is still reported. But a run of empty pages that outlasts the limit isn't called `endless`, so lower `max_idle_pages` if your listing has no long ones.
+A walk that runs out of calls is cut short, cleaned up and counted as left out. A fault that it has already shown is still reported.
+
+If the calls run out during a run of pages with no new item, the listing may be one that never ends. So `check` fails with `Misuse.idle_at_limit` if that run is longer than both 100 pages and every such run in the walks already finished. It gives the run's length, and comes before `too_few_calls`. Raise `max_calls` to let the run end, or lower `max_idle_pages` to have it called `endless`. **A shorter run can pass,** even if it would never have ended.
 
 ## Deadlines and cancels
 Once a check's own time runs out, as under `tasks.within`, or it's canceled, it starts no more fetches or insertions, and deletes what it has inserted. A fetch that's under way isn't judged. If the pages so far show a fault, you get that story, which may be longer than usual. Otherwise `check` fails with `Misuse.interrupted`.
@@ -216,6 +218,7 @@ A pass also means that this much was tried, at each page size and in each starti
 - That a story reports the earliest faulty leg, and there a repeat before a skip, and a skip before a wrong order. The function that chooses is proved to, if the ordering is transitive.
 - That any pass had a tie on a boundary. A listing that stretches its pages to keep ties whole needn't have one.
 - That a walk is only left out when it can't be afforded, and that a check is only refused as `too_few_calls` when its limit is too small.
+- When a check is refused as `idle_at_limit`.
 - That no walk turns without `turning`, and that turning at most doubles the calls to a correct listing that starts empty. One that pages over all the rows it ever deleted can get more.
 - That `comes_before` is never asked about a deleted item.
 - That a story is short, its wording, and the counts of boundaries, edits and turns in `Coverage`.

@@ -110,6 +110,10 @@ internal fn search<L: Listing>(
   :holds(Coverage { ..total, calls: stock.log.calls })
 }
 
+// The limit on calls may cut a walk short after this many pages in a row with no new item, or after
+// as many as a finished walk had. A longer run may be one that never ends.
+const harmless_idle_run = 100
+
 // Makes the walks of these courses until one has a fault, and adds those that pass to the total.
 fn try_courses<L: Listing>(
   edit listing: L,
@@ -142,6 +146,8 @@ fn try_courses<L: Listing>(
   if options.max_calls is not none { trials = plan.by_priority(trials) }
 
   var landings = Set<(Course, Hazard)>()
+  var allowed_run = harmless_idle_run
+  var suspect_run: Int? = none
   for at, trial in trials {
     // Each walk so far has passed, and been undone.
     invariant all_passed(stock) and stock.log.is_all_undone()
@@ -150,7 +156,8 @@ fn try_courses<L: Listing>(
     invariant total.left_out > 0 or were_made(stock, trials[..at])
     invariant every landing in landings { was_landed(stock, landing.0, landing.1) }
 
-    Outcome { verdict, landed } = take walk.run(edit listing, edit stock, trial)
+    Outcome { verdict, landed, longest_idle_run, unfinished_idle_run } =
+      take walk.run(edit listing, edit stock, trial)
     match take verdict {
       :holds(coverage) => total.add(coverage)
       :broken(story) => return shortest_story(edit listing, edit stock, trial, story, options)
@@ -158,7 +165,12 @@ fn try_courses<L: Listing>(
 
     if stock.notice_interruption() { fail Misuse.interrupted }
     for hazard in landed { landings.add((plan.course_of(trial), hazard)) }
+    allowed_run = max(allowed_run, longest_idle_run)
+    if unfinished_idle_run > allowed_run { suspect_run = unfinished_idle_run }
   }
+
+  // This waits for the other walks, since one that could still be afforded might find a fault.
+  if suspect_run is some(pages) { fail Misuse.idle_at_limit(pages) }
 
   for course in courses {
     if refusal(course, landings, total.left_out) is some(misuse) { fail misuse }
@@ -447,6 +459,9 @@ pub type Misuse =
   // Walks were left out for `max_calls`, and the others didn't land a tie, an insertion and a
   // deletion on these pages' boundaries, or make a turn that was asked for.
   | too_few_calls(Direction, PageSize)
+  // `max_calls` cut a walk short after this many pages in a row with no new item. That's over 100,
+  // and more than any finished walk had, so the listing may never end.
+  | idle_at_limit(Int)
   // The check's time ran out, or it was canceled, before it had found a fault.
   | interrupted
 
@@ -458,6 +473,9 @@ Misuse is Shown {
         "asked for {direction} pages of {size}, the listing never broke a page among the "
           + "inserted items, so set page_sizes to the sizes that it serves"
       :too_few_calls(direction, size) => "max_calls is too small for a proper check of {direction} pages of {size}, so raise the limit"
+      :idle_at_limit(pages) =>
+        "the calls ran out after {pages} pages in a row with no new item, so raise max_calls or "
+          + "lower max_idle_pages"
       :interrupted => "the check was interrupted by a deadline or a cancel, so it has no verdict"
     }
   }

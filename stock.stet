@@ -71,6 +71,15 @@ internal fn Stock.fetch(
     last_fetch: @log.current.last_fetch,
   })
 
+  claim if succeeds and result is some(page) {
+    @log.current.last_fetch is some(last)
+      and last.start == (was.last_fetch?.start else request.direction)
+      and last.request == request
+      and last.next == page.next
+      and last.turn is none
+      and identical(last.listing, listing)
+  }
+
   @log.fetch(edit listing, request)
 }
 

@@ -32,6 +32,10 @@ pub data Outcome<Item: Owned, Cursor: Owned, Failure: Owned> {
   verdict: Verdict<Item, Cursor, Failure>,
   // What the walk landed on its boundaries, if it passed and was finished.
   landed: List<Hazard> = [],
+  // Runs of pages with no new item: the longest if it was finished, and otherwise the one that it
+  // was cut short in.
+  longest_idle_run: Size = 0,
+  unfinished_idle_run: Size = 0,
 }
 
 type Walk<Item: Key + Owned, Cursor: Key + Owned> {
@@ -42,6 +46,7 @@ type Walk<Item: Key + Owned, Cursor: Key + Owned> {
   steps: List<Step<Item, Cursor>> = [],
   turns: List<Turn<Cursor>> = [],
   coverage: Coverage = Coverage {},
+  longest_idle_run: Size = 0,
   is_cut_short: Bool = false,
 }
 
@@ -135,11 +140,18 @@ fn fill_and_walk<L: Listing>(
 
   Finding { leg, fault, skipped_to } = take found else {
     if walk.is_cut_short {
-      return Outcome { verdict: :holds(Coverage { ..walk.coverage, left_out: 1 }) }
+      return Outcome {
+        verdict: :holds(Coverage { ..walk.coverage, left_out: 1 }),
+        unfinished_idle_run: walk.progress.idle_pages,
+      }
     }
 
     landed = hazards.landed(walk.steps, walk.turns, stock.keys, trial.page_size)
-    return Outcome { verdict: :holds(Coverage { ..walk.coverage, walks: 1 }), landed }
+    return Outcome {
+      verdict: :holds(Coverage { ..walk.coverage, walks: 1 }),
+      landed,
+      longest_idle_run: walk.longest_idle_run,
+    }
   }
 
   story = Story {
@@ -273,6 +285,7 @@ fn follow_cursors<L: Listing>(
 
     spec seen = walk.progress.seen
     walk.progress.record(request.cursor, page.items)
+    walk.longest_idle_run = max(walk.longest_idle_run, walk.progress.idle_pages)
     prove every item in page.items { known(stock).has(item) }
     proof count_falls(
       known(stock),

@@ -200,6 +200,6 @@ Bottomless is Listing {
 
 test "a check whose calls all go on empty pages is refused" {
   var listing = Bottomless {}
-  expect ending_of(edit listing, Options { max_calls: 3000 }) is :refused
+  expect paging.check(edit listing, Options { max_calls: 3000 }) fails Misuse.idle_at_limit(3000)
   expect listing.fetches == 3000 and listing.shelf.calls == 0
 }
