@@ -2,7 +2,7 @@
 
 import ../paging { Coverage, Listing, Misuse, Options, Page, Request }
 import ./pager { Pager, Quirk }
-import ./shelf { Row, Trouble }
+import ./shelf { Row, Shelf, Trouble }
 
 fn in_twos(max_calls: Size? = none) -> Options {
   Options { page_sizes: [2], directions: [:forward], max_calls }
@@ -108,4 +108,25 @@ test "if every fetch fails, the story is the same as with no limit" {
   verdict = paging.check(edit limited, Options { ..in_twos(3000), directions: [:backward] })
   expect verdict is :broken(story) and story.fault is :fetch_failed(_) and limited.calls == 1
   expect verdict == paging.check(edit unlimited, Options { ..in_twos(), directions: [:backward] })
+}
+
+test "a listing that ends if its next page's first row is gone is caught in pages of 25" {
+  options = Options { page_sizes: [25], max_calls: 3000 }
+  var faulty = Shelf { design: :looks_up_next_row }, correct = Shelf { design: :from_next_row }
+  expect paging.check(edit faulty, options) is :broken(story) and story.fault is :skipped(_)
+  expect paging.check(edit correct, options) is :holds(_)
+  expect faulty.rows.is_empty() and correct.rows.is_empty()
+}
+
+test "no limit up to 4,000 lets it pass" {
+  set_time_limit(120s)
+  for limit in 0..=4000 {
+    var shelf = Shelf { design: :looks_up_next_row }
+    options = Options { page_sizes: [25], max_calls: limit, max_shrinking_walks: 0 }
+    passed = (paging.check(edit shelf, options) is :holds(_)) catch Misuse(:too_few_calls(_, _)) {
+      false
+    }
+
+    expect not passed and shelf.rows.is_empty()
+  }
 }
