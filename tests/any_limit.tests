@@ -4,7 +4,8 @@ import ../paging { Direction, Listing, Misuse, Options, Page, Request }
 import ./pager { Pager, Quirk }
 import ./shelf { Design, Mark, Row, Shelf, Trouble }
 
-type Sighting = tie | insertion | deletion
+// Each deletion is all that changed at its boundary, and the next row has another beyond it.
+type Sighting = tie | insertion | last_row_deleted | next_row_deleted
 
 type Spy {
   shelf: Shelf,
@@ -22,7 +23,10 @@ Spy is Listing {
     if request.cursor is some(mark) {
       if page.items.first()?.key == mark.row.key { @sightings.add(:tie) }
       if @shelf.rows.any(row => not @rows.has(row)) { @sightings.add(:insertion) }
-      if @rows.any(row => not @shelf.rows.has(row)) { @sightings.add(:deletion) }
+      if @lost_just(mark.row) { @sightings.add(:last_row_deleted) }
+      if @shelf.rows.size < @rows.size and @were_due(request) is [next, _] and @lost_just(next) {
+        @sightings.add(:next_row_deleted)
+      }
     } else {
       @sightings.clear()
     }
@@ -30,6 +34,9 @@ Spy is Listing {
     @rows = @shelf.rows
     if page.next is none {
       @finished += 1
+
+      // The two deletions have to be in separate walks.
+      if @sightings.has(:last_row_deleted) { @sightings.swap_remove(:next_row_deleted) }
       for sighting in @sightings { @seen.add((request.direction, request.size, sighting)) }
     }
 
@@ -40,6 +47,16 @@ Spy is Listing {
   fn delete(edit self, row: Row) fails Trouble { @shelf.delete(row) }
   fn comes_before(self, a: Row, b: Row) -> Bool { @shelf.comes_before(a, b) }
   fn existing(edit self) -> List<Row> fails Trouble { @shelf.rows }
+}
+
+fn Spy.lost_just(self, gone: Row) -> Bool {
+  @rows.size == @shelf.rows.size + 1 and @rows.filter(row => row != gone) == @shelf.rows
+}
+
+// The first two rows that lay beyond the cursor when it was given.
+fn Spy.were_due(self, request: Request<Mark>) -> List<Row> fails Trouble {
+  var earlier = Shelf { ..@shelf, rows: @rows }
+  earlier.fetch(Request { ..request, size: 2 }).items
 }
 
 type Ending = holds | broken | refused | failed
@@ -82,10 +99,11 @@ test "so it is whatever rows the listing starts with" (
   limit: u16,
   is_descending: Bool,
   reuses_ids: Bool,
+  leaves_ties_open: Bool,
 ) {
   set_time_limit(120s)
   rows = List.filled_by(keys.size, at => Row { key: Int(keys[at]) % 64, id: -at - 1 })
-  shelf = Shelf { rows, is_descending, reuses_ids }
+  shelf = Shelf { rows, is_descending, reuses_ids, leaves_ties_open }
   options = Options { page_sizes: [Int(size) % 4 + 1], directions: [:backward] }
   var probe = copy shelf
   :holds(in_full) = paging.check(edit probe, options) else panic("a correct listing was blamed")
