@@ -1,7 +1,7 @@
 # Notes
 
 ## Open questions about the spec
-- **How small is too small for a proper check?** The ticket doesn't say, and rule 4 below still has to hold. So a check that leaves walks out only passes if, at each page size and in each direction, the walks that it made landed a tie, an insertion and a deletion on a boundary, and turned if turning is on. That depends on the listing's answers, so a check may use up its calls before it's refused.
+- **What if the ordering can't say which item is due next?** If `comes_before` leaves it tied with another that's due, the listing may give either. Rule 13 has to hold, so that deletion doesn't count. If that's so in every walk, a correct listing is refused as `too_few_calls` at any limit that leaves walks out.
 - **What if an insertion that's under way fails after an interruption,** as when it outlasts the five seconds? The ticket doesn't say. Its item may have been saved, so it's treated as a failed cleanup: the failure is passed on, and the check isn't refused as `interrupted`.
 
 ## What must always hold
@@ -17,11 +17,14 @@
 10. A check never makes more calls than my limit.
 11. A passing verdict's counts of calls, and of walks left out, are true.
 12. A check that runs out of time never blames my listing for that.
+13. A pass that left walks out has deleted the items on both sides of a boundary, at every page size and in each direction.
 
 ## Other rules
 - A check stops at its first fault. With no limit on calls, it tries the smallest page size first, and at each size and direction, walks without edits before those with them, and then the walks that turn, in the same order. It uses no randomness.
 - With a limit, it starts with the few walks that a proper check needs, at each page size and in each direction. Next come those that delete the whole next page or fill it with new items, which a pass doesn't need. The rest follow in a fixed order that mixes all sizes, directions and kinds of walk.
 - Existing items among the inserted ones, or an order that ignores keys, can keep every walk from deleting exactly the next page, or from filling it. The check isn't refused for that.
+- Each of the two deletions that a proper check needs has to be the only edit at its boundary. If a walk misses the item due next, another that deletes it is tried at once.
+- Whether a limit is enough depends on the listing's answers, so a check may use up its calls before it's refused.
 - A fault that's found within the limit is reported, even if the limit is too small for a proper check.
 - A walk isn't started unless inserting its keys, deleting them and one fetch fit in the limit. It's cut short if the next fetch and the insertions planned before it don't. The calls for cleaning up are always kept back.
 - A walk that's cut short counts as left out, and not as made. Its calls, and the boundaries, edits and turns that it got to, are in the verdict's other counts.

@@ -136,11 +136,11 @@ test "the archive holds within a few thousand calls" {
 }
 ```
 
-Each fetch, insertion and deletion is one call, even if it fails, cleans up or shortens a story. So a story may be longer than it would be with no limit. `existing` and `comes_before` are free. The check leaves out the walks that it can't afford, and the same listing and options always give the same verdict. A pass's `Coverage` gives the `calls` that were made, the `walks` that were finished, and the planned walks that were `left_out`. Here it finishes 137 walks, and leaves out 2,011.
+Each fetch, insertion and deletion is one call, even if it fails, cleans up or shortens a story. So a story may be longer than it would be with no limit. `existing` and `comes_before` are free. The check leaves out the walks that it can't afford, and the same listing and options always give the same verdict. A pass's `Coverage` gives the `calls` that were made, the `walks` that were finished, and the planned walks that were `left_out`. Here it finishes 135 walks, and leaves out 2,013.
 
-**A pass that left walks out only says that the others found no fault.** Those did land a tie, an insertion and a deletion on a page boundary, and made a turn if you set `turning`, at each page size and in each direction. The calls that were left went first on deleting and filling the next page, and then on a sample of the whole plan. It's the same sample each time, so a fault that needs another walk stays hidden until you raise the limit. If `left_out` is 0, every walk was made.
+**A pass that left walks out only says that the others found no fault.** At each page size and in each direction, those did land a tie and an insertion on a page boundary, and made a turn if you set `turning`. One deleted a page's last item, and another the item due next, while a further one lay beyond it. The calls that were left went first on deleting and filling the next page, and then on a sample of the whole plan. It's the same sample each time, so a fault that needs another walk stays hidden until you raise the limit. If `left_out` is 0, every walk was made.
 
-If the limit is too small even for that, `check` fails with `Misuse.too_few_calls`, which says to raise it. It may use up its calls before it does. At the default sizes and directions, a listing that starts empty needs about 700, or about 900 with `turning`. Existing items add to that, since walks page through them.
+If the limit is too small even for that, `check` fails with `Misuse.too_few_calls`, which says to raise it. It may use up its calls before it does. At the default sizes and directions, a listing that starts empty needs about 900, or a little over 1,100 with `turning`. Existing items add to that, since walks page through them. The item due next is only known if `comes_before` puts it ahead of all the others that are due. So if most keys tie with each other or with existing items, have it break ties as your listing does, or only a whole check may pass.
 
 A walk that runs out of calls is cut short, cleaned up and counted as left out. A fault that it has already shown is still reported.
 

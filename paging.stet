@@ -148,7 +148,10 @@ fn try_courses<L: Listing>(
   var landings = Set<(Course, Hazard)>()
   var allowed_run = harmless_idle_run
   var suspect_run: Int? = none
-  for at, trial in trials {
+  spec planned = trials
+  for at in 0..trials.size {
+    invariant is_permutation(trials, planned)
+
     // Each walk so far has passed, and been undone.
     invariant all_passed(stock) and stock.log.is_all_undone()
     invariant (old stock.log.finished).is_prefix_of(stock.log.finished)
@@ -156,6 +159,7 @@ fn try_courses<L: Listing>(
     invariant total.left_out > 0 or were_made(stock, trials[..at])
     invariant every landing in landings { was_landed(stock, landing.0, landing.1) }
 
+    trial = trials[at]
     Outcome { verdict, landed, longest_idle_run, unfinished_idle_run } =
       take walk.run(edit listing, edit stock, trial)
     match take verdict {
@@ -164,7 +168,12 @@ fn try_courses<L: Listing>(
     }
 
     if stock.notice_interruption() { fail Misuse.interrupted }
-    for hazard in landed { landings.add((plan.course_of(trial), hazard)) }
+    course = plan.course_of(trial)
+    for hazard in landed { landings.add((course, hazard)) }
+    if options.max_calls is not none and not landings.has((course, :next_deleted)) {
+      plan.retry_next_due(edit trials, at)
+    }
+
     allowed_run = max(allowed_run, longest_idle_run)
     if unfinished_idle_run > allowed_run { suspect_run = unfinished_idle_run }
   }
@@ -181,7 +190,12 @@ fn try_courses<L: Listing>(
 
 // A pass says that hazards were tried at the course's boundaries, so it's refused if they weren't.
 fn refusal(course: Course, landings: Set<(Course, Hazard)>, left_out: Int) -> Misuse? {
-  needed: List<Hazard> = if course.is_turning { [:turn] } else { [:tie, :insertion, :deletion] }
+  needed: List<Hazard> = if course.is_turning {
+    [:turn]
+  } else {
+    [:tie, :insertion, :last_deleted, :next_deleted]
+  }
+
   if left_out > 0 and not needed.all(hazard => landings.has((course, hazard))) {
     return :too_few_calls(course.direction, course.page_size)
   }
@@ -457,7 +471,7 @@ pub type Misuse =
   // was to turn had a second page with items.
   | never_paged(Direction, PageSize)
   // Walks were left out for `max_calls`, and the others didn't land a tie, an insertion and a
-  // deletion on these pages' boundaries, or make a turn that was asked for.
+  // deletion on each side of these pages' boundaries, or make a turn that was asked for.
   | too_few_calls(Direction, PageSize)
   // `max_calls` cut a walk short after this many pages in a row with no new item. That's over 100,
   // and more than any finished walk had, so the listing may never end.

@@ -69,6 +69,28 @@ pub fn by_priority(trials: [Trial]) -> List<Trial> {
   sorted.map(pair => pair.1)
 }
 
+// For a course that has yet to delete the item due next. If the trial at this position was meant
+// to, an existing item or an open tie got in its way, so another such trial is moved up to follow
+// it.
+pub fn retry_next_due(edit trials: List<Trial>, at: Size) {
+  proved require at < trials.size
+  claim is_permutation(trials, old trials) and trials[..at + 1] == (old trials)[..at + 1]
+
+  if not only_deletes_next_due(trials[at]) { return }
+  course = course_of(trials[at])
+  distance = trials[at + 1..].find_where(
+    trial => course_of(trial) == course and only_deletes_next_due(trial)
+  ) else return
+  retry = trials.remove(at + 1 + distance)
+  trials.insert(at + 1, retry)
+}
+
+fn only_deletes_next_due(trial: Trial) -> Bool {
+  trial.turns.is_empty()
+    and not trial.edits.is_empty()
+    and trial.edits.all(each => each.change is :delete(:next_due))
+}
+
 // Lower ranks go first.
 fn rank(trial: Trial, position: Int) -> Int {
   if is_essential(trial) { return 0 }
@@ -89,6 +111,11 @@ fn is_essential(trial: Trial) -> Bool {
   if trial.edits.is_empty() {
     return trial.keys.is_empty()
       or trial.keys == rising_keys(:roomy, :everywhere, 3 * size + 1, size)
+  }
+
+  // The item due next isn't known in a tie that the ordering leaves open.
+  if trial.edits == at_each_boundary([:delete(:next_due)], [1, 2, 3]) {
+    return trial.keys == scrambled(rising_keys(:roomy, :nowhere, 3 * size + 1, size))
   }
 
   changes: List<Change> = [:delete(:last_shown), :insert(:tied_with_last)]
@@ -148,6 +175,14 @@ pub fn trials(
         edits = at_each_boundary(changes, boundaries)
         all.push(Trial { direction, page_size, keys, edits, max_idle_pages })
       }
+    }
+  }
+
+  // In the walks above, an existing item may be the one that's due next at every boundary.
+  if existing_count > 0 {
+    for keys in close_layouts(3 * page_size + 4) {
+      edits = at_each_boundary([:delete(:next_due)], [1, 2, 3])
+      all.push(Trial { direction, page_size, keys, edits, max_idle_pages })
     }
   }
 
@@ -308,11 +343,8 @@ fn next_page_walks(size: PageSize, has_existing: Bool) -> List<(List<Size>, List
   var walks = changes.map(change => (distinct, at_each_boundary([change], [1])))
   if not has_existing { return walks }
 
-  // An existing item may be on that page, or end the one before. Few can sort among keys that are
-  // tied or packed.
-  for ties in [Ties.everywhere, :nowhere] {
-    keys =
-      rising_keys(:packed, ties, 2 * size + 1, size).map(key => Size(Spacing.roomy.first + key))
+  // An existing item may be on that page, or end the one before.
+  for keys in close_layouts(2 * size + 1) {
     walks.push((keys, at_each_boundary([:delete(:next_page)], [1])))
   }
 
@@ -324,6 +356,12 @@ fn next_page_walks(size: PageSize, has_existing: Bool) -> List<(List<Size>, List
   }
 
   walks
+}
+
+// Few existing items can sort among keys that are tied, or one apart. These start just past a round
+// number, which an existing item is likelier to have.
+fn close_layouts(count: Size) -> List<List<Size>> {
+  [List.filled(count, 11), List.filled_by(count, at => 11 + at)]
 }
 
 fn roomy_layouts(count: Size, page_size: PageSize) -> List<List<Size>> {

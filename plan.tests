@@ -16,7 +16,7 @@ test "ordering by priority keeps every trial, and starts a course with its essen
   ordered = by_priority(planned)
   expect ordered.size == planned.size and Set.of(ordered) == Set.of(planned)
 
-  essential = if course.is_turning { 1 } else { 4 }
+  essential = if course.is_turning { 1 } else { 5 }
   expect ordered.count(is_essential) == essential and ordered[..essential].all(is_essential)
   expect course.is_turning or ordered[0].keys.is_empty()
 }
@@ -24,4 +24,14 @@ test "ordering by priority keeps every trial, and starts a course with its essen
 test scrambled {
   [1, 2]          => [2, 1]
   [1, 2, 3, 4, 5] => [4, 2, 1, 3, 5]
+}
+
+test "a retry is moved up without putting off the trials that it passes" {
+  ordered =
+    by_priority(Course { direction: :forward, page_size: 2, is_turning: false }.trials(5, 20))
+  at = ordered.find_where(only_deletes_next_due) else panic("no trial deletes the next item")
+  var moved = copy ordered
+  retry_next_due(edit moved, at)
+  retry = moved.remove(at + 1)
+  expect only_deletes_next_due(retry) and moved == ordered.filter(trial => trial != retry)
 }

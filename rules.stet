@@ -20,7 +20,7 @@ pub spec fn has_landed<L: Listing>(record: RecordOf<L>, hazard: Hazard) -> Bool 
   record.reached_its_end() and match hazard {
     :tie => true
     :insertion => record.has_insertion()
-    :deletion => record.has_deletion()
+    :deletion | :last_deleted | :next_deleted => record.has_deletion()
     :turn => record.has_turn()
   }
 }

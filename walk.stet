@@ -46,6 +46,8 @@ type Walk<Item: Key + Owned, Cursor: Key + Owned> {
   steps: List<Step<Item, Cursor>> = [],
   turns: List<Turn<Cursor>> = [],
   coverage: Coverage = Coverage {},
+  // The positions of steps that surely deleted the item due next, while another lay beyond it.
+  next_deletions: List<Size> = [],
   longest_idle_run: Size = 0,
   is_cut_short: Bool = false,
 }
@@ -146,7 +148,8 @@ fn fill_and_walk<L: Listing>(
       }
     }
 
-    landed = hazards.landed(walk.steps, walk.turns, stock.keys, trial.page_size)
+    landed =
+      hazards.landed(walk.steps, walk.turns, stock.keys, trial.page_size, walk.next_deletions)
     return Outcome {
       verdict: :holds(Coverage { ..walk.coverage, walks: 1 }),
       landed,
@@ -479,7 +482,7 @@ fn make_edits<L: Listing>(
 
     if leg == walk.turns.size and boundary == walk.boundaries {
       here = boundary_after(listing, stock, walk, direction, page)
-      make_change(edit listing, edit stock, edit walk, here, change, trial.page_size)
+      make_change(edit listing, edit stock, edit walk, trial, here, change)
     }
   }
 }
@@ -521,19 +524,39 @@ fn boundary_after<L: Listing>(
   Boundary { page: copy page, due }
 }
 
+// Whether a walk that hasn't turned has to show this item next, and then another. That's not so if
+// an existing item comes first, and isn't known if the ordering leaves it tied.
+fn is_surely_next<L: Listing>(
+  listing: L,
+  stock: Stock<L>,
+  steps: [Step<L.Item, L.Cursor>],
+  direction: Direction,
+  item: L.Item,
+) -> Bool {
+  var unshown = stock.existing.union(stock.planted)
+  for step in steps {
+    :fetched(page) = step else continue
+    for shown in page.items { unshown.swap_remove(shown) }
+  }
+
+  unshown.has(item)
+    and unshown.any(other => other != item)
+    and unshown.all(other => other == item or precedes(listing, direction, item, other))
+}
+
 fn make_change<L: Listing>(
   edit listing: L,
   edit stock: Stock<L>,
   edit walk: Walk<L.Item, L.Cursor>,
+  trial: Trial,
   boundary: Boundary<L.Item>,
   change: Change,
-  page_size: PageSize,
 ) {
   proved require is_in_step(stock, walk) and not walk.steps.is_empty()
-  proved require stock.can_afford(1 + 2 * change.insertions(page_size))
+  proved require stock.can_afford(1 + 2 * change.insertions(trial.page_size))
   claim if succeeds {
     stock.log.calls + stock.planted.size
-      <= old stock.log.calls + old stock.planted.size + 2 * change.insertions(page_size)
+      <= old stock.log.calls + old stock.planted.size + 2 * change.insertions(trial.page_size)
   }
 
   claim identical(stock.log.finished, old stock.log.finished)
@@ -542,11 +565,16 @@ fn make_change<L: Listing>(
   claim if succeeds { stock.log.current.setup == old stock.log.current.setup }
 
   match change {
-    :delete(which) => for item in boundary.victims(which, page_size) {
-      if stock.delete(edit listing, item) { walk.record_edit(:deleted(item)) }
+    :delete(which) => for item in boundary.victims(which, trial.page_size) {
+      is_next = which is :next_due
+        and walk.turns.is_empty()
+        and is_surely_next(listing, stock, walk.steps, trial.direction, item)
+      if not stock.delete(edit listing, item) { continue }
+      if is_next { walk.next_deletions.push(walk.steps.size) }
+      walk.record_edit(:deleted(item))
     }
     :insert(place) | :fill(place) => if boundary.key_at(place, stock.keys) is some(key) {
-      for _ in 0..change.insertions(page_size) {
+      for _ in 0..change.insertions(trial.page_size) {
         insertion = stock.insert(edit listing, key) else return
         walk.progress.forget(insertion.item)
         walk.record_edit(:inserted(insertion))

@@ -87,8 +87,8 @@ fn is_enough(take shelf: Shelf, options: Options, limit: Size, planned: Int) -> 
 
 test "at each limit, a check is either refused or lands every hazard everywhere, and counts truly" {
   set_time_limit(120s)
-  enough = List.filled_by(900, limit => is_enough(Shelf {}, Options {}, limit, 2148))
-  expect enough.is_sorted() and enough.find(true) == 673
+  enough = List.filled_by(1100, limit => is_enough(Shelf {}, Options {}, limit, 2148))
+  expect enough.is_sorted() and enough.find(true) == 869
 }
 
 type FewKeys = List<u8> where it.size <= 12
@@ -112,6 +112,14 @@ test "so it is whatever rows the listing starts with" (
   expect is_enough(shelf, options, 500, in_full.walks)
 }
 
+test "if an existing row ties with the one due next, another walk is tried at once" {
+  shelf = Shelf { rows: [Row { key: 30, id: -1 }, Row { key: 12, id: -2 }], leaves_ties_open: true }
+  options = Options { page_sizes: [1], directions: [:backward] }
+  var probe = copy shelf
+  :holds(in_full) = paging.check(edit probe, options) else panic("a correct listing was blamed")
+  expect is_enough(shelf, options, 150, in_full.walks)
+}
+
 test "with turning, the turns are counted truly too, wherever a walk is cut short" {
   quirk = each(Quirk.plain, :always_has_next)
   for limit in 0..1500 by 7 {
@@ -120,7 +128,7 @@ test "with turning, the turns are counted truly too, wherever a walk is cut shor
       turning: true,
       max_calls: limit,
     }) catch Misuse(misuse) {
-      expect misuse is :too_few_calls(_, _) and limit < 1000 and pager.calls <= limit
+      expect misuse is :too_few_calls(_, _) and limit < 1200 and pager.calls <= limit
       continue
     }
 

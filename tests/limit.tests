@@ -34,7 +34,7 @@ test "a limit that's high enough leaves nothing out" {
   expect counts(Pager {}, Options { ..in_twos(10_000), turning: true }) == (385, 6090, 0)
 
   rows = List.filled_by(5, at => Row { key: [5, 10, 10, 25, 900][at], id: at - 5 })
-  expect counts(Pager { rows }, in_twos(20_000)) == (388, 6854, 0)
+  expect counts(Pager { rows }, in_twos(20_000)) == (390, 6906, 0)
 }
 
 test "nor does one that's just high enough" {
@@ -129,4 +129,14 @@ test "no limit up to 4,000 lets it pass" {
 
     expect not passed and shelf.rows.is_empty()
   }
+}
+
+test "3,000 calls are enough for turning, for pages of 50, and among existing rows" {
+  pager = Pager { can_start_at_end: true }
+  rows = List.filled_by(5, at => Row { key: [5, 10, 10, 25, 900][at], id: at - 5 })
+  options = Options { max_calls: 3000 }
+  expect coverage_of(pager, options).calls <= 3000
+  expect coverage_of(pager, Options { ..options, turning: true }).calls <= 3000
+  expect coverage_of(pager, Options { ..options, page_sizes: [50] }).calls <= 3000
+  expect coverage_of(Pager { ..pager, rows }, options).calls <= 3000
 }

@@ -85,7 +85,7 @@ test "the archive holds within a few thousand calls" {
   var archive = Archive {}
   verdict = paging.check(edit archive, paging.Options { max_calls: 3000 })
   expect verdict.complaint() == ""
-  expect verdict is :holds(tried) and tried.walks == 137 and tried.left_out == 2011
+  expect verdict is :holds(tried) and tried.walks == 135 and tried.left_out == 2013
 }
 
 // The same, but going backward forgets the cursor's id.

@@ -85,10 +85,10 @@ test "every hazard is planted at every kind of turn and after it, at each size a
 }
 
 test "a check that passes within a limit has turned at each size and from each end" {
-  for limit in 600..1100 by 5 {
+  for limit in 600..1300 by 5 {
     var spy = Spy { pager: Pager { can_start_at_end: true } }
     verdict = paging.check(edit spy, Options { turning: true, max_calls: limit }) catch Misuse(_) {
-      expect limit < 1000
+      expect limit < 1200
       continue
     }
 
