@@ -189,7 +189,7 @@ The order is proved for items that appeared one right after the other. It follow
 
 A pass also means that this much was tried, at each page size and in each starting direction that you asked for:
 - If no walk was left out, each planned list of keys was walked to the end, and at least one walk had an insertion or a deletion along the way.
-- If some were left out, a finished walk had an insertion along the way, and one had a deletion.
+- If some were left out, a finished walk had an insertion along the way. One deleted a page's last item, and another deleted the first of two or more items that it had yet to show. Each deletion was the only edit between its two fetches.
 - With `turning`, a finished walk turned by a way back.
 
 **A story**

@@ -5,6 +5,7 @@
 
 import tasks
 import ./paging { CallLimit, Direction, Insertion, Listing, Page, PageSize, Request, Step, Turn }
+import ./rules
 
 // Says whether the check has been canceled, or its time has run out. It's a port because a claim
 // can't name `tasks.is_canceled`, and `claim terminates` can't cover a call of it.
@@ -26,6 +27,8 @@ pub spec data Record<Item: Key + Owned, Cursor: Key + Owned, State> {
   // and a fetch that was interrupted.
   steps: List<Step<Item, Cursor>> = [],
   turns: List<Turn<Cursor>> = [],
+  // The positions of the steps that deleted an item when it was due next, with another beyond it.
+  next_deletions: List<Int> = [],
   last_fetch: Fetch<Cursor, State>? = none,
   // The items that were deleted once the walk was over, and those for which that failed.
   cleared: List<Item> = [],
@@ -103,6 +106,7 @@ pub spec fn Record.is_blank(self) -> Bool {
   @setup.is_empty()
     and @steps.is_empty()
     and @turns.is_empty()
+    and @next_deletions.is_empty()
     and @last_fetch is none
     and @cleared.is_empty()
     and @went_smoothly()
@@ -257,13 +261,24 @@ pub spec fn CallLog.may_delete(self, item: L.Item) -> Bool {
   @current.surplus(item) > 0 and not @existing.has(item)
 }
 
+// The current record, once this item has been deleted from this listing.
+spec fn CallLog.with_deletion(self, listing: L, item: L.Item) -> Record<L.Item, L.Cursor, L> {
+  is_next = rules.is_due_next<L>(@current, @existing, listing, item)
+  Record {
+    ..@current,
+    steps: @current.steps + [:deleted(item)],
+    next_deletions: @current.next_deletions + if is_next { [@current.steps.size] } else { [] },
+  }
+}
+
 // This gets the cleanup's time too, or the cleanup couldn't know whether the item was gone.
 internal fn CallLog.delete(edit self, edit listing: L, item: L.Item) {
   proved require @may_delete(item) and @has_room_for(1)
 
+  spec noted = @with_deletion(listing, item)
   @calls += 1
   as_cleanup(() => listing.delete(item))
-  @current = proof_only(Record { ..@current, steps: @current.steps + [:deleted(item)] })
+  @current = proof_only(noted)
 }
 
 // Deletes an item once its walk is over, even if the task has been canceled.

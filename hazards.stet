@@ -1,6 +1,7 @@
 // Finds what a walk really landed on its page boundaries, which may be less than was planned.
 
 import ./paging { Page, PageSize, Step, Turn }
+import ./rules
 
 pub type Hazard =
   | tie
@@ -21,6 +22,12 @@ pub fn landed<Item: Key + Copy + Owned, Cursor: Owned>(
   page_size: PageSize,
   next_deletions: [Size],
 ) -> List<Hazard> {
+  claim result.has(:last_deleted) == rules.deleted_a_last_item(steps)
+  claim if result.has(:next_deleted) {
+    not result.has(:last_deleted)
+      and any at in next_deletions { rules.is_between_fetches(steps, at) }
+  }
+
   is_last_deleted = has_last_deleted(steps)
   Hazard.all.filter(hazard => match hazard {
     :tie => turns.is_empty() and has_tie(steps, keys, page_size)
@@ -33,9 +40,14 @@ pub fn landed<Item: Key + Copy + Owned, Cursor: Owned>(
 }
 
 fn has_last_deleted<Item: Equal + Owned, Cursor: Owned>(steps: [Step<Item, Cursor>]) -> Bool {
+  claim result == rules.deleted_a_last_item(steps)
+
   for at, step in steps {
+    invariant every done in 0..at { not rules.deletes_last_item(steps, done) }
+
     :deleted(item) = step else continue
     if is_only_edit(steps, at) and steps[at - 1] is :fetched(page) and page.items.last() == item {
+      prove rules.deletes_last_item(steps, at)
       return true
     }
   }

@@ -220,7 +220,8 @@ spec fn planned_walks<L: Listing>(stock: Stock<L>, courses: [Course], options: O
 }
 
 // If no walk was left out, each of the course's lists of keys was walked, and at least one walk had
-// an edit. Otherwise there was both an insertion and a deletion. A course that turns needs a turn.
+// an edit. Otherwise there was an insertion, and a deletion on each side of a boundary. A course
+// that turns needs a turn.
 spec fn was_tried<L: Listing>(
   stock: Stock<L>,
   course: Course,
@@ -231,7 +232,9 @@ spec fn was_tried<L: Listing>(
     and if course.is_turning {
       was_landed(stock, course, :turn)
     } else if left_out > 0 {
-      was_landed(stock, course, :insertion) and was_landed(stock, course, :deletion)
+      was_landed(stock, course, :insertion)
+        and was_landed(stock, course, :last_deleted)
+        and was_landed(stock, course, :next_deleted)
     } else {
       was_landed(stock, course, :insertion) or was_landed(stock, course, :deletion)
     }

@@ -3,6 +3,7 @@
 
 import ./calls { CallLog, Fetch, Interruption, Record }
 import ./paging { Insertion, Listing, Options, Page, Request, Verdict }
+import ./rules
 import ./stock { Stock }
 
 pub port Database {
@@ -122,8 +123,15 @@ pub fn logged_delete(edit log: CallLog<AnyListing>, edit listing: AnyListing, it
   claim Database.delete.calls.size == 1 and Database.delete(item) called
   claim log.calls == old log.calls + 1
   claim succeeds == (Database.delete returned true)
-  claim log.current
-    == if succeeds { Record { ..was, steps: was.steps + [:deleted(item)] } } else { was }
+  claim if fails { log.current == was }
+  claim if succeeds {
+    is_next = rules.is_due_next<AnyListing>(was, log.existing, old listing, item)
+    log.current == Record {
+      ..was,
+      steps: was.steps + [:deleted(item)],
+      next_deletions: was.next_deletions + if is_next { [was.steps.size] } else { [] },
+    }
+  }
 
   log.delete(edit listing, item)
 }

@@ -4,7 +4,7 @@
 import ./calls { Record }
 import ./hazards { Hazard }
 import ./judge
-import ./paging { Direction, Fault, Listing, Story }
+import ./paging { Direction, Fault, Listing, Step, Story }
 import ./walk { Trial }
 
 type RecordOf<L: Listing> = Record<L.Item, L.Cursor, L>
@@ -20,9 +20,67 @@ pub spec fn has_landed<L: Listing>(record: RecordOf<L>, hazard: Hazard) -> Bool 
   record.reached_its_end() and match hazard {
     :tie => true
     :insertion => record.has_insertion()
-    :deletion | :last_deleted | :next_deleted => record.has_deletion()
+    :deletion => record.has_deletion()
+    :last_deleted => deleted_a_last_item(record.steps)
+    :next_deleted => not deleted_a_last_item(record.steps)
+      and any at in record.next_deletions { is_between_fetches(record.steps, at) }
     :turn => record.has_turn()
   }
+}
+
+// The only edit between two pages deleted the last item of the first.
+pub spec fn deleted_a_last_item<Item: Equal + Owned, Cursor: Owned>(
+  steps: [Step<Item, Cursor>],
+) -> Bool {
+  any at in 0..steps.size { deletes_last_item(steps, at) }
+}
+
+pub spec fn deletes_last_item<Item: Equal + Owned, Cursor: Owned>(
+  steps: [Step<Item, Cursor>],
+  at: Int,
+) -> Bool {
+  is_between_fetches(steps, at)
+    and steps.get(at - 1) is some(:fetched(page))
+    and steps.get(at) is some(:deleted(item))
+    and page.items.last() == item
+}
+
+pub spec fn is_between_fetches<Item: Owned, Cursor: Owned>(
+  steps: [Step<Item, Cursor>],
+  at: Int,
+) -> Bool {
+  steps.get(at - 1) is some(:fetched(_)) and steps.get(at + 1) is some(:fetched(_))
+}
+
+// The walk hasn't turned, and has yet to show this item and at least one other. Each of those
+// belongs after it.
+pub spec fn is_due_next<L: Listing>(
+  record: RecordOf<L>,
+  existing: [L.Item],
+  listing: L,
+  item: L.Item,
+) -> Bool {
+  record.last_fetch is some(last)
+    and record.turns.is_empty()
+    and is_due<L>(record, existing, item)
+    and (any other: L.Item { other != item and is_due<L>(record, existing, other) })
+    and every other: L.Item {
+      if other != item and is_due<L>(record, existing, other) {
+        belongs_before(listing, last.start, item, other)
+      }
+    }
+}
+
+// The item is in the listing, and no page has shown it.
+pub spec fn is_due<L: Listing>(record: RecordOf<L>, existing: [L.Item], item: L.Item) -> Bool {
+  (existing.has(item) or record.surplus(item) > 0) and not was_shown(record.steps, item)
+}
+
+pub spec fn was_shown<Item: Equal + Owned, Cursor: Owned>(
+  steps: [Step<Item, Cursor>],
+  item: Item,
+) -> Bool {
+  steps.any(step => step is :fetched(page) and page.items.has(item))
 }
 
 // As far as the walk went, each leg showed the steady items on its way once and in order.

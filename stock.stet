@@ -107,6 +107,7 @@ internal fn Stock.insert(edit self, edit listing: L, key: Size) -> Insertion<L.I
   }
 
   claim identical(@log.current.last_fetch, was.last_fetch) and @log.current.turns == was.turns
+  claim @log.current.next_deletions == was.next_deletions
   claim if succeeds and result is some(made) {
     made.key == key
       and if was.steps.is_empty() {

@@ -57,6 +57,7 @@ spec fn is_in_step<L: Listing>(stock: Stock<L>, walk: Walk<L.Item, L.Cursor>) ->
   walk.steps == stock.log.current.steps
     and walk.turns == stock.log.current.turns
     and stock.log.current.went_smoothly()
+    and every at in walk.next_deletions { stock.log.current.next_deletions.has(at) }
 }
 
 // The walk that was logged is the one that the trial asked for, and the verdict is true of it. One
@@ -455,6 +456,7 @@ fn make_edits<L: Listing>(
   page: [L.Item],
 ) {
   proved require is_in_step(stock, walk) and not walk.steps.is_empty()
+  proved require stock.log.current.last_fetch?.start == trial.direction
   proved require can_go_on(
     stock,
     exact_insertions_at(trial.edits, trial.page_size, walk.turns.size, walk.boundaries),
@@ -533,15 +535,33 @@ fn is_surely_next<L: Listing>(
   direction: Direction,
   item: L.Item,
 ) -> Bool {
-  var unshown = stock.existing.union(stock.planted)
-  for step in steps {
-    :fetched(page) = step else continue
-    for shown in page.items { unshown.swap_remove(shown) }
+  spec record = stock.log.current
+
+  proved require record.steps == steps and record.turns.is_empty() and record.went_smoothly()
+  proved require record.last_fetch?.start == direction
+  claim if result {
+    rules.is_due_next<L>(record, stock.log.existing, listing, item)
+  }
+
+  unshown = stock.existing.union(stock.planted).difference(shown_items(steps))
+  prove every other: L.Item {
+    unshown.has(other) == rules.is_due<L>(record, stock.log.existing, other)
   }
 
   unshown.has(item)
     and unshown.any(other => other != item)
     and unshown.all(other => other == item or precedes(listing, direction, item, other))
+}
+
+fn shown_items<Item: Key + Copy + Owned, Cursor: Owned>(steps: [Step<Item, Cursor>]) -> Set<Item> {
+  claim every item: Item { result.has(item) == rules.was_shown(steps, item) }
+
+  var shown = Set<Item>()
+  for step in steps {
+    if step is :fetched(page) { shown.extend(page.items) }
+  }
+
+  shown
 }
 
 fn make_change<L: Listing>(
@@ -553,6 +573,7 @@ fn make_change<L: Listing>(
   change: Change,
 ) {
   proved require is_in_step(stock, walk) and not walk.steps.is_empty()
+  proved require stock.log.current.last_fetch?.start == trial.direction
   proved require stock.can_afford(1 + 2 * change.insertions(trial.page_size))
   claim if succeeds {
     stock.log.calls + stock.planted.size
@@ -566,6 +587,8 @@ fn make_change<L: Listing>(
 
   match change {
     :delete(which) => for item in boundary.victims(which, trial.page_size) {
+      invariant is_in_step(stock, walk)
+
       is_next = which is :next_due
         and walk.turns.is_empty()
         and is_surely_next(listing, stock, walk.steps, trial.direction, item)
@@ -575,6 +598,8 @@ fn make_change<L: Listing>(
     }
     :insert(place) | :fill(place) => if boundary.key_at(place, stock.keys) is some(key) {
       for _ in 0..change.insertions(trial.page_size) {
+        invariant is_in_step(stock, walk)
+
         insertion = stock.insert(edit listing, key) else return
         walk.progress.forget(insertion.item)
         walk.record_edit(:inserted(insertion))
