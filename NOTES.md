@@ -18,6 +18,7 @@
 11. A passing verdict's counts of calls, and of walks left out, are true.
 12. A check that runs out of time never blames my listing for that.
 13. A pass that left walks out has deleted the items on both sides of a boundary, at every page size and in each direction.
+14. A skipped item's story shows the pages where it should have appeared.
 
 ## Other rules
 - A check stops at its first fault. With no limit on calls, it tries the smallest page size first, and at each size and direction, walks without edits before those with them, and then the walks that turn, in the same order. It uses no randomness.
@@ -36,6 +37,7 @@
 - A story covers one walk. If a listing's fault depends on earlier walks, as with a stale cache, the story doesn't show those.
 - The story of a failed fetch isn't shortened, since another walk's failure may have another cause.
 - A story's text folds long lists, and the story's fields have all of it.
+- A skipped item's place is between the nearest items that its leg gave and that were there for the whole walk, and after any that it ties with. Items that came or went between those are shown too, though the middle of a long run of them may fold.
 - If `insert` returns an item equal to one in the listing, the extra one isn't deleted by itself, since that might delete an existing item.
 - If `insert` saves an item and then fails, or the listing panics, what was inserted may stay.
 - A check's first walk inserts nothing, so an item that it shows and `existing` left out is reported before the listing is changed.

@@ -49,7 +49,7 @@ Walking forward in pages of 1:
 Skipped: Post { minute: 20, id: 79 } was there for the whole walk, and never appeared.
 ```
 
-demo/main.stet is a whole program, which also has a cursor that holds. The verdict is data too: either `:holds(coverage)` or `:broken(story)`, with the story's `setup`, `steps`, `turns` and `fault`. To print it, your items, cursors and failures have to be printable.
+demo/main.stet is a whole program, which also has a cursor that holds. The verdict is data too: either `:holds(coverage)` or `:broken(story)`, with the story's `setup`, `steps`, `turns` and `fault`. To print it, your items, cursors and failures have to be printable. The text folds long lists, but keeps the items on either side of a skipped one, with their fetches and cursors.
 
 - **An item** is an id and what it's sorted by. Leave out anything that changes between fetches.
 - **A key** is a small whole number, from 0 up. Make the sort key from it, so that equal keys tie. If that's a time, use its smallest unit, which exposes a cursor that rounds.
@@ -221,7 +221,7 @@ A pass also means that this much was tried, at each page size and in each starti
 - When a check is refused as `idle_at_limit`.
 - That no walk turns without `turning`, and that turning at most doubles the calls to a correct listing that starts empty. One that pages over all the rows it ever deleted can get more.
 - That `comes_before` is never asked about a deleted item.
-- That a story is short, its wording, and the counts of boundaries, edits and turns in `Coverage`.
+- That a story is short, its wording, what its text keeps in view, and the counts of boundaries, edits and turns in `Coverage`.
 - That an interrupted check is refused, and that its insertions and deletions get their five seconds.
 
 The tests check about twenty faulty designs and several correct ones, with drawn existing items and with turns. They also watch a check from the listing's side at hundreds of limits, fail or interrupt each of its calls in turn, and replay stories by hand.

@@ -8,6 +8,8 @@ pub data Finding<Item: Owned, Cursor: Owned, Failure: Owned> {
   leg: Size,
   fault: Fault<Item, Cursor, Failure>,
   skipped_to: Item? = none,
+  shown_before: Item? = none,
+  shown_after: Item? = none,
 }
 
 // `precedes(a, b)` says that the first leg has to show a before b. A walk is finished if it ended
@@ -81,12 +83,14 @@ pub fn find_fault<Item: Key + Copy + Owned, Cursor: Owned, Failure: Owned>(
       }
 
       prove comes_first(fault, at_start, steps, turns, is_finished, leg, precedes)
+      :skipped(item) = fault else return Finding { leg, fault }
+      (shown_before, shown_after) = nearest(shown, item, leg, precedes)
       var skipped_to: Item? = none
-      if fault is :skipped(item) and (not turns.is_empty() or not is_finished) {
+      if not turns.is_empty() or not is_finished {
         skipped_to = shown.first_where(other => precedes_in(leg, precedes, item, other))
       }
 
-      return Finding { leg, fault, skipped_to }
+      return Finding { leg, fault, skipped_to, shown_before, shown_after }
     }
 
     // What one leg still has ahead is behind the next.
@@ -171,6 +175,28 @@ fn furthest<Item: Owned>(shown: [Item], leg: Size, precedes: fn(Item, Item) -> B
   }
 
   best
+}
+
+// The shown items that belong just before this one, and just after it. It's taken to be the last of
+// any that it ties with.
+fn nearest<Item: Copy + Owned>(
+  shown: [Item],
+  item: Item,
+  leg: Size,
+  precedes: fn(Item, Item) -> Bool,
+) -> (Item?, Item?) {
+  var before: Item? = none, after: Item? = none
+  for other in shown {
+    if precedes_in(leg, precedes, item, other) {
+      if after is some(best) and not precedes_in(leg, precedes, other, best) { continue }
+      after = other
+    } else {
+      if before is some(best) and precedes_in(leg, precedes, other, best) { continue }
+      before = other
+    }
+  }
+
+  (before, after)
 }
 
 // Every other leg goes against the first.

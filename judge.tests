@@ -107,7 +107,19 @@ test "a skip in a walk that turns comes with the first item that belongs after i
   steps = [more([1, 2, 3, 4]), page([5, 6]), more([4, 2]), page([1])]
   turns = [Turn<Int> { step: 1, direction: :backward, cursor: 0 }]
   expect find_fault<Int, Int, ()>([1, 2, 3, 4, 5, 6], steps, turns, true, (a, b) => a < b)
-    == Finding<Int, Int, ()> { leg: 1, fault: :skipped(3), skipped_to: 2 }
+    == Finding<Int, Int, ()> {
+      leg: 1,
+      fault: :skipped(3),
+      skipped_to: 2,
+      shown_before: 4,
+      shown_after: 2,
+    }
+}
+
+test "a skip comes with the nearest items that were shown, even if others were out of order" {
+  steps = [page([9, 2, 1]), page([5, 4])]
+  found = find_fault<Int, Int, ()>([1, 2, 3, 4, 5, 9], steps, [], true, (a, b) => a < b)
+  expect found?.shown_before == 2 and found?.shown_after == 4
 }
 
 // Judges a walk over the items 1 to 6, which stopped while it still had a cursor to send.
@@ -126,7 +138,13 @@ test "an unfinished walk isn't blamed for what it never got to" {
 test "an unfinished walk is blamed for what it has already got wrong" {
   expect unfinished([more([1, 2]), more([2, 3])])?.fault == :repeated(2)
   expect unfinished([more([2, 1])])?.fault == :misordered(2, 1)
-  expect unfinished([more([1, 2]), more([4, 5])])
-    == Finding<Int, Int, ()> { leg: 0, fault: :skipped(3), skipped_to: 4 }
+  expect unfinished([more([1, 2]), more([4, 5])]) == Finding<Int, Int, ()> {
+    leg: 0,
+    fault: :skipped(3),
+    skipped_to: 4,
+    shown_before: 2,
+    shown_after: 4,
+  }
+
   expect unfinished([more([1, 2]), page([3, 4])], [1])?.fault == :skipped(5)
 }

@@ -414,6 +414,10 @@ pub data Story<Item: Owned, Cursor: Owned, Failure: Owned> {
   // If a walk that turned or was cut short skipped an item, the first in that leg that belongs
   // after it, if any.
   skipped_to: Item? = none,
+  // If any walk skipped an item, the nearest on each side of it that the leg showed, among those
+  // that were there for the whole walk.
+  shown_before: Item? = none,
+  shown_after: Item? = none,
 }
 
 // The walk turned on the page at this position in the story's steps. The next fetch went in this

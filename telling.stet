@@ -25,17 +25,26 @@ pub fn tell<Item: Equal + Copy + Owned + Shown, Cursor: Owned + Shown, Failure: 
   }
 
   turns = story.turns.map(turn => next_fetch(story.steps, turn.step))
-  kept = if story.turns.is_empty() {
+  var kept = if story.turns.is_empty() {
     first_sightings(story.steps, blamed)
   } else {
     key_steps(story, blamed)
+  }
+
+  var in_view = copy blamed
+  for (at, item) in around_skip(story) {
+    in_view.push(item)
+    kept.push(at)
+
+    // The step before has the cursor that led past the skipped item.
+    if story.shown_after == item { kept.push(at - 1) }
   }
 
   for part in folded(story.steps.size, at => kept.has(at) or is_at_edit(story.steps, at)) {
     match part {
       :entry(at) => {
         if turns.find(at) is some(done) { lines.push("  {turn_line(done + 1, story.turns[done])}") }
-        lines.push("  {step_line(story.steps[at], blamed)}")
+        lines.push("  {step_line(story.steps[at], in_view)}")
       }
       :gap(count) => lines.push("  ... {count} more steps")
     }
@@ -58,6 +67,43 @@ fn next_fetch<Item: Owned, Cursor: Owned>(steps: [Step<Item, Cursor>], after: Si
   after + 1 + (rest.find_where(step => step is :fetched(_)) else rest.size)
 }
 
+// Where the faulty leg's steps start and end.
+fn faulty_steps<Item: Owned, Cursor: Owned, Failure: Owned>(
+  story: Story<Item, Cursor, Failure>,
+) -> (Int, Int) {
+  leg = story.faulty_leg
+  start = if leg == 0 { 0 } else { story.turns[leg - 1].step }
+  end = if leg < story.turns.size { story.turns[leg].step + 1 } else { story.steps.size }
+  (start, end)
+}
+
+// The items that the faulty leg gave on either side of a skipped one, each with its step's
+// position.
+fn around_skip<Item: Equal + Copy + Owned, Cursor: Owned, Failure: Owned>(
+  story: Story<Item, Cursor, Failure>,
+) -> List<(Int, Item)> {
+  if story.fault is not :skipped(_) { return [] }
+
+  (start, end) = faulty_steps(story)
+  var given = List<(Int, Item)>()
+  for at in start..end {
+    :fetched(page) = story.steps[at] else continue
+    for item in page.items { given.push((at, item)) }
+
+    // A leg reads the page that it turned on the other way.
+    if at == start and story.faulty_leg > 0 { given.reverse() }
+  }
+
+  if given.is_empty() { return [] }
+  before = given.find_where(((_, item)) => story.shown_before == item) else 0
+  after = given.find_where(((_, item)) => story.shown_after == item) else (given.size - 1)
+
+  // Items that came or went may lie between these two, and be nearer. They weren't compared, so
+  // they're kept in view too, as far as a list is shown in full.
+  stretch = given[min(before, after)..max(before, after) + 1]
+  stretch.first_items(most_shown_in_full / 2) + stretch.last_items(most_shown_in_full / 2)
+}
+
 // The positions of the pages to keep in view when a walk has turned: those on either side of each
 // turn, and those that show the fault.
 fn key_steps<Item: Equal + Copy + Owned, Cursor: Owned + Shown, Failure: Owned>(
@@ -65,9 +111,7 @@ fn key_steps<Item: Equal + Copy + Owned, Cursor: Owned + Shown, Failure: Owned>(
   blamed: [Item],
 ) -> List<Int> {
   steps = story.steps
-  leg = story.faulty_leg
-  start = if leg == 0 { 0 } else { story.turns[leg - 1].step }
-  end = if leg < story.turns.size { story.turns[leg].step + 1 } else { steps.size }
+  (start, end) = faulty_steps(story)
 
   var kept = story.turns.flat_map(turn => [turn.step, next_fetch(steps, turn.step)].list())
   kept += first_sightings(steps, blamed)

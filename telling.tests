@@ -155,7 +155,8 @@ fn up_to(last: Size) -> List<Int> { List.filled_by(last, at => at + 1) }
 test "folding keeps each turn, and the place where an item was skipped" {
   back = up_to(29).reversed().filter(item => item != 15)
   steps = singles(up_to(30) + back + up_to(30)[1..])
-  expect tell(Story { ..turned(steps, [29, 57], 1, :skipped(15)), skipped_to: 14 }) == """
+  story = turned(steps, [29, 57], 1, :skipped(15))
+  expect tell(Story { ..story, skipped_to: 14, shown_before: 16, shown_after: 14 }) == """
     Walking forward in pages of 1:
       fetch  [1], with next cursor 1
       fetch  [2], with next cursor 2
@@ -177,6 +178,29 @@ test "folding keeps each turn, and the place where an item was skipped" {
       fetch  [29], with next cursor 29
       fetch  [30], with next cursor 30
     Skipped: 15 was there for the whole walk, and was missed going backward from turn 1, though 14 belongs after it and appeared.
+    """
+}
+
+test "folding keeps a deleted item beside a skipped one, and the cursor that led past it" {
+  empties = List.filled_by(10, at => page([], "empty {at}"))
+  var steps = singles(up_to(11)) + empties + singles(up_to(20)[12..])
+  steps.insert(1, :deleted(11))
+  story = turned(steps, [], 0, :skipped(12))
+  expect tell(Story { ..story, shown_before: 10, shown_after: 13 }) == """
+    Walking forward in pages of 1:
+      fetch  [1], with next cursor 1
+      delete 11
+      fetch  [2], with next cursor 2
+      ... 7 more steps
+      fetch  [10], with next cursor 10
+      fetch  [11], with next cursor 11
+      ... 9 more steps
+      fetch  [], with next cursor empty 9
+      fetch  [13], with next cursor 13
+      ... 5 more steps
+      fetch  [19], with next cursor 19
+      fetch  [20], with next cursor 20
+    Skipped: 12 was there for the whole walk, and never appeared.
     """
 }
 

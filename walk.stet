@@ -141,7 +141,7 @@ fn fill_and_walk<L: Listing>(
     none => judge_walk(listing, stock, setup, walk, trial.direction)
   }
 
-  Finding { leg, fault, skipped_to } = take found else {
+  Finding { leg, fault, skipped_to, shown_before, shown_after } = take found else {
     if walk.is_cut_short {
       return Outcome {
         verdict: :holds(Coverage { ..walk.coverage, left_out: 1 }),
@@ -167,6 +167,8 @@ fn fill_and_walk<L: Listing>(
     turns: walk.turns,
     faulty_leg: leg,
     skipped_to,
+    shown_before,
+    shown_after,
   }
 
   Outcome { verdict: :broken(story) }

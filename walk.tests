@@ -75,6 +75,7 @@ test "the story has what was inserted and fetched" {
       :fetched(Page { items: [], next: none }),
     ],
     fault: :skipped(second),
+    shown_before: first,
   }
 
   expect shelf.rows.is_empty()
