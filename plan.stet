@@ -69,20 +69,25 @@ pub fn by_priority(trials: [Trial]) -> List<Trial> {
   sorted.map(pair => pair.1)
 }
 
-// For a course that has yet to delete the item due next. If the trial at this position was meant
-// to, an existing item or an open tie got in its way, so another such trial is moved up to follow
-// it.
+// This is for a course that has yet to delete the item due next. If the trial at this position
+// tried, an existing item or an open tie got in its way, so another is moved up to follow it.
 pub fn retry_next_due(edit trials: List<Trial>, at: Size) {
   proved require at < trials.size
   claim is_permutation(trials, old trials) and trials[..at + 1] == (old trials)[..at + 1]
 
   if not only_deletes_next_due(trials[at]) { return }
   course = course_of(trials[at])
-  distance = trials[at + 1..].find_where(
-    trial => course_of(trial) == course and only_deletes_next_due(trial)
-  ) else return
-  retry = trials.remove(at + 1 + distance)
-  trials.insert(at + 1, retry)
+  positions = List
+    .filled_by(trials.size, position => position)
+    .filter(
+      position => position > at
+        and course_of(trials[position]) == course
+        and only_deletes_next_due(trials[position])
+    )
+  surest = next_due_layouts(course.page_size)
+  best =
+    positions.min_by(position => surest.find(trials[position].keys) else surest.size) else return
+  for position in reverse at + 1..best { trials.swap(position, position + 1) }
 }
 
 fn only_deletes_next_due(trial: Trial) -> Bool {
@@ -180,7 +185,7 @@ pub fn trials(
 
   // In the walks above, an existing item may be the one that's due next at every boundary.
   if existing_count > 0 {
-    for keys in close_layouts(3 * page_size + 4) {
+    for keys in next_due_layouts(page_size) {
       edits = at_each_boundary([:delete(:next_due)], [1, 2, 3])
       all.push(Trial { direction, page_size, keys, edits, max_idle_pages })
     }
@@ -344,8 +349,8 @@ fn next_page_walks(size: PageSize, has_existing: Bool) -> List<(List<Size>, List
   if not has_existing { return walks }
 
   // An existing item may be on that page, or end the one before.
-  for keys in close_layouts(2 * size + 1) {
-    walks.push((keys, at_each_boundary([:delete(:next_page)], [1])))
+  for step in [0, 1] {
+    walks.push((close_keys(2 * size + 1, step), at_each_boundary([:delete(:next_page)], [1])))
   }
 
   // These move the boundaries, to where there may be more room.
@@ -358,11 +363,15 @@ fn next_page_walks(size: PageSize, has_existing: Bool) -> List<(List<Size>, List
   walks
 }
 
+// The surest comes first. In a tie, the first boundary is enough unless the ordering leaves it open.
+// Otherwise there are keys for three boundaries that each lose an item, and for one beyond.
+fn next_due_layouts(size: PageSize) -> List<List<Size>> {
+  [close_keys(size + 2, step: 0), close_keys(3 * (size + 1) + 1, step: 1)]
+}
+
 // Few existing items can sort among keys that are tied, or one apart. These start just past a round
 // number, which an existing item is likelier to have.
-fn close_layouts(count: Size) -> List<List<Size>> {
-  [List.filled(count, 11), List.filled_by(count, at => 11 + at)]
-}
+fn close_keys(count: Size, step: Size) -> List<Size> { List.filled_by(count, at => 11 + at * step) }
 
 fn roomy_layouts(count: Size, page_size: PageSize) -> List<List<Size>> {
   Ties.all.map(ties => scrambled(rising_keys(:roomy, ties, count, page_size)))

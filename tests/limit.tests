@@ -34,7 +34,7 @@ test "a limit that's high enough leaves nothing out" {
   expect counts(Pager {}, Options { ..in_twos(10_000), turning: true }) == (385, 6090, 0)
 
   rows = List.filled_by(5, at => Row { key: [5, 10, 10, 25, 900][at], id: at - 5 })
-  expect counts(Pager { rows }, in_twos(20_000)) == (390, 6906, 0)
+  expect counts(Pager { rows }, in_twos(20_000)) == (390, 6892, 0)
 }
 
 test "nor does one that's just high enough" {
