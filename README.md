@@ -53,7 +53,7 @@ demo/main.stet is a whole program, which also has a cursor that holds. The verdi
 
 - **An item** is an id and what it's sorted by. Leave out anything that changes between fetches.
 - **A key** is a small whole number, from 0 up. Make the sort key from it, so that equal keys tie. If that's a time, use its smallest unit, which exposes a cursor that rounds.
-- **A cursor** is of any type that you like. Return `next: none` on the last page, however your API marks that.
+- **A cursor** is of any type that can be a Map's key, as an item is, so neither can hold a float or a Map. Return `next: none` on the last page, however your API marks that.
 - **A backward walk** starts at the end, and goes from last to first, within each page too. If your API gives a "previous" page in the usual order, reverse it in `fetch`.
 - **If the listing doesn't start empty,** add `fn existing(edit self) -> List<Post>`, which returns what's there. Nothing else may change the listing during a check.
 
@@ -149,7 +149,7 @@ If the calls run out during a run of pages with no new item, the listing may be 
 ## Deadlines and cancels
 Once a check's own time runs out, as under `tasks.within`, or it's canceled, it starts no more fetches or insertions, and deletes what it has inserted. A fetch that's under way isn't judged. If the pages so far show a fault, you get that story, which may be longer than usual. Otherwise `check` fails with `Misuse.interrupted`.
 
-**Cleaning up has five seconds in all,** from the deadline or the cancel. An insertion or a deletion that's under way may finish in that time too. If it isn't enough, `check` fails as that `insert` or `delete` did, and some items may stay. A walk has up to about three pages of them, or seven among existing items.
+**Cleaning up has five seconds in all,** from the deadline or the cancel. An insertion or a deletion that's under way may finish in that time too. If it isn't enough, `check` fails as that `insert` or `delete` did, and some items may stay. A walk inserts up to about three pages of them, or six if the listing doesn't start empty.
 
 ## What counts as a fault
 | Fault | Means |
@@ -163,7 +163,7 @@ Once a check's own time runs out, as under `tasks.within`, or it's canceled, it 
 
 Turns cut a walk into legs, and each is judged by itself, in its own direction. A later leg begins with the page that it turned on, read the other way, so showing an item of that page again is a repeat, and showing one of an earlier page isn't. An item is skipped if it lay ahead of a leg and didn't appear, though the leg ended on a last page or showed one that belongs after it. A turn that finds no way back ends the walk, as a last page would. A story's `faulty_leg` is the number of turns before its fault.
 
-Items that are added or removed during a walk are never blamed. If `insert` or `delete` fails, so does `check`, after it has tried to remove what it inserted. It fails with a `Misuse` if two items can't be told apart, or if at some page size it could make no edit, or no turn that was asked for, because no boundary fell among its items. It also does if `max_calls` is too small, or it's interrupted.
+Items that are added or removed during a walk are never blamed. If `insert` or `delete` fails, so does `check`, after it has tried to remove what it inserted. It fails with a `Misuse` if two items can't be told apart, or if at some page size it could make no edit, or no turn that was asked for, because no boundary fell among its items. It also does if `max_calls` is too small or runs out among idle pages, or if it's interrupted.
 
 ## What's proved
 These hold for a listing that may answer anything, and fail at any call.
@@ -216,6 +216,7 @@ A pass also means that this much was tried, at each page size and in each starti
 - That a correct listing gets the verdict `:holds`.
 - The faults `stuck`, `endless`, `unknown` and `fetch_failed`: both that they're always reported, and that a story which reports one is right about it. Only the test for a cursor that has come around is proved, and not the code that feeds it or reports its answer.
 - That a story reports the earliest faulty leg, and there a repeat before a skip, and a skip before a wrong order. The function that chooses is proved to, if the ordering is transitive.
+- That the whole next page gets deleted, and filled.
 - That any pass had a tie on a boundary. A listing that stretches its pages to keep ties whole needn't have one.
 - That a walk is only left out when it can't be afforded, and that a check is only refused as `too_few_calls` when its limit is too small.
 - When a check is refused as `idle_at_limit`.
