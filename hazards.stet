@@ -43,11 +43,8 @@ fn has_last_deleted<Item: Equal + Owned, Cursor: Owned>(steps: [Step<Item, Curso
   claim result == rules.deleted_a_last_item(steps)
 
   for at, step in steps {
-    invariant every done in 0..at { not rules.deletes_last_item(steps, done) }
-
     :deleted(item) = step else continue
     if is_only_edit(steps, at) and steps[at - 1] is :fetched(page) and page.items.last() == item {
-      prove rules.deletes_last_item(steps, at)
       return true
     }
   }

@@ -178,6 +178,9 @@ fn try_courses<L: Listing>(
     if unfinished_idle_run > allowed_run { suspect_run = unfinished_idle_run }
   }
 
+  // Moving a trial up has lost none of those planned.
+  prove total.left_out > 0 or were_made(stock, planned)
+
   // This waits for the other walks, since one that could still be afforded might find a fault.
   if suspect_run is some(pages) { fail Misuse.idle_at_limit(pages) }
 

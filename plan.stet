@@ -363,8 +363,8 @@ fn next_page_walks(size: PageSize, has_existing: Bool) -> List<(List<Size>, List
   walks
 }
 
-// The surest comes first. In a tie, the first boundary is enough unless the ordering leaves it open.
-// Otherwise there are keys for three boundaries that each lose an item, and for one beyond.
+// The surest comes first. In a tie, the first boundary is enough unless the ordering leaves it
+// open. Otherwise there are keys for three boundaries that each lose an item, and for one beyond.
 fn next_due_layouts(size: PageSize) -> List<List<Size>> {
   [close_keys(size + 2, step: 0), close_keys(3 * (size + 1) + 1, step: 1)]
 }

@@ -78,6 +78,9 @@ internal fn Stock.fetch(
       and last.next == page.next
       and last.turn is none
       and identical(last.listing, listing)
+  } else {
+    @log.current.last_fetch?.start == was.last_fetch?.start
+      and @log.current.last_fetch?.request == was.last_fetch?.request
   }
 
   @log.fetch(edit listing, request)

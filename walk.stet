@@ -298,8 +298,10 @@ fn follow_cursors<L: Listing>(
       item => not seen.has(item),
       item => not walk.progress.seen.has(item),
     )
-    prove unseen_count(stock, walk) <= unseen
-    prove unseen_count(stock, walk) < unseen or walk.progress.idle_pages == idle_pages + 1
+
+    // Each page either has a new item or is one more idle page, so the leg gets nearer its end.
+    prove unseen_count(stock, walk) < unseen
+      or (unseen_count(stock, walk) == unseen and walk.progress.idle_pages == idle_pages + 1)
     if page.next is some(next) {
       if walk.progress.has_come_around(next) { return :stuck(next) }
       if walk.progress.idle_pages > trial.max_idle_pages {
@@ -600,6 +602,7 @@ fn make_change<L: Listing>(
     }
     :insert(place) | :fill(place) => if boundary.key_at(place, stock.keys) is some(key) {
       for _ in 0..change.insertions(trial.page_size) {
+        // The prover can do without this, but only by a long search.
         invariant is_in_step(stock, walk)
 
         insertion = stock.insert(edit listing, key) else return
