@@ -200,3 +200,8 @@ test "if five seconds aren't enough to leave the listing as it was, the failure 
   expect ending_by(listing.call_time + 10ms, edit listing) == :failed(:unavailable)
   expect listing.shelf.rows.size == 1
 }
+
+test "with no interruption, a call may take longer than that" {
+  var listing = Slow { call_time: 6s }
+  expect ending_by(forever, edit listing, Options { ..in_twos(), max_calls: 200 }) is :holds
+}
