@@ -73,13 +73,23 @@ test "a skipped row's place is shown, whatever design lost it" (
 }
 
 // It leaves one row out of its page, in one leg of each walk.
-type Hiding { pager: Pager, hidden: Row, faulty_leg: Int, earlier_turns: Int = 0 }
+type Hiding {
+  pager: Pager,
+  hidden: Row,
+  faulty_leg: Int,
+  earlier_turns: Int = 0,
+  has_hidden: Bool = false,
+}
 
 Hiding is Listing {
   fn fetch(edit self, request: Request<Row>) -> Page<Row, Row> fails Trouble {
     if request.cursor is none { @earlier_turns = @pager.turns }
     var page = @pager.fetch(request)
-    if @pager.turns - @earlier_turns == @faulty_leg { page.items.retain(row => row != @hidden) }
+    if @pager.turns - @earlier_turns == @faulty_leg and page.items.has(@hidden) {
+      page.items.retain(row => row != @hidden)
+      @has_hidden = true
+    }
+
     page
   }
 
@@ -106,7 +116,10 @@ test "so it is in any leg, and anywhere on a page of any size" (
     max_calls: 100_000,
   }
 
-  :broken(story) = paging.check(edit listing, options) else panic("it held")
+  // A row on the page at either end may never be fetched in that leg, and then nothing is wrong.
+  verdict = paging.check(edit listing, options)
+  expect (verdict is :broken(_)) == listing.has_hidden
+  :broken(story) = verdict else return
   expect story.fault == :skipped(listing.hidden)
   expect_its_place_is_shown(story)
 }
