@@ -1,30 +1,21 @@
 # Notes
 
-## Open questions about the spec
-- **What if the ordering can't say which item is due next?** If `comes_before` leaves it tied with another that's due, the listing may give either. Rule 13 has to hold, so that deletion doesn't count. If that's so in every walk, a correct listing is refused as `too_few_calls` at any limit that leaves walks out.
-- **What if an insertion that's under way fails after an interruption,** as when it outlasts the five seconds? The ticket doesn't say. Its item may have been saved, so it's treated as a failed cleanup: the failure is passed on, and the check isn't refused as `interrupted`.
-
 ## What must always hold
-1. If an item that was there for a whole walk is skipped, repeated or out of order, I'm told.
-2. My listing is never blamed for an item that was added or removed during the walk.
+1. If an item that was there for a whole walk is skipped, repeated or out of order, I'm told, even if it takes going back from a page, or forward again.
+2. My listing is never blamed for an item that was added or removed during the walk, for what a turn rightly shows again, or because the check ran out of time.
 3. A cursor that comes around again without progress ends the walk with a failure, and no walk goes on forever.
-4. Ties, insertions and deletions really land on page boundaries, at every page size and in each direction that I asked for.
-5. The story is what really happened, so doing the same by hand shows the same fault.
+4. Ties, insertions and deletions really land on page boundaries, at every page size and in each direction that I asked for. Even a pass that left walks out has deleted the items on both sides of a boundary in each of those.
+5. The story is what really happened, so doing the same by hand shows the same fault. A skipped item's story shows the pages where it should have appeared.
 6. The check deletes only what it inserted, and leaves my listing as it found it.
-7. If going back from a page, or forward again, skips, repeats or misorders an item that was there for the whole walk, I'm told, by a story that really happened.
-8. A listing that pages correctly both ways is never blamed for what a turn shows again, or for items that came or went.
-9. Walks that turn still end, delete only what they inserted, and leave my listing as it was.
-10. A check never makes more calls than my limit.
-11. A passing verdict's counts of calls, and of walks left out, are true.
-12. A check that runs out of time never blames my listing for that.
-13. A pass that left walks out has deleted the items on both sides of a boundary, at every page size and in each direction.
-14. A skipped item's story shows the pages where it should have appeared.
+7. A check never makes more calls than my limit.
+8. A passing verdict's counts of calls, and of walks left out, are true.
 
 ## Other rules
 - A check stops at its first fault. With no limit on calls, it tries the smallest page size first, and at each size and direction, walks without edits before those with them, and then the walks that turn, in the same order. It uses no randomness.
 - With a limit, it starts with the few walks that a proper check needs, at each page size and in each direction. Next come those that delete the whole next page or fill it with new items, which a pass doesn't need. The rest follow in a fixed order that mixes all sizes, directions and kinds of walk.
 - Existing items among the inserted ones, or an order that ignores keys, can keep every walk from deleting exactly the next page, or from filling it. The check isn't refused for that.
 - Each of the two deletions that a proper check needs has to be the only edit at its boundary. If a walk misses the item due next, another that deletes it is tried at once.
+- A deletion doesn't count as that of the item due next if the ordering leaves it tied with another that's due. If that's so in every walk, a correct listing is refused as `too_few_calls` at any limit that leaves walks out.
 - Whether a limit is enough depends on the listing's answers, so a check may use up its calls before it's refused.
 - A fault that's found within the limit is reported, even if the limit is too small for a proper check.
 - A walk isn't started unless inserting its keys, deleting them and one fetch fit in the limit. It's cut short if the next fetch and the insertions planned before it don't. The calls for cleaning up are always kept back.
@@ -45,10 +36,11 @@
 - An item that was added or removed during a walk isn't blamed even if it appears twice, or out of order.
 - A cursor that comes around with nothing new is `stuck`, even if the page was only empty because its items were deleted.
 - A walk that's interrupted is judged by its earlier pages, like one that the limit cuts short.
+- If an insertion that's under way fails after an interruption, its failure is passed on, and the check isn't refused as `interrupted`, since the item may have been saved.
 - A check is also refused as `interrupted` if its time runs out in `existing`, or in its last walk's cleanup. That comes before the refusals for what it couldn't try.
 - Only neighbors are compared for their order, and an item that a leg didn't show is only compared with the furthest one that it did. So a partial ordering, as in "later by more than a minute", can hide a fault.
 - If `insert` or `delete` fails after a fault was found, the caller gets the failure and no story.
-- Turning is off unless it's asked for, and a page's way back is then ignored. It adds no case to `Step`, `Fault` or `Misuse`, so a program that matches on them still builds. `Page`, `Options`, `Coverage` and `Story` have new fields with defaults, so only a pattern that lists all of a record's fields needs a `..`.
+- Without `turning`, a page's way back is ignored.
 - A check that could make no turn is refused as `never_paged`, like one that could make no edit. If it left walks out, it's refused as `too_few_calls`, since those might have made one.
 - A turn that finds no way back is judged, and a story shows it, but it doesn't count as made.
 - A walk turns at most twice, and never on an empty page. A turn that's meant for the last page is made on the last that has items.
