@@ -1,3 +1,4 @@
+import ./tests/checking { expect_it_replays }
 import ./tests/shelf { Design, Mark, Row, Shelf, Trouble }
 
 // Checks a shelf, which has to be left as it was.
@@ -186,18 +187,7 @@ test "a story's steps give the same pages when they're made by hand" {
   story = story_in(Shelf { design }, options)
 
   var shelf = Shelf { design, last_id: story.setup[0].item.id - 1 }
-  var request = Request<Mark> { direction: story.direction, size: story.page_size, cursor: none }
-  for Insertion { key, item } in story.setup { expect shelf.insert(key) == item }
-  for step in story.steps {
-    match step {
-      :inserted(Insertion { key, item }) => expect shelf.insert(key) == item
-      :deleted(item) => shelf.delete(item)
-      :fetched(page) => {
-        expect shelf.fetch(request) == page
-        request.cursor = page.next
-      }
-    }
-  }
+  expect_it_replays(edit shelf, story)
 }
 
 test "a verdict's complaint is its story, if it has one" {
@@ -227,11 +217,16 @@ test "nor does it swap a fetch's failure for one that has another cause" {
   expect story.fault == :fetch_failed(Trouble.no_such_row)
 }
 
-test "a misuse says what to change" {
+test "a misuse says what went wrong, or what to change" {
   expect "{Misuse.indistinct_items}".ends_with("so give each an id")
   expect "{Misuse.never_paged(:backward, 2)}"
     == "asked for backward pages of 2, the listing never broke a page among the inserted items, so "
       + "set page_sizes to the sizes that it serves"
+  expect "{Misuse.interrupted}"
+    == "the check was interrupted by a deadline or a cancel, so it has no verdict"
+  expect "{Misuse.idle_at_limit(130)}"
+    == "the calls ran out after 130 pages in a row with no new item, so raise max_calls or lower "
+      + "max_idle_pages"
 }
 
 test "existing rows that can't be told apart are refused, and the paging isn't blamed" {

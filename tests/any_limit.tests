@@ -1,6 +1,7 @@
 // Watches checks from the listing's side, at many limits on their calls.
 
 import ../paging { Direction, Listing, Misuse, Options, Page, Request }
+import ./checking { ending_of }
 import ./pager { Pager, Quirk }
 import ./shelf { Design, Mark, Row, Shelf, Trouble }
 
@@ -57,16 +58,6 @@ fn Spy.lost_just(self, gone: Row) -> Bool {
 fn Spy.were_due(self, request: Request<Mark>) -> List<Row> fails Trouble {
   var earlier = Shelf { ..@shelf, rows: @rows }
   earlier.fetch(Request { ..request, size: 2 }).items
-}
-
-type Ending = holds | broken | refused | failed
-
-fn ending_of<L: Listing>(edit listing: L, options: Options) -> Ending {
-  verdict = paging.check(edit listing, options) catch failure {
-    return if failure is Misuse(:too_few_calls(_, _)) { :refused } else { :failed }
-  }
-
-  if verdict is :holds(_) { :holds } else { :broken }
 }
 
 // Checks a correct listing, and says whether the limit was enough.
@@ -144,9 +135,10 @@ test "no design gets more calls than the limit, or keeps a row, and no correct o
   for limit in 0..300 {
     var shelf = Shelf { design, rows }
     ending = ending_of(edit shelf, Options { page_sizes: [2], max_calls: limit })
-    expect shelf.calls <= limit and shelf.rows == rows and ending is not :failed
+    expect shelf.calls <= limit and shelf.rows == rows
+    expect ending is :holds | :broken(_) | :refused(:too_few_calls(_, _))
     if design is :keyset | :from_next_row | :whole_ties | :empty_last_page {
-      expect ending is :holds or (ending is :refused and limit < 200)
+      expect ending is :holds or (ending is :refused(_) and limit < 200)
     }
   }
 }
@@ -160,7 +152,7 @@ test "nor does it if any call fails, in a walk, its cleanup or the shortening" {
       var shelf = Shelf { design, failing_calls: List.filled_by(run_length, at => first + at) }
       ending = ending_of(edit shelf, Options { ..options, max_calls: limit })
       expect shelf.calls <= limit
-      if ending is not :failed { expect shelf.rows.is_empty() }
+      if ending is not :failed(_) { expect shelf.rows.is_empty() }
       if ending is :holds { expect shelf.calls < first }
     }
   }
@@ -171,7 +163,7 @@ test "a few thousand calls catch each wrong design" {
   options = Options { max_calls: 3000 }
   missed = Design.all.filter(design => {
     var listing = Shelf { ..shelf, design }
-    design.is_wrong_both_ways() and ending_of(edit listing, options) is not :broken
+    design.is_wrong_both_ways() and ending_of(edit listing, options) is not :broken(_)
   })
 
   expect missed == []
@@ -186,7 +178,7 @@ test "and each wrong turn" {
   })
 
   expect endings[..3].all(ending => ending is :holds)
-  expect endings[3..].all(ending => ending is :broken)
+  expect endings[3..].all(ending => ending is :broken(_))
 }
 
 test "a listing that never turns a page doesn't pass, whatever the limit" {

@@ -2,7 +2,8 @@
 
 import sim
 import tasks
-import ../paging { Listing, Misuse, Options, Page, Request, Story }
+import ../paging { Listing, Misuse, Options, Page, Request }
+import ./checking { Ending, ending_of, in_twos }
 import ./shelf { Design, Mark, Row, Shelf, Trouble }
 
 const call_time = 20ms
@@ -54,28 +55,11 @@ fn Slow.wait(edit self, call: Call) fails Trouble {
   if tasks.sleep(@call_time) is not :woke { fail :unavailable }
 }
 
-type Ending = holds | broken(Story<Row, Mark, Trouble>) | refused(Text) | failed(Trouble)
+type SlowEnding = Ending<Row, Mark, Trouble>
 
-fn in_twos() -> Options { Options { page_sizes: [2], directions: [:forward] } }
-
-fn ending_of(edit listing: Slow, options: Options) -> Ending {
-  verdict = paging.check(edit listing, options) catch failure {
-    return match failure {
-      Misuse(misuse) => :refused("{misuse}")
-      Trouble(trouble) => :failed(trouble)
-    }
-  }
-
-  if take verdict is :broken(story) { :broken(story) } else { :holds }
-}
-
-fn ending_by(deadline: Duration, edit listing: Slow, options: Options = in_twos()) -> Ending {
+fn ending_by(deadline: Duration, edit listing: Slow, options: Options = in_twos()) -> SlowEnding {
   sim.set_max_delay(0ms)
   tasks.limit_waits(deadline, () => ending_of(edit listing, options))
-}
-
-fn interrupted() -> Ending {
-  :refused("the check was interrupted by a deadline or a cancel, so it has no verdict")
 }
 
 // A time in the middle of the call at this position.
@@ -83,7 +67,7 @@ fn during(call: Int) -> Duration { call_time * call + call_time / 2 }
 
 test "a deadline neither blames a correct listing nor leaves a row in it" {
   var listing = Slow {}
-  expect ending_by(10ms + 40ms * each(0..40), edit listing) == interrupted()
+  expect ending_by(10ms + 40ms * each(0..40), edit listing) is :refused(:interrupted)
   expect listing.shelf.rows.is_empty()
 }
 
@@ -93,7 +77,7 @@ test "nor does one that falls in a deletion between two pages" {
 
   var at = 1
   while probe.calls[at - 1..at + 2] is not [:fetch, :delete, :fetch] { at += 1 }
-  expect ending_by(during(at), edit listing) == interrupted()
+  expect ending_by(during(at), edit listing) is :refused(:interrupted)
   expect listing.shelf.rows.is_empty()
 }
 
@@ -109,7 +93,7 @@ test "a fetch that fails by itself, long before the deadline, is still a fault" 
 }
 
 // Interrupts a check during one of its calls. It may only go on to delete what it inserted.
-fn ending_in_call(call: Int, is_cancel: Bool, take listing: Slow, options: Options) -> Ending {
+fn ending_in_call(call: Int, is_cancel: Bool, take listing: Slow, options: Options) -> SlowEnding {
   rows_before = copy listing.shelf.rows
   ending = if is_cancel {
     tasks.cancel_when(
@@ -140,7 +124,7 @@ test "whichever call is interrupted, up to the last, a correct listing's check s
 
   is_cancel = each(false, true)
   for call in 0..probe.calls.size {
-    expect ending_in_call(call, is_cancel, listing, options) == interrupted()
+    expect ending_in_call(call, is_cancel, listing, options) is :refused(:interrupted)
   }
 }
 
@@ -167,7 +151,7 @@ test "an interruption neither makes up a fault nor loses one that was found" (
       and story.steps == whole.steps.first_items(story.steps.size)
       and story.fault is :skipped(_) | :repeated(_) | :misordered(_, _)
   } else {
-    expect ending == interrupted()
+    expect ending is :refused(:interrupted)
   }
 }
 
@@ -191,7 +175,7 @@ test "a story is still given if its shortening is interrupted" {
 
 test "a check whose time has already run out makes no call" {
   var listing = Slow {}
-  expect ending_by(0ms, edit listing) == interrupted() and listing.calls.is_empty()
+  expect ending_by(0ms, edit listing) is :refused(:interrupted) and listing.calls.is_empty()
 }
 
 // The second call is an insertion. In three seconds it can finish, and its deletion then can't.

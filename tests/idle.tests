@@ -1,6 +1,7 @@
 // Checks whose calls run out during a run of pages with no new item.
 
-import ../paging { Listing, Misuse, Options, Page, Request }
+import ../paging { Listing, Options, Page, Request }
+import ./checking { Ending, ending_of, in_twos }
 import ./shelf { Mark, Row, Shelf, Trouble }
 
 // When the listing gives an empty page with a new cursor, in place of the usual page.
@@ -40,37 +41,25 @@ Stalling is Listing {
   fn comes_before(self, a: Row, b: Row) -> Bool { @shelf.comes_before(a, b) }
 }
 
-// "holds", or the words of the fault or the refusal.
-fn answer<L: Listing>(edit listing: L, options: Options) -> Text {
-  verdict = paging.check(edit listing, options) catch Misuse(misuse) { return "{misuse}" }
-  :broken(story) = verdict else return "holds"
-  if story.fault is :endless(_) { "endless" } else { "another fault" }
-}
-
-fn answer_for(stall: Stall, options: Options) -> Text {
+fn ending_with(stall: Stall, options: Options) -> Ending<Row, Cursor, Trouble> {
   var listing = Stalling { stall }
-  text = answer(edit listing, options)
+  ending = ending_of(edit listing, options)
   expect listing.shelf.rows.is_empty()
-  text
+  ending
 }
-
-const advice = "pages in a row with no new item, so raise max_calls or lower max_idle_pages"
 
 test "a listing that never ends is refused under a limit" {
   stall = each(Stall.if_nothing_is_beyond, :after_calls(8000))
-  expect answer_for(stall, Options { max_calls: 10_000 }).ends_with(advice)
+  expect ending_with(stall, Options { max_calls: 10_000 }) is :refused(:idle_at_limit(_))
 }
 
 test "with no limit it's endless" {
-  expect answer_for(:if_nothing_is_beyond, Options {}) == "endless"
-}
-
-fn in_twos(max_calls: Size) -> Options {
-  Options { page_sizes: [2], directions: [:forward], max_calls }
+  expect ending_with(:if_nothing_is_beyond, Options {}) is :broken(story)
+    and story.fault is :endless(_)
 }
 
 test "a listing whose long runs of empty pages end holds" {
-  expect answer_for(:before_each_cursor(150), in_twos(each(20_000, 20_050, 20_100))) == "holds"
+  expect ending_with(:before_each_cursor(150), in_twos(each(20_000, 20_050, 20_100))) is :holds
 }
 
 // It measures the run of empty pages that it's in, and the longest in the walks that it has ended.
@@ -94,14 +83,14 @@ Watched is Listing {
 // Returns the length of the run that the check was refused for, if it was.
 fn refused_run(runs: [Int], limit: Size) -> Int? {
   var watched = Watched { listing: Stalling { stall: :in_runs(copy runs) } }
-  text = answer(edit watched, in_twos(limit))
+  ending = ending_of(edit watched, in_twos(limit))
   expect watched.listing.shelf.rows.is_empty()
   if watched.run > 100 and watched.run > watched.longest_ended {
-    expect text == "the calls ran out after {watched.run} {advice}"
+    expect ending == :refused(:idle_at_limit(watched.run))
     return watched.run
   }
 
-  expect text == "holds" or text == "{Misuse.too_few_calls(:forward, 2)}"
+  expect ending is :holds | :refused(:too_few_calls(:forward, 2))
   none
 }
 

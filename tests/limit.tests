@@ -1,12 +1,9 @@
 // Whole checks whose calls are counted, and limited.
 
 import ../paging { Coverage, Listing, Misuse, Options, Page, Request }
+import ./checking { in_twos }
 import ./pager { Pager, Quirk }
 import ./shelf { Row, Shelf, Trouble }
-
-fn in_twos(max_calls: Size? = none) -> Options {
-  Options { page_sizes: [2], directions: [:forward], max_calls }
-}
 
 // Checks a listing that has to hold, be left as it was, and get as many calls as the verdict says.
 fn coverage_of(take pager: Pager, options: Options) -> Coverage {

@@ -1,12 +1,11 @@
 // Whole checks of a listing that has Previous and Next.
 
-import ../paging { Insertion, Misuse, Options, Request, Story }
+import ../paging { Misuse, Options, Story }
+import ./checking { expect_it_replays, in_twos }
 import ./pager { Pager, Quirk }
 import ./shelf { Row, Trouble }
 
-fn in_twos() -> Options {
-  Options { page_sizes: [2], directions: [:forward], turning: true }
-}
+fn turning_in_twos() -> Options { Options { ..in_twos(), turning: true } }
 
 fn expect_it_holds(take pager: Pager, options: Options) {
   rows_before = copy pager.rows
@@ -23,7 +22,7 @@ test "a listing that pages correctly both ways holds, and its turns are counted"
     rows: List.filled_by(each(0, 5), at => Row { key: [0, 10, 25, 25, 1000][at], id: -at - 1 }),
   }
 
-  expect_it_holds(pager, in_twos())
+  expect_it_holds(pager, turning_in_twos())
   expect_it_holds(pager, Options { directions: [:forward], turning: true })
   expect_it_holds(Pager { ..pager, can_start_at_end: true }, Options { turning: true })
 }
@@ -70,8 +69,8 @@ test "nor does it more than double the cursors that are sent, or the other calls
 // The story of a listing that holds with turning off.
 fn story_of(quirk: Quirk) -> Story<Row, Row, Trouble> {
   var pager = Pager { quirk }
-  expect paging.check(edit pager, Options { ..in_twos(), turning: false }) is :holds(_)
-  :broken(story) = paging.check(edit pager, in_twos()) else panic("it held")
+  expect paging.check(edit pager, in_twos()) is :holds(_)
+  :broken(story) = paging.check(edit pager, turning_in_twos()) else panic("it held")
   expect pager.rows.is_empty()
   story
 }
@@ -121,8 +120,8 @@ test "a backward page that gives back the cursor it was sent is stuck" {
 test "a listing that's never turned doesn't pass, though it's edited" {
   // Every row is on the first page, which is followed by an empty one.
   var pager = Pager { quirk: :always_has_next, fixed_size: 100 }
-  expect paging.check(edit pager, Options { ..in_twos(), turning: false }) is :holds(_)
-  expect paging.check(edit pager, in_twos()) fails Misuse.never_paged(:forward, 2)
+  expect paging.check(edit pager, in_twos()) is :holds(_)
+  expect paging.check(edit pager, turning_in_twos()) fails Misuse.never_paged(:forward, 2)
   expect pager.rows.is_empty()
 }
 
@@ -130,28 +129,17 @@ test "a story's steps and turns give the same pages when they're made by hand" {
   quirk = each(Quirk.all[3..])
   story = story_of(quirk)
 
+  // None of these faults needs an insertion.
+  expect not story.steps.any(step => step is :inserted(_))
+
   var pager = Pager { quirk, last_id: story.setup[0].item.id - 1 }
-  var request = Request<Row> { direction: story.direction, size: story.page_size, cursor: none }
-  for Insertion { key, item } in story.setup { expect pager.insert(key) == item }
-  for at, step in story.steps {
-    match step {
-      :inserted(_) => panic("none of these faults needs an insertion")
-      :deleted(item) => pager.delete(item)
-      :fetched(page) => {
-        expect pager.fetch(request) == page
-        request.cursor = page.next
-        if story.turns.first_where(turn => turn.step == at) is some(turn) {
-          expect turn.cursor == page.back and turn.direction != request.direction
-          request = Request { ..request, direction: turn.direction, cursor: turn.cursor }
-        }
-      }
-    }
-  }
+  expect_it_replays(edit pager, story)
 }
 
 test "a story that isn't shortened still names the faulty leg, and shortening drops the next" {
   var pager = Pager { quirk: :backward_by_key_alone }
-  expect paging.check(edit pager, Options { ..in_twos(), max_shrinking_walks: 0 }) is :broken(long)
+  expect paging.check(edit pager, Options { ..turning_in_twos(), max_shrinking_walks: 0 })
+      is :broken(long)
     and long.turns.size == 2
     and long.faulty_leg == 1
   expect story_of(:backward_by_key_alone).turns.size == 1
@@ -161,7 +149,7 @@ test "whichever call of a walk that turns fails, only a row that couldn't be del
   set_time_limit(120s)
   own = [Row { key: 1, id: -1 }].list()
   pager = Pager { quirk: :backward_looks_up_row, rows: own }
-  options = Options { ..in_twos(), page_sizes: [1] }
+  options = Options { ..turning_in_twos(), page_sizes: [1] }
   var probe = copy pager
   expect paging.check(edit probe, options) is :broken(_)
 
@@ -181,7 +169,7 @@ test "each fault is caught, and no correct listing blamed, whatever rows it star
 ) {
   set_time_limit(120s)
   rows = List.filled_by(keys.size, at => Row { key: Int(keys[at]) % 64, id: -at - 1 })
-  options = Options { ..in_twos(), page_sizes: [Int(size) % 4 + 2], max_shrinking_walks: 0 }
+  options = Options { ..turning_in_twos(), page_sizes: [Int(size) % 4 + 2], max_shrinking_walks: 0 }
   passed = Quirk.all.filter(quirk => {
     var pager = Pager { quirk, leaves_ties_open, rows }
     paging.check(edit pager, options) is :holds(_)
@@ -191,5 +179,5 @@ test "each fault is caught, and no correct listing blamed, whatever rows it star
 }
 
 test "a listing that serves shorter or longer pages than it's asked for holds" {
-  expect_it_holds(Pager { fixed_size: each(1, 3, 5) }, in_twos())
+  expect_it_holds(Pager { fixed_size: each(1, 3, 5) }, turning_in_twos())
 }
