@@ -1,5 +1,5 @@
 import ./tests/checking { expect_it_replays }
-import ./tests/shelf { Design, Mark, Row, Shelf, Trouble }
+import ./tests/shelf { Design, Mark, Row, Shelf, Trouble, rows_keyed }
 
 // Checks a shelf, which has to be left as it was.
 fn fault_in(take shelf: Shelf, options: Options = Options {}) -> Fault<Row, Mark, Trouble>? {
@@ -98,7 +98,7 @@ test "a cursor whose key is 0 is tried, at any one page size, in either directio
 
 // Rows that come before the planted ones, tie with them and come after them.
 fn residents(count: Size) -> List<Row> {
-  List.filled_by(count, at => Row { key: [0, 10, 1000, 15][at % 4], id: -at - 1 })
+  rows_keyed(List.filled_by(count, at => [0, 10, 1000, 15][at % 4]))
 }
 
 test "a listing needn't start empty" {
@@ -111,7 +111,7 @@ test "a listing needn't start empty" {
 }
 
 test "existing rows don't hide a cursor that rounds, starts again or is lost at key 0" {
-  rows = List.filled_by(each(1, 2, 9), at => Row { key: [1000, 500, 3000][at % 3], id: -at - 1 })
+  rows = rows_keyed(List.filled_by(each(1, 2, 9), at => [1000, 500, 3000][at % 3]))
   options = Options { page_sizes: [each(1, 2, 3)], directions: [each(Direction.all)] }
   for design in [Design.rounds_down, :restarts_if_gone, :zero_is_no_cursor] {
     expect fault_in(Shelf { rows, design, is_descending: each(false, true) }, options)
@@ -125,8 +125,7 @@ test "three existing rows don't hide a fault on the last page of seven" {
 }
 
 test "nor do existing rows that end the pages of most walks" {
-  keys = [31, 21, 61, 61, 21]
-  rows = List.filled_by(keys.size, at => Row { key: keys[at], id: -at - 1 })
+  rows = rows_keyed([31, 21, 61, 61, 21])
   shelf = Shelf { design: :counts_once, is_descending: true, rows }
   expect fault_in(shelf, Options { page_sizes: [5], directions: [:forward] }) is some(:skipped(_))
 }
@@ -141,7 +140,7 @@ test "each wrong design is caught, whatever rows it starts with and however ties
   leaves_ties_open: Bool,
 ) {
   set_time_limit(120s)
-  rows = List.filled_by(keys.size, at => Row { key: Int(keys[at]), id: -at - 1 })
+  rows = rows_keyed(keys.map(key => Int(key)))
   options = Options {
     page_sizes: [Int(size) % 7 + 1],
     directions: [direction],
@@ -255,7 +254,7 @@ FixedPages is Listing {
 }
 
 test "nor does one whose only boundaries are among its existing items" {
-  rows = List.filled_by(25, at => Row { key: 1000, id: -at - 1 })
+  rows = rows_keyed(List.filled(25, 1000))
   var listing = FixedPages { shelf: Shelf { rows } }
   expect check(edit listing, Options { page_sizes: [2] }) fails Misuse.never_paged(:forward, 2)
   expect check(edit listing, Options { page_sizes: [20], directions: [:forward] }) is :holds(_)
@@ -263,7 +262,7 @@ test "nor does one whose only boundaries are among its existing items" {
 
 test "nor does one whose boundaries are never edited" {
   // A page ends after an inserted row with key 0, and after none with a key from 10 up.
-  rows = List.filled_by(24, at => Row { key: if at < 19 { 0 } else { 9 }, id: -at - 1 })
+  rows = rows_keyed(List.filled(19, 0) + List.filled(5, 9))
   var listing = FixedPages { shelf: Shelf { design: :offset, rows } }
   expect check(edit listing, Options {
     page_sizes: [2],

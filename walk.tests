@@ -2,7 +2,7 @@ import tasks
 import ./calls { CurrentTask, Interruption }
 import ./paging { CallLimit, Insertion, Misuse, Page }
 import ./tests/pager { Pager, Quirk }
-import ./tests/shelf { Mark, Row, Shelf, Trouble }
+import ./tests/shelf { Mark, Row, Shelf, Trouble, rows_keyed }
 
 with Interruption = CurrentTask {}
 
@@ -312,7 +312,7 @@ test "a turn that finds no way back ends the walk, and isn't counted" {
 }
 
 test "a walk turns on the last page that has items, and never on an empty one" {
-  var pager = Pager { quirk: :always_has_next, rows: [Row { key: 99, id: -1 }] }
+  var pager = Pager { quirk: :always_has_next, rows: rows_keyed([99]) }
   twice = turning(a_to_f, [:last_page, :last_page])
   expect run_once(edit pager, twice, copy pager.rows) is :holds(tried) and tried.turns == 2
 

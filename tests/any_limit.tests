@@ -3,7 +3,7 @@
 import ../paging { Direction, Listing, Misuse, Options, Page, Request }
 import ./checking { ending_of }
 import ./pager { Pager, Quirk }
-import ./shelf { Design, Mark, Row, Shelf, Trouble }
+import ./shelf { Design, Mark, Row, Shelf, Trouble, rows_keyed }
 
 // Each deletion is all that changed at its boundary, and the next row has another beyond it.
 type Sighting = tie | insertion | last_row_deleted | next_row_deleted
@@ -93,7 +93,7 @@ test "so it is whatever rows the listing starts with" (
   leaves_ties_open: Bool,
 ) {
   set_time_limit(120s)
-  rows = List.filled_by(keys.size, at => Row { key: Int(keys[at]) % 64, id: -at - 1 })
+  rows = rows_keyed(keys.map(key => Int(key) % 64))
   shelf = Shelf { rows, is_descending, reuses_ids, leaves_ties_open }
   options = Options { page_sizes: [Int(size) % 4 + 1], directions: [:backward] }
   var probe = copy shelf
@@ -104,7 +104,7 @@ test "so it is whatever rows the listing starts with" (
 }
 
 test "if an existing row ties with the one due next, another walk is tried at once" {
-  shelf = Shelf { rows: [Row { key: 30, id: -1 }, Row { key: 12, id: -2 }], leaves_ties_open: true }
+  shelf = Shelf { rows: rows_keyed([30, 12]), leaves_ties_open: true }
   options = Options { page_sizes: [1], directions: [:backward] }
   var probe = copy shelf
   :holds(in_full) = paging.check(edit probe, options) else panic("a correct listing was blamed")
@@ -131,7 +131,7 @@ test "with turning, the turns are counted truly too, wherever a walk is cut shor
 
 test "no design gets more calls than the limit, or keeps a row, and no correct one is blamed" {
   design = each(Design.all)
-  rows = [Row { key: 15, id: -1 }].list()
+  rows = rows_keyed([15])
   for limit in 0..300 {
     var shelf = Shelf { design, rows }
     ending = ending_of(edit shelf, Options { page_sizes: [2], max_calls: limit })

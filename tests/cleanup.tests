@@ -2,7 +2,7 @@
 // shelf panics if it's asked to delete a row that isn't there.
 
 import ../paging { Listing, Options, Page, Request }
-import ./shelf { Design, Mark, Row, Shelf, Trouble }
+import ./shelf { Design, Mark, Row, Shelf, Trouble, rows_keyed }
 
 type Watched { shelf: Shelf, inserted: List<Row> = [], refused: List<Row> = [] }
 
@@ -29,11 +29,7 @@ Watched is Listing {
   fn existing(edit self) -> List<Row> fails Trouble { @shelf.existing() }
 }
 
-const own_rows: List<Row> = [
-  Row { key: 0, id: -1 },
-  Row { key: 10, id: -2 },
-  Row { key: 15, id: -3 },
-]
+const own_rows = rows_keyed([0, 10, 15])
 
 fn small_check() -> Options {
   Options { page_sizes: [1], directions: [:forward], max_idle_pages: 20 }

@@ -4,7 +4,7 @@ import sim
 import tasks
 import ../paging { Listing, Misuse, Options, Page, Request }
 import ./checking { Ending, ending_of, in_twos }
-import ./shelf { Design, Mark, Row, Shelf, Trouble }
+import ./shelf { Design, Mark, Row, Shelf, Trouble, rows_keyed }
 
 const call_time = 20ms
 
@@ -113,7 +113,7 @@ test "whichever call is interrupted, up to the last, a correct listing's check s
   set_time_limit(120s)
   is_careless = each(false, true)
   listing = Slow {
-    shelf: Shelf { rows: [Row { key: 1, id: -1 }] },
+    shelf: Shelf { rows: rows_keyed([1]) },
     deletes_before_waiting: is_careless,
     hides_interruptions: is_careless,
   }

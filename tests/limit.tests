@@ -3,7 +3,7 @@
 import ../paging { Coverage, Listing, Misuse, Options, Page, Request }
 import ./checking { in_twos }
 import ./pager { Pager, Quirk }
-import ./shelf { Row, Shelf, Trouble }
+import ./shelf { Row, Shelf, Trouble, rows_keyed }
 
 // Checks a listing that has to hold, be left as it was, and get as many calls as the verdict says.
 fn coverage_of(take pager: Pager, options: Options) -> Coverage {
@@ -30,7 +30,7 @@ test "a limit that's high enough leaves nothing out" {
   expect counts(Pager {}, in_twos(10_000)) == (278, 4028, 0)
   expect counts(Pager {}, Options { ..in_twos(10_000), turning: true }) == (385, 6090, 0)
 
-  rows = List.filled_by(5, at => Row { key: [5, 10, 10, 25, 900][at], id: at - 5 })
+  rows = rows_keyed([5, 10, 10, 25, 900])
   expect counts(Pager { rows }, in_twos(20_000)) == (390, 6892, 0)
 }
 
@@ -130,7 +130,7 @@ test "no limit up to 4,000 lets it pass" {
 
 test "3,000 calls are enough for turning, for pages of 50, and among existing rows" {
   pager = Pager { can_start_at_end: true }
-  rows = List.filled_by(5, at => Row { key: [5, 10, 10, 25, 900][at], id: at - 5 })
+  rows = rows_keyed([5, 10, 10, 25, 900])
   options = Options { max_calls: 3000 }
   expect coverage_of(pager, options).calls <= 3000
   expect coverage_of(pager, Options { ..options, turning: true }).calls <= 3000

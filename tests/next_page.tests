@@ -1,7 +1,7 @@
 // Watches a check from the listing's side, to see that it empties a whole page and fills one.
 
 import ../paging { Direction, Listing, Options, Page, Request }
-import ./shelf { Mark, Row, Shelf, Trouble }
+import ./shelf { Mark, Row, Shelf, Trouble, rows_keyed }
 
 // What became of the next page between two fetches. Either way, older rows lay beyond it.
 type Fate = deleted | filled
@@ -52,10 +52,6 @@ fn expect_both_fates(take shelf: Shelf, options: Options) {
       expect (direction, size, missing) == (direction, size, [])
     }
   }
-}
-
-fn rows_keyed(keys: [Int]) -> List<Row> {
-  List.filled_by(keys.size, at => Row { key: keys[at], id: -at - 1 })
 }
 
 test "the next page is deleted and filled at any page size, whatever rows lie at either end" (

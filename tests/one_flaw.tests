@@ -2,7 +2,7 @@
 // fault can't be found anywhere else.
 
 import ../paging { Direction, Listing, Options, Page, Request }
-import ./shelf { Design, Mark, Row, Shelf, Trouble }
+import ./shelf { Design, Mark, Row, Shelf, Trouble, rows_keyed }
 
 // The number of turns that a walk has made once it sends the cursor, and whether that's one of
 // them.
@@ -146,7 +146,7 @@ test "existing rows don't hide the usual faults in any role" (
   is_descending: Bool,
 ) {
   set_time_limit(120s)
-  rows = List.filled_by(keys.size, at => Row { key: Int(keys[at]), id: -at - 1 })
+  rows = rows_keyed(keys.map(key => Int(key)))
   shelves = [Design.after_key, :from_key, :offset, :looks_up_row, :looks_up_next_row].list()
     .map(design => Shelf { design, is_descending, rows })
   expect missed(shelves, roles[role % 4], Int(size) % 4 + 1, direction) == []

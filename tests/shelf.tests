@@ -4,6 +4,11 @@ import ../paging { Direction, Listing, Page, Request }
 
 pub data Row { key: Int, id: Int }
 
+// Rows for a listing to start with. Their ids are negative, so no inserted row equals one.
+pub fn rows_keyed(keys: [Int]) -> List<Row> {
+  List.filled_by(keys.size, at => Row { key: keys[at], id: -at - 1 })
+}
+
 // A cursor. Its offset is 0 unless the design counts rows.
 pub data Mark { row: Row, offset: Int }
 

@@ -2,14 +2,14 @@
 
 import ../paging { Direction, Listing, Options, Page, Request, Story }
 import ./pager { Pager }
-import ./shelf { Design, Mark, Row, Shelf, Trouble }
+import ./shelf { Design, Mark, Row, Shelf, Trouble, rows_keyed }
 
-fn rows_keyed(first: Int, last: Int) -> List<Row> {
-  List.filled_by(last - first + 1, at => Row { key: first + at, id: -first - at })
+fn keys_from(first: Int, last: Int) -> List<Int> {
+  List.filled_by(last - first + 1, at => first + at)
 }
 
 test "the text has the fetches on either side of a tie's lost item" {
-  rows = rows_keyed(1, 5) + rows_keyed(900, each(904, 1099))
+  rows = rows_keyed(keys_from(1, 5) + keys_from(900, each(904, 1099)))
   var shelf = Shelf { design: :after_key, rows }
   options = Options { page_sizes: [1], directions: [:forward] }
   :broken(story) = paging.check(edit shelf, options) else panic("it held")
@@ -56,7 +56,7 @@ test "a skipped row's place is shown, whatever design lost it" (
   is_shortened: Bool,
 ) {
   set_time_limit(120s)
-  rows = rows_keyed(1, low_rows % 10) + rows_keyed(900, 900 + Int(high_rows) % 30)
+  rows = rows_keyed(keys_from(1, low_rows % 10) + keys_from(900, 900 + Int(high_rows) % 30))
   options = Options {
     page_sizes: [Int(size) % 10 + 1],
     directions: [direction],
@@ -106,7 +106,7 @@ test "so it is in any leg, and anywhere on a page of any size" (
   direction: Direction,
 ) {
   set_time_limit(120s)
-  rows = rows_keyed(900, 979)
+  rows = rows_keyed(keys_from(900, 979))
   pager = Pager { rows, can_start_at_end: true }
   var listing = Hiding { pager, hidden: rows[position % 80], faulty_leg: leg % 3 }
   options = Options {

@@ -3,7 +3,7 @@
 import ../paging { Misuse, Options, Story }
 import ./checking { expect_it_replays, in_twos }
 import ./pager { Pager, Quirk }
-import ./shelf { Row, Trouble }
+import ./shelf { Row, Trouble, rows_keyed }
 
 fn turning_in_twos() -> Options { Options { ..in_twos(), turning: true } }
 
@@ -19,7 +19,7 @@ test "a listing that pages correctly both ways holds, and its turns are counted"
   pager = Pager {
     quirk: each(Quirk.plain, :always_has_way_back, :always_has_next),
     leaves_ties_open: each(false, true),
-    rows: List.filled_by(each(0, 5), at => Row { key: [0, 10, 25, 25, 1000][at], id: -at - 1 }),
+    rows: rows_keyed(each(List<Int>(), [0, 10, 25, 25, 1000])),
   }
 
   expect_it_holds(pager, turning_in_twos())
@@ -147,7 +147,7 @@ test "a story that isn't shortened still names the faulty leg, and shortening dr
 
 test "whichever call of a walk that turns fails, only a row that couldn't be deleted is left" {
   set_time_limit(120s)
-  own = [Row { key: 1, id: -1 }].list()
+  own = rows_keyed([1])
   pager = Pager { quirk: :backward_looks_up_row, rows: own }
   options = Options { ..turning_in_twos(), page_sizes: [1] }
   var probe = copy pager
@@ -168,7 +168,7 @@ test "each fault is caught, and no correct listing blamed, whatever rows it star
   leaves_ties_open: Bool,
 ) {
   set_time_limit(120s)
-  rows = List.filled_by(keys.size, at => Row { key: Int(keys[at]) % 64, id: -at - 1 })
+  rows = rows_keyed(keys.map(key => Int(key) % 64))
   options = Options { ..turning_in_twos(), page_sizes: [Int(size) % 4 + 2], max_shrinking_walks: 0 }
   passed = Quirk.all.filter(quirk => {
     var pager = Pager { quirk, leaves_ties_open, rows }
