@@ -3,6 +3,7 @@ import ./calls { CurrentTask, Interruption }
 import ./paging { CallLimit, Insertion, Misuse, Page }
 import ./tests/pager { Pager, Quirk }
 import ./tests/shelf { Mark, Row, Shelf, Trouble, rows_keyed }
+import ./tests/slow { Slow }
 
 with Interruption = CurrentTask {}
 
@@ -145,39 +146,13 @@ test "a deletion that fails is passed on, after the others are made" {
   expect shelf.rows == [Row { key: 10, id: 1 }]
 }
 
-// Each call takes a second, and does nothing once its task's time is up.
-type Remote { shelf: Shelf = Shelf {} }
-
-Remote is Listing {
-  fn fetch(edit self, request: Request<Mark>) -> Page<Row, Mark> fails Trouble {
-    round_trip()
-    @shelf.fetch(request)
-  }
-
-  fn insert(edit self, key: Int) -> Row fails Trouble {
-    round_trip()
-    @shelf.insert(key)
-  }
-
-  fn delete(edit self, row: Row) fails Trouble {
-    round_trip()
-    @shelf.delete(row)
-  }
-
-  fn comes_before(self, a: Row, b: Row) -> Bool { @shelf.comes_before(a, b) }
-}
-
-fn round_trip() fails Trouble {
-  if tasks.sleep(1s) is not :woke { fail :unavailable }
-}
-
 test "a walk that runs out of time still empties the listing" {
-  var remote = Remote {}
+  var listing = Slow { call_time: 1s }
   _ = tasks.within(each(2500ms, 4500ms), () => {
-    _ = run_once(edit remote, trial(1, [10, 20, 30]), []) catch _ { return }
+    _ = run_once(edit listing, trial(1, [10, 20, 30]), []) catch _ { return }
   })
 
-  expect remote.shelf.last_id >= 2 and remote.shelf.rows.is_empty()
+  expect listing.shelf.last_id >= 2 and listing.shelf.rows.is_empty()
 }
 
 // Its items are bare keys, in an order that's written with `<=`.

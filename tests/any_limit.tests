@@ -8,7 +8,7 @@ import ./shelf { Design, Mark, Row, Shelf, Trouble, rows_keyed }
 // Each deletion is all that changed at its boundary, and the next row has another beyond it.
 type Sighting = tie | insertion | last_row_deleted | next_row_deleted
 
-type Spy {
+type FinishedWalkSpy {
   shelf: Shelf,
   // The walks that got to a last page, and what they had found at the boundaries that they crossed.
   finished: Int = 0,
@@ -18,7 +18,7 @@ type Spy {
   rows: List<Row> = [],
 }
 
-Spy is Listing {
+FinishedWalkSpy is Listing {
   fn fetch(edit self, request: Request<Mark>) -> Page<Row, Mark> fails Trouble {
     page = @shelf.fetch(request)
     if request.cursor is some(mark) {
@@ -50,19 +50,19 @@ Spy is Listing {
   fn existing(edit self) -> List<Row> fails Trouble { @shelf.rows }
 }
 
-fn Spy.lost_just(self, gone: Row) -> Bool {
+fn FinishedWalkSpy.lost_just(self, gone: Row) -> Bool {
   @rows.size == @shelf.rows.size + 1 and @rows.filter(row => row != gone) == @shelf.rows
 }
 
 // The first two rows that lay beyond the cursor when it was given.
-fn Spy.were_due(self, request: Request<Mark>) -> List<Row> fails Trouble {
+fn FinishedWalkSpy.were_due(self, request: Request<Mark>) -> List<Row> fails Trouble {
   var earlier = Shelf { ..@shelf, rows: @rows }
   earlier.fetch(Request { ..request, size: 2 }).items
 }
 
 // Checks a correct listing, and says whether the limit was enough.
 fn is_enough(take shelf: Shelf, options: Options, limit: Size, planned: Int) -> Bool {
-  var spy = Spy { shelf }
+  var spy = FinishedWalkSpy { shelf }
   verdict = paging.check(edit spy, Options { ..options, max_calls: limit }) catch Misuse(misuse) {
     expect misuse is :too_few_calls(_, _) and spy.shelf.calls <= limit
     expect spy.shelf.rows == shelf.rows
@@ -172,13 +172,9 @@ test "a few thousand calls catch each wrong design" {
 test "and each wrong turn" {
   page_sizes = each(Options {}.page_sizes, [2])
   options = Options { page_sizes, directions: [:forward], turning: true, max_calls: 3000 }
-  endings = Quirk.all.map(quirk => {
-    var pager = Pager { quirk }
-    ending_of(edit pager, options)
-  })
-
-  expect endings[..3].all(ending => ending is :holds)
-  expect endings[3..].all(ending => ending is :broken(_))
+  var pager = Pager { quirk: each(Quirk.all) }
+  ending = ending_of(edit pager, options)
+  expect if pager.quirk.is_fault { ending is :broken(_) } else { ending is :holds }
 }
 
 test "a listing that never turns a page doesn't pass, whatever the limit" {

@@ -4,9 +4,9 @@
 import ../paging { Listing, Options, Page, Request }
 import ./shelf { Design, Mark, Row, Shelf, Trouble, rows_keyed }
 
-type Watched { shelf: Shelf, inserted: List<Row> = [], refused: List<Row> = [] }
+type DeletionSpy { shelf: Shelf, inserted: List<Row> = [], refused: List<Row> = [] }
 
-Watched is Listing {
+DeletionSpy is Listing {
   fn fetch(edit self, request: Request<Mark>) -> Page<Row, Mark> fails Trouble {
     @shelf.fetch(request)
   }
@@ -36,12 +36,12 @@ fn small_check() -> Options {
 }
 
 test "a check leaves the listing as it was, whatever its design" {
-  var watched = Watched {
+  var spy = DeletionSpy {
     shelf: Shelf { design: each(Design.all), rows: own_rows, reuses_ids: each(false, true) },
   }
 
-  _ = (paging.check(edit watched, small_check()) is :holds(_)) catch paging.Misuse(_) { false }
-  expect watched.shelf.rows == own_rows
+  _ = (paging.check(edit spy, small_check()) is :holds(_)) catch paging.Misuse(_) { false }
+  expect spy.shelf.rows == own_rows
 }
 
 // The offset's fault needs an edit, so this fails each call of walks with edits and without, of
@@ -53,19 +53,19 @@ test "whichever call fails, only a row that couldn't be deleted is left" {
 
   run_length = each(1, 2)
   for first in 1..=probe.calls {
-    var watched = Watched {
+    var spy = DeletionSpy {
       shelf: Shelf { ..shelf, failing_calls: List.filled_by(run_length, at => first + at) },
     }
 
-    has_verdict = (paging.check(edit watched, small_check())
+    has_verdict = (paging.check(edit spy, small_check())
         is :broken(_)) catch Trouble(:unavailable) {
       false
     }
 
-    rows = watched.shelf.rows
+    rows = spy.shelf.rows
     expect rows.first_items(own_rows.size) == own_rows
-    expect rows[own_rows.size..].all(row => watched.refused.has(row))
-    if has_verdict { expect rows == own_rows and watched.refused.is_empty() }
+    expect rows[own_rows.size..].all(row => spy.refused.has(row))
+    if has_verdict { expect rows == own_rows and spy.refused.is_empty() }
   }
 }
 

@@ -2,58 +2,10 @@
 
 import sim
 import tasks
-import ../paging { Listing, Misuse, Options, Page, Request }
+import ../paging { Options }
 import ./checking { Ending, ending_of, in_twos }
 import ./shelf { Design, Mark, Row, Shelf, Trouble, rows_keyed }
-
-const call_time = 20ms
-
-type Call = fetch | insert | delete | existing
-
-// Each call waits, and fails if it's interrupted. An insertion saves its row before it waits.
-type Slow {
-  shelf: Shelf = Shelf {},
-  call_time: Duration = call_time,
-  deletes_before_waiting: Bool = false,
-  // Whether a fetch that's interrupted gives an empty last page, and doesn't fail.
-  hides_interruptions: Bool = false,
-  calls: List<Call> = [],
-}
-
-Slow is Listing {
-  fn fetch(edit self, request: Request<Mark>) -> Page<Row, Mark> fails Trouble {
-    @wait(:fetch) catch trouble {
-      if @hides_interruptions { return Page { items: [], next: none } }
-      fail trouble
-    }
-
-    @shelf.fetch(request)
-  }
-
-  fn insert(edit self, key: Int) -> Row fails Trouble {
-    row = @shelf.insert(key)
-    @wait(:insert)
-    row
-  }
-
-  fn delete(edit self, row: Row) fails Trouble {
-    if @deletes_before_waiting { @shelf.delete(row) }
-    @wait(:delete)
-    if not @deletes_before_waiting { @shelf.delete(row) }
-  }
-
-  fn comes_before(self, a: Row, b: Row) -> Bool { @shelf.comes_before(a, b) }
-
-  fn existing(edit self) -> List<Row> fails Trouble {
-    if not @shelf.rows.is_empty() { @wait(:existing) }
-    @shelf.rows
-  }
-}
-
-fn Slow.wait(edit self, call: Call) fails Trouble {
-  @calls.push(call)
-  if tasks.sleep(@call_time) is not :woke { fail :unavailable }
-}
+import ./slow { Slow, call_time }
 
 type SlowEnding = Ending<Row, Mark, Trouble>
 

@@ -63,9 +63,14 @@ test "a listing whose long runs of empty pages end holds" {
 }
 
 // It measures the run of empty pages that it's in, and the longest in the walks that it has ended.
-type Watched { listing: Stalling, run: Int = 0, longest_in_walk: Int = 0, longest_ended: Int = 0 }
+type IdleRunSpy {
+  listing: Stalling,
+  run: Int = 0,
+  longest_in_walk: Int = 0,
+  longest_ended: Int = 0,
+}
 
-Watched is Listing {
+IdleRunSpy is Listing {
   fn fetch(edit self, request: Request<Cursor>) -> Page<Row, Cursor> fails Trouble {
     if request.cursor is none { (@run, @longest_in_walk) = (0, 0) }
     page = @listing.fetch(request)
@@ -82,12 +87,12 @@ Watched is Listing {
 
 // Returns the length of the run that the check was refused for, if it was.
 fn refused_run(runs: [Int], limit: Size) -> Int? {
-  var watched = Watched { listing: Stalling { stall: :in_runs(copy runs) } }
-  ending = ending_of(edit watched, in_twos(limit))
-  expect watched.listing.shelf.rows.is_empty()
-  if watched.run > 100 and watched.run > watched.longest_ended {
-    expect ending == :refused(:idle_at_limit(watched.run))
-    return watched.run
+  var spy = IdleRunSpy { listing: Stalling { stall: :in_runs(copy runs) } }
+  ending = ending_of(edit spy, in_twos(limit))
+  expect spy.listing.shelf.rows.is_empty()
+  if spy.run > 100 and spy.run > spy.longest_ended {
+    expect ending == :refused(:idle_at_limit(spy.run))
+    return spy.run
   }
 
   expect ending is :holds | :refused(:too_few_calls(:forward, 2))

@@ -6,14 +6,14 @@ import ./shelf { Mark, Row, Shelf, Trouble, rows_keyed }
 // What became of the next page between two fetches. Either way, older rows lay beyond it.
 type Fate = deleted | filled
 
-type Spy {
+type NextPageSpy {
   shelf: Shelf,
   seen: Set<(Direction, Int, Fate)> = Set(),
   // The rows that there were at the latest fetch.
   rows: List<Row> = [],
 }
 
-Spy is Listing {
+NextPageSpy is Listing {
   fn fetch(edit self, request: Request<Mark>) -> Page<Row, Mark> fails Trouble {
     if request.cursor is not none and @rows != @shelf.rows and @fate(request) is some(fate) {
       @seen.add((request.direction, request.size, fate))
@@ -29,7 +29,7 @@ Spy is Listing {
   fn existing(edit self) -> List<Row> fails Trouble { @shelf.rows }
 }
 
-fn Spy.fate(self, request: Request<Mark>) -> Fate? fails Trouble {
+fn NextPageSpy.fate(self, request: Request<Mark>) -> Fate? fails Trouble {
   size = request.size
   was_due = rows_due(Shelf { ..@shelf, rows: @rows }, request)
   due = rows_due(@shelf, request)
@@ -44,7 +44,7 @@ fn rows_due(take shelf: Shelf, request: Request<Mark>) -> List<Row> fails Troubl
 }
 
 fn expect_both_fates(take shelf: Shelf, options: Options) {
-  var spy = Spy { shelf }
+  var spy = NextPageSpy { shelf }
   expect paging.check(edit spy, options) is :holds(_)
   for direction in options.directions {
     for size in options.page_sizes {

@@ -4,23 +4,23 @@
 import ../paging { Direction, Listing, Page, Request }
 import ./shelf { Row, Trouble }
 
-pub type Quirk =
-  | plain
+pub table Quirk                   | is_fault: Bool {
+  plain                           | false
   // The first page has a way back too, which leads to an empty last page.
-  | always_has_way_back
+  always_has_way_back             | false
   // Every page with rows has a next cursor, so the last page is empty.
-  | always_has_next
-  // The rest are faults.
-  | forward_way_back_from_last_row
-  | backward_way_back_from_last_row
-  | backward_by_key_alone
+  always_has_next                 | false
+  forward_way_back_from_last_row  | true
+  backward_way_back_from_last_row | true
+  backward_by_key_alone           | true
   // Going backward, it gives an empty last page if the cursor's row is gone.
-  | backward_looks_up_row
+  backward_looks_up_row           | true
   // Going backward, it gives the lowest rows and not the nearest, as the last page.
-  | backward_takes_lowest
-  | last_page_has_no_way_back
+  backward_takes_lowest           | true
+  last_page_has_no_way_back       | true
   // A backward page's next cursor is the one that it was sent.
-  | backward_echoes_cursor
+  backward_echoes_cursor          | true
+}
 
 pub data Pager {
   quirk: Quirk = :plain,

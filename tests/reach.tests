@@ -19,7 +19,7 @@ type Sighting =
   | empty_listing
   | full_last_page
 
-type Spy {
+type BoundarySpy {
   shelf: Shelf,
   seen: Set<(Direction, Int, Sighting)> = Set(),
   // The request that would continue the walk, if one is under way.
@@ -29,7 +29,7 @@ type Spy {
   untouched_pages: Int = 0,
 }
 
-Spy is Listing {
+BoundarySpy is Listing {
   fn fetch(edit self, request: Request<Mark>) -> Page<Row, Mark> fails Trouble {
     page = @shelf.fetch(request)
     if request.cursor is none { (@is_edited, @untouched_pages) = (false, 0) }
@@ -89,16 +89,16 @@ Spy is Listing {
   fn comes_before(self, a: Row, b: Row) -> Bool { @shelf.comes_before(a, b) }
 }
 
-fn Spy.note(edit self, request: Request<Mark>, sighting: Sighting) {
+fn BoundarySpy.note(edit self, request: Request<Mark>, sighting: Sighting) {
   @seen.add((request.direction, request.size, sighting))
 }
 
-fn Spy.next_row(edit self, request: Request<Mark>) -> Row? fails Trouble {
+fn BoundarySpy.next_row(edit self, request: Request<Mark>) -> Row? fails Trouble {
   try @shelf.fetch(request).items.first()
 }
 
 test "every hazard is planted at every page size, in each direction" {
-  var spy = Spy { shelf: Shelf { is_descending: each(false, true) } }
+  var spy = BoundarySpy { shelf: Shelf { is_descending: each(false, true) } }
   expect paging.check(edit spy) is :holds(_)
   for direction in Direction.all {
     for size in [1, 2, 3, 7] {

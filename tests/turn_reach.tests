@@ -10,7 +10,7 @@ type Site = second_page | later_page | last_page | second_turn | after_turn | af
 // What a fetch found at the boundary that it crossed.
 type Hazard = tie | near_row_deleted | far_row_deleted | insertion
 
-type Spy {
+type TurnSpy {
   pager: Pager,
   seen: Set<(Direction, Int, Site, Hazard)> = Set(),
   // The walk so far, with its latest page and the rows that there were then.
@@ -21,7 +21,7 @@ type Spy {
   rows: List<Row> = [],
 }
 
-Spy is Listing {
+TurnSpy is Listing {
   fn fetch(edit self, request: Request<Row>) -> Page<Row, Row> fails Trouble {
     if request.cursor is some(cursor) {
       is_turn = request.direction != @pager.last_direction
@@ -48,7 +48,7 @@ Spy is Listing {
   fn comes_before(self, a: Row, b: Row) -> Bool { @pager.comes_before(a, b) }
 }
 
-fn Spy.site(self, is_turn: Bool) -> Site? {
+fn TurnSpy.site(self, is_turn: Bool) -> Site? {
   if @turns == 0 { return none }
   if @turns == 2 {
     return if is_turn { :second_turn } else { :after_second_turn }
@@ -59,7 +59,7 @@ fn Spy.site(self, is_turn: Bool) -> Site? {
 }
 
 // The cursor is the row on the near side of the boundary.
-fn Spy.hazards(self, near: Row, direction: Direction) -> List<Hazard> {
+fn TurnSpy.hazards(self, near: Row, direction: Direction) -> List<Hazard> {
   at = @rows.find(near) else panic("a page had a row that wasn't there")
   far = @rows[if direction is :forward { at + 1 } else { at - 1 }]
   (low, high) = (min(near.key, far.key), max(near.key, far.key))
@@ -72,7 +72,7 @@ fn Spy.hazards(self, near: Row, direction: Direction) -> List<Hazard> {
 }
 
 test "every hazard is planted at every kind of turn and after it, at each size and from each end" {
-  var spy = Spy { pager: Pager { can_start_at_end: true } }
+  var spy = TurnSpy { pager: Pager { can_start_at_end: true } }
   expect paging.check(edit spy, Options { turning: true }) is :holds(_)
   for direction in Direction.all {
     for size in [1, 2, 3, 7] {
@@ -86,7 +86,7 @@ test "every hazard is planted at every kind of turn and after it, at each size a
 
 test "a check that passes within a limit has turned at each size and from each end" {
   for limit in 600..1300 by 5 {
-    var spy = Spy { pager: Pager { can_start_at_end: true } }
+    var spy = TurnSpy { pager: Pager { can_start_at_end: true } }
     verdict = paging.check(edit spy, Options { turning: true, max_calls: limit }) catch Misuse(_) {
       expect limit < 1200
       continue

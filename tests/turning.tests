@@ -126,7 +126,7 @@ test "a listing that's never turned doesn't pass, though it's edited" {
 }
 
 test "a story's steps and turns give the same pages when they're made by hand" {
-  quirk = each(Quirk.all[3..])
+  quirk = each(Quirk.all.filter(candidate => candidate.is_fault))
   story = story_of(quirk)
 
   // None of these faults needs an insertion.
