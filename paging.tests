@@ -1,4 +1,4 @@
-import ./tests/checking { expect_it_replays }
+import ./tests/checking { expect_it_replays, in_twos }
 import ./tests/shelf { Design, Mark, Row, Shelf, Trouble, rows_keyed }
 
 // Checks a shelf, which has to be left as it was.
@@ -214,6 +214,23 @@ test "nor does it swap a fetch's failure for one that has another cause" {
   // This would be the first fetch of a shorter walk, after its four insertions.
   story = story_in(Shelf { design: :looks_up_row, failing_calls: [probe.calls + 5] }, options)
   expect story.fault == :fetch_failed(Trouble.no_such_row)
+}
+
+test "an insertion that fails while a story is being shortened is passed on, with no story" {
+  var probe = Shelf { design: :offset }
+  expect check(edit probe, Options { ..in_twos(), max_shrinking_walks: 0 }) is :broken(story)
+    and story.fault is :skipped(_)
+  expect probe.calls == 1151 and probe.last_id == 450 and probe.rows.is_empty()
+
+  var shelf = Shelf { design: :offset, failing_calls: [1152] }
+  expect check(edit shelf, in_twos()) fails Trouble.unavailable
+  expect shelf.calls == 1152 and shelf.last_id == 450 and shelf.rows.is_empty()
+}
+
+test "a failure of `existing` is passed on, before any other call" {
+  var shelf = Shelf { existing_fails: true }
+  expect check(edit shelf, in_twos()) fails Trouble.unavailable
+  expect shelf.calls == 0
 }
 
 test "a misuse says what went wrong, or what to change" {

@@ -1,4 +1,4 @@
-// Checks whose calls run out during a run of pages with no new item.
+// Checks of listings that give runs of pages with no new item, during which the calls may run out.
 
 import ../paging { Listing, Options, Page, Request }
 import ./checking { Ending, ending_of, in_twos }
@@ -60,6 +60,29 @@ test "with no limit it's endless" {
 
 test "a listing whose long runs of empty pages end holds" {
   expect ending_with(:before_each_cursor(150), in_twos(each(20_000, 20_050, 20_100))) is :holds
+}
+
+test "a run may be as long as max_idle_pages, and no longer" {
+  var listing = Stalling { stall: :before_each_cursor(3) }
+  expect paging.check(edit listing, Options { ..in_twos(), max_idle_pages: 3 }) is :holds(tried)
+    and tried.calls == 5666
+  expect listing.shelf.rows.is_empty()
+  expect ending_with(listing.stall, Options { ..in_twos(), max_idle_pages: 2 }) is :broken(story)
+    and story.fault is :endless(3)
+}
+
+test "a listing with no such run holds when max_idle_pages is 0" {
+  var shelf = Shelf {}
+  expect ending_of(edit shelf, Options { ..in_twos(), max_idle_pages: 0 }) is :holds
+  expect shelf.rows.is_empty()
+}
+
+test "lowering max_idle_pages, as a refusal advises, shows that the listing is endless" {
+  options = in_twos(3000)
+  expect ending_with(:if_nothing_is_beyond, options) is :refused(:idle_at_limit(2844))
+  lowered = Options { ..options, max_idle_pages: 100 }
+  expect ending_with(:if_nothing_is_beyond, lowered) is :broken(story)
+    and story.fault is :endless(101)
 }
 
 // It measures the run of empty pages that it's in, and the longest in the walks that it has ended.

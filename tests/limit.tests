@@ -137,3 +137,29 @@ test "3,000 calls are enough for turning, for pages of 50, and among existing ro
   expect coverage_of(pager, Options { ..options, page_sizes: [50] }).calls <= 3000
   expect coverage_of(Pager { ..pager, rows }, options).calls <= 3000
 }
+
+// Its ordering leaves every row tied, so it never says which is due next.
+type AllTied { pager: Pager = Pager {} }
+
+AllTied is Listing {
+  fn fetch(edit self, request: Request<Row>) -> Page<Row, Row> fails Trouble {
+    @pager.fetch(request)
+  }
+
+  fn insert(edit self, key: Int) -> Row fails Trouble { @pager.insert(key) }
+  fn delete(edit self, row: Row) fails Trouble { @pager.delete(row) }
+  fn comes_before(self, _a: Row, _b: Row) -> Bool { false }
+}
+
+test "a listing whose ordering leaves every row tied holds if no walk is left out" {
+  var listing = AllTied {}
+  expect paging.check(edit listing, each(in_twos(), in_twos(10_000))) is :holds(tried)
+    and (tried.walks, tried.calls, tried.left_out) == (278, 4028, 0)
+  expect listing.pager.calls == 4028 and listing.pager.rows.is_empty()
+}
+
+test "otherwise it's refused, since no deletion is known to be of the row due next" {
+  var listing = AllTied {}
+  expect paging.check(edit listing, in_twos(3000)) fails Misuse.too_few_calls(:forward, 2)
+  expect listing.pager.rows.is_empty()
+}

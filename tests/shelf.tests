@@ -88,6 +88,7 @@ pub data Shelf {
   // The number of calls so far, and those among them that fail.
   calls: Int = 0,
   failing_calls: List<Int> = [],
+  existing_fails: Bool = false,
 }
 
 pub Shelf is Listing {
@@ -118,7 +119,10 @@ pub Shelf is Listing {
     _ = @rows.remove(@rows.find(row) else panic("deleted a row that isn't there"))
   }
 
-  fn existing(edit self) -> List<Row> fails Trouble { @rows }
+  fn existing(edit self) -> List<Row> fails Trouble {
+    if @existing_fails { fail :unavailable }
+    @rows
+  }
 
   fn comes_before(self, a: Row, b: Row) -> Bool {
     if not @rows.has(a) or not @rows.has(b) { panic("compared a row that isn't there") }
