@@ -42,12 +42,33 @@ spec fn is_among(
     and (turning or not course.is_turning)
 }
 
+// What sets one trial apart from the others in its course.
+data Sketch { keys: List<Size>, edits: List<Edit> = [], turns: List<TurningPoint> = [] }
+
 pub fn Course.trials(self, existing_count: Size, max_idle_pages: Int) -> List<Trial> {
-  if @is_turning {
-    turning_trials(@direction, @page_size, existing_count, max_idle_pages)
-  } else {
-    trials(@direction, @page_size, existing_count, max_idle_pages)
+  claim every trial in result {
+    trial.direction == @direction and trial.page_size == @page_size
   }
+
+  sketches = if @is_turning {
+    turning_walks(@page_size, existing_count)
+  } else {
+    straight_walks(@page_size, existing_count)
+  }
+
+  var all = List<Trial>()
+  for Sketch { keys, edits, turns } in take sketches {
+    all.push(Trial {
+      direction: @direction,
+      page_size: @page_size,
+      keys,
+      edits,
+      turns,
+      max_idle_pages,
+    })
+  }
+
+  all
 }
 
 pub fn course_of(trial: Trial) -> Course {
@@ -158,72 +179,116 @@ type Ties =
   | long_runs
   | everywhere
 
-pub fn trials(
-  direction: Direction,
-  page_size: PageSize,
-  existing_count: Size,
-  max_idle_pages: Int,
-) -> List<Trial> {
-  claim every trial in result {
-    trial.direction == direction and trial.page_size == page_size
+// The walks that don't turn.
+fn straight_walks(size: PageSize, existing_count: Size) -> List<Sketch> {
+  var all = quiet_walks(size, existing_count)
+  all.append(edited_walks(size, existing_count))
+
+  // In the walks above, an existing item may be the one that's due next at every boundary.
+  if existing_count > 0 {
+    for keys in next_due_layouts(size) {
+      all.push(Sketch { keys, edits: at_each_boundary([:delete(:next_due)], [1, 2, 3]) })
+    }
   }
 
-  // The existing items change how full the last page is. So each walk that's about the last page is
-  // also made with this many more items, which round the existing ones up to whole pages.
-  padding = (-existing_count).floor_mod(page_size)
-  quiet = quiet_layouts(page_size, padding)
-  var all = quiet.map(keys => Trial { direction, page_size, keys, max_idle_pages })
+  all.append(next_page_walks(size, existing_count > 0))
+  all
+}
 
-  for (layouts, boundaries) in edited_walks(page_size, padding) {
-    for keys in Set.of(layouts) {
-      for changes in change_groups() {
-        edits = at_each_boundary(changes, boundaries)
-        all.push(Trial { direction, page_size, keys, edits, max_idle_pages })
+// The walks with no edits. They go from an empty listing to a little over three pages, with last
+// pages that are full, nearly full and nearly empty.
+fn quiet_walks(size: PageSize, existing_count: Size) -> List<Sketch> {
+  counts: List<Size> = [
+    0,
+    1,
+    size,
+    size + 1,
+    2 * size - 1,
+    2 * size,
+    2 * size + 1,
+    3 * size,
+    3 * size + 1,
+  ]
+  var all = Set<Sketch>()
+  for count in with_padding(counts, size, existing_count).sorted() {
+    for spacing in Spacing.all {
+      for ties in Ties.all {
+        keys = rising_keys(spacing, ties, count, size)
+        all.add(Sketch { keys })
+        all.add(Sketch { keys: scrambled(keys) })
       }
     }
   }
 
-  // In the walks above, an existing item may be the one that's due next at every boundary.
-  if existing_count > 0 {
-    for keys in next_due_layouts(page_size) {
-      edits = at_each_boundary([:delete(:next_due)], [1, 2, 3])
-      all.push(Trial { direction, page_size, keys, edits, max_idle_pages })
-    }
+  all.into_list()
+}
+
+fn edited_walks(size: PageSize, existing_count: Size) -> List<Sketch> {
+  var all = List<Sketch>()
+
+  // An insertion spills onto a page that wasn't there at the start.
+  for count in with_padding([2 * size], size, existing_count) {
+    for keys in roomy_layouts(count, size) { all.append(with_each_change(keys, [1])) }
   }
 
-  for (keys, edits) in next_page_walks(page_size, existing_count > 0) {
-    all.push(Trial { direction, page_size, keys, edits, max_idle_pages })
+  // The first page is left alone, so that a listing which goes back to it has something to repeat.
+  // The keys are packed, for a cursor whose key is only used once its item is gone.
+  distinct = rising_keys(:packed, :nowhere, 2 * size + 1, size)
+  tied = rising_keys(:packed, :everywhere, 2 * size + 1, size)
+  for keys in [scrambled(distinct), distinct.reversed(), tied] {
+    all.append(with_each_change(keys, [2]))
+  }
+
+  for keys in roomy_layouts(3 * size + 1, size) { all.append(with_each_change(keys, [1, 2, 3])) }
+
+  all
+}
+
+// A walk for each group of changes, which it makes at all of these boundaries.
+fn with_each_change(keys: [Size], boundaries: [Int]) -> List<Sketch> {
+  change_groups.map(changes => Sketch {
+    keys: copy keys,
+    edits: at_each_boundary(changes, boundaries),
+  })
+}
+
+// The walks that delete the whole next page, or fill it with new items, and leave older ones
+// beyond. Either gives an empty page in a listing that filters after it cuts.
+fn next_page_walks(size: PageSize, has_existing: Bool) -> List<Sketch> {
+  distinct = scrambled(rising_keys(:roomy, :nowhere, 2 * size + 1, size))
+  changes: List<Change> = [:delete(:next_page), :fill(:just_below), :fill(:just_above)]
+  var all = changes.map(change => Sketch { keys: distinct, edits: at_each_boundary([change], [1]) })
+  if not has_existing { return all }
+
+  // An existing item may be on that page, or end the one before.
+  for step in [0, 1] {
+    keys = close_keys(2 * size + 1, step)
+    all.push(Sketch { keys, edits: at_each_boundary([:delete(:next_page)], [1]) })
+  }
+
+  // These move the boundaries, to where there may be more room.
+  for change in changes + [:fill(:tied_with_last)] {
+    for keys in roomy_layouts(3 * size + 1, size) {
+      all.push(Sketch { keys, edits: at_each_boundary([change], [1, 2, 3]) })
+    }
   }
 
   all
 }
 
-// The walks that turn. In all, they may make no more calls than those above. They mustn't
+// The walks that turn. In all, they may make no more calls than those that don't. They mustn't
 // follow more cursors either, since a listing may give many empty pages for each. So each route
-// only gets the keys and changes that it needs.
-pub fn turning_trials(
-  direction: Direction,
-  page_size: PageSize,
-  existing_count: Size,
-  max_idle_pages: Int,
-) -> List<Trial> {
-  claim every trial in result {
-    trial.direction == direction and trial.page_size == page_size
-  }
+// only gets the keys and changes that it needs, and a walk that's listed twice is only made once.
+fn turning_walks(size: PageSize, existing_count: Size) -> List<Sketch> {
+  var all = Set<Sketch>()
+  for sketch in take quiet_turning_walks(size, existing_count) { all.add(sketch) }
 
-  var all = Set<Trial>()
-  for (layouts, turns) in quiet_routes(page_size, (-existing_count).floor_mod(page_size)) {
-    for keys in layouts {
-      all.add(Trial { direction, page_size, keys, turns, max_idle_pages })
-    }
-  }
-
-  for (layouts, routes, groups) in edited_routes(page_size) {
-    for route in routes {
-      for keys in layouts {
-        for changes in groups {
+  for family in edited_families(size) {
+    for route in family.routes {
+      for keys in family.key_lists {
+        for changes in family.groups {
           edits = route.legs.flat_map(leg => at_each_boundary(changes, route.boundaries, leg))
-          all.add(Trial { direction, page_size, keys, edits, turns: route.turns, max_idle_pages })
+          all.add(Sketch { keys, edits, turns: route.turns })
         }
       }
     }
@@ -232,46 +297,52 @@ pub fn turning_trials(
   all.into_list()
 }
 
-// For each route that's taken without edits, the keys that it may start with, and where it turns.
-fn quiet_routes(size: PageSize, padding: Size) -> List<(List<List<Size>>, List<TurningPoint>)> {
-  counts =
-    [size + 1, 2 * size, 3 * size, 3 * size + 1].flat_map(count => [count, count + padding].list())
-  ends = counts.map(count => scrambled(rising_keys(:roomy, :nowhere, count, size)))
-  ties = Spacing.all.flat_map(
-    spacing => Ties.all.map(ties => scrambled(rising_keys(spacing, ties, 3 * size + 1, size)))
-  )
-  [
-    (ends, [:after(0)]),
-    (ends, [:after(1)]),
-    (ends, [:last_page]),
-    (ends, [:last_page, :last_page]),
-    (ties, [:after(2), :last_page]),
+fn quiet_turning_walks(size: PageSize, existing_count: Size) -> List<Sketch> {
+  var all = List<Sketch>()
+
+  // These turn on the first page, the second and the last, which may be full or nearly empty.
+  near_ends: List<List<TurningPoint>> = [
+    [:after(0)],
+    [:after(1)],
+    [:last_page],
+    [:last_page, :last_page],
   ]
+  key_lists = with_padding([size + 1, 2 * size, 3 * size, 3 * size + 1], size, existing_count)
+    .map(count => scrambled(rising_keys(:roomy, :nowhere, count, size)))
+  for turns in near_ends {
+    for keys in key_lists { all.push(Sketch { keys, turns }) }
+  }
+
+  // These turn in the middle, among each kind of tie, and again once they're back at the start.
+  for spacing in Spacing.all {
+    for ties in Ties.all {
+      keys = scrambled(rising_keys(spacing, ties, 3 * size + 1, size))
+      all.push(Sketch { keys, turns: [:after(2), :last_page] })
+    }
+  }
+
+  all
 }
 
 // Where a walk turns, and the boundaries of which legs it edits. A leg's first is the turn's own.
 data Route { turns: List<TurningPoint>, legs: List<Int>, boundaries: List<Int> = [1] }
 
-// For each kind of walk that turns and has edits, the keys that it may start with, the routes that
-// it may take, and the changes that may be made. A walk that two kinds share is only made once.
-fn edited_routes(size: PageSize) -> List<(List<List<Size>>, List<Route>, List<List<Change>>)> {
+// Walks that turn and have edits: one for each route, list of keys and group of changes.
+data Family { routes: List<Route>, key_lists: List<List<Size>>, groups: List<List<Change>> }
+
+fn edited_families(size: PageSize) -> List<Family> {
   count = 3 * size + 1
-  distinct = rising_keys(:packed, :nowhere, count, size)
+  rising = rising_keys(:packed, :nowhere, count, size)
+  distinct = scrambled(rising)
   tied = rising_keys(:packed, :everywhere, count, size)
-  pairs = [Ties.pairs_from_lowest, :pairs_from_highest].map(
-    ties => scrambled(rising_keys(:packed, ties, count, size))
-  )
 
   // This fills its pages, so that an insertion spills onto a new one whichever way the leg goes.
   full = scrambled(rising_keys(:roomy, :nowhere, 3 * size, size))
 
   // A deletion is only made at one boundary, since a later one could take away an item that had
   // shown a fault. These have it at the first turn or the second, on a page in the middle.
-  at_turn: List<Route> = [
-    Route { turns: [:after(2)], legs: [1] },
-    Route { turns: [:after(2), :after(1)], legs: [2] },
-  ]
-
+  at_first_turn = Route { turns: [:after(2)], legs: [1] }
+  at_turn: List<Route> = [at_first_turn, Route { turns: [:after(2), :after(1)], legs: [2] }]
   at_or_after = at_turn + [
     Route { turns: [:last_page], legs: [1], boundaries: [2] },
     Route { turns: [:after(1), :last_page], legs: [2], boundaries: [2] },
@@ -279,88 +350,72 @@ fn edited_routes(size: PageSize) -> List<(List<List<Size>>, List<Route>, List<Li
 
   // These turn on the second page, the last, and the first once they're back at it. The first edits
   // the turn's boundary on the way out, before the way back has been made.
+  at_last_page = Route { turns: [:last_page], legs: [1] }
   at_ends: List<Route> = [
     Route { turns: [:after(1)], legs: [0] },
     Route { turns: [:after(1)], legs: [1] },
-    Route { turns: [:last_page], legs: [1] },
+    at_last_page,
     Route { turns: [:after(1), :last_page], legs: [2] },
   ]
 
   // Insertions hide nothing, so one walk can have several.
-  throughout: List<Route> = [
-    Route { turns: [:after(1), :last_page], legs: [1, 2] },
-    Route { turns: [:last_page], legs: [1] },
-    Route { turns: [:last_page, :last_page], legs: [1, 2], boundaries: [2] },
-  ]
+  at_both_turns = Route { turns: [:after(1), :last_page], legs: [1, 2] }
+  after_both_turns = Route { turns: [:last_page, :last_page], legs: [1, 2], boundaries: [2] }
 
   // A way back points to the item on one side of its boundary or the other.
-  pointed_to: List<List<Change>> = [[:delete(:last_shown)], [:delete(:next_due)]]
-  adjacent: List<List<Change>> = [[:insert(:just_below)], [:insert(:just_above)]]
-  deletions = change_groups().filter(changes => changes[0] is :delete(_))
-  insertions = change_groups().filter(changes => changes[0] is :insert(_))
+  near_side: List<Change> = [:delete(:last_shown)]
+  either_side: List<List<Change>> = [near_side, [:delete(:next_due)]]
+  deletions = change_groups.filter(changes => changes[0] is :delete(_))
+  insertions = change_groups.filter(changes => changes[0] is :insert(_))
 
-  // tests/one_flaw.tests shows what's lost by leaving one of these out.
-  var kinds: List<(List<List<Size>>, List<Route>, List<List<Change>>)> = [
-    ([scrambled(distinct)], at_or_after + at_ends, pointed_to),
-    ([distinct.reversed()], at_or_after, pointed_to[..1]),
-    ([tied], at_or_after, pointed_to + [[:delete(:other_due)]]),
-    (
-      [tied],
-      at_turn,
-      deletions.filter(changes => changes[0] is not :delete(:first_on_page | :whole_page)),
-    ),
-    ([full], throughout[..1], insertions),
-    ([full], throughout, adjacent),
+  var all: List<Family> = [
+    // This catches a cursor that counts items, or needs its own item to still be there.
+    Family { routes: at_or_after + at_ends, key_lists: [distinct], groups: either_side },
+    // Here ids fall as keys rise, for one that compares them separately once its item is gone.
+    Family { routes: at_or_after, key_lists: [rising.reversed()], groups: [near_side] },
+    // This catches one that falls back on its key alone, and so loses or repeats part of a tie.
+    Family {
+      routes: at_or_after,
+      key_lists: [tied],
+      groups: either_side + [[:delete(:other_due)]],
+    },
+    // This catches a way back that starts again if nothing lies beyond it, or that goes wrong if
+    // its item is replaced, or is deleted along with its neighbor.
+    Family {
+      routes: at_turn,
+      key_lists: [tied],
+      groups: deletions.filter(changes => changes[0] is not :delete(:first_on_page | :whole_page)),
+    },
+    // This catches a way back that's shifted by an insertion, wherever in the listing that is.
+    Family { routes: [at_both_turns], key_lists: [full], groups: insertions },
+    // This catches a cursor that holds a count of the items, which an insertion makes stale.
+    Family {
+      routes: [at_both_turns, at_last_page, after_both_turns],
+      key_lists: [full],
+      groups: [[:insert(:just_below)], [:insert(:just_above)]],
+    },
   ]
 
-  // Pages of 1 have fewer walks that don't turn, which leaves no room for these.
-  if size > 1 {
-    kinds.push((pairs, at_or_after, pointed_to[..1]))
-    kinds.push((pairs, at_turn, pointed_to))
-    kinds.push(([tied], at_or_after, deletions))
-    kinds.push(([scrambled(distinct)], at_turn[..1], deletions))
-    kinds.push(([full], throughout[2..], [[:insert(:tied_with_next)]]))
-  }
+  // Pages of 1 have fewer walks that don't turn, which leaves no room for the rest.
+  if size == 1 { return all }
 
-  kinds
-}
+  pairs = [Ties.pairs_from_lowest, :pairs_from_highest].map(
+    ties => scrambled(rising_keys(:packed, ties, count, size))
+  )
 
-// For each kind of walk that has edits, the keys that it may start with, and the boundaries at
-// which the same changes are made.
-fn edited_walks(size: PageSize, padding: Size) -> List<(List<List<Size>>, List<Int>)> {
-  distinct = rising_keys(:packed, :nowhere, 2 * size + 1, size)
-  tied = rising_keys(:packed, :everywhere, 2 * size + 1, size)
-  [
-    // An insertion spills onto a page that wasn't there at the start.
-    (roomy_layouts(2 * size, size) + roomy_layouts(2 * size + padding, size), [1]),
-    // The first page is left alone, so that a listing which goes back to it has something to
-    // repeat. The keys are packed, for a cursor whose key is only used once its item is gone.
-    ([scrambled(distinct), distinct.reversed(), tied], [2]),
-    (roomy_layouts(3 * size + 1, size), [1, 2, 3]),
-  ]
-}
+  all.append([
+    // This catches a cursor that rounds its key once its item is gone.
+    Family { routes: at_or_after, key_lists: pairs, groups: [near_side] },
+    // This catches a way back that goes wrong when either item of a tied pair is gone.
+    Family { routes: at_turn, key_lists: pairs, groups: either_side },
+    // These two catch a cursor that relies on other items than its own, such as its page's first.
+    Family { routes: at_or_after, key_lists: [tied], groups: deletions },
+    Family { routes: [at_first_turn], key_lists: [distinct], groups: deletions },
+    // This catches a stale count in the last leg, since it inserts ahead of both legs.
+    Family { routes: [after_both_turns], key_lists: [full], groups: [[:insert(:tied_with_next)]] },
+  ])
 
-// The keys and edits of the walks that delete the whole next page, or fill it with new items, and
-// leave older ones beyond. Either gives an empty page in a listing that filters after it cuts.
-fn next_page_walks(size: PageSize, has_existing: Bool) -> List<(List<Size>, List<Edit>)> {
-  distinct = scrambled(rising_keys(:roomy, :nowhere, 2 * size + 1, size))
-  changes: List<Change> = [:delete(:next_page), :fill(:just_below), :fill(:just_above)]
-  var walks = changes.map(change => (distinct, at_each_boundary([change], [1])))
-  if not has_existing { return walks }
-
-  // An existing item may be on that page, or end the one before.
-  for step in [0, 1] {
-    walks.push((close_keys(2 * size + 1, step), at_each_boundary([:delete(:next_page)], [1])))
-  }
-
-  // These move the boundaries, to where there may be more room.
-  for change in changes + [:fill(:tied_with_last)] {
-    for keys in Set.of(roomy_layouts(3 * size + 1, size)) {
-      walks.push((keys, at_each_boundary([change], [1, 2, 3])))
-    }
-  }
-
-  walks
+  all
 }
 
 // The surest comes first. In a tie, the first boundary is enough unless the ordering leaves it
@@ -373,28 +428,14 @@ fn next_due_layouts(size: PageSize) -> List<List<Size>> {
 // number, which an existing item is likelier to have.
 fn close_keys(count: Size, step: Size) -> List<Size> { List.filled_by(count, at => 11 + at * step) }
 
-fn roomy_layouts(count: Size, page_size: PageSize) -> List<List<Size>> {
-  Ties.all.map(ties => scrambled(rising_keys(:roomy, ties, count, page_size)))
-}
-
-// The keys for the walks that have no edits.
-fn quiet_layouts(page_size: PageSize, padding: Size) -> Set<List<Size>> {
-  var layouts = Set<List<Size>>()
-  for count in item_counts(page_size, padding) {
-    for spacing in Spacing.all {
-      for ties in Ties.all {
-        keys = rising_keys(spacing, ties, count, page_size)
-        layouts.add(keys)
-        layouts.add(scrambled(keys))
-      }
-    }
-  }
-
-  layouts
+fn roomy_layouts(count: Size, page_size: PageSize) -> Set<List<Size>> {
+  Set.of(Ties.all.map(ties => scrambled(rising_keys(:roomy, ties, count, page_size))))
 }
 
 // The changes that are made together at a boundary.
-fn change_groups() -> List<List<Change>> {
+const change_groups = all_change_groups()
+
+fn all_change_groups() -> List<List<Change>> {
   var groups = List<List<Change>>()
 
   // The next page has walks of its own.
@@ -421,11 +462,17 @@ fn at_each_boundary(changes: [Change], boundaries: [Int], leg: Int = 0) -> List<
   edits
 }
 
-// From an empty listing to a little over three pages, with last pages that are full, nearly full
-// and nearly empty.
-fn item_counts(size: PageSize, padding: Size) -> List<Int> {
-  counts = [0, 1, size, size + 1, 2 * size - 1, 2 * size, 2 * size + 1, 3 * size, 3 * size + 1]
-  counts.flat_map(count => [count, count + padding].list()).sorted()
+// The existing items change how full the last page is. So each of these numbers of keys is followed
+// by one with enough more to round the existing items up to whole pages.
+fn with_padding(counts: [Size], page_size: PageSize, existing_count: Size) -> List<Size> {
+  padding = (-existing_count).floor_mod(page_size)
+  var all = List<Size>()
+  for count in counts {
+    all.push_unique(count)
+    all.push_unique(count + padding)
+  }
+
+  all
 }
 
 fn rising_keys(spacing: Spacing, ties: Ties, count: Size, page_size: PageSize) -> List<Size> {
