@@ -7,6 +7,7 @@ import tasks
 import ./calls { CurrentTask, Interruption }
 import ./hazards { Hazard }
 import ./plan { Course }
+import ./priority
 import ./rules
 import ./shrink
 import ./stock { Stock }
@@ -143,7 +144,7 @@ fn try_courses<L: Listing>(
 
   var trials =
     courses.flat_map(course => course.trials(stock.existing.size, options.max_idle_pages))
-  if options.max_calls is not none { trials = plan.by_priority(trials) }
+  if options.max_calls is not none { trials = priority.ordered(trials) }
 
   var landings = Set<(Course, Hazard)>()
   var allowed_run = harmless_idle_run
@@ -171,7 +172,7 @@ fn try_courses<L: Listing>(
     course = plan.course_of(trial)
     for hazard in landed { landings.add((course, hazard)) }
     if options.max_calls is not none and not landings.has((course, :next_deleted)) {
-      plan.retry_next_due(edit trials, at)
+      priority.retry_next_due(edit trials, at)
     }
 
     allowed_run = max(allowed_run, longest_idle_run)

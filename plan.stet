@@ -1,8 +1,10 @@
-// Chooses the trials for each page size and direction. The simplest come first, so that the first
-// fault to be found has a short story.
+// Chooses the trials for each page size and direction, and notes what each is for. A course lists
+// its simplest trials first, so that with no limit on calls, the first fault to be found has a
+// short story. Under a limit, priority.stet reorders them.
 
 import ./changes { Change, Edit, Place, Victims }
 import ./paging { Direction, Options, PageSize }
+import ./priority { Purpose }
 import ./walk { Trial, TurningPoint }
 
 // The walks that start in one direction at one page size: either those that turn, or the others.
@@ -43,7 +45,12 @@ spec fn is_among(
 }
 
 // What sets one trial apart from the others in its course.
-data Sketch { keys: List<Size>, edits: List<Edit> = [], turns: List<TurningPoint> = [] }
+data Sketch {
+  keys: List<Size>,
+  edits: List<Edit> = [],
+  turns: List<TurningPoint> = [],
+  purpose: Purpose = :variety,
+}
 
 pub fn Course.trials(self, existing_count: Size, max_idle_pages: Int) -> List<Trial> {
   claim every trial in result {
@@ -57,13 +64,14 @@ pub fn Course.trials(self, existing_count: Size, max_idle_pages: Int) -> List<Tr
   }
 
   var all = List<Trial>()
-  for Sketch { keys, edits, turns } in take sketches {
+  for Sketch { keys, edits, turns, purpose } in take sketches {
     all.push(Trial {
       direction: @direction,
       page_size: @page_size,
       keys,
       edits,
       turns,
+      purpose,
       max_idle_pages,
     })
   }
@@ -77,82 +85,6 @@ pub fn course_of(trial: Trial) -> Course {
     page_size: trial.page_size,
     is_turning: not trial.turns.is_empty(),
   }
-}
-
-// The same trials, in the order for a check that may not get to them all.
-pub fn by_priority(trials: [Trial]) -> List<Trial> {
-  claim is_permutation(result, trials)
-
-  ranked = List.filled_by(trials.size, at => (rank(trials[at], at), trials[at]))
-  spec unsorted = ranked
-  sorted = ranked.sorted_by(pair => pair.0)
-  prove unsorted.map(pair => pair.1) == trials
-  sorted.map(pair => pair.1)
-}
-
-// This is for a course that has yet to delete the item due next. If the trial at this position
-// tried, an existing item or an open tie got in its way, so another is moved up to follow it.
-pub fn retry_next_due(edit trials: List<Trial>, at: Size) {
-  proved require at < trials.size
-  claim is_permutation(trials, old trials) and trials[..at + 1] == (old trials)[..at + 1]
-
-  if not only_deletes_next_due(trials[at]) { return }
-  course = course_of(trials[at])
-  positions = List
-    .filled_by(trials.size, position => position)
-    .filter(
-      position => position > at
-        and course_of(trials[position]) == course
-        and only_deletes_next_due(trials[position])
-    )
-  surest = next_due_layouts(course.page_size)
-  best =
-    positions.min_by(position => surest.find(trials[position].keys) else surest.size) else return
-  for position in reverse at + 1..best { trials.swap(position, position + 1) }
-}
-
-fn only_deletes_next_due(trial: Trial) -> Bool {
-  trial.turns.is_empty()
-    and not trial.edits.is_empty()
-    and trial.edits.all(each => each.change is :delete(:next_due))
-}
-
-// Lower ranks go first.
-fn rank(trial: Trial, position: Int) -> Int {
-  if is_essential(trial) { return 0 }
-  if edits_one_whole_page(trial) { return 1 }
-
-  // A walk of one item shows the least. Keeping these for last also lets a limit that's just high
-  // enough cover every walk, though the others set calls aside for insertions that have no place.
-  if trial.keys.size == 1 { return 65_538 }
-
-  // Steps of the golden ratio spread the rest evenly over the plan, wherever the check stops.
-  2 + position * 40_503 % 65_536
-}
-
-// A course has one of these for each hazard that it has to land, with the keys that are surest to
-// land it. The walk that inserts nothing stays first, to find items that `existing` left out.
-fn is_essential(trial: Trial) -> Bool {
-  size = trial.page_size
-  if trial.edits.is_empty() {
-    return trial.keys.is_empty()
-      or trial.keys == rising_keys(:roomy, :everywhere, 3 * size + 1, size)
-  }
-
-  // The item due next isn't known in a tie that the ordering leaves open.
-  if trial.edits == at_each_boundary([:delete(:next_due)], [1, 2, 3]) {
-    return trial.keys == scrambled(rising_keys(:roomy, :nowhere, 3 * size + 1, size))
-  }
-
-  changes: List<Change> = [:delete(:last_shown), :insert(:tied_with_last)]
-  trial.keys == scrambled(rising_keys(:roomy, :page_runs, 3 * size + 1, size))
-    and changes.any(change => trial.edits == at_each_boundary([change], [1, 2, 3]))
-}
-
-// A pass doesn't need these walks, but a sample of the plan would seldom have one.
-fn edits_one_whole_page(trial: Trial) -> Bool {
-  [Edit { change, .. }] = trial.edits else return false
-  change is :delete(:next_page) | :fill(_)
 }
 
 // The lowest key, and how much the keys of neighbors that don't tie differ by.
@@ -179,18 +111,14 @@ type Ties =
   | long_runs
   | everywhere
 
+// Rising keys, and each kind of tie that gives them. In small pages, several kinds give the same.
+data Layout { keys: List<Size>, ties: List<Ties> }
+
 // The walks that don't turn.
 fn straight_walks(size: PageSize, existing_count: Size) -> List<Sketch> {
   var all = quiet_walks(size, existing_count)
   all.append(edited_walks(size, existing_count))
-
-  // In the walks above, an existing item may be the one that's due next at every boundary.
-  if existing_count > 0 {
-    for keys in next_due_layouts(size) {
-      all.push(Sketch { keys, edits: at_each_boundary([:delete(:next_due)], [1, 2, 3]) })
-    }
-  }
-
+  if existing_count > 0 { all.append(next_due_walks(size)) }
   all.append(next_page_walks(size, existing_count > 0))
   all
 }
@@ -212,10 +140,16 @@ fn quiet_walks(size: PageSize, existing_count: Size) -> List<Sketch> {
   var all = Set<Sketch>()
   for count in with_padding(counts, size, existing_count).sorted() {
     for spacing in Spacing.all {
-      for ties in Ties.all {
-        keys = rising_keys(spacing, ties, count, size)
-        all.add(Sketch { keys })
-        all.add(Sketch { keys: scrambled(keys) })
+      for Layout { keys, ties } in layouts(spacing, count, size) {
+        purpose: Purpose = match count {
+          0 => :find_unlisted_items
+          1 => :lone_item
+          _ if count == 3 * size + 1 and spacing is :roomy and ties.has(:everywhere) => :land_tie
+          else => :variety
+        }
+
+        all.add(Sketch { keys, purpose })
+        all.add(Sketch { keys: scrambled(keys), purpose })
       }
     }
   }
@@ -228,7 +162,9 @@ fn edited_walks(size: PageSize, existing_count: Size) -> List<Sketch> {
 
   // An insertion spills onto a page that wasn't there at the start.
   for count in with_padding([2 * size], size, existing_count) {
-    for keys in roomy_layouts(count, size) { all.append(with_each_change(keys, [1])) }
+    for layout in layouts(:roomy, count, size) {
+      all.append(with_each_change(scrambled(layout.keys), [1], usual_purpose))
+    }
   }
 
   // The first page is left alone, so that a listing which goes back to it has something to repeat.
@@ -236,20 +172,60 @@ fn edited_walks(size: PageSize, existing_count: Size) -> List<Sketch> {
   distinct = rising_keys(:packed, :nowhere, 2 * size + 1, size)
   tied = rising_keys(:packed, :everywhere, 2 * size + 1, size)
   for keys in [scrambled(distinct), distinct.reversed(), tied] {
-    all.append(with_each_change(keys, [2]))
+    all.append(with_each_change(keys, [2], usual_purpose))
   }
 
-  for keys in roomy_layouts(3 * size + 1, size) { all.append(with_each_change(keys, [1, 2, 3])) }
+  // With three boundaries to edit, these are the surest to land what a pass needs.
+  for Layout { keys, ties } in layouts(:roomy, 3 * size + 1, size) {
+    all.append(
+      with_each_change(scrambled(keys), [1, 2, 3], changes => purpose_among(ties, changes))
+    )
+  }
 
   all
 }
 
 // A walk for each group of changes, which it makes at all of these boundaries.
-fn with_each_change(keys: [Size], boundaries: [Int]) -> List<Sketch> {
+fn with_each_change(
+  keys: [Size],
+  boundaries: [Int],
+  purpose_of: fn([Change]) -> Purpose,
+) -> List<Sketch> {
   change_groups.map(changes => Sketch {
     keys: copy keys,
     edits: at_each_boundary(changes, boundaries),
+    purpose: purpose_of(changes),
   })
+}
+
+// Each edit that a pass needs is left to the walk whose ties are surest to let it land.
+fn purpose_among(ties: [Ties], changes: [Change]) -> Purpose {
+  match changes {
+    [:insert(:tied_with_last)] if ties.has(:page_runs) => :land_insertion
+    [:delete(:last_shown)] if ties.has(:page_runs) => :delete_last_shown
+    // The item due next isn't known in a tie that the ordering leaves open.
+    [:delete(:next_due)] if ties.has(:nowhere) => :delete_next_due
+    else => usual_purpose(changes)
+  }
+}
+
+fn usual_purpose(changes: [Change]) -> Purpose {
+  if changes is [:delete(:next_due)] { :retry_among_any_keys } else { :variety }
+}
+
+// In the other walks, an existing item may be the one that's due next at every boundary.
+fn next_due_walks(size: PageSize) -> List<Sketch> {
+  edits = at_each_boundary([:delete(:next_due)], [1, 2, 3])
+  [
+    // In a tie, the first boundary is enough, unless the ordering leaves it open.
+    Sketch { keys: close_keys(size + 2, step: 0), edits, purpose: :retry_in_a_tie },
+    // This has keys for three boundaries that each lose an item, and for one beyond.
+    Sketch {
+      keys: close_keys(3 * (size + 1) + 1, step: 1),
+      edits,
+      purpose: :retry_among_close_keys,
+    },
+  ]
 }
 
 // The walks that delete the whole next page, or fill it with new items, and leave older ones
@@ -257,18 +233,28 @@ fn with_each_change(keys: [Size], boundaries: [Int]) -> List<Sketch> {
 fn next_page_walks(size: PageSize, has_existing: Bool) -> List<Sketch> {
   distinct = scrambled(rising_keys(:roomy, :nowhere, 2 * size + 1, size))
   changes: List<Change> = [:delete(:next_page), :fill(:just_below), :fill(:just_above)]
-  var all = changes.map(change => Sketch { keys: distinct, edits: at_each_boundary([change], [1]) })
+  var all = changes.map(change => Sketch {
+    keys: distinct,
+    edits: at_each_boundary([change], [1]),
+    purpose: :edit_next_page,
+  })
+
   if not has_existing { return all }
 
   // An existing item may be on that page, or end the one before.
   for step in [0, 1] {
     keys = close_keys(2 * size + 1, step)
-    all.push(Sketch { keys, edits: at_each_boundary([:delete(:next_page)], [1]) })
+    all.push(Sketch {
+      keys,
+      edits: at_each_boundary([:delete(:next_page)], [1]),
+      purpose: :edit_next_page,
+    })
   }
 
   // These move the boundaries, to where there may be more room.
+  key_lists = layouts(:roomy, 3 * size + 1, size).map(layout => scrambled(layout.keys))
   for change in changes + [:fill(:tied_with_last)] {
-    for keys in roomy_layouts(3 * size + 1, size) {
+    for keys in key_lists {
       all.push(Sketch { keys, edits: at_each_boundary([change], [1, 2, 3]) })
     }
   }
@@ -315,9 +301,14 @@ fn quiet_turning_walks(size: PageSize, existing_count: Size) -> List<Sketch> {
 
   // These turn in the middle, among each kind of tie, and again once they're back at the start.
   for spacing in Spacing.all {
-    for ties in Ties.all {
-      keys = scrambled(rising_keys(spacing, ties, 3 * size + 1, size))
-      all.push(Sketch { keys, turns: [:after(2), :last_page] })
+    for Layout { keys, ties } in layouts(spacing, 3 * size + 1, size) {
+      purpose: Purpose = if spacing is :roomy and ties.has(:everywhere) {
+        :land_turn
+      } else {
+        :variety
+      }
+
+      all.push(Sketch { keys: scrambled(keys), turns: [:after(2), :last_page], purpose })
     }
   }
 
@@ -418,18 +409,22 @@ fn edited_families(size: PageSize) -> List<Family> {
   all
 }
 
-// The surest comes first. In a tie, the first boundary is enough unless the ordering leaves it
-// open. Otherwise there are keys for three boundaries that each lose an item, and for one beyond.
-fn next_due_layouts(size: PageSize) -> List<List<Size>> {
-  [close_keys(size + 2, step: 0), close_keys(3 * (size + 1) + 1, step: 1)]
-}
-
 // Few existing items can sort among keys that are tied, or one apart. These start just past a round
 // number, which an existing item is likelier to have.
 fn close_keys(count: Size, step: Size) -> List<Size> { List.filled_by(count, at => 11 + at * step) }
 
-fn roomy_layouts(count: Size, page_size: PageSize) -> Set<List<Size>> {
-  Set.of(Ties.all.map(ties => scrambled(rising_keys(:roomy, ties, count, page_size))))
+fn layouts(spacing: Spacing, count: Size, page_size: PageSize) -> List<Layout> {
+  var all = List<Layout>()
+  for ties in Ties.all {
+    keys = rising_keys(spacing, ties, count, page_size)
+    if edit all.first_where(layout => layout.keys == keys) is some(same) {
+      same.ties.push(ties)
+    } else {
+      all.push(Layout { keys, ties: [ties] })
+    }
+  }
+
+  all
 }
 
 // The changes that are made together at a boundary.

@@ -10,28 +10,30 @@ test rising_keys {
   :packed, :long_runs, 4, 2         => [0, 0, 0, 1]
 }
 
-test "ordering by priority keeps every trial, and starts a course with its essential ones" {
-  course = Course { direction: :forward, page_size: each(1, 2, 7), is_turning: each(false, true) }
-  planned = course.trials(each(0, 5), 20)
-  ordered = by_priority(planned)
-  expect ordered.size == planned.size and Set.of(ordered) == Set.of(planned)
-
-  essential = if course.is_turning { 1 } else { 5 }
-  expect ordered.count(is_essential) == essential and ordered[..essential].all(is_essential)
-  expect course.is_turning or ordered[0].keys.is_empty()
-}
-
 test scrambled {
   [1, 2]          => [2, 1]
   [1, 2, 3, 4, 5] => [4, 2, 1, 3, 5]
 }
 
-test "a retry is moved up without putting off the trials that it passes" {
-  ordered =
-    by_priority(Course { direction: :forward, page_size: 2, is_turning: false }.trials(5, 20))
-  at = ordered.find_where(only_deletes_next_due) else panic("no trial deletes the next item")
-  var moved = copy ordered
-  retry_next_due(edit moved, at)
-  retry = moved.remove(at + 1)
-  expect only_deletes_next_due(retry) and moved == ordered.filter(trial => trial != retry)
+test "a course has one trial for each essential purpose, even where layouts are the same" {
+  course = Course { direction: :forward, page_size: each(1..=8), is_turning: each(false, true) }
+  purposes = course.trials(each(0, 1, 5), 20).map(trial => trial.purpose)
+  expected: List<Purpose> = if course.is_turning {
+    [:land_turn]
+  } else {
+    [:find_unlisted_items, :land_tie, :land_insertion, :delete_last_shown, :delete_next_due]
+  }
+
+  essential = purposes.filter(purpose => purpose.stage is :essential)
+  expect essential.size == expected.size and Set.of(essential) == Set.of(expected)
+}
+
+test "a trial can be a retry just if it never turns, and only deletes the item due next" {
+  course = Course { direction: :forward, page_size: each(1, 2, 7), is_turning: each(false, true) }
+  for trial in course.trials(each(0, 5), 20) {
+    only_deletes_next_due =
+      not trial.edits.is_empty() and trial.edits.all(each => each.change is :delete(:next_due))
+    expect (trial.purpose.retry_rank is not none)
+      == (trial.turns.is_empty() and only_deletes_next_due)
+  }
 }

@@ -10,6 +10,7 @@ import ./paging {
   Coverage, Direction, Fault, Insertion, Listing, Page, PageSize, Request, Step, Story, Turn,
   Verdict,
 }
+import ./priority { Purpose }
 import ./progress { Progress }
 import ./rules
 import ./stock { Stock }
@@ -21,6 +22,7 @@ pub data Trial {
   keys: List<Size>,
   edits: List<Edit> = [],
   turns: List<TurningPoint> = [],
+  purpose: Purpose = :variety,
   max_idle_pages: Int,
 }
 
