@@ -12,7 +12,7 @@ import ./rules
 import ./shrink
 import ./stock { Stock }
 import ./telling
-import ./walk { Outcome, Trial }
+import ./walk { Tally, Trial }
 
 // Walks the listing many times, and returns the story of the first fault that it finds. It deletes
 // all that it inserts. A `fetch` that fails is a fault, but a failure of `insert` or `delete` is
@@ -161,22 +161,27 @@ fn try_courses<L: Listing>(
     invariant every landing in landings { was_landed(stock, landing.0, landing.1) }
 
     trial = trials[at]
-    Outcome { verdict, landed, longest_idle_run, unfinished_idle_run } =
-      take walk.run(edit listing, edit stock, trial)
-    match take verdict {
-      :holds(coverage) => total.add(coverage)
+    course = plan.course_of(trial)
+    match take walk.run(edit listing, edit stock, trial) {
+      :left_out => total.left_out += 1
+      :cut_short(cut) => {
+        total.left_out += 1
+        total.add(cut.tally)
+        if cut.last_idle_run > allowed_run { suspect_run = cut.last_idle_run }
+      }
+      :finished(finished) => {
+        total.walks += 1
+        total.add(finished.tally)
+        for hazard in finished.landed { landings.add((course, hazard)) }
+        allowed_run = max(allowed_run, finished.longest_idle_run)
+      }
       :broken(story) => return shortest_story(edit listing, edit stock, trial, story, options)
     }
 
     if stock.notice_interruption() { fail Misuse.interrupted }
-    course = plan.course_of(trial)
-    for hazard in landed { landings.add((course, hazard)) }
     if options.max_calls is not none and not landings.has((course, :next_deleted)) {
       priority.retry_next_due(edit trials, at)
     }
-
-    allowed_run = max(allowed_run, longest_idle_run)
-    if unfinished_idle_run > allowed_run { suspect_run = unfinished_idle_run }
   }
 
   // Moving a trial up has lost none of those planned.
@@ -290,8 +295,7 @@ fn shortest_story<L: Listing>(
   shrink.shrink(trial, options.max_shrinking_walks, smaller => {
     invariant stock.log.is_all_undone() and really_happened(stock, story)
 
-    outcome = walk.run(edit listing, edit stock, smaller)
-    :broken(shorter) = take outcome.verdict else return false
+    :broken(shorter) = take walk.run(edit listing, edit stock, smaller) else return false
     if shorter.fault.kind() != story.fault.kind() { return false }
     story = shorter
     true
@@ -348,12 +352,10 @@ pub data Coverage {
   left_out: Int = 0,
 }
 
-fn Coverage.add(edit self, more: Coverage) {
-  @walks += more.walks
-  @boundaries += more.boundaries
-  @edits += more.edits
-  @turns += more.turns
-  @left_out += more.left_out
+fn Coverage.add(edit self, tally: Tally) {
+  @boundaries += tally.boundaries
+  @edits += tally.edits
+  @turns += tally.turns
 }
 
 // The listing under test. Nothing else may change it while it's being checked.

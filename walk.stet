@@ -6,10 +6,7 @@ import ./calls { Record }
 import ./changes { Boundary, Change, Edit }
 import ./hazards { Hazard }
 import ./judge { Finding }
-import ./paging {
-  Coverage, Direction, Fault, Insertion, Listing, Page, PageSize, Request, Step, Story, Turn,
-  Verdict,
-}
+import ./paging { Direction, Fault, Insertion, Listing, Page, PageSize, Request, Step, Story, Turn }
 import ./priority { Purpose }
 import ./progress { Progress }
 import ./rules
@@ -30,15 +27,27 @@ pub data Trial {
 // the last page with items. A leg that has too few boundaries turns on its last page too.
 pub type TurningPoint = after(Int) | last_page
 
-pub data Outcome<Item: Owned, Cursor: Owned, Failure: Owned> {
-  verdict: Verdict<Item, Cursor, Failure>,
-  // What the walk landed on its boundaries, if it passed and was finished.
-  landed: List<Hazard> = [],
-  // Runs of pages with no new item: the longest if it was finished, and otherwise the one that it
-  // was cut short in.
-  longest_idle_run: Size = 0,
-  unfinished_idle_run: Size = 0,
-}
+pub type Outcome<Item: Owned, Cursor: Owned, Failure: Owned> =
+  // It got no page, since it couldn't be afforded or the check was interrupted.
+  | left_out
+  // The limit or an interruption stopped it, and it had shown no fault.
+  | cut_short(CutShort)
+  // It reached a last page, or a turn with no way back, and showed no fault.
+  | finished(Finished)
+  | broken(Story<Item, Cursor, Failure>)
+
+// An idle run is a number of pages in a row with no new item.
+pub data CutShort { tally: Tally, last_idle_run: Size }
+pub data Finished { tally: Tally, landed: List<Hazard>, longest_idle_run: Size }
+
+// What a walk adds to the check's `Coverage`, whether or not it was finished.
+pub data Tally { boundaries: Int, edits: Int, turns: Int }
+
+// Why a walk fetched no more pages.
+type Stop<Item: Owned, Cursor: Owned, Failure: Owned> =
+  | at_end
+  | cut_short
+  | at_fault(Fault<Item, Cursor, Failure>)
 
 type Walk<Item: Key + Owned, Cursor: Key + Owned> {
   // These three are about the current leg. What's behind it is what the leg before still had ahead.
@@ -47,11 +56,19 @@ type Walk<Item: Key + Owned, Cursor: Key + Owned> {
   behind: Set<Item> = Set(),
   steps: List<Step<Item, Cursor>> = [],
   turns: List<Turn<Cursor>> = [],
-  coverage: Coverage = Coverage {},
+  boundaries_in_all_legs: Int = 0,
   // The positions of steps that surely deleted the item due next, while another lay beyond it.
   next_deletions: List<Size> = [],
   longest_idle_run: Size = 0,
-  is_cut_short: Bool = false,
+}
+
+// A turn only counts if the walk went on from it.
+fn Walk.tally(self) -> Tally {
+  Tally {
+    boundaries: @boundaries_in_all_legs,
+    edits: @steps.count(step => step is not :fetched(_)),
+    turns: @turns.count(turn => turn.step < @steps.size - 1),
+  }
 }
 
 // The walk's own steps and turns are those in the log.
@@ -62,9 +79,9 @@ spec fn is_in_step<L: Listing>(stock: Stock<L>, walk: Walk<L.Item, L.Cursor>) ->
     and every at in walk.next_deletions { stock.log.current.next_deletions.has(at) }
 }
 
-// The walk that was logged is the one that the trial asked for, and the verdict is true of it. One
-// that holds counts as made if it was finished, and otherwise as left out, which takes a limit.
-// An interrupted check never passes, so then only a story has to be right.
+// The walk that was logged is the one that the trial asked for, and the outcome is true of it. It
+// takes a limit to leave a walk out or cut it short. An interrupted check never passes, so then
+// only a story has to be right.
 spec fn is_right<L: Listing>(
   outcome: Outcome<L.Item, L.Cursor, L.Failure>,
   record: Record<L.Item, L.Cursor, L>,
@@ -72,16 +89,21 @@ spec fn is_right<L: Listing>(
   trial: Trial,
 ) -> Bool {
   existing = stock.existing.keys()
-  match outcome.verdict {
-    :holds(_) if stock.log.is_interrupted => true
-    :holds(coverage) => rules.has_passed<L>(record, existing)
-      and (record.last_fetch is none or rules.is_walk_of<L>(record, trial))
-      and coverage.walks == (if record.reached_its_end() { 1 } else { 0 })
-      and coverage.left_out == 1 - coverage.walks
-      and (record.reached_its_end() or stock.log.max_calls is not none)
-      and every hazard in outcome.landed { rules.has_landed<L>(record, hazard) }
+  match outcome {
     :broken(story) => rules.is_walk_of<L>(record, trial)
       and rules.is_told_by<L>(record, existing, stock.log.may_cut_short(), story)
+    _ if stock.log.is_interrupted => true
+    :left_out => rules.has_passed<L>(record, existing)
+      and record.last_fetch is none
+      and stock.log.max_calls is not none
+    :cut_short(_) => rules.has_passed<L>(record, existing)
+      and rules.is_walk_of<L>(record, trial)
+      and not record.reached_its_end()
+      and stock.log.max_calls is not none
+    :finished(finished) => rules.has_passed<L>(record, existing)
+      and rules.is_walk_of<L>(record, trial)
+      and record.reached_its_end()
+      and every hazard in finished.landed { rules.has_landed<L>(record, hazard) }
   }
 }
 
@@ -120,47 +142,47 @@ fn fill_and_walk<L: Listing>(
   }
 
   // The least that it can take is one fetch, and an insertion and a deletion for each key.
-  left_out = Outcome<L.Item, L.Cursor, L.Failure> { verdict: :holds(Coverage { left_out: 1 }) }
-  if not stock.can_afford(1 + 2 * trial.keys.size) { return left_out }
+  if not stock.can_afford(1 + 2 * trial.keys.size) { return :left_out }
 
   var setup = List<Insertion<L.Item>>()
   for at, key in trial.keys {
     invariant stock.log.current.setup == setup and stock.log.current.steps.is_empty()
     invariant setup.map(insertion => insertion.key) == trial.keys[..at]
 
-    insertion = stock.insert(edit listing, key) else return left_out
+    insertion = stock.insert(edit listing, key) else return :left_out
     setup.push(insertion)
   }
 
   var walk = Walk<L.Item, L.Cursor> { progress: Progress() }
-  early_fault = follow_cursors(edit listing, edit stock, edit walk, trial)
+  stop = follow_cursors(edit listing, edit stock, edit walk, trial)
 
   // It was interrupted before its first page.
-  if early_fault is none and walk.steps.is_empty() { return left_out }
+  if stop is :cut_short and walk.steps.is_empty() { return :left_out }
 
-  found: Finding<L.Item, L.Cursor, L.Failure>? = match take early_fault {
-    some(fault) => Finding { leg: walk.turns.size, fault }
-    none => judge_walk(listing, stock, setup, walk, trial.direction)
+  is_finished = stop is :at_end
+  found: Finding<L.Item, L.Cursor, L.Failure>? = match take stop {
+    :at_fault(fault) => Finding { leg: walk.turns.size, fault }
+    :at_end | :cut_short => judge_walk(listing, stock, setup, walk, trial.direction, is_finished)
   }
 
-  Finding { leg, fault, skipped_to, shown_before, shown_after } = take found else {
-    if walk.is_cut_short {
-      return Outcome {
-        verdict: :holds(Coverage { ..walk.coverage, left_out: 1 }),
-        unfinished_idle_run: walk.progress.idle_pages,
-      }
-    }
-
-    landed =
-      hazards.landed(walk.steps, walk.turns, stock.keys, trial.page_size, walk.next_deletions)
-    return Outcome {
-      verdict: :holds(Coverage { ..walk.coverage, walks: 1 }),
-      landed,
-      longest_idle_run: walk.longest_idle_run,
-    }
+  if take found is some(finding) { return :broken(story_from(trial, setup, walk, finding)) }
+  tally = walk.tally()
+  if not is_finished {
+    return :cut_short(CutShort { tally, last_idle_run: walk.progress.idle_pages })
   }
 
-  story = Story {
+  landed = hazards.landed(walk.steps, walk.turns, stock.keys, trial.page_size, walk.next_deletions)
+  :finished(Finished { tally, landed, longest_idle_run: walk.longest_idle_run })
+}
+
+fn story_from<Item: Key + Owned, Cursor: Key + Owned, Failure: Owned>(
+  trial: Trial,
+  take setup: List<Insertion<Item>>,
+  take walk: Walk<Item, Cursor>,
+  take finding: Finding<Item, Cursor, Failure>,
+) -> Story<Item, Cursor, Failure> {
+  Finding { leg, fault, skipped_to, shown_before, shown_after } = take finding
+  Story {
     direction: trial.direction,
     page_size: trial.page_size,
     setup,
@@ -172,8 +194,6 @@ fn fill_and_walk<L: Listing>(
     shown_before,
     shown_after,
   }
-
-  Outcome { verdict: :broken(story) }
 }
 
 fn judge_walk<L: Listing>(
@@ -182,12 +202,13 @@ fn judge_walk<L: Listing>(
   setup: [Insertion<L.Item>],
   walk: Walk<L.Item, L.Cursor>,
   direction: Direction,
+  is_finished: Bool,
 ) -> Finding<L.Item, L.Cursor, L.Failure>? {
   spec record = stock.log.current
 
   proved require record.setup == setup and record.steps == walk.steps and record.turns == walk.turns
   proved require record.last_fetch is some(last)
-    and record.reached_its_end() != walk.is_cut_short
+    and record.reached_its_end() == is_finished
     and last.start == direction
     and identical(last.listing, listing)
 
@@ -202,7 +223,7 @@ fn judge_walk<L: Listing>(
     at_start,
     walk.steps,
     walk.turns,
-    not walk.is_cut_short,
+    is_finished,
     (a, b) => precedes(listing, direction, a, b),
   )
 }
@@ -215,11 +236,10 @@ fn follow_cursors<L: Listing>(
   edit stock: Stock<L>,
   edit walk: Walk<L.Item, L.Cursor>,
   trial: Trial,
-) -> Fault<L.Item, L.Cursor, L.Failure>? {
+) -> Stop<L.Item, L.Cursor, L.Failure> {
   proved require is_in_step(stock, walk)
     and walk.steps.is_empty()
     and stock.log.current.last_fetch is none
-    and not walk.is_cut_short
     and stock.can_afford(1)
   claim identical(stock.log.finished, old stock.log.finished)
   claim if succeeds {
@@ -231,33 +251,36 @@ fn follow_cursors<L: Listing>(
 
   // It only stops without a fault where there's no cursor to send, or it's cut short, and leaves
   // those about an item to the judge.
-  claim if succeeds and result is none and walk.steps.is_empty() { stock.log.is_interrupted }
-  claim if succeeds and result is none and not walk.steps.is_empty() {
+  claim if succeeds and result is not :at_fault(_) and walk.steps.is_empty() {
+    result is :cut_short and stock.log.is_interrupted
+  }
+
+  claim if succeeds and result is not :at_fault(_) and not walk.steps.is_empty() {
     stock.log.current.last_fetch is some(last)
-      and stock.log.current.reached_its_end() != walk.is_cut_short
+      and stock.log.current.reached_its_end() == (result is :at_end)
       and identical(last.listing, listing)
   }
 
   // A limit only cuts it short if the calls that are left might not cover its edits and a fetch.
-  claim if walk.is_cut_short and not stock.log.is_interrupted {
+  claim if succeeds and result is :cut_short and not stock.log.is_interrupted {
     not can_go_on(stock, trial.edits.sum(each => each.change.insertions(trial.page_size)))
   }
 
   claim if succeeds {
-    result is not some(:skipped(_) | :repeated(_) | :misordered(_, _))
+    result is not :at_fault(:skipped(_) | :repeated(_) | :misordered(_, _))
   }
 
   // Its own accusations are true, and none is made after an interruption.
-  claim if succeeds and result is not none { not stock.log.is_interrupted }
-  claim if succeeds and result is some(:unknown(item)) {
+  claim if succeeds and result is :at_fault(_) { not stock.log.is_interrupted }
+  claim if succeeds and result is :at_fault(:unknown(item)) {
     not stock.knows(item) and walk.steps.last() is some(:fetched(page)) and page.items.has(item)
   }
 
-  claim if succeeds and result is some(:stuck(cursor)) {
+  claim if succeeds and result is :at_fault(:stuck(cursor)) {
     walk.progress.has_come_around(cursor) and stock.log.current.last_fetch?.next == cursor
   }
 
-  claim if succeeds and result is some(:endless(pages)) {
+  claim if succeeds and result is :at_fault(:endless(pages)) {
     pages == walk.progress.idle_pages and pages > trial.max_idle_pages
   }
 
@@ -280,16 +303,17 @@ fn follow_cursors<L: Listing>(
 
     spec unseen = unseen_count(stock, walk)
     spec idle_pages = walk.progress.idle_pages
-    answer = stock.fetch(edit listing, request) catch failure { return :fetch_failed(failure) }
-    var page = answer else {
-      walk.is_cut_short = true
-      return none
+    answer = stock.fetch(edit listing, request) catch failure {
+      return :at_fault(:fetch_failed(failure))
     }
 
+    var page = answer else return :cut_short
     walk.steps.push(:fetched(page))
     prove is_in_step(stock, walk)
     prove stands_at(stock, listing, trial, Request { ..request, cursor: page.next })
-    if page.items.first_where(item => not stock.knows(item)) is some(item) { return :unknown(item) }
+    if page.items.first_where(item => not stock.knows(item)) is some(item) {
+      return :at_fault(:unknown(item))
+    }
 
     spec seen = walk.progress.seen
     walk.progress.record(request.cursor, page.items)
@@ -305,9 +329,9 @@ fn follow_cursors<L: Listing>(
     prove unseen_count(stock, walk) < unseen
       or (unseen_count(stock, walk) == unseen and walk.progress.idle_pages == idle_pages + 1)
     if page.next is some(next) {
-      if walk.progress.has_come_around(next) { return :stuck(next) }
+      if walk.progress.has_come_around(next) { return :at_fault(:stuck(next)) }
       if walk.progress.idle_pages > trial.max_idle_pages {
-        return :endless(walk.progress.idle_pages)
+        return :at_fault(:endless(walk.progress.idle_pages))
       }
     }
 
@@ -320,7 +344,7 @@ fn follow_cursors<L: Listing>(
 
     prove is_in_step(stock, walk) and not walk.steps.is_empty()
     prove stands_at(stock, listing, trial, Request { ..request, cursor: page.next })
-    request.cursor = page.next else return none
+    request.cursor = page.next else return :at_end
 
     // A boundary counts only if it follows an inserted item, since an existing one can't be deleted
     // and has no known key.
@@ -333,16 +357,11 @@ fn follow_cursors<L: Listing>(
       0
     }
 
-    if not stock.can_afford(1 + 2 * insertions) {
-      walk.is_cut_short = true
-      return none
-    }
-
-    if is_turning { walk.coverage.turns += 1 }
+    if not stock.can_afford(1 + 2 * insertions) { return :cut_short }
     if not is_at_boundary { continue }
     spec boundaries = walk.boundaries
     walk.boundaries += 1
-    walk.coverage.boundaries += 1
+    walk.boundaries_in_all_legs += 1
     proof count_falls(
       trial.edits,
       each => each.boundary > boundaries,
@@ -600,7 +619,7 @@ fn make_change<L: Listing>(
         and is_surely_next(listing, stock, walk.steps, trial.direction, item)
       if not stock.delete(edit listing, item) { continue }
       if is_next { walk.next_deletions.push(walk.steps.size) }
-      walk.record_edit(:deleted(item))
+      walk.steps.push(:deleted(item))
     }
     :insert(place) | :fill(place) => if boundary.key_at(place, stock.keys) is some(key) {
       for _ in 0..change.insertions(trial.page_size) {
@@ -609,15 +628,10 @@ fn make_change<L: Listing>(
 
         insertion = stock.insert(edit listing, key) else return
         walk.progress.forget(insertion.item)
-        walk.record_edit(:inserted(insertion))
+        walk.steps.push(:inserted(insertion))
       }
     }
   }
-}
-
-fn Walk.record_edit(edit self, take step: Step<Item, Cursor>) {
-  @steps.push(step)
-  @coverage.edits += 1
 }
 
 // Whether a walk has to show a before b. Asking both ways lets `comes_before` be written with

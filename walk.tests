@@ -15,9 +15,9 @@ fn run_once<L: Listing>(
   edit listing: L,
   trial: Trial,
   existing: [L.Item],
-) -> Verdict<L.Item, L.Cursor, L.Failure> {
+) -> Outcome<L.Item, L.Cursor, L.Failure> {
   var stock = Stock<L>.new(existing)
-  run(edit listing, edit stock, trial).verdict
+  run(edit listing, edit stock, trial)
 }
 
 fn story_of<L: Listing>(edit listing: L, trial: Trial) -> Story<L.Item, L.Cursor, L.Failure>? {
@@ -118,11 +118,11 @@ test "an item that was never inserted is reported, and isn't deleted" {
 
 test "an item that was deleted after an earlier walk is unknown" {
   var shelf = Shelf {}, stock = Stock<Shelf>.new([])
-  expect run(edit shelf, edit stock, trial(1, [10])).verdict is :holds(_)
+  expect run(edit shelf, edit stock, trial(1, [10])) is :finished(_)
 
   stale = Row { key: 10, id: 1 }
   shelf.rows.push(stale)
-  expect run(edit shelf, edit stock, trial(1, [20])).verdict is :broken(story)
+  expect run(edit shelf, edit stock, trial(1, [20])) is :broken(story)
     and story.fault == :unknown(stale)
   expect shelf.rows == [stale]
 }
@@ -188,8 +188,8 @@ test "deleting a whole page spares the existing items on it" {
   first = Row { key: 5, id: -1 }
   var shelf = Shelf { rows: [first] }
   edits = [Edit { boundary: 1, change: :delete(:whole_page) }]
-  expect run_once(edit shelf, Trial { ..trial(2, [10, 20]), edits }, [first]) is :holds(tried)
-    and tried.edits == 1
+  expect run_once(edit shelf, Trial { ..trial(2, [10, 20]), edits }, [first]) is :finished(walked)
+    and walked.tally.edits == 1
   expect shelf.rows == [first]
 }
 
@@ -243,8 +243,8 @@ fn outline(quirk: Quirk, trial: Trial) -> Text {
 
 test "a walk may go back over what it has shown, and then forward again" {
   var pager = Pager {}
-  expect run_once(edit pager, turning(a_to_f, [:last_page, :after(1)]), []) is :holds(tried)
-    and tried.turns == 2
+  expect run_once(edit pager, turning(a_to_f, [:last_page, :after(1)]), []) is :finished(walked)
+    and walked.tally.turns == 2
 
   // Five fetches, and an insertion and a deletion for each row.
   expect pager.turns == 2 and pager.calls == 5 + 12
@@ -281,23 +281,24 @@ test "the item beyond a turn's boundary is found, even in a tie that's left open
 
 test "a turn that finds no way back ends the walk, and isn't counted" {
   var pager = Pager {}
-  expect run_once(edit pager, turning(a_to_f, [:after(0), :after(0)]), []) is :holds(tried)
-    and tried.turns == 0
+  expect run_once(edit pager, turning(a_to_f, [:after(0), :after(0)]), []) is :finished(walked)
+    and walked.tally.turns == 0
   expect pager.calls == 1 + 12
 }
 
 test "a walk turns on the last page that has items, and never on an empty one" {
   var pager = Pager { quirk: :always_has_next, rows: rows_keyed([99]) }
   twice = turning(a_to_f, [:last_page, :last_page])
-  expect run_once(edit pager, twice, copy pager.rows) is :holds(tried) and tried.turns == 2
+  expect run_once(edit pager, twice, copy pager.rows) is :finished(walked)
+    and walked.tally.turns == 2
 
   // Four pages there, three back, and three more and an empty one.
   expect pager.calls == 11 + 12
 
   var emptied = Pager {}
   edits = [Edit { boundary: 1, change: :delete(:all_due) }]
-  expect run_once(edit emptied, turning(a_to_f, [:after(1)], edits), []) is :holds(tried_too)
-    and tried_too.turns == 0
+  expect run_once(edit emptied, turning(a_to_f, [:after(1)], edits), []) is :finished(walked_too)
+    and walked_too.tally.turns == 0
 }
 
 test "a correct listing passes wherever it's turned and changed" (
@@ -314,18 +315,19 @@ test "a correct listing passes wherever it's turned and changed" (
   planned.turns = points.map(point => if point % 5 == 4 { :last_page } else { :after(point % 5) })
   planned.edits =
     changes.map(((at, change)) => Edit { leg: at % 3, boundary: at / 3 % 3 + 1, change })
-  expect run_once(edit pager, planned, []) is :holds(tried) and tried.turns == pager.turns
+  expect run_once(edit pager, planned, []) is :finished(walked)
+    and walked.tally.turns == pager.turns
   expect pager.rows.is_empty()
 }
 
-fn run_within(edit pager: Pager, trial: Trial, limit: CallLimit) -> Verdict<Row, Row, Trouble> {
+fn run_within(edit pager: Pager, trial: Trial, limit: CallLimit) -> Outcome<Row, Row, Trouble> {
   var stock = Stock<Pager>.new([], limit)
-  run(edit pager, edit stock, trial).verdict
+  run(edit pager, edit stock, trial)
 }
 
 test "a walk isn't started unless it can be set up, fetched from and undone" {
   var pager = Pager {}
-  expect run_within(edit pager, trial(2, a_to_f), each(0, 12)) == :holds(Coverage { left_out: 1 })
+  expect run_within(edit pager, trial(2, a_to_f), each(0, 12)) is :left_out
   expect pager.calls == 0
 }
 
@@ -344,9 +346,13 @@ fn busy_trial() -> Trial {
 test "a walk is cut short and undone if it runs out of calls, and only then" {
   limit = each(13..=20)
   var pager = Pager {}
-  :holds(tried) = run_within(edit pager, busy_trial(), limit) else panic("it was blamed")
-  expect (tried.walks, tried.left_out) == if limit < 19 { (0, 1) } else { (1, 0) }
-  expect pager.calls <= limit and pager.rows.is_empty() and tried.turns == pager.turns
+  tally = match run_within(edit pager, busy_trial(), limit) {
+    :cut_short(cut) if limit < 19 => cut.tally
+    :finished(finished) if limit >= 19 => finished.tally
+    else => panic("it ended in the wrong way")
+  }
+
+  expect pager.calls <= limit and pager.rows.is_empty() and tally.turns == pager.turns
 }
 
 test "whichever call fails, a walk stays within its limit and is undone" {
@@ -367,6 +373,6 @@ test "a walk that's cut short is still blamed for what it showed" {
 
 test "a cursor that comes around on the last call that can be afforded is stuck" {
   var shelf = Shelf { design: :from_key }, stock = Stock<Shelf>.new([], 6)
-  expect run(edit shelf, edit stock, trial(1, [10, 20])).verdict is :broken(story)
+  expect run(edit shelf, edit stock, trial(1, [10, 20])) is :broken(story)
     and story.fault is :stuck(_)
 }
