@@ -293,16 +293,14 @@ fn follow_cursors<L: Listing>(
   loop {
     decreases (
       max(trial.turns.size - walk.turns.size, 0),
-      trial.edits.count(each => each.boundary > walk.boundaries),
-      unseen_count(stock, walk),
+      edits_beyond(trial, walk.boundaries),
+      unseen_count(stock, walk.progress),
       max(trial.max_idle_pages - walk.progress.idle_pages, 0),
     )
 
     invariant is_in_step(stock, walk) and stock.log.current.may_fetch(request)
     invariant (stock.log.current.last_fetch?.start else request.direction) == trial.direction
 
-    spec unseen = unseen_count(stock, walk)
-    spec idle_pages = walk.progress.idle_pages
     answer = stock.fetch(edit listing, request) catch failure {
       return :at_fault(:fetch_failed(failure))
     }
@@ -311,33 +309,14 @@ fn follow_cursors<L: Listing>(
     walk.steps.push(:fetched(page))
     prove is_in_step(stock, walk)
     prove stands_at(stock, listing, trial, Request { ..request, cursor: page.next })
-    if page.items.first_where(item => not stock.knows(item)) is some(item) {
-      return :at_fault(:unknown(item))
+
+    if take watch_page(stock, edit walk.progress, request.cursor, page, trial.max_idle_pages)
+        is some(fault) {
+      return :at_fault(fault)
     }
 
-    spec seen = walk.progress.seen
-    walk.progress.record(request.cursor, page.items)
     walk.longest_idle_run = max(walk.longest_idle_run, walk.progress.idle_pages)
-    prove every item in page.items { known(stock).has(item) }
-    proof count_falls(
-      known(stock),
-      item => not seen.has(item),
-      item => not walk.progress.seen.has(item),
-    )
-
-    // Each page either has a new item or is one more idle page, so the leg gets nearer its end.
-    prove unseen_count(stock, walk) < unseen
-      or (unseen_count(stock, walk) == unseen and walk.progress.idle_pages == idle_pages + 1)
-    if page.next is some(next) {
-      if walk.progress.has_come_around(next) { return :at_fault(:stuck(next)) }
-      if walk.progress.idle_pages > trial.max_idle_pages {
-        return :at_fault(:endless(walk.progress.idle_pages))
-      }
-    }
-
-    is_turning =
-      trial.turns.get(walk.turns.size) is some(point) and has_reached(stock, walk, point, page)
-    if is_turning {
+    if turns_on(stock, walk, trial, page) {
       request.direction = request.direction.opposite()
       page = turn_around(edit stock, edit walk, request.direction, page)
     }
@@ -345,30 +324,64 @@ fn follow_cursors<L: Listing>(
     prove is_in_step(stock, walk) and not walk.steps.is_empty()
     prove stands_at(stock, listing, trial, Request { ..request, cursor: page.next })
     request.cursor = page.next else return :at_end
-
-    // A boundary counts only if it follows an inserted item, since an existing one can't be deleted
-    // and has no known key.
-    is_at_boundary = page.items.last() is some(last) and stock.keys.has(last)
-
-    // Edits are only made if the next fetch can be too, and an insertion has to be undone.
-    insertions = if is_at_boundary {
-      insertions_at(trial.edits, trial.page_size, walk.turns.size, walk.boundaries + 1)
-    } else {
-      0
+    if not can_afford_next_page(stock, walk, trial, page.items) { return :cut_short }
+    if ends_at_boundary(stock, page.items) {
+      cross_boundary(edit listing, edit stock, edit walk, trial, request.direction, page.items)
     }
-
-    if not stock.can_afford(1 + 2 * insertions) { return :cut_short }
-    if not is_at_boundary { continue }
-    spec boundaries = walk.boundaries
-    walk.boundaries += 1
-    walk.boundaries_in_all_legs += 1
-    proof count_falls(
-      trial.edits,
-      each => each.boundary > boundaries,
-      each => each.boundary > boundaries + 1,
-    )
-    make_edits(edit listing, edit stock, edit walk, trial, request.direction, page.items)
   }
+}
+
+// Adds a page to its leg's progress, and returns the fault that ends the walk there, if any.
+fn watch_page<L: Listing>(
+  stock: Stock<L>,
+  edit progress: Progress<L.Item, L.Cursor>,
+  sent: L.Cursor?,
+  page: Page<L.Item, L.Cursor>,
+  max_idle_pages: Int,
+) -> Fault<L.Item, L.Cursor, L.Failure>? {
+  spec was = old progress
+
+  proved require if sent is some(cursor) { not progress.has_come_around(cursor) }
+
+  // Each page either has a new item or is one more idle page, so the leg gets nearer its end.
+  claim if result is none {
+    unseen_count(stock, progress) < unseen_count(stock, was)
+      or (unseen_count(stock, progress) == unseen_count(stock, was)
+        and progress.idle_pages == was.idle_pages + 1)
+  }
+
+  if page.items.first_where(item => not stock.knows(item)) is some(item) { return :unknown(item) }
+
+  progress.record(sent, page.items)
+  prove every item in page.items { known(stock).has(item) }
+  proof count_falls(
+    known(stock),
+    item => not was.seen.has(item),
+    item => not progress.seen.has(item),
+  )
+
+  next = try page.next
+  if progress.has_come_around(next) { return :stuck(next) }
+  if progress.idle_pages > max_idle_pages { return :endless(progress.idle_pages) }
+  none
+}
+
+// A boundary counts only if it follows an inserted item, since an existing one can't be deleted and
+// has no known key.
+fn ends_at_boundary<L: Listing>(stock: Stock<L>, page: [L.Item]) -> Bool {
+  page.last() is some(last) and stock.keys.has(last)
+}
+
+// Edits are only made if the next fetch can be too, and an insertion has to be undone.
+fn can_afford_next_page<L: Listing>(
+  stock: Stock<L>,
+  walk: Walk<L.Item, L.Cursor>,
+  trial: Trial,
+  page: [L.Item],
+) -> Bool {
+  if not ends_at_boundary(stock, page) { return stock.can_afford(1) }
+  insertions = insertions_at(trial.edits, trial.page_size, walk.turns.size, walk.boundaries + 1)
+  stock.can_afford(1 + 2 * insertions)
 }
 
 fn insertions_at(edits: [Edit], page_size: PageSize, leg: Int, boundary: Int) -> Int {
@@ -416,12 +429,13 @@ spec fn stands_at<L: Listing>(
 }
 
 // Whether the walk turns on the page that it has just fetched.
-fn has_reached<L: Listing>(
+fn turns_on<L: Listing>(
   stock: Stock<L>,
   walk: Walk<L.Item, L.Cursor>,
-  point: TurningPoint,
+  trial: Trial,
   page: Page<L.Item, L.Cursor>,
 ) -> Bool {
+  point = trial.turns.get(walk.turns.size) else return false
   if page.items.is_empty() { return false }
   if point is :after(boundaries) and walk.boundaries >= boundaries { return true }
 
@@ -471,8 +485,8 @@ fn turn_around<L: Listing>(
   Page { items: page.items.reversed(), next: page.back }
 }
 
-// Makes the edits that the trial has for the boundary that the walk has reached.
-fn make_edits<L: Listing>(
+// Counts the boundary after this page, and makes the edits that the trial has for it.
+fn cross_boundary<L: Listing>(
   edit listing: L,
   edit stock: Stock<L>,
   edit walk: Walk<L.Item, L.Cursor>,
@@ -484,7 +498,7 @@ fn make_edits<L: Listing>(
   proved require stock.log.current.last_fetch?.start == trial.direction
   proved require can_go_on(
     stock,
-    exact_insertions_at(trial.edits, trial.page_size, walk.turns.size, walk.boundaries),
+    exact_insertions_at(trial.edits, trial.page_size, walk.turns.size, walk.boundaries + 1),
   )
   claim if succeeds { stock.can_afford(1) }
   claim identical(stock.log.finished, old stock.log.finished)
@@ -496,11 +510,28 @@ fn make_edits<L: Listing>(
     walk.progress.has_come_around(cursor) == (old walk).progress.has_come_around(cursor)
   }
 
-  claim walk.boundaries == old walk.boundaries and walk.turns == old walk.turns
-  claim if not trial.edits.any(each => each.boundary == old walk.boundaries) {
-    identical(stock, old stock) and identical(walk, old walk)
+  claim walk.boundaries == old walk.boundaries + 1 and walk.turns == old walk.turns
+
+  // Only edits can set the leg's progress back, and they run out.
+  claim edits_beyond(trial, walk.boundaries) <= edits_beyond(trial, old walk.boundaries)
+  claim if trial.edits.any(each => each.boundary == walk.boundaries) {
+    edits_beyond(trial, walk.boundaries) < edits_beyond(trial, old walk.boundaries)
+  } else {
+    identical(stock, old stock) and identical(walk, Walk {
+      ..old walk,
+      boundaries: walk.boundaries,
+      boundaries_in_all_legs: walk.boundaries_in_all_legs,
+    })
   }
 
+  spec crossed = walk.boundaries
+  proof count_falls(
+    trial.edits,
+    each => each.boundary > crossed,
+    each => each.boundary > crossed + 1,
+  )
+  walk.boundaries += 1
+  walk.boundaries_in_all_legs += 1
   for at, Edit { leg, boundary, change } in trial.edits {
     invariant can_go_on(
       stock,
@@ -514,11 +545,15 @@ fn make_edits<L: Listing>(
   }
 }
 
+spec fn edits_beyond(trial: Trial, boundary: Int) -> Int {
+  trial.edits.count(each => each.boundary > boundary)
+}
+
 // The items that a page may have.
 spec fn known<L: Listing>(stock: Stock<L>) -> [L.Item] { stock.keys.keys() + stock.existing.keys() }
 
-spec fn unseen_count<L: Listing>(stock: Stock<L>, walk: Walk<L.Item, L.Cursor>) -> Int {
-  known(stock).count(item => not walk.progress.seen.has(item))
+spec fn unseen_count<L: Listing>(stock: Stock<L>, progress: Progress<L.Item, L.Cursor>) -> Int {
+  known(stock).count(item => not progress.seen.has(item))
 }
 
 proof fn count_falls<T: Exact>(xs: [T], was: fn(T) -> Bool, now: fn(T) -> Bool) {
