@@ -4,6 +4,7 @@
 import ./calls { CallLog, Fetch, Interruption, Record }
 import ./paging { Insertion, Listing, Options, Page, Request, Verdict }
 import ./rules
+import ./search
 import ./stock { Stock }
 
 pub port Database {
@@ -42,7 +43,7 @@ pub fn search_any(edit listing: AnyListing, options: Options) -> Verdict<Int, In
   claim terminates
 
   var stock = Stock<AnyListing>.new(listing.existing(), options.max_calls)
-  paging.search(edit listing, edit stock, options)
+  search.run(edit listing, edit stock, options)
 }
 
 // The rest shows that the log is true: each of its methods makes one call, counts it even if it
