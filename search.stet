@@ -2,6 +2,7 @@
 // gives a pass, or refuses one that would rest on too little.
 
 import ./calls
+import ./evidence { Evidence }
 import ./hazards { Hazard }
 import ./paging { Coverage, Fault, Listing, Misuse, Options, Story, Verdict }
 import ./plan { Course }
@@ -9,7 +10,7 @@ import ./priority
 import ./rules
 import ./shrink
 import ./stock { Stock }
-import ./walk { Tally, Trial }
+import ./walk { CutShort, Finished, Outcome, Trial }
 
 // The caller makes the stock, so that these claims can read its log of calls.
 internal fn run<L: Listing>(
@@ -91,10 +92,6 @@ internal fn run<L: Listing>(
   :holds(Coverage { ..total, calls: stock.log.calls })
 }
 
-// The limit on calls may cut a walk short after this many pages in a row with no new item, or after
-// as many as a finished walk had. A longer run may be one that never ends.
-const harmless_idle_run = 100
-
 // Makes the walks of these courses until one has a fault, and adds those that pass to the total.
 fn try_courses<L: Listing>(
   edit listing: L,
@@ -122,14 +119,10 @@ fn try_courses<L: Listing>(
       and if stock.log.max_calls is none { total.left_out == old total.left_out }
   }
 
-  var trials =
+  spec planned =
     courses.flat_map(course => course.trials(stock.existing.size, options.max_idle_pages))
-  if options.max_calls is not none { trials = priority.ordered(trials) }
-
-  var landings = Set<(Course, Hazard)>()
-  var allowed_run = harmless_idle_run
-  var suspect_run: Int? = none
-  spec planned = trials
+  var trials = trials_in_order(courses, stock.existing.size, options)
+  var evidence = Evidence()
   for at in 0..trials.size {
     invariant is_permutation(trials, planned)
 
@@ -138,28 +131,19 @@ fn try_courses<L: Listing>(
     invariant (old stock.log.finished).is_prefix_of(stock.log.finished)
     invariant is_counted(stock, total) and total.left_out >= old total.left_out
     invariant total.left_out > 0 or were_made(stock, trials[..at])
-    invariant every landing in landings { was_landed(stock, landing.0, landing.1) }
+    invariant every landing in evidence.landings { was_landed(stock, landing.0, landing.1) }
 
     trial = trials[at]
     course = plan.course_of(trial)
-    match take walk.run(edit listing, edit stock, trial) {
-      :left_out => total.left_out += 1
-      :cut_short(cut) => {
-        total.left_out += 1
-        add_tally(edit total, cut.tally)
-        if cut.last_idle_run > allowed_run { suspect_run = cut.last_idle_run }
-      }
-      :finished(finished) => {
-        total.walks += 1
-        add_tally(edit total, finished.tally)
-        for hazard in finished.landed { landings.add((course, hazard)) }
-        allowed_run = max(allowed_run, finished.longest_idle_run)
-      }
-      :broken(story) => return shortest_story(edit listing, edit stock, trial, story, options)
+    outcome = walk.run(edit listing, edit stock, trial)
+    count(edit total, outcome)
+    evidence.note(course, outcome)
+    if take outcome is :broken(story) {
+      return shortest_story(edit listing, edit stock, trial, story, options)
     }
 
     if stock.notice_interruption() { fail Misuse.interrupted }
-    if options.max_calls is not none and not landings.has((course, :next_deleted)) {
+    if options.max_calls is not none and not evidence.has_landed(course, :next_deleted) {
       priority.retry_next_due(edit trials, at)
     }
   }
@@ -167,37 +151,31 @@ fn try_courses<L: Listing>(
   // Moving a trial up has lost none of those planned.
   prove total.left_out > 0 or were_made(stock, planned)
 
-  // This waits for the other walks, since one that could still be afforded might find a fault.
-  if suspect_run is some(pages) { fail Misuse.idle_at_limit(pages) }
-
-  for course in courses {
-    if refusal(course, landings, total.left_out) is some(misuse) { fail misuse }
-  }
-
+  if evidence.refusal(courses, total.left_out) is some(misuse) { fail misuse }
   none
 }
 
-fn add_tally(edit total: Coverage, tally: Tally) {
-  total.boundaries += tally.boundaries
-  total.edits += tally.edits
-  total.turns += tally.turns
+fn trials_in_order(courses: [Course], existing_count: Size, options: Options) -> List<Trial> {
+  claim is_permutation(
+    result,
+    courses.flat_map(course => course.trials(existing_count, options.max_idle_pages)),
+  )
+
+  planned = courses.flat_map(course => course.trials(existing_count, options.max_idle_pages))
+  if options.max_calls is none { planned } else { priority.ordered(planned) }
 }
 
-// A pass says that hazards were tried at the course's boundaries, so it's refused if they weren't.
-fn refusal(course: Course, landings: Set<(Course, Hazard)>, left_out: Int) -> Misuse? {
-  needed: List<Hazard> = if course.is_turning {
-    [:turn]
-  } else {
-    [:tie, :insertion, :last_deleted, :next_deleted]
+fn count<Item: Owned, Cursor: Owned, Failure: Owned>(
+  edit total: Coverage,
+  outcome: Outcome<Item, Cursor, Failure>,
+) {
+  if outcome is :finished(_) { total.walks += 1 }
+  if outcome is :left_out | :cut_short(_) { total.left_out += 1 }
+  if outcome is :finished(Finished { tally, .. }) | :cut_short(CutShort { tally, .. }) {
+    total.boundaries += tally.boundaries
+    total.edits += tally.edits
+    total.turns += tally.turns
   }
-
-  if left_out > 0 and not needed.all(hazard => landings.has((course, hazard))) {
-    return :too_few_calls(course.direction, course.page_size)
-  }
-
-  signs: List<Hazard> = if course.is_turning { [:turn] } else { [:insertion, :deletion] }
-  if signs.any(hazard => landings.has((course, hazard))) { return none }
-  :never_paged(course.direction, course.page_size)
 }
 
 spec fn all_passed<L: Listing>(stock: Stock<L>) -> Bool {
