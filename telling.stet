@@ -9,6 +9,9 @@ const most_shown_in_full = 6
 // A part of a list: either one entry, by its position, or a number of entries that are left out.
 type Part = entry(Size) | gap(Size)
 
+// What folding has to keep in view: steps, by their positions, and items within their pages.
+data Focus<Item: Owned> { steps: List<Int>, items: List<Item> }
+
 pub fn tell<Item: Equal + Copy + Owned + Shown, Cursor: Owned + Shown, Failure: Owned + Shown>(
   story: Story<Item, Cursor, Failure>,
 ) -> Text {
@@ -25,26 +28,12 @@ pub fn tell<Item: Equal + Copy + Owned + Shown, Cursor: Owned + Shown, Failure: 
   }
 
   turns = story.turns.map(turn => next_fetch(story.steps, turn.step))
-  var kept = if story.turns.is_empty() {
-    first_sightings(story.steps, blamed)
-  } else {
-    key_steps(story, blamed)
-  }
-
-  var in_view = copy blamed
-  for (at, item) in around_skip(story) {
-    in_view.push(item)
-    kept.push(at)
-
-    // The step before has the cursor that led past the skipped item.
-    if story.shown_after == item { kept.push(at - 1) }
-  }
-
-  for part in folded(story.steps.size, at => kept.has(at) or is_at_edit(story.steps, at)) {
+  focus = focus_of(story, blamed)
+  for part in folded(story.steps.size, at => focus.steps.has(at) or is_at_edit(story.steps, at)) {
     match part {
       :entry(at) => {
         if turns.find(at) is some(done) { lines.push("  {turn_line(done + 1, story.turns[done])}") }
-        lines.push("  {step_line(story.steps[at], in_view)}")
+        lines.push("  {step_line(story.steps[at], focus.items)}")
       }
       :gap(count) => lines.push("  ... {count} more steps")
     }
@@ -55,9 +44,7 @@ pub fn tell<Item: Equal + Copy + Owned + Shown, Cursor: Owned + Shown, Failure: 
     lines.push("  {turn_line(done + 1, story.turns[done])}")
   }
 
-  // A walk that was cut short might still have shown the item, so it isn't said never to appear.
-  is_plain = story.turns.is_empty() and story.skipped_to is none
-  lines.push(if is_plain { conclusion(story.fault) } else { leg_conclusion(story) })
+  lines.push(conclusion(story))
   lines.join("\n")
 }
 
@@ -77,13 +64,50 @@ fn faulty_steps<Item: Owned, Cursor: Owned, Failure: Owned>(
   (start, end)
 }
 
-// The items that the faulty leg gave on either side of a skipped one, each with its step's
-// position.
-fn around_skip<Item: Equal + Copy + Owned, Cursor: Owned, Failure: Owned>(
+fn focus_of<Item: Equal + Copy + Owned, Cursor: Owned + Shown, Failure: Owned>(
+  story: Story<Item, Cursor, Failure>,
+  blamed: [Item],
+) -> Focus<Item> {
+  var focus = Focus { steps: first_sightings(story.steps, blamed), items: copy blamed }
+  if not story.turns.is_empty() { focus.steps += steps_across_legs(story, blamed) }
+  if story.fault is :skipped(_) { keep_skipped_place(edit focus, story) }
+  focus
+}
+
+// Keeps the items on either side of the place where the skipped one belonged, with their pages and
+// the cursors that led past it.
+fn keep_skipped_place<Item: Equal + Copy + Owned, Cursor: Owned, Failure: Owned>(
+  edit focus: Focus<Item>,
+  story: Story<Item, Cursor, Failure>,
+) {
+  given = given_in_faulty_leg(story)
+  if given.is_empty() { return }
+  before = given.find_where(((_, item)) => story.shown_before == item) else 0
+  after = given.find_where(((_, item)) => story.shown_after == item) else (given.size - 1)
+
+  // Items that came or went may lie between these two, and be nearer. They weren't compared, so
+  // they're kept in view too, as far as a list is shown in full.
+  stretch = given[min(before, after)..max(before, after) + 1]
+  each_end = most_shown_in_full / 2
+  for (at, item) in stretch.first_items(each_end) + stretch.last_items(each_end) {
+    focus.items.push(item)
+    focus.steps.push(at)
+  }
+
+  // The step before an item that's past the place has the cursor that led there. A leg that's out
+  // of order too may first get past it by another item than the nearest. A walk that turned keeps
+  // both.
+  (start, _) = faulty_steps(story)
+  for (at, item) in given {
+    is_first_past = story.skipped_to == item and not story.turns.is_empty() and at > start
+    if story.shown_after == item or is_first_past { focus.steps.push(at - 1) }
+  }
+}
+
+// The items in the order that the leg gave them, each with its step's position.
+fn given_in_faulty_leg<Item: Copy + Owned, Cursor: Owned, Failure: Owned>(
   story: Story<Item, Cursor, Failure>,
 ) -> List<(Int, Item)> {
-  if story.fault is not :skipped(_) { return [] }
-
   (start, end) = faulty_steps(story)
   var given = List<(Int, Item)>()
   for at in start..end {
@@ -94,19 +118,12 @@ fn around_skip<Item: Equal + Copy + Owned, Cursor: Owned, Failure: Owned>(
     if at == start and story.faulty_leg > 0 { given.reverse() }
   }
 
-  if given.is_empty() { return [] }
-  before = given.find_where(((_, item)) => story.shown_before == item) else 0
-  after = given.find_where(((_, item)) => story.shown_after == item) else (given.size - 1)
-
-  // Items that came or went may lie between these two, and be nearer. They weren't compared, so
-  // they're kept in view too, as far as a list is shown in full.
-  stretch = given[min(before, after)..max(before, after) + 1]
-  stretch.first_items(most_shown_in_full / 2) + stretch.last_items(most_shown_in_full / 2)
+  given
 }
 
-// The positions of the pages to keep in view when a walk has turned: those on either side of each
-// turn, and those that show the fault.
-fn key_steps<Item: Equal + Copy + Owned, Cursor: Owned + Shown, Failure: Owned>(
+// The further pages to keep when a walk has turned: those on either side of each turn, and those
+// that show the fault within its own leg.
+fn steps_across_legs<Item: Equal + Copy + Owned, Cursor: Owned + Shown, Failure: Owned>(
   story: Story<Item, Cursor, Failure>,
   blamed: [Item],
 ) -> List<Int> {
@@ -114,14 +131,8 @@ fn key_steps<Item: Equal + Copy + Owned, Cursor: Owned + Shown, Failure: Owned>(
   (start, end) = faulty_steps(story)
 
   var kept = story.turns.flat_map(turn => [turn.step, next_fetch(steps, turn.step)].list())
-  kept += first_sightings(steps, blamed)
   for item in blamed {
-    for at in first_sightings(steps[start..end], [item]) {
-      kept.push(start + at)
-
-      // The skipped item belongs between this page and the one before, if not within this one.
-      if story.skipped_to == item and at > 0 { kept.push(start + at - 1) }
-    }
+    for at in first_sightings(steps[start..end], [item]) { kept.push(start + at) }
   }
 
   // The page that gave the cursor the time before. Cursors are compared as the reader sees them.
@@ -190,12 +201,12 @@ fn insertion_line<Item: Owned + Shown>(insertion: Insertion<Item>) -> Text {
 
 fn step_line<Item: Equal + Owned + Shown, Cursor: Owned + Shown>(
   step: Step<Item, Cursor>,
-  blamed: [Item],
+  in_view: [Item],
 ) -> Text {
   match step {
     :inserted(insertion) => insertion_line(insertion)
     :deleted(item) => "delete {item}"
-    :fetched(page) => page_line(page, blamed)
+    :fetched(page) => page_line(page, in_view)
   }
 }
 
@@ -211,9 +222,9 @@ fn turn_line<Cursor: Owned + Shown>(number: Int, turn: Turn<Cursor>) -> Text {
 
 fn page_line<Item: Equal + Owned + Shown, Cursor: Owned + Shown>(
   page: Page<Item, Cursor>,
-  blamed: [Item],
+  in_view: [Item],
 ) -> Text {
-  items = folded(page.items.size, at => blamed.has(page.items[at])).map(part => match part {
+  items = folded(page.items.size, at => in_view.has(page.items[at])).map(part => match part {
     :entry(at) => "{page.items[at]}"
     :gap(count) => "... {count} more"
   })
@@ -223,53 +234,46 @@ fn page_line<Item: Equal + Owned + Shown, Cursor: Owned + Shown>(
 }
 
 fn conclusion<Item: Owned + Shown, Cursor: Owned + Shown, Failure: Owned + Shown>(
-  fault: Fault<Item, Cursor, Failure>,
+  story: Story<Item, Cursor, Failure>,
 ) -> Text {
-  match fault {
-    :skipped(item) => "Skipped: {item} was there for the whole walk, and never appeared."
-    :repeated(item) => "Repeated: {item} was there for the whole walk, and appeared more than once."
-    :misordered(early, late) => "Misordered: {early} appeared before {late}, and belongs after it."
-    :stuck(cursor) => "Stuck: the cursor {cursor} came around again, with no new item in between."
+  leg = faulty_leg_name(story)
+  lead_in = if leg is some(name) { "{name}, " } else { "" }
+  match story.fault {
+    :skipped(item) => {
+      var what: Text = if leg is some(name) { "was missed {name}" } else { "never appeared" }
+      if story.skipped_to is some(other) {
+        what += ", though {other} belongs after it and appeared"
+      }
+
+      "Skipped: {item} was there for the whole walk, and {what}."
+    }
+    :repeated(item) => {
+      var what: Text = "appeared more than once"
+      if leg is some(name) { what += " {name}" }
+      if story.faulty_leg > 0 { what += ", counting the page that the walk turned on" }
+      "Repeated: {item} was there for the whole walk, and {what}."
+    }
+    :misordered(early, late) =>
+      "Misordered: {lead_in}{early} appeared before {late}, and belongs after it."
+    :stuck(cursor) =>
+      "Stuck: {lead_in}the cursor {cursor} came around again, with no new item in between."
     :endless(pages) =>
-      "Endless: {pages} pages in a row had no new item, which is more than max_idle_pages."
+      "Endless: {lead_in}{pages} pages in a row had no new item, which is more than max_idle_pages."
     :unknown(item) => "Unknown: {item} appeared, but it had been deleted before this walk, or `existing` left it out."
     :fetch_failed(failure) => "Failed: the next fetch failed with {failure}"
   }
 }
 
-// The conclusion of a walk that turned or was cut short, which only speaks of the faulty leg.
-fn leg_conclusion<Item: Owned + Shown, Cursor: Owned + Shown, Failure: Owned + Shown>(
+// This is none if the conclusion can speak of the whole walk. It can't if the walk turned, or was
+// cut short while it might still have shown a skipped item.
+fn faulty_leg_name<Item: Owned, Cursor: Owned, Failure: Owned>(
   story: Story<Item, Cursor, Failure>,
-) -> Text {
+) -> Text? {
+  if story.turns.is_empty() {
+    return if story.skipped_to is none { none } else { "going {story.direction}" }
+  }
+
   leg = story.faulty_leg
-  going = if story.turns.is_empty() {
-    "going {story.direction}"
-  } else if leg == 0 {
-    "going {story.direction} before turn 1"
-  } else {
-    "going {story.turns[leg - 1].direction} from turn {leg}"
-  }
-
-  match story.fault {
-    :skipped(item) => {
-      reason = if story.skipped_to is some(other) {
-        ", though {other} belongs after it and appeared"
-      } else {
-        ""
-      }
-
-      "Skipped: {item} was there for the whole walk, and was missed {going}{reason}."
-    }
-    :repeated(item) => {
-      opening = if leg == 0 { "" } else { ", counting the page that the walk turned on" }
-      "Repeated: {item} was there for the whole walk, and appeared more than once {going}{opening}."
-    }
-    :misordered(early, late) =>
-      "Misordered: {going}, {early} appeared before {late}, and belongs after it."
-    :stuck(cursor) =>
-      "Stuck: {going}, the cursor {cursor} came around again, with no new item in between."
-    :endless(pages) =>
-      "Endless: {going}, {pages} pages in a row had no new item, which is more than max_idle_pages."
-    :unknown(_) | :fetch_failed(_) => conclusion(story.fault)
-  }
+  if leg == 0 { return "going {story.direction} before turn 1" }
+  "going {story.turns[leg - 1].direction} from turn {leg}"
 }

@@ -72,10 +72,10 @@ test "both items of a misordered pair are kept in view" {
     == "  fetch  [1, 2, ... 7 more, 11, 10, ... 7 more, 19, 20], the last page"
 }
 
-expect conclusion<Int, Text, Text>(:unknown(7))
+expect last_line(:unknown(7))
   == "Unknown: 7 appeared, but it had been deleted before this walk, or `existing` left it out."
 
-fn last_line(fault: Fault<Int, Text, Text>) -> Text { conclusion(fault) }
+fn last_line(fault: Fault<Int, Text, Text>) -> Text { conclusion(turned([], [], 0, fault)) }
 
 test last_line {
   :misordered(2, 1)      => "Misordered: 2 appeared before 1, and belongs after it."
@@ -181,6 +181,15 @@ test "folding keeps each turn, and the place where an item was skipped" {
     """
 }
 
+test "a leg that's out of order too keeps the cursor that first led past the skipped item" {
+  var back = up_to(29).reversed().filter(item => item != 15 and item != 3)
+  back.insert(7, 3)
+  story = turned(singles(up_to(30) + back), [29], 1, :skipped(15))
+  text = tell(Story { ..story, skipped_to: 3, shown_before: 16, shown_after: 14 })
+  expect text.contains("fetch  [23], with next cursor 23\n  fetch  [3]")
+  expect text.contains("fetch  [16], with next cursor 16\n  fetch  [14]")
+}
+
 test "folding keeps a deleted item beside a skipped one, and the cursor that led past it" {
   empties = List.filled_by(10, at => page([], "empty {at}"))
   var steps = singles(up_to(11)) + empties + singles(up_to(20)[12..])
@@ -218,7 +227,7 @@ test "folding keeps both pages that gave a cursor which came around" {
 }
 
 fn last_line_of(leg: Size, fault: Fault<Int, Text, Text>) -> Text {
-  leg_conclusion(turned(singles([1, 2, 3]), [0, 1], leg, fault))
+  conclusion(turned(singles([1, 2, 3]), [0, 1], leg, fault))
 }
 
 test last_line_of {
