@@ -32,7 +32,7 @@ pub spec data Record<Item: Key + Owned, Cursor: Key + Owned, State> {
   last_fetch: Fetch<Cursor, State>? = none,
   // The items that were deleted once the walk was over, and those for which that failed.
   cleared: List<Item> = [],
-  refused: List<Item> = [],
+  undeleted: List<Item> = [],
   // The items that `insert` returned though the listing already had an equal one.
   twins: List<Item> = [],
 }
@@ -112,12 +112,12 @@ pub spec fn Record.is_blank(self) -> Bool {
     and @went_smoothly()
 }
 
-pub spec fn Record.went_smoothly(self) -> Bool { @refused.is_empty() and @twins.is_empty() }
+pub spec fn Record.went_smoothly(self) -> Bool { @undeleted.is_empty() and @twins.is_empty() }
 
-// An item is only left behind if the listing refused to delete it, or it had a twin.
+// An item is only left behind if deleting it failed, or it had a twin.
 pub spec fn Record.is_tidy(self) -> Bool {
   every item: Item {
-    @surplus(item) == 0 or @refused.has(item) or @twins.has(item)
+    @surplus(item) == 0 or @undeleted.has(item) or @twins.has(item)
   }
 }
 
@@ -287,7 +287,7 @@ internal fn CallLog.clean_up(edit self, edit listing: L, item: L.Item) {
 
   @calls += 1
   as_cleanup(() => listing.delete(item)) catch failure {
-    @current = proof_only(Record { ..@current, refused: @current.refused + [item] })
+    @current = proof_only(Record { ..@current, undeleted: @current.undeleted + [item] })
     fail failure
   }
 

@@ -37,7 +37,7 @@ pub type Place = tied_with_last | tied_with_next | just_below | just_above | low
 // page is read the other way.
 pub data Boundary<Item: Owned> {
   page: List<Item> where not it.is_empty(),
-  // The items that later pages have yet to show.
+  // The inserted items that later pages have yet to show.
   due: List<Item>,
 }
 

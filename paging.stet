@@ -10,9 +10,9 @@ import ./stock { Stock }
 import ./telling
 
 // Walks the listing many times, and returns the story of the first fault that it finds. It deletes
-// all that it inserts. A `fetch` that fails is a fault, but a failure of `insert` or `delete` is
-// passed on. After a deadline or a cancel, it cleans up, and is refused unless it has found a
-// fault.
+// all that it inserts. A `fetch` that fails is a fault, but a failure of `existing`, `insert` or
+// `delete` is passed on. After a deadline or a cancel, it cleans up, and is refused unless it has
+// found a fault.
 pub fn check<L: Listing>(
   edit listing: L,
   options: Options = Options {},
@@ -177,7 +177,8 @@ pub type Fault<Item: Owned, Cursor: Owned, Failure: Owned> =
   // The fetch after the story's last step failed.
   | fetch_failed(Failure)
 
-// The listing can't be judged as it was described, or within the check's calls or time.
+// Why a check is refused: the listing can't be judged as it was described, or within the check's
+// calls or time.
 pub type Misuse =
   // Two existing items are equal, or `insert` returned one equal to another in the listing.
   | indistinct_items

@@ -1,4 +1,4 @@
-// Notices when a walk has stopped getting anywhere. Progress is a page with an item that the walk
+// Notices when a leg has stopped getting anywhere. Progress is a page with an item that the leg
 // hasn't shown before. A cursor may repeat while there is progress, as a server-side scroll's does.
 
 pub type Progress<Item: Key + Owned, Cursor: Key + Owned> {
@@ -23,7 +23,7 @@ internal fn Progress.record<Item: Key + Copy + Owned, Cursor: Key + Copy + Owned
 ) {
   spec is_idle = every item in items { (old @seen).has(item) }
 
-  // A walk has to end, and not send a cursor that has come around.
+  // A leg has to end, and not send a cursor that has come around.
   proved require if sent is some(cursor) { not @has_come_around(cursor) }
 
   claim every item: Item {

@@ -148,7 +148,7 @@ pub fn logged_clean_up(edit log: CallLog<AnyListing>, edit listing: AnyListing, 
     == if succeeds {
       Record { ..was, cleared: was.cleared + [item] }
     } else {
-      Record { ..was, refused: was.refused + [item] }
+      Record { ..was, undeleted: was.undeleted + [item] }
     }
 
   log.clean_up(edit listing, item)

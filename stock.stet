@@ -1,5 +1,6 @@
-// Makes a check's insertions and deletions, and keeps track of them, so that it deletes only what
-// it inserted and can leave the listing as it was.
+// A walk does everything through the stock: it fetches, turns, inserts, deletes and notices
+// interruptions. The stock keeps track of what's inserted, so that a check deletes only that, and
+// always has the calls to leave the listing as it was.
 
 import ./calls { CallLog, Record }
 import ./judge
@@ -23,7 +24,7 @@ pub unique type Stock<L: Listing> {
     @log.current.surplus(item) == (if @planted.has(item) { 1 } else { 0 })
       or @log.current.twins.has(item)
   }
-  claim @log.current.cleared.is_empty() and @log.current.refused.is_empty()
+  claim @log.current.cleared.is_empty() and @log.current.undeleted.is_empty()
   claim every record in @log.finished { record.is_tidy() }
   // The limit always leaves enough calls to clean up.
   claim if @log.max_calls is some(limit) { @log.calls + @planted.size <= limit }
@@ -156,10 +157,10 @@ pub fn Stock.clear(edit self, edit listing: L) {
   claim identical(@log.latest(), Record {
     ..was,
     cleared: @log.latest().cleared,
-    refused: @log.latest().refused,
+    undeleted: @log.latest().undeleted,
   })
 
-  claim succeeds == @log.latest().refused.is_empty()
+  claim succeeds == @log.latest().undeleted.is_empty()
 
   var first_failure: L.Failure? = none
   for item in @planted {
@@ -168,7 +169,7 @@ pub fn Stock.clear(edit self, edit listing: L) {
         == was.surplus(other)
           - if @planted.has(other)
               and not _rest.has(other)
-              and not @log.current.refused.has(other) {
+              and not @log.current.undeleted.has(other) {
                 1
               } else {
                 0
@@ -178,11 +179,11 @@ pub fn Stock.clear(edit self, edit listing: L) {
     invariant identical(@log.current, Record {
       ..was,
       cleared: @log.current.cleared,
-      refused: @log.current.refused,
+      undeleted: @log.current.undeleted,
     })
 
-    invariant (first_failure is none) == @log.current.refused.is_empty()
-    invariant every other in @log.current.refused { @planted.has(other) and not _rest.has(other) }
+    invariant (first_failure is none) == @log.current.undeleted.is_empty()
+    invariant every other in @log.current.undeleted { @planted.has(other) and not _rest.has(other) }
 
     @log.clean_up(edit listing, item) catch failure {
       if first_failure is none { first_failure = failure }

@@ -54,6 +54,7 @@ type Walk<Item: Key + Owned, Cursor: Key + Owned> {
   progress: Progress<Item, Cursor>,
   boundaries: Int = 0,
   behind: Set<Item> = Set(),
+  // The rest are about the whole walk.
   steps: List<Step<Item, Cursor>> = [],
   turns: List<Turn<Cursor>> = [],
   boundaries_in_all_legs: Int = 0,
@@ -669,8 +670,8 @@ fn make_change<L: Listing>(
   }
 }
 
-// Whether a walk has to show a before b. Asking both ways lets `comes_before` be written with
-// either `<` or `<=`.
+// Whether a leg in this direction has to show a before b. Asking both ways lets `comes_before` be
+// written with either `<` or `<=`.
 fn precedes<L: Listing>(listing: L, direction: Direction, a: L.Item, b: L.Item) -> Bool {
   match direction {
     :forward => listing.comes_before(a, b) and not listing.comes_before(b, a)

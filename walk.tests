@@ -359,7 +359,7 @@ test "whichever call fails, a walk stays within its limit and is undone" {
   limit = each(13..=20)
   var pager = Pager { failing_call: each(1..=20) }
   _ = (run_within(edit pager, busy_trial(), limit) is :broken(_)) catch Trouble(_) { false }
-  expect pager.calls <= limit and pager.rows.all(row => row == pager.refused)
+  expect pager.calls <= limit and pager.rows.all(row => row == pager.undeleted)
 }
 
 test "a walk that's cut short is still blamed for what it showed" {

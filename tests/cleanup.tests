@@ -4,7 +4,8 @@
 import ../paging { Listing, Options, Page, Request }
 import ./shelf { Design, Mark, Row, Shelf, Trouble, rows_keyed }
 
-type DeletionSpy { shelf: Shelf, inserted: List<Row> = [], refused: List<Row> = [] }
+// It notes the rows that were inserted, and those that it failed to delete.
+type DeletionSpy { shelf: Shelf, inserted: List<Row> = [], undeleted: List<Row> = [] }
 
 DeletionSpy is Listing {
   fn fetch(edit self, request: Request<Mark>) -> Page<Row, Mark> fails Trouble {
@@ -20,7 +21,7 @@ DeletionSpy is Listing {
   fn delete(edit self, row: Row) fails Trouble {
     expect @inserted.has(row)
     @shelf.delete(row) catch trouble {
-      @refused.push(row)
+      @undeleted.push(row)
       fail trouble
     }
   }
@@ -64,8 +65,8 @@ test "whichever call fails, only a row that couldn't be deleted is left" {
 
     rows = spy.shelf.rows
     expect rows.first_items(own_rows.size) == own_rows
-    expect rows[own_rows.size..].all(row => spy.refused.has(row))
-    if has_verdict { expect rows == own_rows and spy.refused.is_empty() }
+    expect rows[own_rows.size..].all(row => spy.undeleted.has(row))
+    if has_verdict { expect rows == own_rows and spy.undeleted.is_empty() }
   }
 }
 

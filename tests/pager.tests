@@ -34,7 +34,7 @@ pub data Pager {
   // The number of calls so far, the one that fails, and the row that it then didn't delete.
   calls: Int = 0,
   failing_call: Int? = none,
-  refused: Row? = none,
+  undeleted: Row? = none,
   // How often it was sent a cursor, and how often in the opposite direction to the fetch before.
   cursors: Int = 0,
   turns: Int = 0,
@@ -95,7 +95,7 @@ pub Pager is Listing {
 
   fn delete(edit self, row: Row) fails Trouble {
     @count_call() catch trouble {
-      @refused = row
+      @undeleted = row
       fail trouble
     }
 

@@ -156,7 +156,7 @@ test "whichever call of a walk that turns fails, only a row that couldn't be del
   for call in calls_made(pager, Options { ..options, turning: false }) + 1..=probe.calls {
     var failing = Pager { ..pager, failing_call: call }
     _ = (paging.check(edit failing, options) is :broken(_)) catch Trouble(:unavailable) { false }
-    expect failing.rows[..1] == own and failing.rows[1..].all(row => row == failing.refused)
+    expect failing.rows[..1] == own and failing.rows[1..].all(row => row == failing.undeleted)
   }
 }
 
