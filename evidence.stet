@@ -24,6 +24,14 @@ pub fn Evidence.note<Item: Owned, Cursor: Owned, Failure: Owned>(
   course: Course,
   outcome: Outcome<Item, Cursor, Failure>,
 ) {
+  claim every landing: (Course, Hazard) {
+    @landings.has(landing)
+      == ((old @landings).has(landing)
+        or (landing.0 == course
+          and outcome is :finished(finished)
+          and finished.landed.has(landing.1)))
+  }
+
   match outcome {
     :finished(finished) => {
       for hazard in finished.landed { @landings.add((course, hazard)) }
@@ -43,6 +51,12 @@ pub fn Evidence.has_landed(self, course: Course, hazard: Hazard) -> Bool {
 // Why these courses can't pass, if they can't. Ask only after all their walks, since one that can
 // still be afforded might find a fault.
 pub fn Evidence.refusal(self, courses: [Course], left_out: Int) -> Misuse? {
+  claim if result is none {
+    every course in courses {
+      @has_paged(course) and (left_out <= 0 or @is_proper_sample(course))
+    }
+  }
+
   if @suspect_idle_run is some(pages) { return :idle_at_limit(pages) }
 
   for course in courses {
@@ -58,13 +72,11 @@ pub fn Evidence.refusal(self, courses: [Course], left_out: Int) -> Misuse? {
 
 // Whether the course has landed all that a pass needs when walks were left out.
 fn Evidence.is_proper_sample(self, course: Course) -> Bool {
-  needed: List<Hazard> = if course.is_turning {
-    [:turn]
-  } else {
-    [:tie, :insertion, :last_deleted, :next_deleted]
-  }
-
-  needed.all(hazard => @has_landed(course, hazard))
+  if course.is_turning { return @has_landed(course, :turn) }
+  @has_landed(course, :tie)
+    and @has_landed(course, :insertion)
+    and @has_landed(course, :last_deleted)
+    and @has_landed(course, :next_deleted)
 }
 
 // Whether the course has landed the least that any pass needs.

@@ -84,6 +84,12 @@ internal fn Stock.fetch(
       and @log.current.last_fetch?.request == was.last_fetch?.request
   }
 
+  // An interrupted walk isn't finished, and is judged by the listing as it is now.
+  claim if succeeds and result is none {
+    not @log.current.reached_its_end()
+      and if @log.current.last_fetch is some(last) { identical(last.listing, listing) }
+  }
+
   @log.fetch(edit listing, request)
 }
 

@@ -301,6 +301,7 @@ fn follow_cursors<L: Listing>(
 
     invariant is_in_step(stock, walk) and stock.log.current.may_fetch(request)
     invariant (stock.log.current.last_fetch?.start else request.direction) == trial.direction
+    invariant walk.steps.is_empty() or stock.log.current.last_fetch is not none
 
     answer = stock.fetch(edit listing, request) catch failure {
       return :at_fault(:fetch_failed(failure))
