@@ -94,14 +94,16 @@ fn keep_skipped_place<Item: Equal + Copy + Owned, Cursor: Owned, Failure: Owned>
     focus.steps.push(at)
   }
 
-  // The step before an item that's past the place has the cursor that led there. A leg that's out
-  // of order too may first get past it by another item than the nearest. A walk that turned keeps
-  // both.
+  // The step before an item that's past the place has the cursor that led there.
+  (nearest_at, nearest) = given[after]
+  if story.shown_after == nearest { focus.steps.push(nearest_at - 1) }
+
+  // A leg that's out of order too may first get past it by another item. A walk that turned keeps
+  // that cursor as well.
+  if story.turns.is_empty() or story.skipped_to == story.shown_after { return }
+  (first_at, _) = given.first_where(((_, item)) => story.skipped_to == item) else return
   (start, _) = faulty_steps(story)
-  for (at, item) in given {
-    is_first_past = story.skipped_to == item and not story.turns.is_empty() and at > start
-    if story.shown_after == item or is_first_past { focus.steps.push(at - 1) }
-  }
+  if first_at > start { focus.steps.push(first_at - 1) }
 }
 
 // The items in the order that the leg gave them, each with its step's position.
