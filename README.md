@@ -1,8 +1,10 @@
 # paging
-Listings that look right on page one often lose rows between pages. This package tests any paged listing for skipped, repeated and misordered items. It walks yours at several page sizes, in both directions, while it plants ties, insertions and deletions right at the page boundaries. Some walks delete the whole next page, or fill it with new items. It can also turn around, as the Previous button does. If something goes wrong, you get a short story of the edits and fetches that did it.
+Listings that look right on page one often lose rows between pages. This package tests any paged listing for skipped, repeated and misordered items. It walks your listing at several page sizes and in both directions, while it plants ties, insertions and deletions right at the page boundaries. An item that's there for a whole walk has to appear exactly once, and in order. Items that come or go during a walk are never blamed. If something goes wrong, you get a short story of the edits and fetches that did it.
 
-## Using it
-Add it with `stet add DIR local/paging`, where DIR is this folder, and write `may use tasks` below its entry in your package.stet, indented by two spaces. It only uses that to notice a deadline or a cancel. Then say how to fetch a page, insert an item and delete one, and what the order should be. The first three may use your database or your HTTP API, and may fail. This listing is in memory, and pages by offset:
+## Checking a listing
+Add the package with `stet add DIR local/paging`, where DIR is this folder. Below its entry in your package.stet, write `may use tasks`, indented by two spaces, so that it can notice a deadline or a cancel.
+
+Then say how to fetch a page, insert an item and delete one, and what the order should be. The first three may use your database or your HTTP API, and may fail. A check really inserts and deletes, so point it at test data that nothing else is changing. This program checks a listing in memory, which pages by offset:
 
 ```stet
 import local/paging { Listing, Page, Request }
@@ -31,13 +33,13 @@ Feed is Listing {
   fn comes_before(self, a: Post, b: Post) -> Bool { (a.minute, a.id) < (b.minute, b.id) }
 }
 
-test "the feed's paging holds" {
+fn main() {
   var feed = Feed {}
-  expect paging.check(edit feed).complaint() == ""
+  Console.print(paging.check(edit feed).complaint())
 }
 ```
 
-The test fails, with this story:
+It prints this story:
 
 ```
 Walking forward in pages of 1:
@@ -49,180 +51,99 @@ Walking forward in pages of 1:
 Skipped: Post { minute: 20, id: 79 } was there for the whole walk, and never appeared.
 ```
 
-demo/main.stet is a whole program, which also has a cursor that holds. The verdict is data too: either `:holds(coverage)` or `:broken(story)`, with the story's `setup`, `steps`, `turns` and `fault`. To print it, your items, cursors and failures have to be printable. The text folds long lists, but keeps the items on either side of a skipped one, with their fetches and cursors.
+The complaint is empty if the paging holds, so a test can say `expect paging.check(edit feed).complaint() == ""`. That needs printable items, cursors and failures. You can also match on the verdict, which is `:holds(coverage)` or `:broken(story)`, as demo/main.stet does.
 
 - **An item** is an id and what it's sorted by. Leave out anything that changes between fetches.
-- **A key** is a small whole number, from 0 up. Make the sort key from it, so that equal keys tie. If that's a time, use its smallest unit, which exposes a cursor that rounds.
-- **A cursor** is of any type that can be a Map's key, as an item is, so neither can hold a float or a Map. Return `next: none` on the last page, however your API marks that.
-- **A backward walk** starts at the end, and goes from last to first, within each page too. If your API gives a "previous" page in the usual order, reverse it in `fetch`.
-- **If the listing doesn't start empty,** add `fn existing(edit self) -> List<Post>`, which returns what's there. Nothing else may change the listing during a check.
+- **A key** is a small whole number. Make the sort key from it, so that equal keys tie. If that's a time, use its smallest unit, which exposes a cursor that rounds.
+- **A cursor,** like an item, has to be fit for a Map's key, so it can't hold a float or a Map. Return `next: none` on the last page.
+- **A backward walk** starts at the end, and goes from last to first, within each page too.
+- **If the listing doesn't start empty,** add `fn existing(edit self) -> List<Post>`, which returns what's there.
 
-The check really inserts and deletes, so point it at test data. By default, it makes about 2,100 short walks, and up to twice as many if the listing doesn't start empty.
+## What's proved
+These rules hold for a listing that may answer anything, and fail at any call. A walk that turns around has a *leg* for each way that it goes, and any other walk is a single leg.
 
-| Option, as in `paging.check(edit feed, paging.Options { page_sizes: [20] })` | Default |
-|-|-|
-| `page_sizes`: if your listing has a fixed size, give just that | `[1, 2, 3, 7]` |
-| `directions` that walks start in: `[:forward]` if it can't start at its end | both |
-| `max_idle_pages`: pages in a row with no new item | 10,000 |
-| `max_shrinking_walks`: walks spent on shortening a story | 200 |
-| `turning`: whether to add walks that turn around | `false` |
-| `max_calls`: the most fetches, insertions and deletions that the check may make | no limit |
+- **A check cleans up.** It only deletes an item that it has inserted for the current walk and not yet deleted, and never an existing one. If it gives a verdict, it has deleted all that it inserted. If it fails, an item only stays if deleting it failed, or if it equaled another in the listing.
+- **It plays fair.** No key is negative. Each fetch after a walk's first sends the cursor that the page before gave, and no turn is on an empty page. If two existing items are equal, the check is refused before it changes anything.
+- **A pass is right.** Of the items that were there for a whole walk, no leg repeated one, skipped one, or showed two neighbors out of order. That covers the whole order if `comes_before` is transitive, ties included. A leg that was cut short, by a turn or the limit, only had to show the items that belong before the last one that it showed.
+- **A pass has tried something,** at each page size and in each starting direction. If no walk was left out, each planned list of keys was walked to the end, and some walk had an insertion or a deletion. Otherwise, a finished walk had an insertion, one deleted a page's last item, and another deleted the first of two or more items that were still due. Each of those two deletions was the only edit at its boundary. With `turning`, a finished walk turned by a way back.
+- **A story is true.** Even if it was shortened, its fields have just the calls and turns of one real walk, in order, apart from its cleanup and a fetch that failed or was interrupted. An item that it calls skipped, repeated or misordered really was, in the leg that it names, and was there for the whole walk. Shortening never changes the failure that it reports for a fetch.
+- **A check keeps to `max_calls`,** however it ends, and that never cuts its cleanup short. A pass's counts of `calls`, finished `walks` and walks `left_out` are true. With no limit, none is left out.
+- **It notices an interruption.** It looks for one just before each fetch or insertion, and only starts that call if there's none. A fetch's page or failure only counts if there's still none when it ends.
+- **It ends,** as long as your listing's calls do, and Stet's own test for an interruption.
 
-## Previous and Next
-Give each page its way back, as `back`, and set `turning`. The way back is a cursor for going the other way from that page, or none if nothing lies there. With the posts above, and `place(post)` for `(post.minute, post.id)`:
+The proofs are checked for the types of the listings in this folder, and not again for yours. They know what your listing answered, and not what it did. They say nothing about a panic.
 
-```stet
-type Cursor = (Int, Int)
+## What's only tested
+The tests check about twenty faulty designs and several correct ones. They also watch a check from the listing's side at hundreds of limits, fail or interrupt each call in turn, and replay stories. These things rest on the tests alone:
 
-Archive is Listing {
-  fn fetch(edit self, request: Request<Cursor>) -> Page<Post, Cursor> {
-    is_forward = request.direction is :forward
-    var posts = @posts.sorted_by(place)
-    if not is_forward { posts.reverse() }
-    start = match request.cursor {
-      none => 0
-      some(cursor) if is_forward => posts.count(post => place(post) <= cursor)
-      some(cursor) => posts.count(post => place(post) >= cursor)
-    }
+- A faulty listing gets caught, and a correct one holds.
+- Ties, edits and turns land on the boundaries where they were planned, any pass has had a tie on one, and some walks delete or fill the whole next page.
+- The faults `stuck`, `endless`, `unknown` and `fetch_failed` are reported when they should be, and only then.
+- A story is short, is worded rightly, keeps its fault in view, and reports the most pressing fault of the earliest faulty leg.
+- A walk is only left out if it can't be afforded, and the refusals below come when they should.
+- An interrupted check's cleanup gets its five seconds.
+- No walk turns without `turning`, and turning at most doubles the calls to a correct listing that starts empty, unless it pages over its deleted rows.
+- A pass's counts of boundaries, edits and turns are right.
+- `comes_before` is never asked about a deleted item, and the package itself never panics.
+- `check` hands the existing items, the options and any interruption to the proved search, and returns its verdict.
+- No call to your listing goes around the log that the proofs read. test/calls_are_logged.sh searches the source for one.
 
-    end = min(start + request.size, posts.size)
-    Page {
-      items: copy posts[start..end],
-      next: if end < posts.size { place(posts[end - 1]) } else { none },
-      back: if 0 < start < end { place(posts[start]) } else { none },
-    }
-  }
+## What a check can miss or mistake
+- It makes a fixed set of walks, so it can miss a fault that needs other keys or edits. That's likelier if existing items sort among the inserted ones, since a boundary that follows an existing item isn't edited.
+- An existing item at an end of the listing can hide faults at that end. For example, a listing that starts again when nothing lies beyond its cursor is caught if it starts empty, but holds with existing items keyed 0 and 900.
+- A listing that pages over its deleted rows has to be reset between checks, and its stories may not replay on a fresh one.
+- If you only check pages of 3 or more, it misses a forward page that lacks its way back only when just one item precedes it.
+- In a leg that was cut short, "skipped" only means that a later item appeared first, so the real fault may be a wrong order.
+- Inserted items may stay if your listing panics, or if `insert` saves an item and then fails.
 
-  // insert, delete and comes_before are as above.
-}
+## Options
+Pass them as in `paging.check(edit feed, paging.Options { page_sizes: [20] })`.
 
-test "the archive's Previous and Next hold" {
-  var archive = Archive {}
-  options = paging.Options { directions: [:forward], turning: true }
-  expect paging.check(edit archive, options).complaint() == ""
-}
-```
+| Option | What it sets | Default |
+|-|-|-|
+| `page_sizes` | The sizes to ask for. If your listing has a fixed size, give just that. | `[1, 2, 3, 7]` |
+| `directions` | The ways that walks start. Give `[:forward]` if your listing can't start at its end. | both |
+| `turning` | Whether some walks turn around, as the Previous button does. | `false` |
+| `max_calls` | The most fetches, insertions and deletions that the check may make. | no limit |
+| `max_idle_pages` | How many pages in a row may have no new item. | 10,000 |
+| `max_shrinking_walks` | How many walks may go on shortening a story. | 200 |
 
-If your API has Previous and Next links, they swap on a backward page:
+### Previous and Next
+If you set `turning`, give each page its way back, as `back`. That's a cursor for going the other way from the page, or none if nothing lies there. `Archive` in tests/readme.tests is a whole example. If your API has Previous and Next links, they swap on a backward page:
 
 | Request | `items` | `next` | `back` |
 |-|-|-|-|
 | forward | as served | Next | Previous |
 | backward | from last to first | Previous | Next |
 
-With `directions: [:forward]`, a backward request always has a cursor. The listing above holds. If going backward compared minutes alone, it would still hold without `turning`, and with it you'd get:
+With `directions: [:forward]`, a backward request always has a cursor. Walks turn once or twice, on early, later and last pages, with ties and edits at the turn and after it. Each leg is judged by itself. A later one begins with the page that it turned on, so showing an item of that page again is a repeat, and showing one of an earlier page isn't. A turn that finds no way back ends the walk, as a last page would.
 
-```
-Walking forward in pages of 1:
-  insert Post { minute: 10, id: 590 }, from key 10
-  insert Post { minute: 10, id: 591 }, from key 10
-  fetch  [Post { minute: 10, id: 590 }], with next cursor (10, 590)
-  fetch  [Post { minute: 10, id: 591 }], the last page
-  turn 1 backward, with cursor (10, 591)
-  fetch  [], the last page
-Skipped: Post { minute: 10, id: 590 } was there for the whole walk, and was missed going backward from turn 1.
-```
+### Limiting the calls
+A default check makes about 2,100 short walks and 48,000 calls, or 70,000 calls with `turning`. Existing items can double the walks. Against a slow API, set `max_calls` to a few thousand for each commit, and run the whole check at night.
 
-Walks turn once or twice, on early, later and last pages, with ties and edits at the turn and after it. A passing verdict's `turns` counts the ways back that were sent. Turning adds about half to a default check's calls.
+Each fetch, insertion and deletion counts, even if it fails, cleans up or shortens a story, so a story may be longer than usual. A walk that can't be afforded is left out or cut short, and a fault that it has already shown is still reported. At the default sizes and directions, a listing that starts empty needs about 900 calls to pass, or a little over 1,100 with `turning`. Existing items add to that.
 
-## Staying within a number of calls
-A default check makes about 48,000 calls, or 70,000 with `turning`. Against a slow API, set `max_calls` for each commit, and run the whole check at night:
+**A pass that left walks out only says that the others found no fault.** They're the same ones each time, so a fault that needs another walk stays hidden until you raise the limit. Have `comes_before` break ties as your listing does. Otherwise the item due next may never be known, and only a whole check may pass.
 
-```stet
-test "the archive holds within a few thousand calls" {
-  var archive = Archive {}
-  verdict = paging.check(edit archive, paging.Options { max_calls: 3000 })
-  expect verdict.complaint() == ""
-}
-```
-
-Each fetch, insertion and deletion is one call, even if it fails, cleans up or shortens a story. So a story may be longer than it would be with no limit. `existing` and `comes_before` are free. The check leaves out the walks that it can't afford, and the same listing and options always give the same verdict. A pass's `Coverage` gives the `calls` that were made, the `walks` that were finished, and the planned walks that were `left_out`. Here it finishes 135 walks, and leaves out 2,013.
-
-**A pass that left walks out only says that the others found no fault.** At each page size and in each direction, those did land a tie and an insertion on a page boundary, and made a turn if you set `turning`. One deleted a page's last item, and another the item due next, while a further one lay beyond it. The calls that were left went first on deleting and filling the next page, and then on a sample of the whole plan. It's the same sample each time, so a fault that needs another walk stays hidden until you raise the limit. If `left_out` is 0, every walk was made.
-
-If the limit is too small even for that, `check` fails with `Misuse.too_few_calls`, which says to raise it. It may use up its calls before it does. At the default sizes and directions, a listing that starts empty needs about 900, or a little over 1,100 with `turning`. Existing items add to that, since walks page through them. The item due next is only known if `comes_before` puts it ahead of all the others that are due. So if most keys tie with each other or with existing items, have it break ties as your listing does, or only a whole check may pass.
-
-A walk that runs out of calls is cut short, cleaned up and counted as left out. A fault that it has already shown is still reported.
-
-If the calls run out during a run of pages with no new item, the listing may be one that never ends. So `check` fails with `Misuse.idle_at_limit` if that run is longer than both 100 pages and every such run in the walks already finished. It gives the run's length, and comes before `too_few_calls`. Raise `max_calls` to let the run end, or lower `max_idle_pages` to have it called `endless`. **A shorter run can pass,** even if it would never have ended.
-
-## Deadlines and cancels
-Once a check's own time runs out, as under `tasks.within`, or it's canceled, it starts no more fetches or insertions, and deletes what it has inserted. A fetch that's under way isn't judged. If the pages so far show a fault, you get that story, which may be longer than usual. Otherwise `check` fails with `Misuse.interrupted`.
-
-**Cleaning up has five seconds in all,** from the deadline or the cancel. An insertion or a deletion that's under way may finish in that time too. If it isn't enough, `check` fails as that `insert` or `delete` did, and some items may stay. A walk inserts up to about three pages of them, or six if the listing doesn't start empty.
-
-## What counts as a fault
-| Fault | Means |
+## Faults and refusals
+| Fault | What it means |
 |-|-|
-| `skipped`, `repeated` | An item that was there for the whole walk didn't appear exactly once on its way |
-| `misordered` | Two such items appeared in the wrong order |
-| `stuck` | A cursor came around again, with no new item since it was last sent |
-| `endless` | More than `max_idle_pages` pages in a row had no new item |
-| `unknown` | An item appeared that wasn't in the listing at any time during the walk |
-| `fetch_failed` | A fetch failed, as when the cursor's own item has been deleted |
+| `skipped` | A leg didn't show an item that lay ahead of it, though it reached a last page or showed a later item. |
+| `repeated` | A leg showed an item more than once. |
+| `misordered` | Two items appeared in the wrong order. |
+| `stuck` | A cursor came around again, with no new item since it was last sent. |
+| `endless` | More than `max_idle_pages` pages in a row had no new item. |
+| `unknown` | An item appeared that wasn't in the listing at any time during the walk. |
+| `fetch_failed` | A fetch failed, as when the cursor's own item has been deleted. |
 
-Turns cut a walk into legs, and each is judged by itself, in its own direction. A later leg begins with the page that it turned on, read the other way, so showing an item of that page again is a repeat, and showing one of an earlier page isn't. An item is skipped if it lay ahead of a leg and didn't appear, though the leg ended on a last page or showed one that belongs after it. A turn that finds no way back ends the walk, as a last page would. A story's `faulty_leg` is the number of turns before its fault.
+If `existing`, `insert` or `delete` fails, `check` tries to clean up, and then passes that failure on. If it can't judge the listing, the check is *refused*, which means that it fails with a `Misuse`:
 
-Items that are added or removed during a walk are never blamed. If `insert` or `delete` fails, so does `check`, after it has tried to remove what it inserted. It fails with a `Misuse` if two items can't be told apart, or if at some page size it could make no edit, or no turn that was asked for, because no boundary fell among its items. It also does if `max_calls` is too small or runs out among idle pages, or if it's interrupted.
+| Refusal | What it means |
+|-|-|
+| `indistinct_items` | Two items are equal. |
+| `never_paged` | At some page size, no boundary fell where an edit, or a turn that you asked for, could be made. |
+| `too_few_calls` | The limit left out walks that a pass needs. The check may use up its calls before it knows. |
+| `idle_at_limit` | The calls ran out in a run of pages with no new item, which was longer than both 100 pages and any such run in a walk already finished. Raise `max_calls` to let it end, or lower `max_idle_pages` to have it called `endless`. A shorter run can pass, even if it would never have ended. |
+| `interrupted` | The check's time ran out, as under `tasks.within`, or it was canceled, before it had found a fault. |
 
-## What's proved
-These hold for a listing that may answer anything, and fail at any call.
-
-**Your data**
-- An item is only deleted if `insert` returned it for that walk, it hasn't been deleted since, and it isn't one that `existing` returned.
-- A check that gives a verdict has deleted each item exactly as often as it inserted it. One that fails only leaves an item behind if deleting it failed, or if `insert` returned it while the listing had an equal one.
-- A key is never negative.
-- A check is refused before it changes anything if two existing items are equal.
-
-**The limit**
-- A check never makes more calls than `max_calls`, whether it holds, finds a fault or fails. That includes its cleanup, which the limit never cuts short.
-- A pass's counts are true. `calls` is the number of calls made, `walks` is the number of walks finished, and `left_out` is the rest of those planned. With no limit, none is left out.
-
-**A pass**
-
-A walk is finished when it reaches a last page, or a turn with no way back. These rules are about the items that were there for a whole walk, and cover each leg of every walk, even one that was cut short.
-- No item appeared twice in a leg.
-- None appeared out of order.
-- None was skipped. A leg that was cut short, by a turn or the limit, only had to show the items that belong before the last one that it showed.
-
-The order is proved for items that appeared one right after the other. It follows for all of them if `comes_before` is transitive, ties included, as it is when it compares sort keys.
-
-A pass also means that this much was tried, at each page size and in each starting direction that you asked for:
-- If no walk was left out, each planned list of keys was walked to the end, and at least one walk had an insertion or a deletion along the way.
-- If some were left out, a finished walk had an insertion along the way. One deleted a page's last item, and another deleted the first of two or more items that it had yet to show. Each deletion was the only edit between its two fetches.
-- With `turning`, a finished walk turned by a way back.
-
-**A story**
-- Its fields have just the insertions, fetches, turns and deletions of one real walk, in order, up to its cleanup, apart from a fetch that was interrupted. That's so even if it was shortened.
-- Each fetch but the first sent the `next` of the page before, or after a turn its `back`, in the opposite direction. No turn is on an empty page.
-- An item that it calls skipped, repeated or misordered really was, in the leg that it names, and was there for the whole walk. In a leg that was cut short, "skipped" only means that a later item appeared and this one hadn't yet, so the real fault may be a wrong order.
-- Shortening never changes the failure that a story of a failed fetch reports.
-
-**Interruptions**
-- A fetch or an insertion only starts just after the check has looked for an interruption, and found none.
-- A fetch's page or failure only counts if there's still none when it ends.
-
-**Ending**
-- A check ends, as long as each of your listing's calls does, and Stet's own test for an interruption.
-
-**Where the proofs stop**
-- They're checked for the item and cursor types of the programs in this folder, such as the listing in proved.stet, and not again for yours.
-- They read a log of the calls to `fetch`, `insert` and `delete`. Each call in the log is proved to have been made as logged, and counted once. That no call goes around the log is checked by a search of the source, in test/calls_are_logged.sh. `check` itself, which passes on the existing items, the options, any interruption and the verdict, is only tested.
-- They know what your listing answered, and not what it did. If `insert` saves an item and then fails, as when a reply is lost, that item stays.
-- After a panic, nothing is cleaned up. That the package itself never panics is only tested.
-
-**Only tested**
-- That a faulty listing gets caught. That rests on the choice of keys, and on ties, edits and turns landing at the page boundaries where they were planned. A check makes a fixed set of walks, so a fault that needs other keys or edits can be missed. That's likelier if existing items sort among the inserted ones, since a boundary that follows an existing item isn't edited. One known gap is a forward page that lacks its way back only when just one item precedes it, if you only check pages of 3 or more.
-- That a correct listing gets the verdict `:holds`.
-- The faults `stuck`, `endless`, `unknown` and `fetch_failed`: both that they're always reported, and that a story which reports one is right about it. Only the test for a cursor that has come around is proved, and not the code that feeds it or reports its answer.
-- That a story reports the earliest faulty leg, and there a repeat before a skip, and a skip before a wrong order. The function that chooses is proved to, if the ordering is transitive.
-- That the whole next page gets deleted, and filled.
-- That any pass had a tie on a boundary. A listing that stretches its pages to keep ties whole needn't have one.
-- That a walk is only left out when it can't be afforded, and that a check is only refused as `too_few_calls` when its limit is too small.
-- When a check is refused as `idle_at_limit`.
-- That no walk turns without `turning`, and that turning at most doubles the calls to a correct listing that starts empty. One that pages over all the rows it ever deleted can get more.
-- That `comes_before` is never asked about a deleted item.
-- That a story is short, its wording, what its text keeps in view, and the counts of boundaries, edits and turns in `Coverage`.
-- That an interrupted check is refused, and that its insertions and deletions get their five seconds.
-
-The tests check about twenty faulty designs and several correct ones, with drawn existing items and with turns. They also watch a check from the listing's side at hundreds of limits, fail or interrupt each of its calls in turn, and replay stories by hand.
+**After a deadline or a cancel, cleaning up has five seconds in all.** An insertion or a deletion that's under way may finish in that time too. If it isn't enough, `check` fails as that `insert` or `delete` did, and some items may stay. A walk inserts up to about three pages of them, or six if the listing doesn't start empty.

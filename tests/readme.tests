@@ -1,4 +1,5 @@
-// The examples in README.md. If a story changes here, change it there too.
+// The feed that README.md shows, and the archive that it points to. If the feed or its story changes
+// here, change it there too.
 
 import ../paging { Listing, Page, Request }
 
@@ -102,7 +103,7 @@ Forgetful is Listing {
   fn comes_before(self, a: Post, b: Post) -> Bool { @archive.comes_before(a, b) }
 }
 
-test "an archive that goes back by minutes alone fails with the README's story" {
+test "an archive that goes back by minutes alone skips a post after a turn" {
   var archive = Forgetful {}
   options = paging.Options { directions: [:forward], turning: true }
   expect paging.check(edit archive, options).complaint() == """
