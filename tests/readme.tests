@@ -1,5 +1,5 @@
-// The feed that README.md shows, and the archive that it points to. If the feed or its story changes
-// here, change it there too.
+// The feed that README.md shows, and the archive that it points to. If the feed or its story
+// changes here, change it there too.
 
 import ../paging { Listing, Page, Request }
 
