@@ -326,8 +326,10 @@ fn follow_cursors<L: Listing>(
     prove is_in_step(stock, walk) and not walk.steps.is_empty()
     prove stands_at(stock, listing, trial, Request { ..request, cursor: page.next })
     request.cursor = page.next else return :at_end
-    if not can_afford_next_page(stock, walk, trial, page.items) { return :cut_short }
-    if ends_at_boundary(stock, page.items) {
+
+    is_at_boundary = ends_at_boundary(stock, page.items)
+    if not can_afford_next_page(stock, walk, trial, is_at_boundary) { return :cut_short }
+    if is_at_boundary {
       cross_boundary(edit listing, edit stock, edit walk, trial, request.direction, page.items)
     }
   }
@@ -379,9 +381,9 @@ fn can_afford_next_page<L: Listing>(
   stock: Stock<L>,
   walk: Walk<L.Item, L.Cursor>,
   trial: Trial,
-  page: [L.Item],
+  is_at_boundary: Bool,
 ) -> Bool {
-  if not ends_at_boundary(stock, page) { return stock.can_afford(1) }
+  if not is_at_boundary { return stock.can_afford(1) }
   insertions = insertions_at(trial.edits, trial.page_size, walk.turns.size, walk.boundaries + 1)
   stock.can_afford(1 + 2 * insertions)
 }
