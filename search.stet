@@ -128,7 +128,6 @@ fn try_courses<L: Listing>(
 
     // Each walk so far has passed, and been undone.
     invariant all_passed(stock) and stock.log.is_all_undone()
-    invariant (old stock.log.finished).is_prefix_of(stock.log.finished)
     invariant is_counted(stock, total) and total.left_out >= old total.left_out
     invariant total.left_out > 0 or were_made(stock, trials[..at])
     invariant every landing in evidence.landings { was_landed(stock, landing.0, landing.1) }

@@ -303,6 +303,9 @@ fn follow_cursors<L: Listing>(
     invariant (stock.log.current.last_fetch?.start else request.direction) == trial.direction
     invariant walk.steps.is_empty() or stock.log.current.last_fetch is not none
 
+    // A cursor that has come around is never sent.
+    invariant if request.cursor is some(cursor) { not walk.progress.has_come_around(cursor) }
+
     answer = stock.fetch(edit listing, request) catch failure {
       return :at_fault(:fetch_failed(failure))
     }
@@ -358,11 +361,6 @@ fn watch_page<L: Listing>(
 
   progress.record(sent, page.items)
   prove every item in page.items { known(stock).has(item) }
-  proof count_falls(
-    known(stock),
-    item => not was.seen.has(item),
-    item => not progress.seen.has(item),
-  )
 
   next = try page.next
   if progress.has_come_around(next) { return :stuck(next) }
@@ -651,6 +649,7 @@ fn make_change<L: Listing>(
 
   match change {
     :delete(which) => for item in boundary.victims(which, trial.page_size) {
+      // Each deletion is noted in both the walk and the log.
       invariant is_in_step(stock, walk)
 
       is_next = which is :next_due
